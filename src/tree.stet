@@ -1,0 +1,93 @@
+// The part of the file system that the survey has looked at, as it is before the removal. Each
+// entry is one name in one folder, so a file with two hard links has two entries.
+import ./chance { Chance }
+
+pub type Id = Size
+pub const root: Id = 0
+
+pub type Kind = file | folder | link | special | unknown
+
+// What the system says of the file that an entry names.
+pub data Stat {
+  mode: u16,
+  owner: Int,
+  device: Int,
+  inode: Int,
+  links: Int = 1,
+  bytes: Int = 0,
+  blocks: Int = 0,  // of 512 bytes
+}
+
+// What this user may do with an entry.
+pub data Access { list: Chance = :maybe, write: Chance = :maybe, search: Chance = :maybe }
+
+// How much is known of what a folder holds. Unless it's `listed`, there may be more than the tree
+// shows.
+pub type Contents = not_entered | listed | unreadable
+
+pub data Entry {
+  name: Text,
+  kind: Kind,
+  stat: Stat? = none,  // none if the entry couldn't be examined
+  access: Access = Access {},
+  is_immutable: Bool = false,
+  link_text: Text? = none,
+  contents: Contents = :not_entered,
+  is_seen: Bool = false,  // false for an entry that's only on the way to a target
+}
+
+// The three lists are indexed by Id. The root is its own parent, as it is for `..`.
+pub type Tree {
+  pub readonly entries: List<Entry>,
+  pub readonly parents: List<Id>,
+  pub readonly children: List<List<Id>>,
+}
+  claim 0 < @entries.size == @parents.size and @parents.size == @children.size
+  claim every id in 1..@parents.size { @parents[id] < id and @children[@parents[id]].has(id) }
+
+pub fn Tree.new(take top: Entry) -> Tree {
+  Tree { entries: [top], parents: [root], children: [[]] }
+}
+
+pub fn Tree.add(edit self, parent: Id, take entry: Entry) -> Id {
+  require parent < @entries.size
+
+  id = @entries.size
+  @entries.push(entry)
+  @parents.push(parent)
+  @children.push([])
+  @children[parent].push(id)
+  id
+}
+
+pub fn Tree.mark_seen(edit self, id: Id) { @entries[id].is_seen = true }
+
+pub fn Tree.set_contents(edit self, id: Id, contents: Contents) { @entries[id].contents = contents }
+
+pub fn Tree.absolute_path(self, id: Id) -> Text { "/{@path_below(root, id) else ""}" }
+
+// Returns the names that lead from `top` down to `id`, or none unless `id` is below `top`.
+pub fn Tree.path_below(self, top: Id, id: Id) -> Text? {
+  var names = List<Str>(), at = id
+  while at > top {
+    names.push(@entries[at].name)
+    at = @parents[at]
+  }
+
+  if at != top or names.is_empty() { return none }
+  names.reverse()
+  names.join("/")
+}
+
+test "paths are spelled from the root, or from a folder above" {
+  var tree = Tree.new(Entry { name: "", kind: :folder })
+  home = tree.add(root, Entry { name: "home", kind: :folder })
+  other = tree.add(root, Entry { name: "other", kind: :folder })
+  file = tree.add(home, Entry { name: "a.png", kind: :file })
+
+  expect tree.absolute_path(root) == "/"
+  expect tree.absolute_path(file) == "/home/a.png"
+  expect tree.path_below(home, file) == "a.png"
+  expect tree.path_below(home, home) is none
+  expect tree.path_below(other, file) is none
+}
