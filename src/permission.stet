@@ -1,0 +1,69 @@
+// Whether the kernel lets a user take one name out of one folder.
+import ./chance { Chance }
+import ./tree { Access, Entry, Stat }
+
+pub data User {
+  id: Int,
+  ignores_sticky: Bool = false,  // CAP_FOWNER, which root normally has
+}
+
+pub type Denial = parent_closed | parent_immutable | parent_read_only | sticky | immutable
+
+pub type Ruling = allowed | denied(Denial) | unknown
+
+pub table chance_of(ruling: Ruling) -> Chance {
+  :allowed   => :yes
+  :denied(_) => :no
+  :unknown   => :maybe
+}
+
+// Judges the name alone. Whether a folder is empty is for the ledger to say.
+pub fn may_remove(user: User, parent: Entry, entry: Entry) -> Ruling {
+  // Nothing is called removable in a folder that the user can't both enter and write to.
+  claim if result is :allowed { parent.access.search == :yes and parent.access.write == :yes }
+
+  // In a sticky folder, someone else's entry is safe from all but the folder's owner and root.
+  claim if parent.stat is some(folder) and entry.stat is some(file) and result is :allowed {
+    (folder.mode & 0o1000) == 0
+      or user.ignores_sticky
+      or user.id == folder.owner
+      or user.id == file.owner
+  }
+
+  if parent.access.search is :no { return :denied(:parent_closed) }
+  if parent.is_immutable { return :denied(:parent_immutable) }
+  if parent.access.write is :no { return :denied(:parent_read_only) }
+  if entry.is_immutable { return :denied(:immutable) }
+
+  folder = parent.stat else return :unknown
+  file = entry.stat else return :unknown
+  if is_kept_by_sticky_bit(user, folder, file) { return :denied(:sticky) }
+  if parent.access.search is :yes and parent.access.write is :yes { :allowed } else { :unknown }
+}
+
+fn is_kept_by_sticky_bit(user: User, folder: Stat, file: Stat) -> Bool {
+  is_sticky = (folder.mode & 0o1000) != 0
+  is_sticky and not user.ignores_sticky and user.id != folder.owner and user.id != file.owner
+}
+
+// An entry's own mode and permissions make no difference, so a read-only file is judged as any is.
+pub proof fn own_mode_is_ignored(
+  user: User,
+  parent: Entry,
+  entry: Entry,
+  mode: u16,
+  access: Access,
+) {
+  claim if entry.stat is some(stat) {
+    may_remove(user, parent, Entry { ..entry, stat: Stat { ..stat, mode }, access })
+      == may_remove(user, parent, entry)
+  }
+}
+
+// Anything in an ordinary writable folder may go, whoever owns it.
+pub proof fn writable_parent_is_enough(user: User, parent: Entry, entry: Entry) {
+  require parent.access.search == :yes, parent.access.write == :yes
+  require parent.stat is some(folder) and (folder.mode & 0o1000) == 0
+  require entry.stat is not none, not parent.is_immutable, not entry.is_immutable
+  claim may_remove(user, parent, entry) == :allowed
+}
