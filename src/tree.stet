@@ -18,6 +18,10 @@ pub data Stat {
   blocks: Int = 0,  // of 512 bytes
 }
 
+pub fn Stat.is_same_file(self, other: Stat) -> Bool {
+  @device == other.device and @inode == other.inode
+}
+
 // What this user may do with an entry.
 pub data Access { list: Chance = :maybe, write: Chance = :maybe, search: Chance = :maybe }
 

@@ -1,0 +1,31 @@
+// Builds a tree on the fake disk, whose working folder is /here.
+import file_details
+import io
+import system
+
+// Each line makes or changes one entry:
+//
+//   a/b/        a folder, with those above it
+//   a/f 12      a file of 12 bytes, or of 1 with no number
+//   l -> a      a symbolic link
+//   g = a/f     a hard link
+//   a mode 555  a new mode
+pub fn make(lines: [Str]) {
+  for line in lines {
+    words = line.words().list()
+    path = system.any_path(words[0])
+    if words[0].cut_last('/') is (above, some(_))
+        and not above.is_empty()
+        and words.get(1) != "mode" {
+      io.make_folders(system.any_path(above))
+    }
+
+    match words[1..] {
+      ["->", target] => file_details.make_symlink(system.any_path(target), path)
+      ["=", other] => file_details.make_hard_link(system.any_path(other), path)
+      ["mode", digits] => file_details.chmod(path, digits.parse_digits(8) else panic("a mode"))
+      [size] => io.save(path, "x".repeat(size.to_int() else panic("a size")))
+      else => if not line.ends_with("/") { io.save(path, "x") }
+    }
+  }
+}

@@ -1,0 +1,141 @@
+// The questions that the survey asks the operating system. Permissions come from the kernel and not
+// from mode bits, so that groups, ACLs and capabilities count as they will for the removal.
+import file_details
+import io
+import system { Disk, Fs }
+import unix { FileInfo, Metadata }
+import ./chance { Chance }
+import ./tree { Access, Entry, Kind, Stat }
+
+// Linux takes no path of this many bytes or more.
+pub const path_max = 4096
+
+const not_permitted = 1   // EPERM
+const name_too_long = 36  // ENAMETOOLONG
+
+// Where an entry is. The open folder that holds it is used where it can be, since that works at any
+// depth and follows no link.
+pub data Place { name: Str, path: Str, parent: read io.Folder? = none }
+
+pub type Finding = found(Entry) | missing | too_long | unknown
+
+pub fn working_folder() -> Text? {
+  if Disk.real_path(".") is :ok(path) { path } else { none }
+}
+
+// Describes the entry itself, even if it's a link.
+pub fn examine(place: Place) -> Finding {
+  answer = if place.parent is some(folder) {
+    FileInfo.stat(folder.handle.entry(system.raw_name_bytes(place.name)), false)
+  } else {
+    FileInfo.stat(:path(to_path(place.path)), false)
+  }
+
+  match answer {
+    :ok(metadata) => :found(describe(place, metadata))
+    :failed(:missing) => :missing
+    :failed(e) => {
+      is_too_long = FileInfo.take_cause(e)?.number == name_too_long and fits_path_max(place.path)
+      if is_too_long { :too_long } else { :unknown }
+    }
+  }
+}
+
+pub fn fits_path_max(path: Str) -> Bool { system.raw_name_bytes(path).size < path_max }
+
+fn describe(place: Place, metadata: Metadata) -> Entry {
+  var entry = Entry { name: place.name, kind: kind_of(metadata.kind), stat: stat_of(metadata) }
+  if entry.kind is :link { entry.link_text = read_link(place) }
+  if entry.kind is not :file | :folder { return entry }
+
+  path = to_path(place.path)
+  write = ask(path, :write)
+  entry.access.write = write.chance
+  entry.is_immutable = write is :immutable
+  if entry.kind is :folder {
+    entry.access.list = ask(path, :read).chance
+    entry.access.search = ask(path, :execute).chance
+  }
+
+  entry
+}
+
+table kind_of(kind: system.FileKind) -> Kind {
+  :file    => :file
+  :folder  => :folder
+  :link    => :link
+  :pipe or :socket or :char_device or :block_device => :special
+  :unknown => :unknown
+}
+
+fn stat_of(metadata: Metadata) -> Stat {
+  Stat {
+    mode: u16(metadata.mode),
+    owner: metadata.user,
+    device: metadata.device,
+    inode: metadata.inode,
+    links: metadata.links,
+    bytes: metadata.size,
+    blocks: metadata.blocks,
+  }
+}
+
+table Answer | chance: Chance {
+  granted    | :yes
+  denied     | :no
+  immutable  | :no
+  unanswered | :maybe
+}
+
+fn ask(path: Path, access: unix.Access) -> Answer {
+  match FileInfo.check_access(path, access) {
+    :done => :granted
+    // Modes deny with EACCES. EPERM is the only sign of `chattr +i` that needs no ioctl.
+    :failed(:denied) => if FileInfo.take_cause(:denied)?.number == not_permitted {
+      :immutable
+    } else {
+      :denied
+    }
+    :failed(:read_only) => :denied
+    :failed(_) | :unsupported => :unanswered
+  }
+}
+
+fn read_link(place: Place) -> Text? {
+  bytes = if place.parent is some(folder) {
+    file_details.link_target_in(folder, place.name) catch _ { return none }
+  } else {
+    file_details.link_target(to_path(place.path)) catch _ { return none }
+  }
+
+  system.decode_file_name(bytes)
+}
+
+// Returns none if the folder can't be opened, or has been replaced since it was examined.
+pub fn open_folder(place: Place, examined: Stat) -> io.Folder? {
+  {
+    folder = if place.parent is some(parent) {
+      parent.subfolder(place.name)
+    } else {
+      io.Folder.open_to_read(to_path(place.path))
+    }
+
+    if stat_of(file_details.metadata_of(folder)).is_same_file(examined) { folder } else { none }
+  } catch _ {
+    none
+  }
+}
+
+// Returns none if the names can't be read.
+pub fn names_in(folder: io.Folder) -> List<Text>? {
+  :ok(entries) = FileInfo.read_folder(folder.handle) else return none
+  entries.map(entry => entry.text())
+}
+
+// Like `names_in`, for a folder that may be read but not entered, which has no usable handle.
+pub fn names_at(path: Str) -> List<Text>? {
+  if Fs.list(:path(to_path(path))) is :ok(names) { names } else { none }
+}
+
+// A target may name any place, and its links may lead to any other.
+fn to_path(path: Str) -> Path { system.any_path(path) }

@@ -1,0 +1,124 @@
+// Copies as much of the file system into a Tree as the targets call for.
+import io
+import unicode
+import ./probe { Place }
+import ./tree { Entry, Id, Tree, root }
+
+pub type Scanner {
+  pub readonly tree: Tree,
+  pub readonly working_folder: Id = root,
+  // These hold only the entries that were looked up by name, and not those found by a listing.
+  paths: Map<Id, Text> = Map(),  // a path with no link in it, by which this user can reach it
+  by_name: Map<(Id, Text), Id> = Map(),
+  by_lower_name: Map<(Id, Text), Id> = Map(),
+}
+
+pub type Lookup = found(Id) | missing | too_long | unknown
+
+// Starts with the folders from the root down to the working folder, whose absolute path is given.
+pub fn Scanner.new(working_path: Str) -> Scanner {
+  names = working_path.split('/').filter(name => not name.is_empty())
+  var scanner = Scanner { tree: Tree.new(folder_above("", ["/"]).0) }
+  scanner.paths[root] = "/"
+
+  for index, name in names {
+    absolute = "/{names[..index + 1].join("/")}"
+    relative = ".{"/..".repeat(names.size - 1 - index)}"
+    (entry, path) = folder_above(name, [absolute, relative].sorted_by(each => each.size))
+    scanner.working_folder = scanner.remember(scanner.working_folder, entry, path)
+  }
+
+  scanner
+}
+
+// A closed folder on the way may leave only one of the paths open, or neither.
+fn folder_above(name: Str, paths: [Text]) -> (Entry, Text) {
+  for path in paths {
+    if probe.examine(Place { name, path }) is :found(entry) { return (entry, path) }
+  }
+
+  (Entry { name, kind: :folder }, paths[0])
+}
+
+// Finds one name, which isn't `.` or `..`, in a folder that was itself looked up.
+pub fn Scanner.look_up(edit self, folder: Id, name: Str) -> Lookup {
+  if @by_name.get((folder, Text(name))) is some(id) { return :found(id) }
+
+  path = join(@path_of(folder), name)
+  match probe.examine(Place { name, path }) {
+    :found(entry) => :found(@already_known(folder, entry) else @remember(folder, entry, path))
+    :missing => :missing
+    :too_long => :too_long
+    :unknown => :unknown
+  }
+}
+
+pub fn Scanner.path_of(self, id: Id) -> Str { @paths.get(id) else panic("the entry was looked up") }
+
+fn Scanner.remember(edit self, folder: Id, entry: Entry, path: Str) -> Id {
+  id = @tree.add(folder, entry)
+  @paths[id] = path
+  @by_name[(folder, entry.name)] = id
+  @by_lower_name[(folder, unicode.lower(entry.name))] = id
+  id
+}
+
+// On a disk that ignores case, such as exFAT, two spellings can be one entry. Elsewhere they can be
+// two hard links to one file.
+fn Scanner.already_known(self, folder: Id, entry: Entry) -> Id? {
+  if @by_name.get((folder, entry.name)) is some(id) { return id }
+
+  id = try @by_lower_name.get((folder, unicode.lower(entry.name)))
+  stat = try entry.stat
+  has_one_name = entry.kind is :folder or stat.links == 1
+  if has_one_name and stat.is_same_file(try @tree.entries[id].stat) { id } else { none }
+}
+
+// Counts an entry as seen, without looking inside it.
+pub fn Scanner.note(edit self, id: Id) { @tree.mark_seen(id) }
+
+// Reads all that's below an entry that was looked up. Make every lookup before the first of these.
+pub fn Scanner.explore(edit self, id: Id) {
+  (name, path) = (copy @tree.entries[id].name, copy @path_of(id))
+  @explore_at(id, Place { name, path })
+}
+
+fn Scanner.explore_at(edit self, id: Id, place: Place) {
+  @tree.mark_seen(id)
+  entry = @tree.entries[id]
+  if entry.kind is not :folder or entry.contents is not :not_entered { return }
+
+  folder = if entry.stat is some(stat) { probe.open_folder(place, stat) } else { none }
+  names = if folder is some(open) {
+    probe.names_in(open)
+  } else if entry.access.search is :no {
+    probe.names_at(place.path)
+  } else {
+    none
+  }
+
+  @tree.set_contents(id, if names is none { :unreadable } else { :listed })
+  if names is some(listed) { @add_listed(id, place.path, folder, listed) }
+
+  for child in copy @tree.children[id] {
+    name = copy @tree.entries[child].name
+    @explore_at(child, Place { name, path: join(place.path, name), parent: folder })
+  }
+}
+
+fn Scanner.add_listed(edit self, id: Id, path: Str, folder: read io.Folder?, names: [Text]) {
+  has_lookups = not @tree.children[id].is_empty()
+  for name in names {
+    entry = match take probe.examine(Place { name, path: join(path, name), parent: folder }) {
+      :found(found) => found
+      :missing => continue  // It went after the listing.
+      :too_long | :unknown => Entry { name, kind: :unknown }
+    }
+
+    if not has_lookups or @already_known(id, entry) is none { _ = @tree.add(id, entry) }
+  }
+}
+
+fn join(folder: Str, name: Str) -> Text {
+  if folder == "/" { "/{name}" } else { "{folder}/{name}" }
+}

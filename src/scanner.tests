@@ -1,0 +1,80 @@
+import system { Disk, FakeDisk, Fs }
+import unix { FileControl, FileInfo }
+import ./fixture { make }
+
+with Fs, Disk, FileInfo, FileControl = FakeDisk.new()
+
+fn Scanner.find(edit self, path: Str) -> Id {
+  var at = @working_folder
+  for name in path.split('/') {
+    :found(id) = @look_up(at, name) else panic("the test made it")
+    at = id
+  }
+
+  at
+}
+
+fn Scanner.seen(self) -> List<Text> {
+  var lines = List<Text>()
+  for id, entry in @tree.entries {
+    if entry.is_seen { lines.push("{@tree.absolute_path(id)} {entry.kind.name}") }
+  }
+
+  lines.sorted()
+}
+
+test "a folder is read to the bottom, and no link is followed" {
+  make(["a/b/f", "a/l -> ../other", "other/g"])
+  var scanner = Scanner.new("/here")
+  scanner.explore(scanner.find("a"))
+  expect scanner.seen()
+    == ["/here/a folder", "/here/a/b folder", "/here/a/b/f file", "/here/a/l link"]
+}
+
+test "an entry that is looked up and listed is in the tree once" {
+  make(["a/b/f"])
+  var scanner = Scanner.new("/here")
+  ids = [scanner.find("a/b"), scanner.find("a"), scanner.find("a/b/f"), scanner.find("a")]
+  for id in ids { scanner.explore(id) }
+  expect scanner.seen() == ["/here/a folder", "/here/a/b folder", "/here/a/b/f file"]
+}
+
+test "two spellings are one entry on a disk that ignores case" {
+  Fs.ignores_case = true
+  make(["a/f"])
+  var scanner = Scanner.new("/here")
+  expect scanner.find("A/F") == scanner.find("a/F")
+  scanner.explore(scanner.find("a"))
+  expect scanner.seen().size == 2
+}
+
+test "hard links that differ only in case are two entries" {
+  make(["f", "F = f"])
+  var scanner = Scanner.new("/here")
+  expect scanner.find("f") != scanner.find("F")
+}
+
+test "a folder's permissions are asked for, and one that can't be read says so" {
+  make(["a/f", "a mode 300"])
+  var scanner = Scanner.new("/here")
+  id = scanner.find("a")
+  scanner.explore(id)
+  expect scanner.tree.entries[id].access == tree.Access { list: :no, write: :yes, search: :yes }
+  expect scanner.tree.entries[id].contents == :unreadable
+}
+
+test "a folder that can be read but not entered shows only names" {
+  make(["a/f", "a mode 600"])
+  var scanner = Scanner.new("/here")
+  scanner.explore(scanner.find("a"))
+  expect scanner.seen() == ["/here/a folder", "/here/a/f unknown"]
+}
+
+test "only a name that the system calls missing is missing" {
+  make(["f"])
+  var scanner = Scanner.new("/here")
+  expect scanner.look_up(scanner.working_folder, "g") == :missing
+  expect scanner.look_up(scanner.working_folder, "g".repeat(256)) == :too_long
+  FileInfo.stat.answer_next(:failed(:other))
+  expect scanner.look_up(scanner.working_folder, "f") == :unknown
+}
