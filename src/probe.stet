@@ -111,6 +111,17 @@ fn read_link(place: Place) -> Text? {
   system.decode_file_name(bytes)
 }
 
+pub type Destination = leads_to(Stat) | forbidden | unknown
+
+// Asks where the kernel itself takes a link.
+pub fn follow(path: Str) -> Destination {
+  match FileInfo.stat(:path(to_path(path)), true) {
+    :ok(metadata) => :leads_to(stat_of(metadata))
+    :failed(:denied) => :forbidden
+    :failed(_) => :unknown
+  }
+}
+
 // Returns none if the folder can't be opened, or has been replaced since it was examined.
 pub fn open_folder(place: Place, examined: Stat) -> io.Folder? {
   {

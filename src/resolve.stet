@@ -1,0 +1,130 @@
+// Follows typed paths a name at a time, as the kernel does, and keeps each step.
+import ./permission { User }
+import ./probe
+import ./scanner { Scanner }
+import ./survey { Aim, DeadEnd, End, Step, Survey, Target, Way }
+import ./tree { Id, root }
+
+const max_links = 40  // Linux follows no more than this for one path.
+
+pub fn take_survey(working_path: Str, user: User, paths: [Text]) -> Survey {
+  var scanner = Scanner.new(working_path), targets = List<Target>()
+  for typed in paths { targets.push(resolve(edit scanner, typed)) }
+  for target in targets { look_at(edit scanner, target.aim) }
+  Survey { tree: scanner.tree, working_folder: scanner.working_folder, user, targets }
+}
+
+fn look_at(edit scanner: Scanner, aim: Aim) {
+  match aim {
+    :remove(id) => scanner.explore(id)
+    :empty_behind(link, _, end) => {
+      scanner.note(link)
+      if end is :folder(folder) { scanner.explore(folder) }
+    }
+    :refuse(id, _) => scanner.note(id)
+    :stuck(_) => {}
+  }
+}
+
+fn resolve(edit scanner: Scanner, typed: Str) -> Target {
+  var walk = Walk {}
+  id = walk.find(edit scanner, scanner.working_folder, typed) catch dead_end {
+    return Target { typed, way: walk.way, aim: :stuck(dead_end) }
+  }
+
+  way = replace(edit walk.way, [])
+  Target { typed, way, aim: aim_at(edit scanner, edit walk, id, typed) }
+}
+
+fn aim_at(edit scanner: Scanner, edit walk: Walk, id: Id, typed: Str) -> Aim {
+  last_name = typed.split('/').filter(name => not name.is_empty()).last()
+  if last_name == "." or last_name == ".." { return :refuse(id, :dots) }
+  if is_root(scanner, id) { return :refuse(id, :root) }
+  if not typed.ends_with("/") { return :remove(id) }
+
+  match scanner.tree.entries[id].kind {
+    :folder | :unknown => :remove(id)
+    :file | :special => :refuse(id, :slash_after_file)
+    :link => {
+      end = walk.follow_last(edit scanner, id)
+      if end is :folder(folder) and is_root(scanner, folder) { return :refuse(id, :root) }
+      :empty_behind(id, walk.way, end)
+    }
+  }
+}
+
+// The root may be mounted in another place too.
+fn is_root(scanner: Scanner, id: Id) -> Bool {
+  entries = scanner.tree.entries
+  id == root
+    or (entries[id].stat is some(a) and entries[root].stat is some(b) and a.is_same_file(b))
+}
+
+type Walk { way: Way = [], links_followed: Int = 0 }
+
+// Returns the entry that a path names. A link at its end isn't followed, even before a slash.
+fn Walk.find(edit self, edit scanner: Scanner, start: Id, path: Str) -> Id fails DeadEnd {
+  if path.is_empty() { fail DeadEnd.missing }
+  if not probe.fits_path_max(path) { fail DeadEnd.too_long }
+
+  var at = if path.starts_with("/") { root } else { start }
+  for name in path.split('/') {
+    if name.is_empty() { continue }
+    folder = @enter(edit scanner, at)
+    at = @step(edit scanner, folder, name)
+  }
+
+  at
+}
+
+fn Walk.step(edit self, edit scanner: Scanner, folder: Id, name: Str) -> Id {
+  if name == "." or name == ".." {
+    @way.push(Step { folder })
+    return if name == "." { folder } else { scanner.tree.parents[folder] }
+  }
+
+  lookup = scanner.look_up(folder, name)
+  @way.push(Step { folder, entry: if lookup is :found(id) { id } else { none } })
+  match lookup {
+    :found(id) => id
+    :missing => fail DeadEnd.missing
+    :too_long => fail DeadEnd.too_long
+    :unknown => fail DeadEnd.unknown
+  }
+}
+
+// Returns the folder that an entry is, or leads to.
+fn Walk.enter(edit self, edit scanner: Scanner, id: Id) -> Id fails DeadEnd {
+  match scanner.tree.entries[id].kind {
+    :folder => return id
+    :file | :special => fail DeadEnd.not_folder
+    :unknown => fail DeadEnd.unknown
+    :link => {}
+  }
+
+  @links_followed += 1
+  if @links_followed > max_links { fail DeadEnd.link_loop }
+  text = copy scanner.tree.entries[id].link_text else fail DeadEnd.unknown
+  named = @find(edit scanner, scanner.tree.parents[id], text)
+  folder = @enter(edit scanner, named)
+
+  // Some links in /proc don't lead where their text says.
+  if probe.follow(scanner.path_of(id)) is :leads_to(actual)
+      and scanner.tree.entries[folder].stat is some(expected)
+      and not actual.is_same_file(expected) {
+    fail DeadEnd.unknown
+  }
+
+  folder
+}
+
+// With fs.protected_symlinks, the kernel won't follow a stranger's link in a sticky folder if it's
+// the last name of a path.
+fn Walk.follow_last(edit self, edit scanner: Scanner, link: Id) -> End {
+  folder = @enter(edit scanner, link) catch dead_end { return :stuck(dead_end) }
+  match probe.follow(scanner.path_of(link)) {
+    :leads_to(_) => :folder(folder)
+    :forbidden => :stuck(:link_forbidden)
+    :unknown => :stuck(:unknown)
+  }
+}

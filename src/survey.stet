@@ -1,0 +1,26 @@
+// All that a prediction is made from. Each path is resolved once, before anything is removed. A
+// removal can only take names away, so later the path either leads to the same place or has lost
+// one of its steps.
+import ./permission { User }
+import ./tree { Id, Tree }
+
+pub data Survey { tree: Tree, working_folder: Id, user: User, targets: List<Target> }
+
+pub data Target { typed: Text, way: Way, aim: Aim }
+
+pub type Way = List<Step>
+
+// One name of a path, which has to be searched for in `folder`. It has no `entry` if it's `.` or
+// `..`, which work even in a removed folder, or if nothing was found.
+pub data Step { folder: Id, entry: Id? = none }
+
+// What the removal tool sets out to do, if it gets to the end of the way.
+pub type Aim =
+  | remove(Id)
+  | empty_behind(link: Id, onward: Way, end: End)  // for `link/`
+  | refuse(Id, Objection)
+  | stuck(DeadEnd)
+
+pub type End = folder(Id) | stuck(DeadEnd)
+pub type DeadEnd = missing | not_folder | link_loop | too_long | link_forbidden | unknown
+pub type Objection = dots | root | slash_after_file
