@@ -45,6 +45,8 @@ fn hides_nothing(tree: Tree, id: Id) -> Chance {
   entry = tree.entries[id]
   if entry.kind is :file | :link | :special or entry.contents is :listed { return :yes }
 
+  if entry.access.list is not :no { return :maybe }  // The tool may see what the survey didn't.
+
   // Even an unreadable folder gives its subfolders away, since each one's `..` is a link to it.
   known_folders = tree.children[id].count(child => tree.entries[child].kind is :folder | :unknown)
   if entry.stat is some(stat) and stat.links > 2 + known_folders { :no } else { :maybe }

@@ -68,6 +68,12 @@ pub fn Tree.mark_seen(edit self, id: Id) { @entries[id].is_seen = true }
 
 pub fn Tree.set_contents(edit self, id: Id, contents: Contents) { @entries[id].contents = contents }
 
+pub fn Tree.is_below(self, top: Id, id: Id) -> Bool {
+  var at = id
+  while at > top { at = @parents[at] }
+  at == top and id != top
+}
+
 pub fn Tree.absolute_path(self, id: Id) -> Text { "/{@path_below(root, id) else ""}" }
 
 // Returns the names that lead from `top` down to `id`, or none unless `id` is below `top`.

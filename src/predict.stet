@@ -1,0 +1,180 @@
+// Plays the removal through on the survey, one target after another.
+import ./chance { Chance, both, either, opposite }
+import ./ledger { Ledger }
+import ./permission { Denial, chance_of, may_remove }
+import ./survey { DeadEnd, End, Objection, Survey, Target, Way }
+import ./tree { Id }
+
+// There's one outcome for each target.
+pub data Prediction { ledger: Ledger, outcomes: List<Outcome> }
+
+pub data Outcome {
+  removed: List<Id> = [],
+  doubted: List<Id> = [],  // entries that this target made uncertain
+  refusals: List<Refusal> = [],
+  complains: Chance = :no,  // whether the tool reports an error
+}
+
+// A refusal has no entry if the path doesn't lead to one.
+pub data Refusal { entry: Id?, reason: Reason, chance: Chance }
+
+pub type Reason =
+  | denied(Denial)
+  | dead_end(DeadEnd)
+  | objection(Objection)
+  | closed           // a folder on the way can't be entered
+  | already_removed  // an earlier target took a step of the way
+  | cut_own_path     // emptying the target took a step of the way to it
+  | link_with_slash
+  | unreadable
+  | unknown
+
+pub fn predict(survey: Survey) -> Prediction {
+  var run = Run { survey, ledger: Ledger.new(survey.tree) }, outcomes = List<Outcome>()
+  for target in survey.targets {
+    run.attempt(target, :yes)
+    outcomes.push(replace(edit run.outcome, Outcome {}))
+  }
+
+  Prediction { ledger: run.ledger, outcomes }
+}
+
+pub fn Prediction.complains(self) -> Chance {
+  var complains = Chance.no
+  for outcome in @outcomes { complains = either(complains, outcome.complains) }
+  complains
+}
+
+// In its methods, `reach` is the chance that the tool gets as far as that step.
+type Run { survey: read Survey, ledger: Ledger, outcome: Outcome = Outcome {} }
+
+fn Run.attempt(edit self, target: Target, started: Chance) {
+  reach = @travel(target.way, started)
+  if reach is :no { return }
+
+  match target.aim {
+    :remove(id) => {
+      @empty(id, reach)
+      @remove_name(id, @come_back(target.way, id, reach))
+    }
+    :empty_behind(link, onward, end) => @empty_behind(target.way, link, onward, end, reach)
+    :refuse(id, objection) => @refuse(id, :objection(objection), reach)
+    :stuck(dead_end) => @refuse(none, :dead_end(dead_end), both(reach, certainty_of(dead_end)))
+  }
+}
+
+fn certainty_of(dead_end: DeadEnd) -> Chance {
+  if dead_end is :unknown { :maybe } else { :yes }
+}
+
+// Returns the chance of getting to the end of the way, as things stand.
+fn Run.travel(edit self, way: Way, started: Chance) -> Chance {
+  var reach = started
+  for step in way {
+    search = @survey.tree.entries[step.folder].access.search
+    @refuse(step.folder, :closed, both(reach, opposite(search)))
+    reach = both(reach, search)
+
+    id = step.entry else continue
+    @refuse(id, :already_removed, both(reach, @ledger.gone[id]))
+    reach = both(reach, opposite(@ledger.gone[id]))
+  }
+
+  reach
+}
+
+// Once a folder is emptied, the tool removes the target by the path that was typed. That fails for
+// a path such as a/b/../../a, which ran through what was inside.
+fn Run.come_back(edit self, way: Way, emptied: Id, reach: Chance) -> Chance {
+  var is_cut = Chance.no
+  for step in way {
+    if step.entry is some(id) and @survey.tree.is_below(emptied, id) {
+      is_cut = either(is_cut, @ledger.gone[id])
+    }
+  }
+
+  @refuse(emptied, :cut_own_path, both(reach, is_cut))
+  both(reach, opposite(is_cut))
+}
+
+// The slash makes the tool take the link for the folder behind it. It empties that folder, and then
+// asks the kernel to remove the link as a folder, which never works.
+fn Run.empty_behind(edit self, way: Way, link: Id, onward: Way, end: End, reach: Chance) {
+  arrives = both(reach, @is_passable(onward))
+  :folder(folder) = end else {
+    is_unknown = end == :stuck(:unknown) and arrives is not :no
+    return if is_unknown {
+      @refuse(link, :unknown, :maybe)
+    } else {
+      @refuse(link, :link_with_slash, reach)
+    }
+  }
+
+  @refuse(link, :link_with_slash, both(reach, opposite(arrives)))
+  if arrives is :no { return }
+
+  @empty(folder, arrives)
+  returns = @come_back(way, folder, arrives)
+  match @ruling(link) {
+    :allowed => @refuse(link, :link_with_slash, returns)
+    :denied(denial) => @refuse(link, :denied(denial), returns)
+    :unknown => @refuse(link, :unknown, both(returns, :maybe))
+  }
+}
+
+fn Run.is_passable(self, way: Way) -> Chance {
+  var passable = Chance.yes
+  for step in way {
+    passable = both(passable, @survey.tree.entries[step.folder].access.search)
+    if step.entry is some(id) { passable = both(passable, opposite(@ledger.gone[id])) }
+  }
+
+  passable
+}
+
+fn Run.empty(edit self, folder: Id, reach: Chance) {
+  tree = @survey.tree
+  access = tree.entries[folder].access
+  lists = both(reach, access.list)
+  if lists is :no { return }
+
+  for child in tree.children[folder] {
+    if @ledger.gone[child] is :yes { continue }
+    @empty(child, both(lists, access.search))
+    @remove_name(child, lists)
+  }
+}
+
+fn Run.remove_name(edit self, id: Id, reach: Chance) {
+  entry = @survey.tree.entries[id]
+  is_empty = @ledger.is_empty(id)
+
+  // The tool has complained of what stays inside, and doesn't try the folder itself.
+  if entry.contents is :listed and is_empty is :no { return }
+
+  before = @ledger.gone[id]
+  tries = both(reach, opposite(before))
+  ruling = @ruling(id)
+  match ruling {
+    :allowed => if entry.contents is :unreadable {
+      @refuse(id, :unreadable, both(tries, opposite(is_empty)))
+    }
+    :denied(denial) => @refuse(id, :denied(denial), tries)
+    :unknown => @refuse(id, :unknown, both(tries, :maybe))
+  }
+
+  @ledger.remove(id, both(reach, chance_of(ruling)))
+  if @ledger.gone[id] == before { return }
+  if @ledger.gone[id] is :yes { @outcome.removed.push(id) } else { @outcome.doubted.push(id) }
+}
+
+fn Run.ruling(self, id: Id) -> permission.Ruling {
+  tree = @survey.tree
+  may_remove(@survey.user, tree.entries[tree.parents[id]], tree.entries[id])
+}
+
+fn Run.refuse(edit self, entry: Id?, reason: Reason, chance: Chance) {
+  if chance is :no { return }
+  @outcome.refusals.push(Refusal { entry, reason, chance })
+  @outcome.complains = either(@outcome.complains, chance)
+}

@@ -1,0 +1,84 @@
+import system { Disk, FakeDisk, Fs }
+import unix { FileControl, FileInfo }
+import ./fixture { make }
+import ./permission { User }
+import ./resolve { take_survey }
+
+with Fs, Disk, FileInfo, FileControl = FakeDisk.new()
+
+// Lists the seen entries in order, with - before one that's removed and ? before an uncertain one.
+// Then it gives each target's reasons.
+fn play(typed: Str) -> Text {
+  survey = take_survey("/here", User { id: 0 }, typed.words().map(word => Text(word)))
+  prediction = predict(survey)
+  var fates = List<(Text, Text)>()
+  for id, entry in survey.tree.entries {
+    mark = match prediction.ledger.fate(id) {
+      :removed => "-"
+      :uncertain => "?"
+      :remaining => ""
+    }
+
+    path = survey.tree.path_below(survey.working_folder, id) else survey.tree.absolute_path(id)
+    if entry.is_seen { fates.push((path, "{mark}{path}")) }
+  }
+
+  reasons = prediction.outcomes.flat_map(outcome => outcome.refusals.map(each => " {each.reason}"))
+  fates.sorted().map(fate => fate.1).join(" ") + reasons.join("")
+}
+
+test "a tree goes whole, with its read-only files, and links aren't followed" {
+  make(["a/b/f", "a/b/f mode 400", "a/l -> ../keep", "keep/g"])
+  expect play("a") == "-a -a/b -a/b/f -a/l"
+}
+
+test "a read-only folder keeps its files and the folders above, but its subfolders are emptied" {
+  make(["a/f", "a/ro/g", "a/ro/sub/h", "a/ro mode 555"])
+  expect play("a")
+    == "a -a/f a/ro a/ro/g a/ro/sub -a/ro/sub/h denied(parent_read_only) denied(parent_read_only)"
+}
+
+test "an empty read-only folder goes" {
+  make(["a/", "a mode 555"])
+  expect play("a") == "-a"
+}
+
+test "a slash after a link empties the folder behind it, and both stay" {
+  make(["real/f", "l -> real"])
+  expect play("l") == "-l"
+  expect play("l/") == "l real -real/f link_with_slash"
+}
+
+test "the order of the targets matters" {
+  make(["real/f", "l -> real"])
+  expect play("l/f l") == "-l -real/f"
+  expect play("l l/f") == "-l real/f already_removed"
+  expect play("real l/") == "l -real -real/f link_with_slash"
+  expect play("real real/f") == "-real -real/f already_removed"
+}
+
+test "a path that runs through its own contents leaves the folder" {
+  make(["a/b/"])
+  expect play("a/b/../../a") == "a -a/b cut_own_path"
+}
+
+test "two dots still work from a working folder that has been removed" {
+  make(["f", "/next"])
+  expect play("../here f ../next") == "-/here -/next -f already_removed"
+}
+
+test "an unreadable folder is uncertain, and so is what holds it" {
+  make(["a/f", "a/dark/", "a/dark mode 300"])
+  expect play("a") == "?a ?a/dark -a/f unreadable"
+}
+
+test "a name in an unreadable folder can still be removed by its path" {
+  make(["dark/f", "dark mode 300"])
+  expect play("dark/f") == "-dark/f"
+}
+
+test "nothing is reached through a closed folder" {
+  make(["shut/f", "shut mode 600"])
+  expect play("shut/f") == " closed"
+  expect play("shut") == "shut shut/f denied(parent_closed)"
+}
