@@ -1,0 +1,164 @@
+#!/usr/bin/env python3
+"""Surveys random trees, really removes the targets, and compares the two.
+
+Usage: against_real.py [CASES [FIRST_SEED]], in an empty folder, with the built program in $PROGRAM.
+"""
+import collections
+import os
+import random
+import shutil
+import subprocess
+import sys
+
+PROGRAM = os.path.abspath(os.environ["PROGRAM"])
+HOME = os.path.realpath(".")
+TOP = HOME + "/top"
+IS_ROOT = os.geteuid() == 0
+# Modes don't bind root, unless it gives up its capabilities.
+UNPRIVILEGED = ["setpriv", "--bounding-set=-all", "--inh-caps=-all"] if IS_ROOT else []
+NAMES = ["a", "b", "c", "d"]
+FOLDER_MODES = [0o755] * 14 + [0o555] * 3 + [0o1777] * 3 + [0o777, 0o000, 0o300, 0o400, 0o600, 0o100]
+
+
+class Case:
+    """A random tree below TOP, a working folder in it, and some targets."""
+
+    def __init__(self, seed):
+        self.random = random.Random(seed)
+        self.kinds = {TOP: "folder"}  # Parents come before what they hold.
+        os.mkdir(TOP)
+        self.fill(TOP, 3)
+        for path in self.paths("link"):
+            os.symlink(self.spell(os.path.dirname(path)), path)
+
+        self.cwd = self.random.choice([TOP] * 4 + self.paths("folder"))
+        os.chdir(self.cwd)
+        typed = [self.spell(self.cwd) for _ in range(self.random.randint(1, 4))]
+        self.targets = [target for target in typed if is_contained(target)] or ["missing"]
+        self.prefix = [] if self.random.random() < 0.1 else UNPRIVILEGED
+        self.has_unreadable = False
+        self.restrict()
+
+    def paths(self, kind):
+        return [path for path in self.kinds if self.kinds[path] == kind]
+
+    def fill(self, folder, depth):
+        for name in self.random.sample(NAMES, self.random.randint(2 if depth == 3 else 0, 4)):
+            path = f"{folder}/{name}"
+            kind = self.random.choice(["folder"] * depth * 2 + ["file", "file", "link", "link"])
+            files = self.paths("file")
+            self.kinds[path] = kind
+            if kind == "folder":
+                os.mkdir(path)
+                self.fill(path, depth - 1)
+            elif kind == "file" and files and self.random.random() < 0.3:
+                os.link(self.random.choice(files), path)
+            elif kind == "file":
+                with open(path, "w") as file:
+                    file.write("x" * self.random.randint(0, 50))
+
+    def spell(self, start):
+        """Returns a path that mostly leads to an entry, often by a detour."""
+        choose = self.random.choice
+        goal = choose(list(self.kinds))
+        via = choose([start, start, choose(self.paths("folder"))])
+        path = os.path.relpath(goal, via)
+        if via != start:
+            path = f"{os.path.relpath(via, start)}/{path}"
+        if self.random.random() < 0.1:
+            path = goal
+        if self.kinds[goal] == "link":
+            return path + choose(["", "/", "/", "//", "/.", f"/{choose(NAMES)}", f"/../{choose(NAMES)}"])
+        return path + choose([""] * 12 + ["/", "/", "/.", "/..", f"/{choose(NAMES)}"])
+
+    def restrict(self):
+        for path, kind in reversed(self.kinds.items()):
+            if IS_ROOT and self.random.random() < 0.15:
+                os.lchown(path, 4242, self.random.choice([0, 4242]))
+            if kind == "folder":
+                mode = self.random.choice(FOLDER_MODES)
+                self.has_unreadable |= mode & 0o444 != 0o444
+                os.chmod(path, mode)
+            elif kind == "file":
+                os.chmod(path, self.random.choice([0o644, 0o444, 0o000]))
+
+    def run(self, *command):
+        return subprocess.run(
+            self.prefix + list(command), stdin=subprocess.DEVNULL, capture_output=True, text=True
+        )
+
+    def survey(self, *options):
+        return self.run(PROGRAM, *options, "--", *self.targets)
+
+    def snapshot(self):
+        facts = {}
+        for path in self.kinds:
+            if os.path.lexists(path):
+                stat = os.lstat(path)
+                facts[path] = (stat.st_mode, stat.st_ino, stat.st_ctime_ns, stat.st_mtime_ns)
+        return facts
+
+    def survivors(self):
+        for path in self.paths("folder"):
+            if os.path.lexists(path):
+                os.chmod(path, 0o755)
+        return {path for path in self.kinds if os.path.lexists(path)}
+
+    def clear(self):
+        os.chdir(HOME)
+        if TOP in self.survivors():
+            shutil.rmtree(TOP)
+
+
+def is_contained(target):
+    """The removal is real, so no target may lead out of the tree, with or without its last link."""
+    folder, name = os.path.split(target.rstrip("/"))
+    places = [os.path.realpath(target), os.path.normpath(f"{os.path.realpath(folder)}/{name}")]
+    return all(place == TOP or place.startswith(TOP + "/") for place in places)
+
+
+def read_fates(case, listing):
+    lines = [line.split("\t") for line in listing.splitlines()]
+    fates = {os.path.normpath(os.path.join(case.cwd, path)): fate for fate, path in lines}
+    assert len(fates) == len(lines), "an entry was counted twice"
+    assert fates.keys() <= case.kinds.keys(), "an entry was made up"
+    return fates
+
+
+def check_prediction(case, totals):
+    before = case.snapshot()
+    survey = case.survey()
+    assert case.snapshot() == before, "the survey changed something"
+    fates = read_fates(case, survey.stdout)
+
+    removal = case.run("rm", "-r", "--", *case.targets)
+    assert survey.returncode in (removal.returncode, 3), (survey, removal)
+    survivors = case.survivors()
+    for path in case.kinds:
+        actual = "remaining" if path in survivors else "removed"
+        assert fates.get(path, "remaining") in (actual, "uncertain"), (path, survey, removal)
+
+    if survey.returncode == 3 or "uncertain" in fates.values():
+        assert case.has_unreadable, ("nothing was hidden, so nothing is uncertain", survey)
+    totals.update(fates.values())
+
+
+def main():
+    count = int(sys.argv[1]) if len(sys.argv) > 1 else 600
+    first = int(sys.argv[2]) if len(sys.argv) > 2 else 0
+    totals = collections.Counter()
+    for seed in range(first, first + count):
+        case = Case(seed)
+        try:
+            check_prediction(case, totals)
+        except AssertionError:
+            print(f"seed {seed}, in {case.cwd}: {case.targets}")
+            raise
+        finally:
+            case.clear()
+
+    print(dict(totals))
+    assert min(totals["removed"], totals["remaining"]) > 5 * totals["uncertain"] > 0
+
+
+main()
