@@ -1,6 +1,7 @@
 import cli
 import io
 import ./chance { Chance }
+import ./habits { Dots, Habits, OnError, TrailingSlash }
 import ./listing
 import ./machine
 import ./predict { predict }
@@ -16,9 +17,32 @@ type Paths = List<Text> where it.size > 0
 // Predicts what a recursive removal would delete, refuse and leave behind. It changes nothing.
 data Options {
   paths: Paths,  // the targets, exactly as you would type them
+  recursive: Bool,  // always assumed, and accepted so that you can paste rm's options
+  force: Bool,  // the tool says nothing of a target that seems to be missing
+  no_preserve_root: Bool,  // the tool doesn't refuse /
+  trailing_slash: TrailingSlash = :follow,  // what the tool does with link/
+  dots: Dots = :refuse,  // what the tool does with a target that ends in . or ..
+  on_error: OnError = :skip,  // whether the tool skips an entry that it can't remove, or stops
 }
 
-Options is cli.Cli { paths as "PATH" }
+Options is cli.Cli {
+  paths as "PATH",
+  recursive as "-r -R --recursive",
+  force as "-f --force",
+  trailing_slash as "--trailing-slash",
+  dots as "--dots",
+  on_error as "--on-error"
+}
+
+fn Options.habits(self) -> Habits {
+  Habits {
+    ignores_missing: @force,
+    protects_root: not @no_preserve_root,
+    trailing_slash: @trailing_slash,
+    dots: @dots,
+    on_error: @on_error,
+  }
+}
 
 const trouble: u8 = 2
 
@@ -33,7 +57,7 @@ fn main() -> u8 {
   working_path = probe.working_folder()
     else return io.report(trouble, "before-rm: can't find the working folder")
 
-  survey = take_survey(working_path, machine.current_user(), options.paths)
+  survey = take_survey(working_path, machine.current_user(), options.habits(), options.paths)
   prediction = predict(survey)
   io.with_stdout(add => listing.write(survey, prediction.ledger, add)) catch e {
     return io.report(trouble, "before-rm: the output is incomplete: {e}")

@@ -17,6 +17,8 @@ test "the exit code is 1 if the tool would complain, and 2 for a wrong command l
   with_tool(() => {
     expect run_command("a/.") == CommandResult { exit_code: 1, stdout: "remaining\ta\n" }
     expect run_command("''") == CommandResult { exit_code: 1 }
+    expect run_command("-rf ''") == CommandResult { exit_code: 0 }
+    expect run_command("--dots=maybe a").exit_code == 2
     expect run_command("").exit_code == 2
   })
 }

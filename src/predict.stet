@@ -9,6 +9,7 @@ import ./tree { Id }
 pub data Prediction { ledger: Ledger, outcomes: List<Outcome> }
 
 pub data Outcome {
+  starts: Chance = :yes,  // whether the tool gets to this target
   removed: List<Id> = [],
   doubted: List<Id> = [],  // entries that this target made uncertain
   refusals: List<Refusal> = [],
@@ -29,10 +30,23 @@ pub type Reason =
   | unreadable
   | unknown
 
+// Whether the error is "no such file" or "not a directory", which `rm -f` keeps to itself.
+pub fn looks_missing(reason: Reason) -> Bool {
+  match reason {
+    :dead_end(dead_end) => dead_end is :missing | :not_folder
+    :objection(objection) => objection is :slash_after_file
+    :already_removed | :cut_own_path | :link_with_slash => true
+    :denied(_) | :closed | :unreadable | :unknown => false
+  }
+}
+
 pub fn predict(survey: Survey) -> Prediction {
   var run = Run { survey, ledger: Ledger.new(survey.tree) }, outcomes = List<Outcome>()
+  var starts = Chance.yes
   for target in survey.targets {
-    run.attempt(target, :yes)
+    run.outcome.starts = starts
+    run.attempt(target, starts)
+    if survey.habits.on_error is :stop { starts = both(starts, opposite(run.outcome.complains)) }
     outcomes.push(replace(edit run.outcome, Outcome {}))
   }
 
@@ -46,7 +60,12 @@ pub fn Prediction.complains(self) -> Chance {
 }
 
 // In its methods, `reach` is the chance that the tool gets as far as that step.
-type Run { survey: read Survey, ledger: Ledger, outcome: Outcome = Outcome {} }
+type Run {
+  survey: read Survey,
+  ledger: Ledger,
+  outcome: Outcome = Outcome {},
+  ceiling: Chance = :yes,  // No removal is recorded as surer than this.
+}
 
 fn Run.attempt(edit self, target: Target, started: Chance) {
   reach = @travel(target.way, started)
@@ -54,8 +73,12 @@ fn Run.attempt(edit self, target: Target, started: Chance) {
 
   match target.aim {
     :remove(id) => {
-      @empty(id, reach)
+      @empty_target(id, reach)
       @remove_name(id, @come_back(target.way, id, reach))
+    }
+    :empty(id) => {
+      @empty_target(id, reach)
+      @refuse(id, :objection(:dots), reach)
     }
     :empty_behind(link, onward, end) => @empty_behind(target.way, link, onward, end, reach)
     :refuse(id, objection) => @refuse(id, :objection(objection), reach)
@@ -113,7 +136,7 @@ fn Run.empty_behind(edit self, way: Way, link: Id, onward: Way, end: End, reach:
   @refuse(link, :link_with_slash, both(reach, opposite(arrives)))
   if arrives is :no { return }
 
-  @empty(folder, arrives)
+  @empty_target(folder, arrives)
   returns = @come_back(way, folder, arrives)
   match @ruling(link) {
     :allowed => @refuse(link, :link_with_slash, returns)
@@ -130,6 +153,20 @@ fn Run.is_passable(self, way: Way) -> Chance {
   }
 
   passable
+}
+
+fn Run.empty_target(edit self, folder: Id, reach: Chance) {
+  // What a tool removes before its first error depends on the order that it works in, which nobody
+  // promises. So nothing is sure until a first pass has met no error.
+  if @survey.habits.on_error is :stop {
+    @ceiling = :maybe
+    @empty(folder, reach)
+    @ceiling = :yes
+    if @outcome.complains is not :no or reach is not :yes { return }
+    @outcome.doubted.clear()
+  }
+
+  @empty(folder, reach)
 }
 
 fn Run.empty(edit self, folder: Id, reach: Chance) {
@@ -163,7 +200,7 @@ fn Run.remove_name(edit self, id: Id, reach: Chance) {
     :unknown => @refuse(id, :unknown, both(tries, :maybe))
   }
 
-  @ledger.remove(id, both(reach, chance_of(ruling)))
+  @ledger.remove(id, both(@ceiling, both(reach, chance_of(ruling))))
   if @ledger.gone[id] == before { return }
   if @ledger.gone[id] is :yes { @outcome.removed.push(id) } else { @outcome.doubted.push(id) }
 }
@@ -176,5 +213,6 @@ fn Run.ruling(self, id: Id) -> permission.Ruling {
 fn Run.refuse(edit self, entry: Id?, reason: Reason, chance: Chance) {
   if chance is :no { return }
   @outcome.refusals.push(Refusal { entry, reason, chance })
+  if @survey.habits.ignores_missing and looks_missing(reason) { return }
   @outcome.complains = either(@outcome.complains, chance)
 }

@@ -1,6 +1,7 @@
 import system { Disk, FakeDisk, Fs }
 import unix { FileControl, FileInfo }
 import ./fixture { make }
+import ./habits { Habits }
 import ./permission { User }
 import ./resolve { take_survey }
 
@@ -8,8 +9,8 @@ with Fs, Disk, FileInfo, FileControl = FakeDisk.new()
 
 // Lists the seen entries in order, with - before one that's removed and ? before an uncertain one.
 // Then it gives each target's reasons.
-fn play(typed: Str) -> Text {
-  survey = take_survey("/here", User { id: 0 }, typed.words().map(word => Text(word)))
+fn play(typed: Str, habits: Habits = Habits {}) -> Text {
+  survey = take_survey("/here", User { id: 0 }, habits, typed.words().map(word => Text(word)))
   prediction = predict(survey)
   var fates = List<(Text, Text)>()
   for id, entry in survey.tree.entries {
@@ -81,4 +82,21 @@ test "nothing is reached through a closed folder" {
   make(["shut/f", "shut mode 600"])
   expect play("shut/f") == " closed"
   expect play("shut") == "shut shut/f denied(parent_closed)"
+}
+
+test "a tool that stops leaves later targets, and may or may not have got to an error's neighbors" {
+  make(["first/f", "a/f", "a/ro/g", "a/ro mode 555", "last"])
+  expect play("first a last", Habits { on_error: :stop })
+    == "a ?a/f a/ro a/ro/g -first -first/f last denied(parent_read_only)"
+}
+
+test "a missing target doesn't stop a tool that ignores it" {
+  make(["f"])
+  expect play("x f", Habits { on_error: :stop }) == "f dead_end(missing)"
+  expect play("x f", Habits { on_error: :stop, ignores_missing: true }) == "-f dead_end(missing)"
+}
+
+test "a tool that accepts dots empties the folder, and can't remove it" {
+  make(["a/f"])
+  expect play("a/.", Habits { dots: :empty }) == "a -a/f objection(dots)"
 }

@@ -1,4 +1,5 @@
 // Follows typed paths a name at a time, as the kernel does, and keeps each step.
+import ./habits { Habits }
 import ./permission { User }
 import ./probe
 import ./scanner { Scanner }
@@ -7,16 +8,16 @@ import ./tree { Id, root }
 
 const max_links = 40  // Linux follows no more than this for one path.
 
-pub fn take_survey(working_path: Str, user: User, paths: [Text]) -> Survey {
+pub fn take_survey(working_path: Str, user: User, habits: Habits, paths: [Text]) -> Survey {
   var scanner = Scanner.new(working_path), targets = List<Target>()
-  for typed in paths { targets.push(resolve(edit scanner, typed)) }
+  for typed in paths { targets.push(resolve(edit scanner, habits, typed)) }
   for target in targets { look_at(edit scanner, target.aim) }
-  Survey { tree: scanner.tree, working_folder: scanner.working_folder, user, targets }
+  Survey { tree: scanner.tree, working_folder: scanner.working_folder, user, habits, targets }
 }
 
 fn look_at(edit scanner: Scanner, aim: Aim) {
   match aim {
-    :remove(id) => scanner.explore(id)
+    :remove(id) | :empty(id) => scanner.explore(id)
     :empty_behind(link, _, end) => {
       scanner.note(link)
       if end is :folder(folder) { scanner.explore(folder) }
@@ -26,28 +27,34 @@ fn look_at(edit scanner: Scanner, aim: Aim) {
   }
 }
 
-fn resolve(edit scanner: Scanner, typed: Str) -> Target {
+fn resolve(edit scanner: Scanner, habits: Habits, typed: Str) -> Target {
   var walk = Walk {}
   id = walk.find(edit scanner, scanner.working_folder, typed) catch dead_end {
     return Target { typed, way: walk.way, aim: :stuck(dead_end) }
   }
 
   way = replace(edit walk.way, [])
-  Target { typed, way, aim: aim_at(edit scanner, edit walk, id, typed) }
+  Target { typed, way, aim: aim_at(edit scanner, edit walk, habits, id, typed) }
 }
 
-fn aim_at(edit scanner: Scanner, edit walk: Walk, id: Id, typed: Str) -> Aim {
+fn aim_at(edit scanner: Scanner, edit walk: Walk, habits: Habits, id: Id, typed: Str) -> Aim {
   last_name = typed.split('/').filter(name => not name.is_empty()).last()
-  if last_name == "." or last_name == ".." { return :refuse(id, :dots) }
-  if is_root(scanner, id) { return :refuse(id, :root) }
-  if not typed.ends_with("/") { return :remove(id) }
+  ends_in_dots = last_name == "." or last_name == ".."
+  if ends_in_dots and habits.dots is :refuse { return :refuse(id, :dots) }
+  if habits.protects_root and is_root(scanner, id) { return :refuse(id, :root) }
+  if ends_in_dots { return :empty(id) }
+  if not typed.ends_with("/") or habits.trailing_slash is :strip { return :remove(id) }
 
   match scanner.tree.entries[id].kind {
     :folder | :unknown => :remove(id)
     :file | :special => :refuse(id, :slash_after_file)
+    :link if habits.trailing_slash is :refuse => :refuse(id, :slash_after_link)
     :link => {
       end = walk.follow_last(edit scanner, id)
-      if end is :folder(folder) and is_root(scanner, folder) { return :refuse(id, :root) }
+      if habits.protects_root and end is :folder(folder) and is_root(scanner, folder) {
+        return :refuse(id, :root)
+      }
+
       :empty_behind(id, walk.way, end)
     }
   }

@@ -4,11 +4,11 @@ import ./fixture { make }
 
 with Fs, Disk, FileInfo, FileControl = FakeDisk.new()
 
-fn aim_of(typed: Str) -> Text {
-  survey = take_survey("/here", User { id: 0 }, [Text(typed)])
+fn aim_of(typed: Str, habits: Habits = Habits {}) -> Text {
+  survey = take_survey("/here", User { id: 0 }, habits, [Text(typed)])
   match survey.targets[0].aim {
     :remove(id) => "remove {survey.tree.absolute_path(id)}"
-    :empty_behind(_, _, :folder(id)) => "empty {survey.tree.absolute_path(id)}"
+    :empty(id) | :empty_behind(_, _, :folder(id)) => "empty {survey.tree.absolute_path(id)}"
     :empty_behind(_, _, :stuck(dead_end)) => "behind the link: {dead_end.name}"
     :refuse(_, objection) => "refuse: {objection.name}"
     :stuck(dead_end) => dead_end.name
@@ -56,12 +56,24 @@ test "forty links are followed, and no more" {
 test "the kernel has the last word on a link" {
   make(["a/f", "b/", "l -> a"])
   var scanner = Scanner.new("/here")
-  _ = resolve(edit scanner, "l/")  // This leaves only the links' destinations to be asked for.
+
+  // This leaves only the links' destinations to be asked for.
+  _ = resolve(edit scanner, Habits {}, "l/")
 
   FileInfo.stat.answer_next(:failed(:denied))
   FileInfo.stat.answer_next(:failed(:denied))
-  expect resolve(edit scanner, "l/").aim is :empty_behind(_, _, :stuck(:link_forbidden))
+  expect resolve(edit scanner, Habits {}, "l/").aim is :empty_behind(_, _, :stuck(:link_forbidden))
 
   FileInfo.stat.answer_next(FileInfo.stat(:path("b"), true))
-  expect resolve(edit scanner, "l/f").aim == :stuck(:unknown)
+  expect resolve(edit scanner, Habits {}, "l/f").aim == :stuck(:unknown)
+}
+
+test "other habits change the aim" {
+  make(["a/f", "l -> a", "top -> /"])
+  expect aim_of("l/", Habits { trailing_slash: :refuse }) == "refuse: slash_after_link"
+  expect aim_of("l/", Habits { trailing_slash: :strip }) == "remove /here/l"
+  expect aim_of("a/f/", Habits { trailing_slash: :strip }) == "remove /here/a/f"
+  expect aim_of("l/.", Habits { dots: :empty }) == "empty /here/a"
+  expect aim_of("..", Habits { dots: :empty }) == "refuse: root"
+  expect aim_of("top/", Habits { protects_root: false }) == "empty /"
 }

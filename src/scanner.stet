@@ -102,7 +102,13 @@ fn Scanner.explore_at(edit self, id: Id, place: Place) {
 
   for child in copy @tree.children[id] {
     name = copy @tree.entries[child].name
-    @explore_at(child, Place { name, path: join(place.path, name), parent: folder })
+
+    // The working folder can be open to its user although a folder above it is closed.
+    if entry.access.search is :no and @paths.has(child) {
+      @explore(child)
+    } else {
+      @explore_at(child, Place { name, path: join(place.path, name), parent: folder })
+    }
   }
 }
 

@@ -1,10 +1,17 @@
 // All that a prediction is made from. Each path is resolved once, before anything is removed. A
 // removal can only take names away, so later the path either leads to the same place or has lost
 // one of its steps.
+import ./habits { Habits }
 import ./permission { User }
 import ./tree { Id, Tree }
 
-pub data Survey { tree: Tree, working_folder: Id, user: User, targets: List<Target> }
+pub data Survey {
+  tree: Tree,
+  working_folder: Id,
+  user: User,
+  habits: Habits,
+  targets: List<Target>,
+}
 
 pub data Target { typed: Text, way: Way, aim: Aim }
 
@@ -17,10 +24,11 @@ pub data Step { folder: Id, entry: Id? = none }
 // What the removal tool sets out to do, if it gets to the end of the way.
 pub type Aim =
   | remove(Id)
+  | empty(Id)                                      // for `.` or `..`
   | empty_behind(link: Id, onward: Way, end: End)  // for `link/`
   | refuse(Id, Objection)
   | stuck(DeadEnd)
 
 pub type End = folder(Id) | stuck(DeadEnd)
 pub type DeadEnd = missing | not_folder | link_loop | too_long | link_forbidden | unknown
-pub type Objection = dots | root | slash_after_file
+pub type Objection = dots | root | slash_after_file | slash_after_link

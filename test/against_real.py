@@ -16,6 +16,9 @@ TOP = HOME + "/top"
 IS_ROOT = os.geteuid() == 0
 # Modes don't bind root, unless it gives up its capabilities.
 UNPRIVILEGED = ["setpriv", "--bounding-set=-all", "--inh-caps=-all"] if IS_ROOT else []
+REMOVER = os.path.join(os.path.dirname(os.path.abspath(__file__)), "remover.py")
+SLASH_HABITS = [[f"--trailing-slash={habit}"] for habit in ("follow", "refuse", "strip")]
+OTHER_HABITS = ["--dots=empty", "--on-error=stop"]
 NAMES = ["a", "b", "c", "d"]
 FOLDER_MODES = [0o755] * 14 + [0o555] * 3 + [0o1777] * 3 + [0o777, 0o000, 0o300, 0o400, 0o600, 0o100]
 
@@ -36,6 +39,10 @@ class Case:
         typed = [self.spell(self.cwd) for _ in range(self.random.randint(1, 4))]
         self.targets = [target for target in typed if is_contained(target)] or ["missing"]
         self.prefix = [] if self.random.random() < 0.1 else UNPRIVILEGED
+        self.habits = self.random.choice([["-r"], ["-rf"]])
+        if self.random.random() < 0.4:
+            self.habits += self.random.choice(SLASH_HABITS)
+            self.habits += self.random.sample(OTHER_HABITS, self.random.randint(0, 2))
         self.has_unreadable = False
         self.restrict()
 
@@ -88,7 +95,11 @@ class Case:
         )
 
     def survey(self, *options):
-        return self.run(PROGRAM, *options, "--", *self.targets)
+        return self.run(PROGRAM, *self.habits, *options, "--", *self.targets)
+
+    def remove(self):
+        tool = ["rm"] if len(self.habits) == 1 else [sys.executable, "-IS", REMOVER]
+        return self.run(*tool, *self.habits, "--", *self.targets)
 
     def snapshot(self):
         facts = {}
@@ -131,7 +142,7 @@ def check_prediction(case, totals):
     assert case.snapshot() == before, "the survey changed something"
     fates = read_fates(case, survey.stdout)
 
-    removal = case.run("rm", "-r", "--", *case.targets)
+    removal = case.remove()
     assert survey.returncode in (removal.returncode, 3), (survey, removal)
     survivors = case.survivors()
     for path in case.kinds:
@@ -139,7 +150,8 @@ def check_prediction(case, totals):
         assert fates.get(path, "remaining") in (actual, "uncertain"), (path, survey, removal)
 
     if survey.returncode == 3 or "uncertain" in fates.values():
-        assert case.has_unreadable, ("nothing was hidden, so nothing is uncertain", survey)
+        has_stopped = "--on-error=stop" in case.habits and survey.returncode == 1
+        assert case.has_unreadable or has_stopped, ("nothing was hidden, so nothing is uncertain", survey)
     totals.update(fates.values())
 
 
@@ -152,7 +164,7 @@ def main():
         try:
             check_prediction(case, totals)
         except AssertionError:
-            print(f"seed {seed}, in {case.cwd}: {case.targets}")
+            print(f"seed {seed}, in {case.cwd}: {case.habits} {case.targets}")
             raise
         finally:
             case.clear()

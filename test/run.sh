@@ -18,3 +18,13 @@ done < list
 code=0
 "$PROGRAM" odd > /dev/full 2> error || code=$?
 [ "$code" = 2 ] || fail "expected 2 for a full disk, but got $code"
+
+# The working folder is read even if the same survey has met it below a closed folder.
+unprivileged() {
+  if [ "$(id -u)" = 0 ]; then setpriv --bounding-set=-all --inh-caps=-all "$@"; else "$@"; fi
+}
+mkdir -p shut/here/sub
+touch shut/here/sub/f
+(top=$PWD; cd shut/here; chmod 600 ..; unprivileged "$PROGRAM" "$top/shut" sub || true) > list
+chmod 700 shut
+grep -qx $'removed\tsub/f' list || fail "below a closed folder: $(cat list)"
