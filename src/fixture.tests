@@ -2,6 +2,16 @@
 import file_details
 import io
 import system
+import ./machine { Machine }
+import ./mounts
+import ./permission { User }
+
+// The fake disk's user, who is bound by modes. The mounts are those in /mountinfo, if a test has
+// written it.
+pub fn fake_machine() -> Machine {
+  known = if io.exists("/mountinfo") { mounts.parse(io.read("/mountinfo")) } else { none }
+  Machine { working_path: "/here", user: User { id: 0 }, mounts: known }
+}
 
 // Each line makes or changes one entry:
 //

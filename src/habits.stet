@@ -2,6 +2,7 @@
 
 pub data Habits {
   ignores_missing: Bool = false,
+  stays_on_disk: Bool = false,
   protects_root: Bool = true,
   trailing_slash: TrailingSlash = :follow,
   dots: Dots = :refuse,

@@ -1,11 +1,28 @@
-// What Linux says in /proc about this process.
+// Who is asking and from where, as Linux tells it.
 import io
 import unix { Process }
+import ./mounts { Mounts }
 import ./permission { User }
+import ./probe
 
 const cap_fowner = 3
 
-pub fn current_user() -> User {
+pub data Machine {
+  working_path: Text,
+  user: User,
+  mounts: Mounts? = none,  // none without /proc
+}
+
+// Returns none if the working folder has no path, as when it has been removed.
+pub fn current() -> Machine? {
+  Machine {
+    working_path: try probe.working_folder(),
+    user: current_user(),
+    mounts: if read_proc("/proc/self/mountinfo") is some(text) { mounts.parse(text) } else { none },
+  }
+}
+
+fn current_user() -> User {
   id = Process.user()
 
   // Without /proc, root is taken to have its usual powers.

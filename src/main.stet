@@ -5,7 +5,6 @@ import ./habits { Dots, Habits, OnError, TrailingSlash }
 import ./listing
 import ./machine
 import ./predict { predict }
-import ./probe
 import ./resolve { take_survey }
 
 // Nothing is removed or changed, and no other program is asked to do it.
@@ -19,6 +18,7 @@ data Options {
   paths: Paths,  // the targets, exactly as you would type them
   recursive: Bool,  // always assumed, and accepted so that you can paste rm's options
   force: Bool,  // the tool says nothing of a target that seems to be missing
+  one_file_system: Bool,  // the tool keeps out of other disks that are mounted inside a target
   no_preserve_root: Bool,  // the tool doesn't refuse /
   trailing_slash: TrailingSlash = :follow,  // what the tool does with link/
   dots: Dots = :refuse,  // what the tool does with a target that ends in . or ..
@@ -37,6 +37,7 @@ Options is cli.Cli {
 fn Options.habits(self) -> Habits {
   Habits {
     ignores_missing: @force,
+    stays_on_disk: @one_file_system,
     protects_root: not @no_preserve_root,
     trailing_slash: @trailing_slash,
     dots: @dots,
@@ -54,10 +55,10 @@ table exit_code(tool_complains: Chance) -> u8 {
 
 fn main() -> u8 {
   options = cli.read<Options>("before-rm") catch e { return cli.report(e) }
-  working_path = probe.working_folder()
-    else return io.report(trouble, "before-rm: can't find the working folder")
+  here =
+    machine.current() else return io.report(trouble, "before-rm: can't find the working folder")
 
-  survey = take_survey(working_path, machine.current_user(), options.habits(), options.paths)
+  survey = take_survey(here, options.habits(), options.paths)
   prediction = predict(survey)
   io.with_stdout(add => listing.write(survey, prediction.ledger, add)) catch e {
     return io.report(trouble, "before-rm: the output is incomplete: {e}")

@@ -7,7 +7,14 @@ pub data User {
   ignores_sticky: Bool = false,  // CAP_FOWNER, which root normally has
 }
 
-pub type Denial = parent_closed | parent_immutable | parent_read_only | sticky | immutable
+pub type Denial =
+  | parent_closed
+  | read_only_disk
+  | parent_immutable
+  | parent_read_only
+  | sticky
+  | immutable
+  | mount_point
 
 pub type Ruling = allowed | denied(Denial) | unknown
 
@@ -31,6 +38,8 @@ pub fn may_remove(user: User, parent: Entry, entry: Entry) -> Ruling {
   }
 
   if parent.access.search is :no { return :denied(:parent_closed) }
+  if parent.disk is :read_only { return :denied(:read_only_disk) }
+  if entry.is_mount_point { return :denied(:mount_point) }
   if parent.is_immutable { return :denied(:parent_immutable) }
   if parent.access.write is :no { return :denied(:parent_read_only) }
   if entry.is_immutable { return :denied(:immutable) }
@@ -38,6 +47,7 @@ pub fn may_remove(user: User, parent: Entry, entry: Entry) -> Ruling {
   folder = parent.stat else return :unknown
   file = entry.stat else return :unknown
   if is_kept_by_sticky_bit(user, folder, file) { return :denied(:sticky) }
+  if parent.disk is :virtual { return :unknown }
   if parent.access.search is :yes and parent.access.write is :yes { :allowed } else { :unknown }
 }
 
@@ -65,5 +75,6 @@ pub proof fn writable_parent_is_enough(user: User, parent: Entry, entry: Entry) 
   require parent.access.search == :yes, parent.access.write == :yes
   require parent.stat is some(folder) and (folder.mode & 0o1000) == 0
   require entry.stat is not none, not parent.is_immutable, not entry.is_immutable
+  require parent.disk == :writable, not entry.is_mount_point
   claim may_remove(user, parent, entry) == :allowed
 }

@@ -38,3 +38,10 @@ test "a missing fact leaves the ruling open, unless another settles it" {
   expect may_remove(me, entry_of(1000, 0o755, :maybe), entry_of(1000, 0o644)) == :unknown
   expect may_remove(me, entry_of(1000, 0o555, :no), unexamined) == :denied(:parent_read_only)
 }
+
+test "mounts matter whatever the modes say" {
+  plain = entry_of(1000, 0o755)
+  expect may_remove(me, plain, Entry { ..plain, is_mount_point: true }) == :denied(:mount_point)
+  expect may_remove(me, Entry { ..plain, disk: :read_only }, plain) == :denied(:read_only_disk)
+  expect may_remove(me, Entry { ..plain, disk: :virtual }, plain) == :unknown
+}

@@ -27,6 +27,7 @@ pub type Reason =
   | already_removed  // an earlier target took a step of the way
   | cut_own_path     // emptying the target took a step of the way to it
   | link_with_slash
+  | other_disk
   | unreadable
   | unknown
 
@@ -36,7 +37,7 @@ pub fn looks_missing(reason: Reason) -> Bool {
     :dead_end(dead_end) => dead_end is :missing | :not_folder
     :objection(objection) => objection is :slash_after_file
     :already_removed | :cut_own_path | :link_with_slash => true
-    :denied(_) | :closed | :unreadable | :unknown => false
+    :denied(_) | :closed | :other_disk | :unreadable | :unknown => false
   }
 }
 
@@ -177,6 +178,11 @@ fn Run.empty(edit self, folder: Id, reach: Chance) {
 
   for child in tree.children[folder] {
     if @ledger.gone[child] is :yes { continue }
+    if @survey.habits.stays_on_disk and tree.is_folder_on_other_disk(child) {
+      @refuse(child, :other_disk, lists)
+      continue
+    }
+
     @empty(child, both(lists, access.search))
     @remove_name(child, lists)
   }

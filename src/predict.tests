@@ -1,8 +1,8 @@
+import io
 import system { Disk, FakeDisk, Fs }
 import unix { FileControl, FileInfo }
-import ./fixture { make }
+import ./fixture { fake_machine, make }
 import ./habits { Habits }
-import ./permission { User }
 import ./resolve { take_survey }
 
 with Fs, Disk, FileInfo, FileControl = FakeDisk.new()
@@ -10,7 +10,7 @@ with Fs, Disk, FileInfo, FileControl = FakeDisk.new()
 // Lists the seen entries in order, with - before one that's removed and ? before an uncertain one.
 // Then it gives each target's reasons.
 fn play(typed: Str, habits: Habits = Habits {}) -> Text {
-  survey = take_survey("/here", User { id: 0 }, habits, typed.words().map(word => Text(word)))
+  survey = take_survey(fake_machine(), habits, typed.words().map(word => Text(word)))
   prediction = predict(survey)
   var fates = List<(Text, Text)>()
   for id, entry in survey.tree.entries {
@@ -99,4 +99,26 @@ test "a missing target doesn't stop a tool that ignores it" {
 test "a tool that accepts dots empties the folder, and can't remove it" {
   make(["a/f"])
   expect play("a/.", Habits { dots: :empty }) == "a -a/f objection(dots)"
+}
+
+test "a mounted disk is emptied and stays, unless the tool keeps to one disk" {
+  make(["a/f", "a/usb/photo"])
+  Fs.mount("a/usb")
+  expect play("a") == "a -a/f a/usb -a/usb/photo denied(mount_point)"
+  expect play("a", Habits { stays_on_disk: true }) == "a -a/f a/usb other_disk"
+  expect play("a a/usb", Habits { stays_on_disk: true })
+    == "a -a/f a/usb -a/usb/photo other_disk denied(mount_point)"
+}
+
+test "the mount table shows mounted files, read-only disks and the kernel's own" {
+  make(["a/hosts", "b/sub/f", "c/f"])
+  io.save("/mountinfo", concat([
+    "1 0 8:1 /x /here/a/hosts rw - ext4 /dev/sda1 rw\n",
+    "2 0 8:1 /y /here/b ro - ext4 /dev/sda1 rw\n",
+    "3 0 0:1 / /here/c rw - sysfs sysfs rw\n",
+  ]))
+
+  expect play("a") == "a a/hosts denied(mount_point)"
+  expect play("b/sub") == "b/sub b/sub/f denied(read_only_disk)"
+  expect play("c/f") == "?c/f unknown"
 }

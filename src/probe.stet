@@ -52,6 +52,7 @@ fn describe(place: Place, metadata: Metadata) -> Entry {
   write = ask(path, :write)
   entry.access.write = write.chance
   entry.is_immutable = write is :immutable
+  if write is :read_only_disk { entry.disk = :read_only }
   if entry.kind is :folder {
     entry.access.list = ask(path, :read).chance
     entry.access.search = ask(path, :execute).chance
@@ -80,11 +81,12 @@ fn stat_of(metadata: Metadata) -> Stat {
   }
 }
 
-table Answer | chance: Chance {
-  granted    | :yes
-  denied     | :no
-  immutable  | :no
-  unanswered | :maybe
+table Answer     | chance: Chance {
+  granted        | :yes
+  denied         | :no
+  immutable      | :no
+  read_only_disk | :no
+  unanswered     | :maybe
 }
 
 fn ask(path: Path, access: unix.Access) -> Answer {
@@ -96,7 +98,7 @@ fn ask(path: Path, access: unix.Access) -> Answer {
     } else {
       :denied
     }
-    :failed(:read_only) => :denied
+    :failed(:read_only) => :read_only_disk
     :failed(_) | :unsupported => :unanswered
   }
 }

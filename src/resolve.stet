@@ -1,6 +1,6 @@
 // Follows typed paths a name at a time, as the kernel does, and keeps each step.
 import ./habits { Habits }
-import ./permission { User }
+import ./machine { Machine }
 import ./probe
 import ./scanner { Scanner }
 import ./survey { Aim, DeadEnd, End, Step, Survey, Target, Way }
@@ -8,11 +8,17 @@ import ./tree { Id, root }
 
 const max_links = 40  // Linux follows no more than this for one path.
 
-pub fn take_survey(working_path: Str, user: User, habits: Habits, paths: [Text]) -> Survey {
-  var scanner = Scanner.new(working_path), targets = List<Target>()
+pub fn take_survey(machine: Machine, habits: Habits, paths: [Text]) -> Survey {
+  var scanner = Scanner.new(machine, habits.stays_on_disk), targets = List<Target>()
   for typed in paths { targets.push(resolve(edit scanner, habits, typed)) }
   for target in targets { look_at(edit scanner, target.aim) }
-  Survey { tree: scanner.tree, working_folder: scanner.working_folder, user, habits, targets }
+  Survey {
+    tree: scanner.tree,
+    working_folder: scanner.working_folder,
+    user: machine.user,
+    habits,
+    targets,
+  }
 }
 
 fn look_at(edit scanner: Scanner, aim: Aim) {

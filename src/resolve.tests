@@ -1,11 +1,11 @@
 import system { Disk, FakeDisk, Fs }
 import unix { FileControl, FileInfo }
-import ./fixture { make }
+import ./fixture { fake_machine, make }
 
 with Fs, Disk, FileInfo, FileControl = FakeDisk.new()
 
 fn aim_of(typed: Str, habits: Habits = Habits {}) -> Text {
-  survey = take_survey("/here", User { id: 0 }, habits, [Text(typed)])
+  survey = take_survey(fake_machine(), habits, [Text(typed)])
   match survey.targets[0].aim {
     :remove(id) => "remove {survey.tree.absolute_path(id)}"
     :empty(id) | :empty_behind(_, _, :folder(id)) => "empty {survey.tree.absolute_path(id)}"
@@ -55,7 +55,7 @@ test "forty links are followed, and no more" {
 
 test "the kernel has the last word on a link" {
   make(["a/f", "b/", "l -> a"])
-  var scanner = Scanner.new("/here")
+  var scanner = Scanner.new(fake_machine(), false)
 
   // This leaves only the links' destinations to be asked for.
   _ = resolve(edit scanner, Habits {}, "l/")

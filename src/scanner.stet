@@ -1,12 +1,15 @@
 // Copies as much of the file system into a Tree as the targets call for.
 import io
 import unicode
+import ./machine { Machine }
 import ./probe { Place }
-import ./tree { Entry, Id, Tree, root }
+import ./tree { DiskKind, Entry, Id, Tree, root }
 
 pub type Scanner {
   pub readonly tree: Tree,
   pub readonly working_folder: Id = root,
+  machine: Machine,
+  stays_on_disk: Bool,
   // These hold only the entries that were looked up by name, and not those found by a listing.
   paths: Map<Id, Text> = Map(),  // a path with no link in it, by which this user can reach it
   by_name: Map<(Id, Text), Id> = Map(),
@@ -15,10 +18,13 @@ pub type Scanner {
 
 pub type Lookup = found(Id) | missing | too_long | unknown
 
-// Starts with the folders from the root down to the working folder, whose absolute path is given.
-pub fn Scanner.new(working_path: Str) -> Scanner {
-  names = working_path.split('/').filter(name => not name.is_empty())
-  var scanner = Scanner { tree: Tree.new(folder_above("", ["/"]).0) }
+// Starts with the folders from the root down to the working folder.
+pub fn Scanner.new(machine: Machine, stays_on_disk: Bool) -> Scanner {
+  names = machine.working_path.split('/').filter(name => not name.is_empty())
+  var top = Entry { ..folder_above("", ["/"]).0, is_mount_point: true }
+  if machine.mounts?.at("/") is some(disk) { top.disk = disk }
+
+  var scanner = Scanner { tree: Tree.new(top), machine, stays_on_disk }
   scanner.paths[root] = "/"
 
   for index, name in names {
@@ -56,11 +62,28 @@ pub fn Scanner.look_up(edit self, folder: Id, name: Str) -> Lookup {
 pub fn Scanner.path_of(self, id: Id) -> Str { @paths.get(id) else panic("the entry was looked up") }
 
 fn Scanner.remember(edit self, folder: Id, entry: Entry, path: Str) -> Id {
-  id = @tree.add(folder, entry)
+  id = @add(folder, entry)
   @paths[id] = path
   @by_name[(folder, entry.name)] = id
   @by_lower_name[(folder, unicode.lower(entry.name))] = id
   id
+}
+
+// Adds an entry to the tree, with what follows from its place among the mounts.
+fn Scanner.add(edit self, folder: Id, take entry: Entry) -> Id {
+  mounted = @mounted_at(folder, entry)
+  entry.is_mount_point = mounted is not none
+  if entry.disk is :writable { entry.disk = mounted else @tree.entries[folder].disk }
+  @tree.add(folder, entry)
+}
+
+fn Scanner.mounted_at(self, folder: Id, entry: Entry) -> DiskKind? {
+  mounts = @machine.mounts else {
+    return if entry.is_folder_on_other_disk(@tree.entries[folder]) { entry.disk } else { none }
+  }
+
+  if not mounts.has_last_name(entry.name) { return none }
+  mounts.at(join(@tree.absolute_path(folder), entry.name))
 }
 
 // On a disk that ignores case, such as exFAT, two spellings can be one entry. Elsewhere they can be
@@ -103,8 +126,10 @@ fn Scanner.explore_at(edit self, id: Id, place: Place) {
   for child in copy @tree.children[id] {
     name = copy @tree.entries[child].name
 
-    // The working folder can be open to its user although a folder above it is closed.
-    if entry.access.search is :no and @paths.has(child) {
+    if @stays_on_disk and @tree.is_folder_on_other_disk(child) {
+      @note(child)
+    } else if entry.access.search is :no and @paths.has(child) {
+      // The working folder can be open to its user although a folder above it is closed.
       @explore(child)
     } else {
       @explore_at(child, Place { name, path: join(place.path, name), parent: folder })
@@ -121,7 +146,7 @@ fn Scanner.add_listed(edit self, id: Id, path: Str, folder: read io.Folder?, nam
       :too_long | :unknown => Entry { name, kind: :unknown }
     }
 
-    if not has_lookups or @already_known(id, entry) is none { _ = @tree.add(id, entry) }
+    if not has_lookups or @already_known(id, entry) is none { _ = @add(id, entry) }
   }
 }
 

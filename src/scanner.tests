@@ -1,6 +1,6 @@
 import system { Disk, FakeDisk, Fs }
 import unix { FileControl, FileInfo }
-import ./fixture { make }
+import ./fixture { fake_machine, make }
 
 with Fs, Disk, FileInfo, FileControl = FakeDisk.new()
 
@@ -25,7 +25,7 @@ fn Scanner.seen(self) -> List<Text> {
 
 test "a folder is read to the bottom, and no link is followed" {
   make(["a/b/f", "a/l -> ../other", "other/g"])
-  var scanner = Scanner.new("/here")
+  var scanner = Scanner.new(fake_machine(), false)
   scanner.explore(scanner.find("a"))
   expect scanner.seen()
     == ["/here/a folder", "/here/a/b folder", "/here/a/b/f file", "/here/a/l link"]
@@ -33,7 +33,7 @@ test "a folder is read to the bottom, and no link is followed" {
 
 test "an entry that is looked up and listed is in the tree once" {
   make(["a/b/f"])
-  var scanner = Scanner.new("/here")
+  var scanner = Scanner.new(fake_machine(), false)
   ids = [scanner.find("a/b"), scanner.find("a"), scanner.find("a/b/f"), scanner.find("a")]
   for id in ids { scanner.explore(id) }
   expect scanner.seen() == ["/here/a folder", "/here/a/b folder", "/here/a/b/f file"]
@@ -42,7 +42,7 @@ test "an entry that is looked up and listed is in the tree once" {
 test "two spellings are one entry on a disk that ignores case" {
   Fs.ignores_case = true
   make(["a/f"])
-  var scanner = Scanner.new("/here")
+  var scanner = Scanner.new(fake_machine(), false)
   expect scanner.find("A/F") == scanner.find("a/F")
   scanner.explore(scanner.find("a"))
   expect scanner.seen().size == 2
@@ -50,13 +50,13 @@ test "two spellings are one entry on a disk that ignores case" {
 
 test "hard links that differ only in case are two entries" {
   make(["f", "F = f"])
-  var scanner = Scanner.new("/here")
+  var scanner = Scanner.new(fake_machine(), false)
   expect scanner.find("f") != scanner.find("F")
 }
 
 test "a folder's permissions are asked for, and one that can't be read says so" {
   make(["a/f", "a mode 300"])
-  var scanner = Scanner.new("/here")
+  var scanner = Scanner.new(fake_machine(), false)
   id = scanner.find("a")
   scanner.explore(id)
   expect scanner.tree.entries[id].access == tree.Access { list: :no, write: :yes, search: :yes }
@@ -65,14 +65,14 @@ test "a folder's permissions are asked for, and one that can't be read says so" 
 
 test "a folder that can be read but not entered shows only names" {
   make(["a/f", "a mode 600"])
-  var scanner = Scanner.new("/here")
+  var scanner = Scanner.new(fake_machine(), false)
   scanner.explore(scanner.find("a"))
   expect scanner.seen() == ["/here/a folder", "/here/a/f unknown"]
 }
 
 test "only a name that the system calls missing is missing" {
   make(["f"])
-  var scanner = Scanner.new("/here")
+  var scanner = Scanner.new(fake_machine(), false)
   expect scanner.look_up(scanner.working_folder, "g") == :missing
   expect scanner.look_up(scanner.working_folder, "g".repeat(256)) == :too_long
   FileInfo.stat.answer_next(:failed(:other))

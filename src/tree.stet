@@ -29,15 +29,26 @@ pub data Access { list: Chance = :maybe, write: Chance = :maybe, search: Chance 
 // shows.
 pub type Contents = not_entered | listed | unreadable
 
+pub type DiskKind = writable | read_only | virtual
+
 pub data Entry {
   name: Text,
   kind: Kind,
   stat: Stat? = none,  // none if the entry couldn't be examined
   access: Access = Access {},
   is_immutable: Bool = false,
+  is_mount_point: Bool = false,
+  disk: DiskKind = :writable,
   link_text: Text? = none,
   contents: Contents = :not_entered,
   is_seen: Bool = false,  // false for an entry that's only on the way to a target
+}
+
+pub fn Entry.is_folder_on_other_disk(self, parent: Entry) -> Bool {
+  @kind is :folder
+    and @stat is some(own)
+    and parent.stat is some(above)
+    and own.device != above.device
 }
 
 // The three lists are indexed by Id. The root is its own parent, as it is for `..`.
@@ -67,6 +78,11 @@ pub fn Tree.add(edit self, parent: Id, take entry: Entry) -> Id {
 pub fn Tree.mark_seen(edit self, id: Id) { @entries[id].is_seen = true }
 
 pub fn Tree.set_contents(edit self, id: Id, contents: Contents) { @entries[id].contents = contents }
+
+// Whether `rm --one-file-system` would keep out of this entry.
+pub fn Tree.is_folder_on_other_disk(self, id: Id) -> Bool {
+  @entries[id].is_folder_on_other_disk(@entries[@parents[id]])
+}
 
 pub fn Tree.is_below(self, top: Id, id: Id) -> Bool {
   var at = id
