@@ -28,6 +28,7 @@ pub type Reason =
   | cut_own_path     // emptying the target took a step of the way to it
   | link_with_slash
   | other_disk
+  | seen_twice
   | unreadable
   | unknown
 
@@ -37,7 +38,7 @@ pub fn looks_missing(reason: Reason) -> Bool {
     :dead_end(dead_end) => dead_end is :missing | :not_folder
     :objection(objection) => objection is :slash_after_file
     :already_removed | :cut_own_path | :link_with_slash => true
-    :denied(_) | :closed | :other_disk | :unreadable | :unknown => false
+    :denied(_) | :closed | :other_disk | :seen_twice | :unreadable | :unknown => false
   }
 }
 
@@ -176,6 +177,11 @@ fn Run.empty(edit self, folder: Id, reach: Chance) {
   lists = both(reach, access.list)
   if lists is :no { return }
 
+  if tree.entries[folder].contents is :same_as(first) {
+    @refuse(folder, :seen_twice, :maybe)
+    return @doubt_contents(first)
+  }
+
   for child in tree.children[folder] {
     if @ledger.gone[child] is :yes { continue }
     if @survey.habits.stays_on_disk and tree.is_folder_on_other_disk(child) {
@@ -195,8 +201,7 @@ fn Run.remove_name(edit self, id: Id, reach: Chance) {
   // The tool has complained of what stays inside, and doesn't try the folder itself.
   if entry.contents is :listed and is_empty is :no { return }
 
-  before = @ledger.gone[id]
-  tries = both(reach, opposite(before))
+  tries = both(reach, opposite(@ledger.gone[id]))
   ruling = @ruling(id)
   match ruling {
     :allowed => if entry.contents is :unreadable {
@@ -206,7 +211,20 @@ fn Run.remove_name(edit self, id: Id, reach: Chance) {
     :unknown => @refuse(id, :unknown, both(tries, :maybe))
   }
 
-  @ledger.remove(id, both(@ceiling, both(reach, chance_of(ruling))))
+  @record(id, both(reach, chance_of(ruling)))
+}
+
+// The tool is emptying this folder from another mount, where the permissions may differ.
+fn Run.doubt_contents(edit self, folder: Id) {
+  for child in @survey.tree.children[folder] {
+    @doubt_contents(child)
+    @record(child, :maybe)
+  }
+}
+
+fn Run.record(edit self, id: Id, works: Chance) {
+  before = @ledger.gone[id]
+  @ledger.remove(id, both(@ceiling, works))
   if @ledger.gone[id] == before { return }
   if @ledger.gone[id] is :yes { @outcome.removed.push(id) } else { @outcome.doubted.push(id) }
 }

@@ -122,3 +122,11 @@ test "the mount table shows mounted files, read-only disks and the kernel's own"
   expect play("b/sub") == "b/sub b/sub/f denied(read_only_disk)"
   expect play("c/f") == "?c/f unknown"
 }
+
+test "emptying a folder through a second mount puts its contents in doubt" {
+  make(["a/", "b/f", "b mode 555"])
+  var survey = take_survey(fake_machine(), Habits {}, ["a", "b"])
+  [:remove(a), :remove(b)] = survey.targets.map(each => each.aim) else panic("both exist")
+  survey.tree.set_contents(a, :same_as(b))
+  expect predict(survey).ledger.tally() == ledger.Tally { uncertain: 3 }
+}

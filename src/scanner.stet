@@ -10,6 +10,7 @@ pub type Scanner {
   pub readonly working_folder: Id = root,
   machine: Machine,
   stays_on_disk: Bool,
+  explored: Map<(Int, Int), Id> = Map(),  // folders, by device and inode
   // These hold only the entries that were looked up by name, and not those found by a listing.
   paths: Map<Id, Text> = Map(),  // a path with no link in it, by which this user can reach it
   by_name: Map<(Id, Text), Id> = Map(),
@@ -110,6 +111,11 @@ fn Scanner.explore_at(edit self, id: Id, place: Place) {
   @tree.mark_seen(id)
   entry = @tree.entries[id]
   if entry.kind is not :folder or entry.contents is not :not_entered { return }
+
+  if entry.stat is some(stat) {
+    first = copy @explored.get_or_insert((stat.device, stat.inode), id)
+    if first != id { return @tree.set_contents(id, :same_as(first)) }
+  }
 
   folder = if entry.stat is some(stat) { probe.open_folder(place, stat) } else { none }
   names = if folder is some(open) {

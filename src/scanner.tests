@@ -78,3 +78,17 @@ test "only a name that the system calls missing is missing" {
   FileInfo.stat.answer_next(:failed(:other))
   expect scanner.look_up(scanner.working_folder, "f") == :unknown
 }
+
+test "a folder that shows in two places is read once" {
+  make(["a/f", "b/f"])
+  var scanner = Scanner.new(fake_machine(), false)
+  (a, b) = (scanner.find("a"), scanner.find("b"))
+  scanner.explore(a)
+
+  // The fake disk has no bind mounts, so b's identity is put down as a's.
+  stat = scanner.tree.entries[b].stat else panic("b was examined")
+  scanner.explored[(stat.device, stat.inode)] = a
+  scanner.explore(b)
+  expect scanner.tree.entries[b].contents == :same_as(a)
+  expect scanner.seen() == ["/here/a folder", "/here/a/f file", "/here/b folder"]
+}

@@ -26,8 +26,8 @@ pub fn Stat.is_same_file(self, other: Stat) -> Bool {
 pub data Access { list: Chance = :maybe, write: Chance = :maybe, search: Chance = :maybe }
 
 // How much is known of what a folder holds. Unless it's `listed`, there may be more than the tree
-// shows.
-pub type Contents = not_entered | listed | unreadable
+// shows. A bind mount can show one folder in two places, and the second is the `same_as` the first.
+pub type Contents = not_entered | listed | unreadable | same_as(Id)
 
 pub type DiskKind = writable | read_only | virtual
 
