@@ -5,6 +5,7 @@ import ./mounts { Mounts }
 import ./permission { User }
 import ./probe
 
+const cap_dac_override = 1
 const cap_fowner = 3
 
 pub data Machine {
@@ -28,7 +29,11 @@ fn current_user() -> User {
   // Without /proc, root is taken to have its usual powers.
   capabilities = effective_capabilities(read_proc("/proc/self/status") else [])
     else if id == 0 { u64.max_value() } else { 0 }
-  User { id, ignores_sticky: ((capabilities >> cap_fowner) & 1) == 1 }
+  User {
+    id,
+    ignores_modes: ((capabilities >> cap_dac_override) & 1) == 1,
+    ignores_sticky: ((capabilities >> cap_fowner) & 1) == 1,
+  }
 }
 
 fn read_proc(path: Path) -> List<u8>? {

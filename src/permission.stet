@@ -4,7 +4,8 @@ import ./tree { Access, Entry, Stat }
 
 pub data User {
   id: Int,
-  ignores_sticky: Bool = false,  // CAP_FOWNER, which root normally has
+  ignores_modes: Bool = false,   // CAP_DAC_OVERRIDE, which root normally has
+  ignores_sticky: Bool = false,  // CAP_FOWNER, likewise
 }
 
 pub type Denial =
@@ -54,6 +55,18 @@ pub fn may_remove(user: User, parent: Entry, entry: Entry) -> Ruling {
 fn is_kept_by_sticky_bit(user: User, folder: Stat, file: Stat) -> Bool {
   is_sticky = (folder.mode & 0o1000) != 0
   is_sticky and not user.ignores_sticky and user.id != folder.owner and user.id != file.owner
+}
+
+// For an entry whose path is too long to ask the kernel about. An ACL can't overrule the owner's
+// bits, but for anyone else the mode isn't the whole story.
+pub fn access_by_mode(user: User, stat: Stat) -> Access {
+  if user.ignores_modes { return Access { list: :yes, write: :yes, search: :yes } }
+  if stat.owner != user.id { return Access {} }
+  Access {
+    list: Chance.of((stat.mode & 0o400) != 0),
+    write: Chance.of((stat.mode & 0o200) != 0),
+    search: Chance.of((stat.mode & 0o100) != 0),
+  }
 }
 
 // An entry's own mode and permissions make no difference, so a read-only file is judged as any is.

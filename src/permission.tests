@@ -45,3 +45,10 @@ test "mounts matter whatever the modes say" {
   expect may_remove(me, Entry { ..plain, disk: :read_only }, plain) == :denied(:read_only_disk)
   expect may_remove(me, Entry { ..plain, disk: :virtual }, plain) == :unknown
 }
+
+test "a mode settles access only for its owner and for root" {
+  stat = Stat { mode: 0o577, owner: 1000, device: 1, inode: 1 }
+  expect access_by_mode(me, stat) == Access { list: :yes, write: :no, search: :yes }
+  expect access_by_mode(User { id: 2000 }, stat).write == :maybe
+  expect access_by_mode(User { id: 0, ignores_modes: true }, stat).write == :yes
+}

@@ -2,6 +2,7 @@
 import io
 import unicode
 import ./machine { Machine }
+import ./permission { access_by_mode }
 import ./probe { Place }
 import ./tree { DiskKind, Entry, Id, Tree, root }
 
@@ -146,10 +147,15 @@ fn Scanner.explore_at(edit self, id: Id, place: Place) {
 fn Scanner.add_listed(edit self, id: Id, path: Str, folder: read io.Folder?, names: [Text]) {
   has_lookups = not @tree.children[id].is_empty()
   for name in names {
-    entry = match take probe.examine(Place { name, path: join(path, name), parent: folder }) {
+    place = Place { name, path: join(path, name), parent: folder }
+    var entry = match take probe.examine(place) {
       :found(found) => found
       :missing => continue  // It went after the listing.
       :too_long | :unknown => Entry { name, kind: :unknown }
+    }
+
+    if not probe.fits_path_max(place.path) and entry.stat is some(stat) {
+      entry.access = access_by_mode(@machine.user, stat)
     }
 
     if not has_lookups or @already_known(id, entry) is none { _ = @add(id, entry) }

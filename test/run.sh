@@ -28,3 +28,18 @@ touch shut/here/sub/f
 (top=$PWD; cd shut/here; chmod 600 ..; unprivileged "$PROGRAM" "$top/shut" sub || true) > list
 chmod 700 shut
 grep -qx $'removed\tsub/f' list || fail "below a closed folder: $(cat list)"
+
+# A tree may be far deeper than the longest path.
+python3 -c '
+import os
+for _ in range(3000):
+    os.mkdir("deep")
+    os.chdir("deep")
+open("f", "w").close()
+os.chmod(".", 0o555)'
+unprivileged "$PROGRAM" deep > list || true
+chmod -R u+w deep
+[ "$(grep -c ^remaining list)" = 3001 ] || fail "a read-only folder at the bottom keeps them all"
+unprivileged "$PROGRAM" deep > list
+rm -r deep
+[ "$(grep -c ^removed list)" = 3001 ] || fail "a deep tree goes whole"
