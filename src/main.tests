@@ -7,8 +7,9 @@ fn with_tool(scene: fn()) {
 
 test "each seen entry is listed with its fate" with scenarios {
   with_tool(() => {
-    expect run_command("-- a '-old renders'")
-      == CommandResult { stdout: "removed\ta\nremoved\t'./-old renders'\nremoved\ta/f\n" }
+    expect run_command("-- a '-old renders'") == CommandResult {
+      stdout: "removed\ta\nremoved\t'./-old renders'\tdata-lost\nremoved\ta/f\tdata-lost\n",
+    }
   })
 }
 

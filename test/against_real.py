@@ -44,6 +44,7 @@ class Case:
             self.habits += self.random.choice(SLASH_HABITS)
             self.habits += self.random.sample(OTHER_HABITS, self.random.randint(0, 2))
         self.has_unreadable = False
+        self.inodes = {path: os.lstat(path).st_ino for path in self.paths("file")}
         self.restrict()
 
     def paths(self, kind):
@@ -128,19 +129,21 @@ def is_contained(target):
     return all(place == TOP or place.startswith(TOP + "/") for place in places)
 
 
-def read_fates(case, listing):
+def read_listing(case, listing):
+    """Returns the fates of the entries and of the files' data, by their absolute paths."""
     lines = [line.split("\t") for line in listing.splitlines()]
-    fates = {os.path.normpath(os.path.join(case.cwd, path)): fate for fate, path in lines}
+    rows = {os.path.normpath(os.path.join(case.cwd, line[1])): line for line in lines}
+    fates = {path: row[0] for path, row in rows.items()}
     assert len(fates) == len(lines), "an entry was counted twice"
     assert fates.keys() <= case.kinds.keys(), "an entry was made up"
-    return fates
+    return fates, {path: row[2] for path, row in rows.items() if len(row) == 3}
 
 
 def check_prediction(case, totals):
     before = case.snapshot()
     survey = case.survey()
     assert case.snapshot() == before, "the survey changed something"
-    fates = read_fates(case, survey.stdout)
+    fates, data = read_listing(case, survey.stdout)
 
     removal = case.remove()
     assert survey.returncode in (removal.returncode, 3), (survey, removal)
@@ -149,10 +152,15 @@ def check_prediction(case, totals):
         actual = "remaining" if path in survivors else "removed"
         assert fates.get(path, "remaining") in (actual, "uncertain"), (path, survey, removal)
 
+    kept = {inode for path, inode in case.inodes.items() if path in survivors}
+    for path, inode in case.inodes.items():
+        actual = "data-kept" if inode in kept else "data-lost"
+        assert data.get(path, "data-kept") in (actual, "data-uncertain"), (path, survey)
+
     if survey.returncode == 3 or "uncertain" in fates.values():
         has_stopped = "--on-error=stop" in case.habits and survey.returncode == 1
         assert case.has_unreadable or has_stopped, ("nothing was hidden, so nothing is uncertain", survey)
-    totals.update(fates.values())
+    totals.update([*fates.values(), *data.values()])
 
 
 def main():
@@ -171,6 +179,7 @@ def main():
 
     print(dict(totals))
     assert min(totals["removed"], totals["remaining"]) > 5 * totals["uncertain"] > 0
+    assert min(totals["data-lost"], totals["data-kept"]) > 5 * totals["data-uncertain"]
 
 
 main()

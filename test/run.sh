@@ -9,7 +9,7 @@ mkdir odd
 touch odd/$'two\nlines' odd/$'\xff\xfe' odd/"it's" odd/$'\e[2J' odd/'$(x)' odd/-rf odd/é
 "$PROGRAM" odd > list
 [ "$(wc -l < list)" = 8 ] || fail "expected 8 entries: $(cat list)"
-while IFS=$'\t' read -r fate path; do
+while IFS=$'\t' read -r fate path _; do
   [ "$fate" = removed ] && eval "test -e $path" || fail "wrong line: $fate $path"
 done < list
 "$PROGRAM" odd/$'\xff\xfe' > list
@@ -27,7 +27,7 @@ mkdir -p shut/here/sub
 touch shut/here/sub/f
 (top=$PWD; cd shut/here; chmod 600 ..; unprivileged "$PROGRAM" "$top/shut" sub || true) > list
 chmod 700 shut
-grep -qx $'removed\tsub/f' list || fail "below a closed folder: $(cat list)"
+grep -qx $'removed\tsub/f\tdata-lost' list || fail "below a closed folder: $(cat list)"
 
 # A tree may be far deeper than the longest path.
 python3 -c '

@@ -1,0 +1,26 @@
+import system { Disk, FakeDisk, Fs }
+import unix { FileControl, FileInfo }
+import ./fixture { fake_machine, make }
+import ./habits { Habits }
+import ./predict { predict }
+import ./resolve { take_survey }
+
+with Fs, Disk, FileInfo, FileControl = FakeDisk.new()
+
+// Gives each file's size, and whether it's lost.
+fn lost_by(targets: [Text]) -> List<(Int, Chance)> {
+  survey = take_survey(fake_machine(), Habits {}, targets)
+  losses(predict(survey).ledger).map(loss => (loss.stat.bytes, loss.is_lost))
+}
+
+test "a file with several names is lost once, when all the targets together take them all" {
+  make(["a/one 1", "a/two 20", "a/again = a/two", "b/backup = a/two", "a/l -> one"])
+  expect lost_by(["a"]) == [(20, Chance.no), (1, :yes)]
+  expect lost_by(["a", "a", "a/two"]) == [(20, Chance.no), (1, :yes)]
+  expect lost_by(["a", "b"]) == [(20, Chance.yes), (1, :yes)]
+}
+
+test "a name that's refused keeps the data" {
+  make(["a/f 7", "a/ro/g = a/f", "a/ro/h 3", "a/ro mode 555"])
+  expect lost_by(["a"]) == [(7, Chance.no)]
+}
