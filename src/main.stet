@@ -5,6 +5,7 @@ import ./habits { Dots, Habits, OnError, TrailingSlash }
 import ./listing
 import ./machine
 import ./predict { predict }
+import ./report
 import ./resolve { take_survey }
 
 // Nothing is removed or changed, and no other program is asked to do it.
@@ -23,6 +24,8 @@ data Options {
   trailing_slash: TrailingSlash = :follow,  // what the tool does with link/
   dots: Dots = :refuse,  // what the tool does with a target that ends in . or ..
   on_error: OnError = :skip,  // whether the tool skips an entry that it can't remove, or stops
+  all: Bool,  // don't cut the report's long lists short
+  list: Bool,  // print only each entry's fate and path, a line for each
 }
 
 Options is cli.Cli {
@@ -60,7 +63,10 @@ fn main() -> u8 {
 
   survey = take_survey(here, options.habits(), options.paths)
   prediction = predict(survey)
-  io.with_stdout(add => listing.write(survey, prediction.ledger, add)) catch e {
+  io.with_stdout(add => {
+    if options.list { return listing.write(survey, prediction.ledger, add) }
+    add(report.write(survey, prediction, options.all))
+  }) catch e {
     return io.report(trouble, "before-rm: the output is incomplete: {e}")
   }
 

@@ -7,7 +7,7 @@ fn with_tool(scene: fn()) {
 
 test "each seen entry is listed with its fate" with scenarios {
   with_tool(() => {
-    expect run_command("-- a '-old renders'") == CommandResult {
+    expect run_command("--list -- a '-old renders'") == CommandResult {
       stdout: "removed\ta\nremoved\t'./-old renders'\tdata-lost\nremoved\ta/f\tdata-lost\n",
     }
   })
@@ -16,9 +16,9 @@ test "each seen entry is listed with its fate" with scenarios {
 test "the exit code is 1 if the tool would complain, and 2 for a wrong command line"
     with scenarios {
   with_tool(() => {
-    expect run_command("a/.") == CommandResult { exit_code: 1, stdout: "remaining\ta\n" }
-    expect run_command("''") == CommandResult { exit_code: 1 }
-    expect run_command("-rf ''") == CommandResult { exit_code: 0 }
+    expect run_command("--list a/.") == CommandResult { exit_code: 1, stdout: "remaining\ta\n" }
+    expect run_command("--list ''") == CommandResult { exit_code: 1 }
+    expect run_command("--list -rf ''") == CommandResult { exit_code: 0 }
     expect run_command("--dots=maybe a").exit_code == 2
     expect run_command("").exit_code == 2
   })

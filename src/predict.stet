@@ -10,6 +10,7 @@ pub data Prediction { ledger: Ledger, outcomes: List<Outcome> }
 
 pub data Outcome {
   starts: Chance = :yes,  // whether the tool gets to this target
+  arrives: Chance = :no,  // whether it gets to the end of the path
   removed: List<Id> = [],
   doubted: List<Id> = [],  // entries that this target made uncertain
   refusals: List<Refusal> = [],
@@ -71,6 +72,7 @@ type Run {
 
 fn Run.attempt(edit self, target: Target, started: Chance) {
   reach = @travel(target.way, started)
+  @outcome.arrives = reach
   if reach is :no { return }
 
   match target.aim {

@@ -146,7 +146,7 @@ fn Scanner.explore_at(edit self, id: Id, place: Place) {
 
 fn Scanner.add_listed(edit self, id: Id, path: Str, folder: read io.Folder?, names: [Text]) {
   has_lookups = not @tree.children[id].is_empty()
-  for name in names {
+  for name in names.sorted() {
     place = Place { name, path: join(path, name), parent: folder }
     var entry = match take probe.examine(place) {
       :found(found) => found

@@ -141,7 +141,7 @@ def read_listing(case, listing):
 
 def check_prediction(case, totals):
     before = case.snapshot()
-    survey = case.survey()
+    survey = case.survey("--list")
     assert case.snapshot() == before, "the survey changed something"
     fates, data = read_listing(case, survey.stdout)
 

@@ -7,16 +7,16 @@ fail() { echo "$*"; exit 1; }
 # Any name comes out as one line, which a shell reads back as that name.
 mkdir odd
 touch odd/$'two\nlines' odd/$'\xff\xfe' odd/"it's" odd/$'\e[2J' odd/'$(x)' odd/-rf odd/é
-"$PROGRAM" odd > list
+"$PROGRAM" --list odd > list
 [ "$(wc -l < list)" = 8 ] || fail "expected 8 entries: $(cat list)"
 while IFS=$'\t' read -r fate path _; do
   [ "$fate" = removed ] && eval "test -e $path" || fail "wrong line: $fate $path"
 done < list
-"$PROGRAM" odd/$'\xff\xfe' > list
+"$PROGRAM" --list odd/$'\xff\xfe' > list
 
 # Lost output isn't a success.
 code=0
-"$PROGRAM" odd > /dev/full 2> error || code=$?
+"$PROGRAM" --list odd > /dev/full 2> error || code=$?
 [ "$code" = 2 ] || fail "expected 2 for a full disk, but got $code"
 
 # The working folder is read even if the same survey has met it below a closed folder.
@@ -25,7 +25,7 @@ unprivileged() {
 }
 mkdir -p shut/here/sub
 touch shut/here/sub/f
-(top=$PWD; cd shut/here; chmod 600 ..; unprivileged "$PROGRAM" "$top/shut" sub || true) > list
+(top=$PWD; cd shut/here; chmod 600 ..; unprivileged "$PROGRAM" --list "$top/shut" sub || true) > list
 chmod 700 shut
 grep -qx $'removed\tsub/f\tdata-lost' list || fail "below a closed folder: $(cat list)"
 
@@ -37,9 +37,9 @@ for _ in range(3000):
     os.chdir("deep")
 open("f", "w").close()
 os.chmod(".", 0o555)'
-unprivileged "$PROGRAM" deep > list || true
+unprivileged "$PROGRAM" --list deep > list || true
 chmod -R u+w deep
 [ "$(grep -c ^remaining list)" = 3001 ] || fail "a read-only folder at the bottom keeps them all"
-unprivileged "$PROGRAM" deep > list
+unprivileged "$PROGRAM" --list deep > list
 rm -r deep
 [ "$(grep -c ^removed list)" = 3001 ] || fail "a deep tree goes whole"

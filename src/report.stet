@@ -1,0 +1,41 @@
+// The report that a person reads.
+import ./chance { Chance }
+import ./habits { Habits }
+import ./ledger { Tally }
+import ./page { Page, counted }
+import ./predict { Prediction }
+import ./report_targets
+import ./survey { Survey }
+
+pub fn write(survey: Survey, prediction: Prediction, shows_all: Bool) -> Text {
+  var page = Page.new(shows_all)
+  write_habits(edit page, survey.habits)
+  report_targets.write(edit page, survey, prediction.outcomes)
+
+  tally = prediction.ledger.tally()
+  seen = tally.removed + tally.remaining + tally.uncertain
+  page.heading("{counted(seen, "entry", "entries")} seen: {totals(tally)}.")
+  page.line("{verdict(prediction.complains())} This survey has changed nothing.")
+  page.text
+}
+
+fn write_habits(edit page: Page, habits: Habits) {
+  missing = if habits.ignores_missing { "ignores" } else { "complains of" }
+  disks = if habits.stays_on_disk { "stays on one disk" } else { "enters mounted disks" }
+  root = if habits.protects_root { "protects /" } else { "doesn't protect /" }
+  page.line(
+    "For a tool that {habits.trailing_slash.description}, {habits.dots.description}, {root},"
+  )
+  page.line("{disks}, {missing} missing targets and {habits.on_error.description}.")
+}
+
+fn totals(tally: Tally) -> Text {
+  "{tally.removed.with_commas()} removed, {tally.remaining.with_commas()} remaining, "
+    + "{tally.uncertain.with_commas()} uncertain"
+}
+
+table verdict(complains: Chance) -> Str {
+  :no    => "The tool would report no error."
+  :maybe => "The tool might report an error."
+  :yes   => "The tool would report an error."
+}

@@ -1,0 +1,63 @@
+import system { Disk, FakeDisk, Fs }
+import unix { FileControl, FileInfo }
+import ./fixture { fake_machine, make }
+import ./predict { predict }
+import ./resolve { take_survey }
+
+with Fs, Disk, FileInfo, FileControl = FakeDisk.new()
+
+// Returns the paragraph of the report that begins with `title`, without its first line.
+fn section(title: Str, typed: Str, habits: Habits = Habits {}, shows_all: Bool = false) -> Text {
+  survey = take_survey(fake_machine(), habits, typed.words().map(word => Text(word)))
+  report = write(survey, predict(survey), shows_all)
+  paragraph = report.split_text("\n\n").first_where(each => each.starts_with(title)) else ""
+  paragraph.cut('\n').1 else ""
+}
+
+test "each target tells of its surprises with links" {
+  make(["real/f", "real/g", "real/g mode 444", "l -> real"])
+  expect section("Targets", "l/f l/ l l/g", Habits { ignores_missing: true }) == """
+      1. l/f: 1 removed
+           note: the path goes through the link l, so this is really real/f
+      2. l/: 1 removed
+           note: the slash sends the tool through the link, to empty real
+           note: 1 read-only file goes too, since only the folder's permissions count
+           refused: l: a link isn't removed when it's typed with a slash (the tool says nothing)
+      3. l: 1 removed
+           note: this is only a link, and the tool doesn't follow it to real
+      4. l/g: nothing removed
+           refused: l: the path needs this, and it's gone by then (the tool says nothing)
+    """
+}
+
+test "refusals in one folder share a line, and a stopped tool is explained" {
+  make(["a/f", "a/ro/x", "a/ro/y", "a/ro mode 555", "b"])
+  expect section("Targets", "a b", Habits { on_error: :stop }) == """
+      1. a: nothing removed, 1 uncertain
+           refused: a/ro/x and 1 more beside it: its folder is read-only
+      2. b: not reached, since the tool has stopped
+    """
+}
+
+test "removing the working folder gets a warning" {
+  expect section("Targets", "../here").contains("note: it removes the folder that you're in")
+}
+
+test "emptying a mounted disk gets a warning" {
+  make(["usb/f"])
+  Fs.mount("usb")
+  expect section("Targets", "usb").contains("note: it removes from the disk that's mounted at usb")
+}
+
+test "among many targets, only plain ones are left out" {
+  for n in 0..12 { make(["f{n}"]) }
+  typed = "f0 f1 f2 f3 f4 f5 f6 f7 f8 f9 f10 gone f11"
+  expect section("Targets", typed).ends_with("""
+      10. f9: 1 removed
+      12. gone: nothing removed
+           refused: there's no such file or folder
+      ... and 2 more (--all shows them)
+    """)
+
+  expect section("Targets", typed, shows_all: true).ends_with("  13. f11: 1 removed")
+}
