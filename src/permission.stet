@@ -53,8 +53,10 @@ pub fn may_remove(user: User, parent: Entry, entry: Entry) -> Ruling {
 }
 
 fn is_kept_by_sticky_bit(user: User, folder: Stat, file: Stat) -> Bool {
-  is_sticky = (folder.mode & 0o1000) != 0
-  is_sticky and not user.ignores_sticky and user.id != folder.owner and user.id != file.owner
+  folder.is_sticky()
+    and not user.ignores_sticky
+    and user.id != folder.owner
+    and user.id != file.owner
 }
 
 // For an entry whose path is too long to ask the kernel about. An ACL can't overrule the owner's

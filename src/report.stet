@@ -1,16 +1,21 @@
 // The report that a person reads.
 import ./chance { Chance }
 import ./habits { Habits }
+import ./last_names
 import ./ledger { Tally }
 import ./page { Page, counted }
 import ./predict { Prediction }
+import ./report_data
 import ./report_targets
+import ./report_tree
 import ./survey { Survey }
 
 pub fn write(survey: Survey, prediction: Prediction, shows_all: Bool) -> Text {
   var page = Page.new(shows_all)
   write_habits(edit page, survey.habits)
   report_targets.write(edit page, survey, prediction.outcomes)
+  report_tree.write(edit page, survey, prediction)
+  report_data.write(edit page, survey, last_names.losses(prediction.ledger))
 
   tally = prediction.ledger.tally()
   seen = tally.removed + tally.remaining + tally.uncertain

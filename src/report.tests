@@ -61,3 +61,38 @@ test "among many targets, only plain ones are left out" {
 
   expect section("Targets", typed, shows_all: true).ends_with("  13. f11: 1 removed")
 }
+
+test "the remaining tree shows why each part of it stays" {
+  make([
+    "a/f", "a/ro/x", "a/ro/l -> x", "a/ro/sub/y", "a/ro mode 555", "a/dark/", "a/dark mode 300",
+    "b/g",
+  ])
+  expect section("What would remain", "a b/.") == """
+      a/
+      ├── dark/  [uncertain; mode 300; contents not seen; it can't be read, so it goes only if it's already empty]
+      └── ro/  [mode 555]
+          ├── sub/  [its folder is read-only]
+          ├── l -> x  [its folder is read-only]
+          └── x  [its folder is read-only]
+      b/  [contents not seen; a path that ends in . or .. is never removed]
+    """
+
+  expect section("What would remain", "b") == "  Nothing of the targets."
+}
+
+test "a crowded folder is cut short, unless all is asked for" {
+  for n in 10..30 { make(["a/f{n}"]) }
+  make(["a mode 555"])
+  expect section("What would remain", "a").ends_with("└── ... and 10 more (--all shows them)")
+  expect section("What would remain", "a", shows_all: true).lines().size == 21
+}
+
+test "lost data comes largest first, and kept data says where it's kept" {
+  make(["a/small 5", "a/big 2500", "a/twin = a/big", "a/shared 9", "backup = a/shared"])
+  make(["a/held 7", "a/ro/holder = a/held", "a/ro mode 555"])
+  expect section("Data losing its last name: 2 files, 2.5 kB", "a")
+    == "    2.5 kB  a/big (and 1 more name)\n       5 B  a/small"
+  expect section("Data that keeps another name", "a")
+    == "       9 B  a/shared, with 1 name elsewhere\n       7 B  a/held, still named a/ro/holder"
+  expect section("Data that may lose", "a", Habits { on_error: :stop }).lines().size == 2
+}

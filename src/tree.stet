@@ -22,6 +22,8 @@ pub fn Stat.is_same_file(self, other: Stat) -> Bool {
   @device == other.device and @inode == other.inode
 }
 
+pub fn Stat.is_sticky(self) -> Bool { (@mode & 0o1000) != 0 }
+
 // What this user may do with an entry.
 pub data Access { list: Chance = :maybe, write: Chance = :maybe, search: Chance = :maybe }
 
