@@ -62,6 +62,13 @@ pub fn Ledger.fate(self, id: Id) -> Fate {
 
 pub data Tally { removed: Int = 0, remaining: Int = 0, uncertain: Int = 0 }
 
+pub Tally is Shown {
+  fn text(self) -> Text {
+    "{@removed.with_commas()} removed, {@remaining.with_commas()} remaining, "
+      + "{@uncertain.with_commas()} uncertain"
+  }
+}
+
 pub fn Ledger.tally(self) -> Tally {
   // Every seen entry is counted once, and under its own fate.
   claim result.removed + result.remaining + result.uncertain

@@ -12,7 +12,8 @@ pub data Outcome {
   starts: Chance = :yes,  // whether the tool gets to this target
   arrives: Chance = :no,  // whether it gets to the end of the path
   removed: List<Id> = [],
-  doubted: List<Id> = [],  // entries that this target made uncertain
+  doubted: List<Id> = [],         // entries that this target made uncertain
+  entered_unread: List<Id> = [],  // folders that the tool can read although the survey couldn't
   refusals: List<Refusal> = [],
   complains: Chance = :no,  // whether the tool reports an error
 }
@@ -179,6 +180,7 @@ fn Run.empty(edit self, folder: Id, reach: Chance) {
   lists = both(reach, access.list)
   if lists is :no { return }
 
+  if tree.entries[folder].contents is :unreadable { @outcome.entered_unread.push(folder) }
   if tree.entries[folder].contents is :same_as(first) {
     @refuse(folder, :seen_twice, :maybe)
     return @doubt_contents(first)

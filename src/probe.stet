@@ -10,6 +10,9 @@ import ./tree { Access, Entry, Kind, Stat }
 // Linux takes no path of this many bytes or more.
 pub const path_max = 4096
 
+// The only path to a working folder that is closed, and is below another that's closed.
+pub const working_folder_link = "/proc/self/cwd"
+
 const not_permitted = 1   // EPERM
 const name_too_long = 36  // ENAMETOOLONG
 
@@ -23,12 +26,11 @@ pub fn working_folder() -> Text? {
   if Disk.real_path(".") is :ok(path) { path } else { none }
 }
 
-// Describes the entry itself, even if it's a link.
-pub fn examine(place: Place) -> Finding {
+pub fn examine(place: Place, follows_link: Bool = false) -> Finding {
   answer = if place.parent is some(folder) {
     FileInfo.stat(folder.handle.entry(system.raw_name_bytes(place.name)), false)
   } else {
-    FileInfo.stat(:path(to_path(place.path)), false)
+    FileInfo.stat(:path(to_path(place.path)), follows_link)
   }
 
   match answer {

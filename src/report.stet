@@ -2,10 +2,10 @@
 import ./chance { Chance }
 import ./habits { Habits }
 import ./last_names
-import ./ledger { Tally }
 import ./page { Page, counted }
 import ./predict { Prediction }
 import ./report_data
+import ./report_remedy
 import ./report_targets
 import ./report_tree
 import ./survey { Survey }
@@ -16,10 +16,11 @@ pub fn write(survey: Survey, prediction: Prediction, shows_all: Bool) -> Text {
   report_targets.write(edit page, survey, prediction.outcomes)
   report_tree.write(edit page, survey, prediction)
   report_data.write(edit page, survey, last_names.losses(prediction.ledger))
+  report_remedy.write(edit page, survey, prediction)
 
   tally = prediction.ledger.tally()
   seen = tally.removed + tally.remaining + tally.uncertain
-  page.heading("{counted(seen, "entry", "entries")} seen: {totals(tally)}.")
+  page.heading("{counted(seen, "entry", "entries")} seen: {tally}.")
   page.line("{verdict(prediction.complains())} This survey has changed nothing.")
   page.text
 }
@@ -32,11 +33,6 @@ fn write_habits(edit page: Page, habits: Habits) {
     "For a tool that {habits.trailing_slash.description}, {habits.dots.description}, {root},"
   )
   page.line("{disks}, {missing} missing targets and {habits.on_error.description}.")
-}
-
-fn totals(tally: Tally) -> Text {
-  "{tally.removed.with_commas()} removed, {tally.remaining.with_commas()} remaining, "
-    + "{tally.uncertain.with_commas()} uncertain"
 }
 
 table verdict(complains: Chance) -> Str {

@@ -77,7 +77,7 @@ test "the remaining tree shows why each part of it stays" {
       b/  [contents not seen; a path that ends in . or .. is never removed]
     """
 
-  expect section("What would remain", "b") == "  Nothing of the targets."
+  expect section("What would remain", "b") == "  Nothing that was seen."
 }
 
 test "a crowded folder is cut short, unless all is asked for" {
@@ -95,4 +95,43 @@ test "lost data comes largest first, and kept data says where it's kept" {
   expect section("Data that keeps another name", "a")
     == "       9 B  a/shared, with 1 name elsewhere\n       7 B  a/held, still named a/ro/holder"
   expect section("Data that may lose", "a", Habits { on_error: :stop }).lines().size == 2
+}
+
+test "only the mode changes that help are suggested" {
+  make(["a/ro/deeper/f 5", "a/ro/deeper/f mode 400", "a/empty/", "a/empty mode 555", "other/g"])
+  make(["a/ro/deeper mode 555", "a/ro mode 555", "other mode 555"])
+  expect section("Mode changes", "a other/.").starts_with("""
+      chmod u+w a/ro
+      chmod u+w a/ro/deeper
+      With these: 5 removed, 1 remaining, 0 uncertain.
+      Data losing its last name then: 1 file, 5 B
+    """)
+
+  expect section("Mode changes", "a other/.")
+    .ends_with("  Then refused: other: a path that ends in . or .. is never removed")
+}
+
+test "a target's own parent may need a change, and a hidden folder another survey" {
+  make(["a/dark/f", "a/dark mode 000", "a mode 555"])
+  expect section("Mode changes", "a/dark") == """
+      chmod u+w a
+      chmod u+rwx a/dark
+      With these: 0 removed, 0 remaining, 1 uncertain.
+      Data losing its last name then: none
+      They open folders that couldn't be seen into, so survey again before you remove.
+    """
+}
+
+test "a closed folder that would only make the tool stop is opened too" {
+  make(["f", "shut/", "shut mode 600", "last"])
+  expect section("Mode changes", "f shut/../f last", Habits {
+    ignores_missing: true,
+    on_error: :stop,
+  }).starts_with("  chmod u+x shut\n  With these: 2 removed")
+}
+
+test "so is the read-only folder of a link that's typed with a slash" {
+  make(["real/", "ro/l -> ../real", "ro mode 555", "last"])
+  expect section("Mode changes", "ro/l/ last", Habits { ignores_missing: true, on_error: :stop })
+    .starts_with("  chmod u+w ro\n  With these: 1 removed")
 }

@@ -23,7 +23,7 @@ pub fn write(edit page: Page, survey: Survey, prediction: Prediction) {
   }
 
   page.heading("What would remain")
-  if tops.is_empty() { page.line("  Nothing of the targets.") }
+  if tops.is_empty() { page.line("  Nothing that was seen.") }
   shown = page.room_for(tops.size)
   for id in tops[..shown] {
     page.line("  {drawing.label(id, path_of(survey, id))}")

@@ -32,17 +32,21 @@ pub fn Scanner.new(machine: Machine, stays_on_disk: Bool) -> Scanner {
   for index, name in names {
     absolute = "/{names[..index + 1].join("/")}"
     relative = ".{"/..".repeat(names.size - 1 - index)}"
-    (entry, path) = folder_above(name, [absolute, relative].sorted_by(each => each.size))
+    var paths = [absolute, relative].sorted_by(each => each.size)
+    if relative == "." { paths.push(probe.working_folder_link) }
+    (entry, path) = folder_above(name, paths)
     scanner.working_folder = scanner.remember(scanner.working_folder, entry, path)
   }
 
   scanner
 }
 
-// A closed folder on the way may leave only one of the paths open, or neither.
+// A closed folder on the way may leave only one of the paths open, or none.
 fn folder_above(name: Str, paths: [Text]) -> (Entry, Text) {
   for path in paths {
-    if probe.examine(Place { name, path }) is :found(entry) { return (entry, path) }
+    if probe.examine(Place { name, path }, follows_link: true) is :found(entry) {
+      return (entry, path)
+    }
   }
 
   (Entry { name, kind: :folder }, paths[0])

@@ -1,14 +1,39 @@
 // How paths are shown. Each one is a single line that a shell reads back as the same name.
 import shlex
 import system
+import ./probe
 import ./survey { Survey }
-import ./tree { Id }
+import ./tree { Id, Tree, root }
 
-// The path is relative if the entry is below the working folder, and has no link in it.
+// The path has no link in it. It's relative if the entry is below the working folder, or if a
+// closed folder would keep the user from following it from the root.
 pub fn path_of(survey: Survey, id: Id) -> Text {
-  below = survey.tree.path_below(survey.working_folder, id)
-  path = below else survey.tree.absolute_path(id)
+  tree = survey.tree
+  path = tree.path_below(survey.working_folder, id)
+    else if is_below_closed(tree, id) { climb_to(survey, id) } else { tree.absolute_path(id) }
   quote(if path.starts_with("-") { "./{path}" } else { path })
+}
+
+fn is_below_closed(tree: Tree, id: Id) -> Bool {
+  var at = id
+  while at != root {
+    at = tree.parents[at]
+    if tree.entries[at].access.search is :no { return true }
+  }
+
+  false
+}
+
+fn climb_to(survey: Survey, id: Id) -> Text {
+  var at = survey.working_folder, names = List<Text>()
+  while at != id and not survey.tree.is_below(at, id) {
+    at = survey.tree.parents[at]
+    names.push("..")
+  }
+
+  if survey.tree.path_below(at, id) is some(down) { names.push(down) }
+  if not names.is_empty() { return names.join("/") }
+  if survey.tree.entries[id].access.search is :no { probe.working_folder_link } else { "." }
 }
 
 pub fn quote(name: Str) -> Text {

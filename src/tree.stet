@@ -27,6 +27,9 @@ pub fn Stat.is_sticky(self) -> Bool { (@mode & 0o1000) != 0 }
 // What this user may do with an entry.
 pub data Access { list: Chance = :maybe, write: Chance = :maybe, search: Chance = :maybe }
 
+// Some of the permissions on a folder.
+pub data Rights { list: Bool = false, write: Bool = false, search: Bool = false }
+
 // How much is known of what a folder holds. Unless it's `listed`, there may be more than the tree
 // shows. A bind mount can show one folder in two places, and the second is the `same_as` the first.
 pub type Contents = not_entered | listed | unreadable | same_as(Id)
@@ -80,6 +83,13 @@ pub fn Tree.add(edit self, parent: Id, take entry: Entry) -> Id {
 pub fn Tree.mark_seen(edit self, id: Id) { @entries[id].is_seen = true }
 
 pub fn Tree.set_contents(edit self, id: Id, contents: Contents) { @entries[id].contents = contents }
+
+pub fn Tree.grant(edit self, id: Id, rights: Rights) {
+  edit access = @entries[id].access
+  if rights.list { access.list = :yes }
+  if rights.write { access.write = :yes }
+  if rights.search { access.search = :yes }
+}
 
 // Whether `rm --one-file-system` would keep out of this entry.
 pub fn Tree.is_folder_on_other_disk(self, id: Id) -> Bool {

@@ -131,7 +131,7 @@ def is_contained(target):
 
 def read_listing(case, listing):
     """Returns the fates of the entries and of the files' data, by their absolute paths."""
-    lines = [line.split("\t") for line in listing.splitlines()]
+    lines = [line.split("\t") for line in listing.replace("/proc/self/cwd", ".").splitlines()]
     rows = {os.path.normpath(os.path.join(case.cwd, line[1])): line for line in lines}
     fates = {path: row[0] for path, row in rows.items()}
     assert len(fates) == len(lines), "an entry was counted twice"
@@ -163,13 +163,58 @@ def check_prediction(case, totals):
     totals.update([*fates.values(), *data.values()])
 
 
+def removed_by(case):
+    fates, _ = read_listing(case, case.survey("--list").stdout)
+    return {path for path in fates if fates[path] == "removed"}
+
+
+def follow_advice(case, totals):
+    """Makes the suggested mode changes, and surveys again as often as the report says to."""
+    for _ in case.kinds:
+        report = case.survey().stdout
+        commands = [line.split() for line in report.splitlines() if line.startswith("  chmod ")]
+        if not commands:
+            return
+        for command in commands:
+            assert case.run(*command).returncode == 0, (command, report)
+        totals["mode changes"] += len(commands)
+        if "survey again" in report:
+            continue
+
+        promised = report.split("With these: ")[1].splitlines()[0]
+        assert f"seen: {promised}" in case.survey().stdout, report
+        if "--on-error=stop" not in case.habits:
+            for _, rights, path in commands:
+                removed = removed_by(case)
+                case.run("chmod", rights.replace("+", "-"), path)
+                assert removed - removed_by(case) or case.has_unreadable, ("needless", path, report)
+                case.run("chmod", rights, path)
+    raise AssertionError("the advice never ends")
+
+
+def check_advice_is_complete(case):
+    """Unlocking every other folder of the user's gets no more removed."""
+    removed = removed_by(case)
+    modes = {}
+    for path in case.paths("folder"):
+        if os.path.lexists(path) and os.lstat(path).st_uid == os.geteuid():
+            modes[path] = os.lstat(path).st_mode
+            os.chmod(path, modes[path] | 0o700)
+    assert removed_by(case) == removed, "more could have been removed"
+    for path in reversed(modes):
+        os.chmod(path, modes[path])
+
+
 def main():
-    count = int(sys.argv[1]) if len(sys.argv) > 1 else 600
+    count = int(sys.argv[1]) if len(sys.argv) > 1 else 500
     first = int(sys.argv[2]) if len(sys.argv) > 2 else 0
     totals = collections.Counter()
     for seed in range(first, first + count):
         case = Case(seed)
         try:
+            if seed % 2:
+                follow_advice(case, totals)
+                check_advice_is_complete(case)
             check_prediction(case, totals)
         except AssertionError:
             print(f"seed {seed}, in {case.cwd}: {case.habits} {case.targets}")
@@ -180,6 +225,7 @@ def main():
     print(dict(totals))
     assert min(totals["removed"], totals["remaining"]) > 5 * totals["uncertain"] > 0
     assert min(totals["data-lost"], totals["data-kept"]) > 5 * totals["data-uncertain"]
+    assert totals["mode changes"] > 0
 
 
 main()

@@ -29,6 +29,15 @@ touch shut/here/sub/f
 chmod 700 shut
 grep -qx $'removed\tsub/f\tdata-lost' list || fail "below a closed folder: $(cat list)"
 
+# The working folder may be closed as well, and the advice still has to work.
+(
+  cd shut/here
+  chmod 600 .. .
+  eval "$(unprivileged "$PROGRAM" sub | sed -n 's/^  chmod/unprivileged chmod/p')"
+  unprivileged "$PROGRAM" sub
+) > report || fail "in a closed folder: $(cat report)"
+chmod 700 shut
+
 # A tree may be far deeper than the longest path.
 python3 -c '
 import os

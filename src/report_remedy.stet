@@ -1,0 +1,47 @@
+// The part of the report that gives the mode changes, and what would come of them.
+import ./last_names
+import ./page { Page }
+import ./predict { Prediction, predict }
+import ./remedy { Change }
+import ./report_data
+import ./report_targets
+import ./spelling { path_of }
+import ./survey { Survey }
+
+pub fn write(edit page: Page, survey: Survey, prediction: Prediction) {
+  changes = remedy.changes_needed(survey)
+  if changes.is_empty() {
+    tally = prediction.ledger.tally()
+    is_finished = tally.remaining == 0 and tally.uncertain == 0 and prediction.complains() is :no
+    return page.heading(
+      "Mode changes to finish the job: {if is_finished { "none needed" } else { "none that you can make would help" }}"
+    )
+  }
+
+  // This list is never cut short, since it's there to be pasted.
+  page.heading("Mode changes to finish the job")
+  for change in changes {
+    page.line("  chmod u+{letters(change)} {path_of(survey, change.folder)}")
+  }
+
+  changed = remedy.after(survey, changes)
+  outcome = predict(changed)
+  lost = last_names.losses(outcome.ledger).filter(loss => loss.is_lost is :yes)
+  page.line("  With these: {outcome.ledger.tally()}.")
+  page.line("  Data losing its last name then: {report_data.amount(lost)}")
+  if remedy.uncovers_more(changes) {
+    page.line("  They open folders that couldn't be seen into, so survey again before you remove.")
+  }
+
+  refusals =
+    outcome.outcomes.flat_map(each => each.refusals.filter(refusal => refusal.chance is :yes))
+  report_targets.write_refusals(edit page, "  Then ", changed, refusals)
+}
+
+fn letters(change: Change) -> Text {
+  var text = ""
+  if change.rights.list { text.push('r') }
+  if change.rights.write { text.push('w') }
+  if change.rights.search { text.push('x') }
+  text
+}
