@@ -130,3 +130,17 @@ test "emptying a folder through a second mount puts its contents in doubt" {
   survey.tree.set_contents(a, :same_as(b))
   expect predict(survey).ledger.tally() == ledger.Tally { uncertain: 3 }
 }
+
+test "a failing disk makes answers uncertain, and never wrong" {
+  make(["a/f", "a/b/g", "a/ro/h", "a/ro mode 555", "real/i", "l -> real"])
+  machine = fake_machine()
+  Fs.failing_calls = [each(0..90)]
+  survey = take_survey(machine, Habits {}, ["a", "l/"])
+  ledger = predict(survey).ledger
+
+  really_removed = ["/here/a/f", "/here/a/b", "/here/a/b/g", "/here/real/i"]
+  for id in 0..survey.tree.entries.size {
+    is_removed = really_removed.any(path => path == survey.tree.absolute_path(id))
+    expect ledger.gone[id] == :maybe or ledger.gone[id] == Chance.of(is_removed)
+  }
+}
