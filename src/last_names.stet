@@ -20,13 +20,14 @@ pub fn losses(ledger: Ledger) -> List<Loss> {
     }
   }
 
+  may_remove_unmet = may_remove_unmet_names(ledger)
   var found = List<Loss>()
   for _, (stat, names) in files {
     going = names.filter(id => ledger.gone[id] is not :no)
     if going.is_empty() { continue }
 
     staying = names.filter(id => ledger.gone[id] is :no)
-    is_lost = loses_last_name(stat.links, names.map(id => ledger.gone[id]))
+    is_lost = loses_last_name(stat.links, names.map(id => ledger.gone[id]), may_remove_unmet)
     found.push(Loss { stat, going, staying, is_lost })
   }
 
@@ -34,10 +35,22 @@ pub fn losses(ledger: Ledger) -> List<Loss> {
   found
 }
 
+// Whether the tool may remove files that the survey failed to examine. Any could be a hard link.
+fn may_remove_unmet_names(ledger: Ledger) -> Bool {
+  for id, entry in ledger.tree.entries {
+    if entry.kind is :unknown and ledger.gone[id] is not :no { return true }
+    if entry.contents is :unreadable and entry.access.list is not :no { return true }
+  }
+
+  false
+}
+
 // `gone` has an answer for each name that the survey has met, out of `links` in all.
-fn loses_last_name(links: Int, gone: [Chance]) -> Chance {
+fn loses_last_name(links: Int, gone: [Chance], may_remove_unmet: Bool = false) -> Chance {
   // Data is called safe only if some name is sure to stay, or is out of the targets' reach.
-  claim if result == :no { gone.has(:no) or gone.size < links }
+  claim if result == :no {
+    gone.has(:no) or (gone.size < links and not may_remove_unmet)
+  }
 
   // If the link count is right, it's called lost exactly when every name is met and removed.
   claim if gone.size <= links {
@@ -45,6 +58,7 @@ fn loses_last_name(links: Int, gone: [Chance]) -> Chance {
   }
 
   if gone.count(each => each == :yes) >= links { return :yes }
+  if may_remove_unmet and not gone.has(:no) { return :maybe }
   if gone.count(each => each != :no) >= links { :maybe } else { :no }
 }
 

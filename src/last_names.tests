@@ -24,3 +24,11 @@ test "a name that's refused keeps the data" {
   make(["a/f 7", "a/ro/g = a/f", "a/ro/h 3", "a/ro mode 555"])
   expect lost_by(["a"]) == [(7, Chance.no)]
 }
+
+test "a failing disk never makes lost data look safe" {
+  make(["a/f 7", "a/b/g = a/f"])
+  machine = fake_machine()
+  Fs.failing_calls = [each(0..60)]
+  survey = take_survey(machine, Habits {}, ["a"])
+  expect losses(predict(survey).ledger).all(loss => loss.is_lost != :no)
+}
