@@ -4,3 +4,5 @@ stet 55 sha384:26ddffcae810c9e652173bd82c143449b901fbec22662ef3d37be99e9c436ea6b
 limits src/main.stet
   // A target can be anywhere, and so can what its links lead to.
   may read anything
+  only src/probe, src/machine may use files
+  only src/probe may use system.any_path
