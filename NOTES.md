@@ -15,3 +15,21 @@
 5. Every seen entry is counted once, as removed, remaining or uncertain.
 6. I'm warned of every file that loses its last name.
 7. The mode changes that it suggests are ones I can make, and they do what it says.
+
+## Other rules
+- The seen entries are the targets and all that's found below those that the tool would enter. The
+  folders on the way to a target aren't counted, and a refused `.` or `/` isn't looked into.
+- A folder that can't be read goes only if it's empty, so it's uncertain, unless its link count or a
+  target shows that it holds something.
+- If a tool stops at its first error, whatever else it could remove in that target is uncertain,
+  since that depends on its order.
+- Entries in /proc, /sys and the like are uncertain. So is what the survey itself failed to read, and
+  the contents of a folder that the tool would also empty through a second mount.
+- Only regular files count as data. Sizes are in powers of 1,000.
+- Mode changes are suggested only for the user's own folders, and only add the owner's permissions.
+  It never suggests opening someone else's folder or clearing a sticky bit.
+- A mode change can let one target remove a step of a later target's path. The report's totals and
+  refusals for after the changes show that.
+- Paths are shown with their links resolved: relative below the working folder, and otherwise
+  absolute, unless a closed folder is in the way.
+- If the working folder has been removed, there's no survey, and the exit code is 2.
