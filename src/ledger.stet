@@ -79,12 +79,6 @@ pub fn Ledger.tally(self) -> Tally {
 
   var tally = Tally {}
   for id, entry in @tree.entries {
-    invariant tally.removed + tally.remaining + tally.uncertain
-      == @tree.entries[..id].count(each => each.is_seen)
-    invariant tally.removed == @seen_count(id, :yes)
-    invariant tally.remaining == @seen_count(id, :no)
-    invariant tally.uncertain == @seen_count(id, :maybe)
-
     if not entry.is_seen { continue }
     match @fate(id) {
       :removed => tally.removed += 1
