@@ -13,6 +13,23 @@ test "each seen entry is listed with its fate" with scenarios {
   })
 }
 
+test "targets that overlap list each entry once" with scenarios {
+  files = [("r/draft.exr", "b\n"), ("r/final/a.exr", "a\n"), ("r/final/sub/c.exr", "c\n")]
+  (top, final) = ("removed\tr\n", "removed\tr/final\n")
+  draft = "removed\tr/draft.exr\tdata-lost\n"
+  inside = "removed\tr/final/a.exr\tdata-lost\nremoved\tr/final/sub\n"
+    + "removed\tr/final/sub/c.exr\tdata-lost\n"
+
+  scenarios.run(main, autostart: false, files: files.map(x => (x.0, x.1.bytes)), () => {
+    expect run_command("--list r") == CommandResult { stdout: "{top}{draft}{final}{inside}" }
+    expect run_command("--list r/final") == CommandResult { stdout: "{final}{inside}" }
+    expect run_command("--list r/final r")
+      == CommandResult { stdout: "{top}{final}{inside}{draft}" }
+    expect run_command("--list r r/final")
+      == CommandResult { exit_code: 1, stdout: "{top}{final}{draft}{inside}" }
+  })
+}
+
 test "the exit code is 1 if the tool would complain, and 2 for a wrong command line"
     with scenarios {
   with_tool(() => {

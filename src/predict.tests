@@ -84,6 +84,19 @@ test "nothing is reached through a closed folder" {
   expect play("shut") == "shut shut/f denied(parent_closed)"
 }
 
+test "a folder that can be listed but not entered is judged alike, however it's reached" {
+  mode = each("444", "400", "600", "644")
+  make(["r/draft", "r/empty/", "r/final/a", "r/final/sub/unseen", "l -> r"])
+  make(["r/empty mode {mode}", "r/final mode {mode}"])
+
+  fates = "r -r/draft -r/empty r/final r/final/a r/final/sub"
+  refusals = " denied(parent_closed)".repeat(2)
+  expect play("r") == "{fates}{refusals}"
+  expect play("r r/final") == "{fates}{refusals}{refusals}"
+  expect play("r/final r") == "{fates}{refusals}{refusals}"
+  expect play("l/") == "l {fates}{refusals} link_with_slash"
+}
+
 test "a tool that stops leaves later targets, and may or may not have got to an error's neighbors" {
   make(["first/f", "a/f", "a/ro/g", "a/ro mode 555", "last"])
   expect play("first a last", Habits { on_error: :stop })

@@ -1,0 +1,77 @@
+#!/bin/bash
+# Checks on the real kernel that a folder that can be listed is read, even if it can't be entered.
+set -eu
+trap 'chmod -R u+rwx .' EXIT
+
+fail() { echo "$*"; tail -n 40 <<< "$printed" | cut -c -200; exit 1; }
+unprivileged() {
+  if [ "$(id -u)" = 0 ]; then setpriv --bounding-set=-all --inh-caps=-all "$@"; else "$@"; fi
+}
+
+# Takes the expected exit code and the arguments. The checks below it look at what it printed.
+survey() {
+  local code=0
+  printed=$(unprivileged "$PROGRAM" "${@:2}") || code=$?
+  [ "$code" = "$1" ] || fail "${*:2}: expected exit code $1, but got $code"
+}
+says() { [[ $printed == *"$1"* ]] || fail "expected: $1"; }
+never_says() { [[ $printed != *"$1"* ]] || fail "didn't expect: $1"; }
+lists() { diff <(printf '%b\n' "$@" | sort) <(sort <<< "$printed"); }
+
+mkdir -p r/final/sub r/empty
+echo a > r/final/a.exr
+echo b > r/draft.exr
+ln -s r latest
+six=('removed\tr/'{'draft.exr\tdata-lost',empty} 'remaining\tr'{,/final,/final/a.exr,/final/sub})
+for mode in 400 600 644 444; do
+  chmod "$mode" r/final r/empty
+  for targets in r 'r r/final' 'r/final r'; do
+    survey 1 --list $targets
+    lists "${six[@]}"
+  done
+  survey 1 --list latest/
+  lists "${six[@]}" 'remaining\tlatest'
+done
+
+survey 1 r
+says '6 entries seen: 2 removed, 4 remaining, 0 uncertain.'
+says "refused: r/final/a.exr and 1 more beside it: its folder can't be entered"
+says $'finish the job\n  chmod u+wx r/final\n  With these:'
+says 'survey again'
+never_says "can't be read"
+
+# An empty one goes, with no mode change.
+mkdir -p hollow/a/b/empty
+chmod 444 hollow/a/b/empty
+survey 0 hollow
+says '4 entries seen: 4 removed, 0 remaining, 0 uncertain.'
+says 'Mode changes to finish the job: none needed'
+
+# A folder that can't be listed is uncertain.
+mkdir -p dark/shut
+touch dark/shut/f
+for mode in 300 000; do
+  chmod "$mode" dark/shut
+  survey 3 --list dark
+  lists 'uncertain\tdark' 'uncertain\tdark/shut'
+  survey 3 dark
+  says "dark/shut: it can't be read"
+done
+
+# Runs a command in a folder below `deep` that no path is long enough to name.
+at_the_bottom() (
+  for name in deep $(printf '%0200d ' {1..25}); do
+    mkdir -p "$name"
+    cd "$name"
+  done
+  "$@"
+)
+at_the_bottom mkdir empty final
+at_the_bottom touch final/f
+at_the_bottom chmod 444 empty final
+survey 1 deep
+says '29 entries seen: 1 removed, 28 remaining, 0 uncertain.'
+
+# Stet opens no folder in /proc, but it can list them.
+survey 1 --list /proc/sys/kernel/random
+says $'\t/proc/sys/kernel/random/uuid'
