@@ -6,6 +6,7 @@ Usage: against_real.py [CASES [FIRST_SEED]], in an empty folder, with the built 
 import collections
 import os
 import random
+import re
 import shutil
 import subprocess
 import sys
@@ -20,7 +21,9 @@ REMOVER = os.path.join(os.path.dirname(os.path.abspath(__file__)), "remover.py")
 SLASH_HABITS = [[f"--trailing-slash={habit}"] for habit in ("follow", "refuse", "strip")]
 OTHER_HABITS = ["--dots=empty", "--on-error=stop"]
 NAMES = ["a", "b", "c", "d"]
-FOLDER_MODES = [0o755] * 14 + [0o555] * 3 + [0o1777] * 3 + [0o777, 0o000, 0o300, 0o400, 0o600, 0o100]
+UNREADABLE_MODES = [0o000, 0o100, 0o300]
+LIST_ONLY_MODES = [0o400, 0o444, 0o600, 0o644]
+FOLDER_MODES = [0o755] * 14 + [0o555, 0o1777] * 3 + [0o777] + UNREADABLE_MODES + LIST_ONLY_MODES
 
 
 class Case:
@@ -45,6 +48,7 @@ class Case:
             self.habits += self.random.sample(OTHER_HABITS, self.random.randint(0, 2))
         self.has_unreadable = False
         self.inodes = {path: os.lstat(path).st_ino for path in self.paths("file")}
+        self.folders_by_inode = {os.lstat(path).st_ino: path for path in self.paths("folder")}
         self.restrict()
 
     def paths(self, kind):
@@ -85,7 +89,8 @@ class Case:
                 os.lchown(path, 4242, self.random.choice([0, 4242]))
             if kind == "folder":
                 mode = self.random.choice(FOLDER_MODES)
-                self.has_unreadable |= mode & 0o444 != 0o444
+                is_own = os.lstat(path).st_uid == os.geteuid()
+                self.has_unreadable |= not mode & (0o400 if is_own else 0o044)
                 os.chmod(path, mode)
             elif kind == "file":
                 os.chmod(path, self.random.choice([0o644, 0o444, 0o000]))
@@ -101,6 +106,13 @@ class Case:
     def remove(self):
         tool = ["rm"] if len(self.habits) == 1 else [sys.executable, "-IS", REMOVER]
         return self.run(*tool, *self.habits, "--", *self.targets)
+
+    def listable(self):
+        """Returns the folders that the tool would try to empty, and that the kernel lets it list."""
+        habits = [habit for habit in self.habits if habit != "--on-error=stop"]
+        walk = self.run(sys.executable, "-IS", REMOVER, "--dry-run", *habits, "--", *self.targets)
+        assert not walk.stderr, walk
+        return {self.folders_by_inode[int(inode)] for inode in walk.stdout.split()}
 
     def snapshot(self):
         facts = {}
@@ -139,11 +151,36 @@ def read_listing(case, listing):
     return fates, {path: row[2] for path, row in rows.items() if len(row) == 3}
 
 
+def read_drawing(case, report):
+    """Returns the remarks on each entry of the tree that would remain, by its absolute path."""
+    drawing = report.split("What would remain\n")[1].split("\n\n")[0]
+    names, remarks = [], {}
+    for line in drawing.replace("/proc/self/cwd", ".").splitlines():
+        indent, name, rest = re.fullmatch(r"  ([ │├└─]*)(\S+)(.*)", line).groups()
+        names[len(indent) // 4 :] = [name]
+        remarks[os.path.normpath(os.path.join(case.cwd, *names))] = rest
+    return remarks
+
+
+def check_listable_is_seen(case, fates, totals):
+    """Every name that the tool can list is counted, and its folder isn't said to be unreadable."""
+    listable = case.listable()
+    uncounted = {path for path in case.kinds if os.path.dirname(path) in listable} - fates.keys()
+    assert not uncounted, ("names that can be listed weren't counted", uncounted)
+
+    for path, remarks in read_drawing(case, case.survey("--all").stdout).items():
+        if "can't be read" in remarks or "contents not seen" in remarks:
+            assert path in case.kinds.keys() - listable, ("it can be listed", path, remarks)
+            totals["unread"] += 1
+    totals["listable"] += len(listable)
+
+
 def check_prediction(case, totals):
     before = case.snapshot()
     survey = case.survey("--list")
     assert case.snapshot() == before, "the survey changed something"
     fates, data = read_listing(case, survey.stdout)
+    check_listable_is_seen(case, fates, totals)
 
     removal = case.remove()
     assert survey.returncode in (removal.returncode, 3), (survey, removal)
@@ -225,7 +262,7 @@ def main():
     print(dict(totals))
     assert min(totals["removed"], totals["remaining"]) > 5 * totals["uncertain"] > 0
     assert min(totals["data-lost"], totals["data-kept"]) > 5 * totals["data-uncertain"]
-    assert totals["mode changes"] > 0
+    assert min(totals["mode changes"], totals["listable"], totals["unread"]) > 0
 
 
 main()

@@ -1,5 +1,7 @@
 """A removal tool with the habits that rm lacks, for against_real.py. It predicts nothing: it makes
-the system calls, in a random order, and the kernel decides."""
+the system calls, in a random order, and the kernel decides.
+
+With --dry-run it removes nothing, and prints the inode number of each folder that it lists."""
 import os
 import random
 import stat
@@ -34,6 +36,8 @@ def empty(name, parent=None):
     except OSError:
         return True  # It may be empty already.
     names = os.listdir(folder)
+    if "--dry-run" in options:
+        print(os.fstat(folder).st_ino)
     random.shuffle(names)
     return all([remove(each, folder) for each in names])
 
@@ -43,7 +47,8 @@ def remove(name, parent=None):
     if is_folder and not empty(name, parent):
         return False
     try:
-        (os.rmdir if is_folder else os.unlink)(name, dir_fd=parent)
+        if "--dry-run" not in options:
+            (os.rmdir if is_folder else os.unlink)(name, dir_fd=parent)
         return True
     except OSError as error:
         return complain(error)
