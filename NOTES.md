@@ -15,10 +15,16 @@
 5. Every seen entry is counted once, as removed, remaining or uncertain.
 6. I'm warned of every file that loses its last name.
 7. The mode changes that it suggests are ones I can make, and they do what it says.
+8. Every name that I can list in a folder that the tool would try to empty is counted, once, however
+   that folder is reached.
+9. A folder is said to be unreadable only if it really can't be listed.
 
 ## Other rules
 - The seen entries are the targets and all that's found below those that the tool would enter. The
   folders on the way to a target aren't counted, and a refused `.` or `/` isn't looked into.
+- The names in a folder that can be listed but not entered are seen, and remain. What's deeper stays
+  unseen, so a mode change that opens it comes with the advice to survey again. If it's empty, its
+  parent decides whether it goes, and it needs no mode change.
 - A folder that can't be read goes only if it's empty, so it's uncertain, unless its link count or a
   target shows that it holds something.
 - If a tool stops at its first error, whatever else it could remove in that target is uncertain,

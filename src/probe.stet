@@ -20,6 +20,11 @@ const name_too_long = 36  // ENAMETOOLONG
 // depth and follows no link.
 pub data Place { name: Str, path: Str, parent: read io.Folder? = none }
 
+fn Place.at(self) -> system.At {
+  folder = @parent else return :path(to_path(@path))
+  folder.handle.entry(system.raw_name_bytes(@name))
+}
+
 pub type Finding = found(Entry) | missing | too_long | unknown
 
 pub fn working_folder() -> Text? {
@@ -27,13 +32,7 @@ pub fn working_folder() -> Text? {
 }
 
 pub fn examine(place: Place, follows_link: Bool = false) -> Finding {
-  answer = if place.parent is some(folder) {
-    FileInfo.stat(folder.handle.entry(system.raw_name_bytes(place.name)), false)
-  } else {
-    FileInfo.stat(:path(to_path(place.path)), follows_link)
-  }
-
-  match answer {
+  match FileInfo.stat(place.at(), follows_link) {
     :ok(metadata) => :found(describe(place, metadata))
     :failed(:missing) => :missing
     :failed(e) => {
@@ -126,30 +125,26 @@ pub fn follow(path: Str) -> Destination {
   }
 }
 
-// Returns none if the folder can't be opened, or has been replaced since it was examined.
-pub fn open_folder(place: Place, examined: Stat) -> io.Folder? {
-  {
-    folder = if place.parent is some(parent) {
-      parent.subfolder(place.name)
-    } else {
-      io.Folder.open_to_read(to_path(place.path))
-    }
+// A folder may be listed although it can't be opened, or opened although it can't be listed.
+pub data Listing { names: List<Text>? = none, folder: io.Folder? = none }
 
-    if stat_of(file_details.metadata_of(folder)).is_same_file(examined) { folder } else { none }
-  } catch _ {
-    none
+// Gives nothing for a folder that turns out to have been replaced since it was examined.
+pub fn read_folder(place: Place, examined: Stat) -> Listing {
+  // Listing it through its own handle would also need the right to enter it.
+  names = if Fs.list(place.at()) is :ok(listed) { listed } else { none }
+  (folder, opened) = open_folder(place) catch _ { return Listing { names } }
+  if opened.is_same_file(examined) { Listing { names, folder } } else { Listing {} }
+}
+
+fn open_folder(place: Place) -> (io.Folder, Stat) {
+  folder = if place.parent is some(parent) {
+    parent.subfolder(place.name)
+  } else {
+    io.Folder.open_to_read(to_path(place.path))
   }
-}
 
-// Returns none if the names can't be read.
-pub fn names_in(folder: io.Folder) -> List<Text>? {
-  :ok(entries) = FileInfo.read_folder(folder.handle) else return none
-  entries.map(entry => entry.text())
-}
-
-// Like `names_in`, for a folder that may be read but not entered, which has no usable handle.
-pub fn names_at(path: Str) -> List<Text>? {
-  if Fs.list(:path(to_path(path))) is :ok(names) { names } else { none }
+  stat = stat_of(file_details.metadata_of(folder))
+  (folder, stat)
 }
 
 // A target may name any place, and its links may lead to any other.

@@ -3,7 +3,7 @@ import io
 import unicode
 import ./machine { Machine }
 import ./permission { access_by_mode }
-import ./probe { Place }
+import ./probe { Listing, Place }
 import ./tree { DiskKind, Entry, Id, Tree, root }
 
 pub type Scanner {
@@ -122,13 +122,10 @@ fn Scanner.explore_at(edit self, id: Id, place: Place) {
     if first != id { return @tree.set_contents(id, :same_as(first)) }
   }
 
-  folder = if entry.stat is some(stat) { probe.open_folder(place, stat) } else { none }
-  names = if folder is some(open) {
-    probe.names_in(open)
-  } else if entry.access.search is :no {
-    probe.names_at(place.path)
+  Listing { names, folder } = if entry.stat is some(stat) {
+    probe.read_folder(place, stat)
   } else {
-    none
+    Listing {}
   }
 
   @tree.set_contents(id, if names is none { :unreadable } else { :listed })

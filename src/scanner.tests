@@ -70,6 +70,16 @@ test "a folder that can be read but not entered shows only names" {
   expect scanner.seen() == ["/here/a folder", "/here/a/f unknown"]
 }
 
+test "a folder that is replaced after it was examined isn't read" {
+  make(["a/f"])
+  var scanner = Scanner.new(fake_machine(), false)
+  id = scanner.find("a")
+  io.rename("a", "b")
+  make(["a/g"])
+  scanner.explore(id)
+  expect scanner.seen() == ["/here/a folder"]
+}
+
 test "only a name that the system calls missing is missing" {
   make(["f"])
   var scanner = Scanner.new(fake_machine(), false)
