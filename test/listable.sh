@@ -58,6 +58,18 @@ for mode in 300 000; do
   says "dark/shut: it can't be read"
 done
 
+# An earlier target meets `c` by a path that `a` blocks, and a later one reaches it from below.
+mkdir -p a/b/c/here
+touch a/b/c/f
+(
+  top=$PWD
+  cd a/b/c/here
+  ln -s .. up
+  chmod 444 .. "$top/a"
+  survey 1 --list "$top/a" up/
+  lists 'remaining\t'{"$top/a",../..,..,../f,.,up}
+)
+
 # Runs a command in a folder below `deep` that no path is long enough to name.
 at_the_bottom() (
   for name in deep $(printf '%0200d ' {1..25}); do
@@ -71,6 +83,22 @@ at_the_bottom touch final/f
 at_the_bottom chmod 444 empty final
 survey 1 deep
 says '29 entries seen: 1 removed, 28 remaining, 0 uncertain.'
+
+# The same goes for someone else's, which only root can set up.
+if [ "$(id -u)" = 0 ]; then
+  at_the_bottom chown 4242 empty final
+  survey 1 deep
+  says '29 entries seen: 1 removed, 28 remaining, 0 uncertain.'
+fi
+
+# If the survey runs out of open files, it doesn't blame the folder.
+mkdir -p "$(printf 'tall/%.0s' {1..100})"
+(
+  ulimit -n 50
+  survey 3 tall
+  never_says "can't be read"
+  says 'tall: the survey failed to list it'
+)
 
 # Stet opens no folder in /proc, but it can list them.
 survey 1 --list /proc/sys/kernel/random
