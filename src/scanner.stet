@@ -136,7 +136,7 @@ fn Scanner.explore_at(edit self, id: Id, place: Place) {
 
     if @stays_on_disk and @tree.is_folder_on_other_disk(child) {
       @note(child)
-    } else if entry.access.search is :no and @paths.has(child) {
+    } else if entry.access.search is not :yes and @paths.has(child) {
       // The working folder can be open to its user although a folder above it is closed.
       @explore(child)
     } else {
