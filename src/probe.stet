@@ -147,5 +147,12 @@ fn open_folder(place: Place) -> (io.Folder, Stat) {
   (folder, stat)
 }
 
+// Whether the kernel lists the folder, and yet refuses to look up a name in it.
+pub fn Listing.is_closed(self) -> Bool {
+  @folder is some(folder)
+    and @names?.first() is some(name)
+    and FileInfo.stat(folder.handle.entry(system.raw_name_bytes(name)), false) is :failed(:denied)
+}
+
 // A target may name any place, and its links may lead to any other.
 fn to_path(path: Str) -> Path { system.any_path(path) }

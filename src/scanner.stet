@@ -4,7 +4,7 @@ import unicode
 import ./machine { Machine }
 import ./permission { access_by_mode }
 import ./probe { Listing, Place }
-import ./tree { DiskKind, Entry, Id, Tree, root }
+import ./tree { Access, DiskKind, Entry, Id, Tree, root }
 
 pub type Scanner {
   pub readonly tree: Tree,
@@ -122,14 +122,14 @@ fn Scanner.explore_at(edit self, id: Id, place: Place) {
     if first != id { return @tree.set_contents(id, :same_as(first)) }
   }
 
-  Listing { names, folder } = if entry.stat is some(stat) {
-    probe.read_folder(place, stat)
-  } else {
-    Listing {}
-  }
+  listing = if entry.stat is some(stat) { probe.read_folder(place, stat) } else { Listing {} }
+  @tree.set_contents(id, if listing.names is none { :unreadable } else { :listed })
+  if listing.names is some(names) { @add_listed(id, place.path, listing.folder, names) }
 
-  @tree.set_contents(id, if names is none { :unreadable } else { :listed })
-  if names is some(listed) { @add_listed(id, place.path, folder, listed) }
+  // The path may have been too long to ask the kernel about.
+  if entry.access.search is :maybe and listing.is_closed() {
+    @tree.set_access(id, Access { ..entry.access, list: :yes, search: :no })
+  }
 
   for child in copy @tree.children[id] {
     name = copy @tree.entries[child].name
@@ -140,7 +140,7 @@ fn Scanner.explore_at(edit self, id: Id, place: Place) {
       // The working folder can be open to its user although a folder above it is closed.
       @explore(child)
     } else {
-      @explore_at(child, Place { name, path: join(place.path, name), parent: folder })
+      @explore_at(child, Place { name, path: join(place.path, name), parent: listing.folder })
     }
   }
 }

@@ -84,6 +84,8 @@ pub fn Tree.mark_seen(edit self, id: Id) { @entries[id].is_seen = true }
 
 pub fn Tree.set_contents(edit self, id: Id, contents: Contents) { @entries[id].contents = contents }
 
+pub fn Tree.set_access(edit self, id: Id, access: Access) { @entries[id].access = access }
+
 pub fn Tree.grant(edit self, id: Id, rights: Rights) {
   edit access = @entries[id].access
   if rights.list { access.list = :yes }
