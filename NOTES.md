@@ -31,6 +31,8 @@
   since that depends on its order.
 - Entries in /proc, /sys and the like are uncertain. So is what the survey itself failed to read, and
   the contents of a folder that the tool would also empty through a second mount.
+- If a listing fails for a reason other than permissions, such as the limit on open files, the report
+  says that the survey failed to list the folder.
 - Only regular files count as data. Sizes are in powers of 1,000.
 - Mode changes are suggested only for the user's own folders, and only add the owner's permissions.
   It never suggests opening someone else's folder or clearing a sticky bit.

@@ -39,7 +39,7 @@ pub fn losses(ledger: Ledger) -> List<Loss> {
 fn may_remove_unmet_names(ledger: Ledger) -> Bool {
   for id, entry in ledger.tree.entries {
     if entry.kind is :unknown and ledger.gone[id] is not :no { return true }
-    if entry.contents is :unreadable and entry.access.list is not :no { return true }
+    if entry.contents is :unreadable | :list_failed and entry.access.list is not :no { return true }
   }
 
   false

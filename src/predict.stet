@@ -32,6 +32,7 @@ pub type Reason =
   | other_disk
   | seen_twice
   | unreadable
+  | list_failed
   | unknown
 
 // Whether the error is "no such file" or "not a directory", which `rm -f` keeps to itself.
@@ -40,7 +41,8 @@ pub fn looks_missing(reason: Reason) -> Bool {
     :dead_end(dead_end) => dead_end is :missing | :not_folder
     :objection(objection) => objection is :slash_after_file
     :already_removed | :cut_own_path | :link_with_slash => true
-    :denied(_) | :closed | :other_disk | :seen_twice | :unreadable | :unknown => false
+    :denied(_) | :closed | :other_disk | :seen_twice | :unreadable | :list_failed | :unknown =>
+      false
   }
 }
 
@@ -180,7 +182,10 @@ fn Run.empty(edit self, folder: Id, reach: Chance) {
   lists = both(reach, access.list)
   if lists is :no { return }
 
-  if tree.entries[folder].contents is :unreadable { @outcome.entered_unread.push(folder) }
+  if tree.entries[folder].contents is :unreadable | :list_failed {
+    @outcome.entered_unread.push(folder)
+  }
+
   if tree.entries[folder].contents is :same_as(first) {
     @refuse(folder, :seen_twice, :maybe)
     return @doubt_contents(first)
@@ -208,8 +213,10 @@ fn Run.remove_name(edit self, id: Id, reach: Chance) {
   tries = both(reach, opposite(@ledger.gone[id]))
   ruling = @ruling(id)
   match ruling {
-    :allowed => if entry.contents is :unreadable {
-      @refuse(id, :unreadable, both(tries, opposite(is_empty)))
+    :allowed => {
+      is_refused = both(tries, opposite(is_empty))
+      if entry.contents is :unreadable { @refuse(id, :unreadable, is_refused) }
+      if entry.contents is :list_failed { @refuse(id, :list_failed, is_refused) }
     }
     :denied(denial) => @refuse(id, :denied(denial), tries)
     :unknown => @refuse(id, :unknown, both(tries, :maybe))

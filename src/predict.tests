@@ -73,6 +73,12 @@ test "an unreadable folder is uncertain, and so is what holds it" {
   expect play("a") == "?a ?a/dark -a/f unreadable"
 }
 
+test "a folder that the survey fails to list is uncertain, and isn't called unreadable" {
+  make(["a/f"])
+  Fs.list.answer_next(each(:failed(:too_many), :failed(:other), :timed_out))
+  expect play("a") == "?a list_failed"
+}
+
 test "a name in an unreadable folder can still be removed by its path" {
   make(["dark/f", "dark mode 300"])
   expect play("dark/f") == "-dark/f"

@@ -5,7 +5,7 @@ import io
 import system { Disk, Fs }
 import unix { FileInfo, Metadata }
 import ./chance { Chance }
-import ./tree { Access, Entry, Kind, Stat }
+import ./tree { Access, Contents, Entry, Kind, Stat }
 
 // Linux takes no path of this many bytes or more.
 pub const path_max = 4096
@@ -126,14 +126,20 @@ pub fn follow(path: Str) -> Destination {
 }
 
 // A folder may be listed although it can't be opened, or opened although it can't be listed.
-pub data Listing { names: List<Text>? = none, folder: io.Folder? = none }
+pub data Listing { contents: Contents, names: List<Text> = [], folder: io.Folder? = none }
 
 // Gives nothing for a folder that turns out to have been replaced since it was examined.
 pub fn read_folder(place: Place, examined: Stat) -> Listing {
   // Listing it through its own handle would also need the right to enter it.
-  names = if Fs.list(place.at()) is :ok(listed) { listed } else { none }
-  (folder, opened) = open_folder(place) catch _ { return Listing { names } }
-  if opened.is_same_file(examined) { Listing { names, folder } } else { Listing {} }
+  listing = match take Fs.list(place.at()) {
+    :ok(names) => Listing { contents: :listed, names }
+    :failed(:denied) => Listing { contents: :unreadable }
+    else => Listing { contents: :list_failed }
+  }
+
+  (folder, opened) = open_folder(place) catch _ { return listing }
+  if not opened.is_same_file(examined) { return Listing { contents: :list_failed } }
+  Listing { ..listing, folder }
 }
 
 fn open_folder(place: Place) -> (io.Folder, Stat) {
@@ -150,7 +156,7 @@ fn open_folder(place: Place) -> (io.Folder, Stat) {
 // Whether the kernel lists the folder, and yet refuses to look up a name in it.
 pub fn Listing.is_closed(self) -> Bool {
   @folder is some(folder)
-    and @names?.first() is some(name)
+    and @names.first() is some(name)
     and FileInfo.stat(folder.handle.entry(system.raw_name_bytes(name)), false) is :failed(:denied)
 }
 

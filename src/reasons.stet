@@ -15,6 +15,7 @@ pub fn explain(reason: Reason) -> Str {
     :other_disk => "it's on another disk"
     :seen_twice => "it's a second mount of a folder that was already counted"
     :unreadable => "it can't be read, so it goes only if it's already empty"
+    :list_failed => "the survey failed to list it"
     :unknown => "the system didn't say enough about it"
   }
 }

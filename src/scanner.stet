@@ -122,9 +122,13 @@ fn Scanner.explore_at(edit self, id: Id, place: Place) {
     if first != id { return @tree.set_contents(id, :same_as(first)) }
   }
 
-  listing = if entry.stat is some(stat) { probe.read_folder(place, stat) } else { Listing {} }
-  @tree.set_contents(id, if listing.names is none { :unreadable } else { :listed })
-  if listing.names is some(names) { @add_listed(id, place.path, listing.folder, names) }
+  listing = match entry.stat {
+    some(stat) => probe.read_folder(place, stat)
+    none => Listing { contents: :unreadable }
+  }
+
+  @tree.set_contents(id, listing.contents)
+  @add_listed(id, place.path, listing.folder, listing.names)
 
   // The path may have been too long to ask the kernel about.
   if entry.access.search is :maybe and listing.is_closed() {

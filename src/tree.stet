@@ -32,7 +32,12 @@ pub data Rights { list: Bool = false, write: Bool = false, search: Bool = false 
 
 // How much is known of what a folder holds. Unless it's `listed`, there may be more than the tree
 // shows. A bind mount can show one folder in two places, and the second is the `same_as` the first.
-pub type Contents = not_entered | listed | unreadable | same_as(Id)
+pub type Contents =
+  | not_entered
+  | listed
+  | unreadable   // the user may not list it
+  | list_failed  // for another reason, which may not hold for the tool
+  | same_as(Id)
 
 pub type DiskKind = writable | read_only | virtual
 
