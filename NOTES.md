@@ -5,6 +5,8 @@
   line, and with none the tool is taken to be GNU `rm -r`.
 - The spec says that a read-only file is judged by its parent. At a terminal, `rm` without `-f` asks
   about such a file first. The survey takes the answer to be yes.
+- Does rule 8 have to hold past the limits on open files and on a resolved target's length (see
+  README.md)? There the survey counts no further names, and says that it got stuck.
 
 ## Rules that must always hold
 1. The survey removes and changes nothing.
@@ -29,8 +31,9 @@
   target shows that it holds something.
 - If a tool stops at its first error, whatever else it could remove in that target is uncertain,
   since that depends on its order.
-- Entries in /proc, /sys and the like are uncertain. So is what the survey itself failed to read, and
-  the contents of a folder that the tool would also empty through a second mount.
+- Entries in /proc, /sys and the like are uncertain, unless they're refused. So is what the survey
+  itself failed to read, and the contents of a folder that the tool would also empty through a second
+  mount.
 - If a listing fails for a reason other than permissions, such as the limit on open files, the report
   says that the survey failed to list the folder.
 - Only regular files count as data. Sizes are in powers of 1,000.

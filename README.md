@@ -79,6 +79,10 @@ survey couldn't be made or printed.
 - The append-only flag (`chattr +a`), swap files that are in use, and rules of a security module or
   a file server that apply only to removals. What these protect is wrongly called removed. So is an
   immutable entry whose path has 4,096 bytes or more.
+- What lies deeper than the names in a folder that you may list but not enter, such as one of
+  mode 444. Those names remain. If you change its mode, survey again.
+- What lies deeper than the limit on open files, or behind a target whose path has about 4,096 bytes
+  or more once its links are resolved. The report says where the survey got stuck.
 - Snapshots, clones and open files, which can keep lost data's space in use.
 
 Listing a folder or reading a link may update its access time, as `ls` does.
@@ -99,7 +103,8 @@ Proved, for every input:
 The rest is only tested: reading the disk and finding each entry just once, resolving paths, applying
 the rulings target by target, matching up hard links, the wording, and that the mode changes are
 needed and enough. The main test surveys random trees, follows the advice, really removes the targets
-and compares. It uses GNU `rm`, and a small remover for the other habits. Mounts are tested only on
-a simulated disk.
+and compares. It uses GNU `rm`, and a small remover for the other habits. It also checks that every
+name that the tool can list is counted, and that no folder it can list is called unreadable. Mounts
+are tested only on a simulated disk.
 
 A million entries take about 5 seconds and 700 MB, if they're in the disk cache.
