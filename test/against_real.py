@@ -7,13 +7,13 @@ import collections
 import os
 import sys
 
-from random_case import Case
+from random_case import Case, is_within
 from reading import read_drawing, read_listing
 
 
-def check_listable_is_seen(case, fates, totals):
+def check_listable_is_seen(case, visits, fates, totals):
     """Every name that the tool can list is counted, and its folder isn't said to be unreadable."""
-    listable = case.listable()
+    listable = {folder for visit in visits for folder in visit.listed}
     uncounted = {path for path in case.kinds if os.path.dirname(path) in listable} - fates.keys()
     assert not uncounted, ("names that can be listed weren't counted", uncounted)
 
@@ -24,12 +24,42 @@ def check_listable_is_seen(case, fates, totals):
     totals["listable"] += len(listable)
 
 
+def unknowable(case, visits, removal):
+    """Returns the entries whose fate depends on an unreadable folder or on the tool's order, and
+    whether the tool's exit code does."""
+    stops = "--on-error=stop" in case.habits
+    doubtful, may_complain = set(), False
+    for index, visit in enumerate(visits):
+        may_not_arrive = visit.way & doubtful or (stops and may_complain)
+        may_give_up = stops and (visit.unreadable or f"{index} stops" in removal.stdout)
+        if may_not_arrive or may_give_up:
+            doubtful |= visit.met
+        doubtful |= visit.unreadable
+        doubtful |= {top for top in visit.met if any(is_within(path, top) for path in doubtful)}
+        may_complain |= bool(visit.unreadable)
+    return doubtful, may_complain
+
+
+def check_doubt_has_cause(case, visits, survey, removal):
+    """Nothing is uncertain without a cause of its own."""
+    fates, data = read_listing(case, survey.stdout)
+    doubtful, may_complain = unknowable(case, visits, removal)
+    uncertain = {path for path in fates if fates[path] == "uncertain"}
+    assert uncertain <= doubtful, ("this could be known", uncertain - doubtful, survey)
+    assert survey.returncode != 3 or may_complain, ("the exit code could be known", survey)
+
+    doubtful_files = {case.inodes.get(path) for path in uncertain}
+    for path in data:
+        assert data[path] != "data-uncertain" or case.inodes[path] in doubtful_files, (path, survey)
+
+
 def check_prediction(case, totals):
     before = case.snapshot()
     survey = case.survey("--list")
     assert case.snapshot() == before, "the survey changed something"
     fates, data = read_listing(case, survey.stdout)
-    check_listable_is_seen(case, fates, totals)
+    visits = case.visits()
+    check_listable_is_seen(case, visits, fates, totals)
 
     removal = case.remove()
     assert survey.returncode in (removal.returncode, 3), (survey, removal)
@@ -43,9 +73,7 @@ def check_prediction(case, totals):
         actual = "data-kept" if inode in kept else "data-lost"
         assert data.get(path, "data-kept") in (actual, "data-uncertain"), (path, survey)
 
-    if survey.returncode == 3 or "uncertain" in fates.values():
-        has_stopped = "--on-error=stop" in case.habits and survey.returncode == 1
-        assert case.has_unreadable or has_stopped, ("nothing was hidden, so nothing is uncertain", survey)
+    check_doubt_has_cause(case, visits, survey, removal)
     totals.update([*fates.values(), *data.values()])
 
 

@@ -20,6 +20,16 @@ LIST_ONLY_MODES = [0o400, 0o444, 0o600, 0o644]
 FOLDER_MODES = [0o755] * 14 + [0o555, 0o1777] * 3 + [0o777] + UNREADABLE_MODES + LIST_ONLY_MODES
 
 
+class Visit:
+    """What the tool meets at one target."""
+
+    def __init__(self, way):
+        self.way = way  # the entries that its path needs
+        self.met = set()  # the target, and what's found below it
+        self.listed = set()
+        self.unreadable = set()  # folders that the tool tries to list, and can't
+
+
 class Case:
     """A random tree below TOP, a working folder in it, and some targets."""
 
@@ -41,12 +51,17 @@ class Case:
             self.habits += self.random.choice(SLASH_HABITS)
             self.habits += self.random.sample(OTHER_HABITS, self.random.randint(0, 2))
         self.has_unreadable = False
+        self.ways = [entries_on(target) for target in self.targets]
+        self.named = [named_by(target) for target in self.targets]
         self.inodes = {path: os.lstat(path).st_ino for path in self.paths("file")}
         self.folders_by_inode = {os.lstat(path).st_ino: path for path in self.paths("folder")}
         self.restrict()
 
     def paths(self, kind):
         return [path for path in self.kinds if self.kinds[path] == kind]
+
+    def children(self, folder):
+        return {path for path in self.kinds if os.path.dirname(path) == folder}
 
     def fill(self, folder, depth):
         for name in self.random.sample(NAMES, self.random.randint(2 if depth == 3 else 0, 4)):
@@ -101,12 +116,24 @@ class Case:
         tool = ["rm"] if len(self.habits) == 1 else [sys.executable, "-IS", REMOVER]
         return self.run(*tool, *self.habits, "--", *self.targets)
 
-    def listable(self):
-        """Returns the folders that the tool would try to empty, and that the kernel lets it list."""
+    def visits(self):
+        """Asks the kernel what the tool would meet at each target, if nothing had been removed."""
         habits = [habit for habit in self.habits if habit != "--on-error=stop"]
         walk = self.run(sys.executable, "-IS", REMOVER, "--dry-run", *habits, "--", *self.targets)
         assert not walk.stderr, walk
-        return {self.folders_by_inode[int(inode)] for inode in walk.stdout.split()}
+
+        visits = [Visit(way) for way in self.ways]
+        for index, event, inode in map(str.split, walk.stdout.splitlines()):
+            visit, folder = visits[int(index)], self.folders_by_inode.get(int(inode))
+            if event == "finds":
+                visit.met.add(self.named[int(index)])
+            elif event == "lists":
+                visit.listed.add(folder)
+                visit.met |= {folder} | self.children(folder)
+            else:
+                visit.unreadable.add(folder)
+                visit.met.add(folder)
+        return visits
 
     def snapshot(self):
         facts = {}
@@ -130,6 +157,28 @@ class Case:
 
 def is_contained(target):
     """The removal is real, so no target may lead out of the tree, with or without its last link."""
-    folder, name = os.path.split(target.rstrip("/"))
-    places = [os.path.realpath(target), os.path.normpath(f"{os.path.realpath(folder)}/{name}")]
-    return all(place == TOP or place.startswith(TOP + "/") for place in places)
+    return is_within(os.path.realpath(target), TOP) and is_within(named_by(target), TOP)
+
+
+def is_within(path, top):
+    return path == top or path.startswith(top + "/")
+
+
+def named_by(path):
+    """Returns the entry that a path names. A link at its end isn't followed."""
+    folder, name = os.path.split(path.rstrip("/"))
+    return os.path.normpath(f"{os.path.realpath(folder)}/{name}")
+
+
+def entries_on(path, followed=()):
+    """Returns the entries that are looked up to resolve a path, with those that its links add."""
+    names, entries = path.split("/"), set()
+    for index, name in enumerate(names):
+        if name in ("", ".", ".."):
+            continue
+        entry = named_by("/".join(names[: index + 1]))
+        entries.add(entry)
+        if index + 1 < len(names) and os.path.islink(entry) and entry not in followed:
+            onward = os.path.join(os.path.dirname(entry), os.readlink(entry), "")
+            entries |= entries_on(onward, (*followed, entry))
+    return entries

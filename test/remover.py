@@ -1,7 +1,9 @@
 """A removal tool with the habits that rm lacks, for against_real.py. It predicts nothing: it makes
 the system calls, in a random order, and the kernel decides.
 
-With --dry-run it removes nothing, and prints the inode number of each folder that it lists."""
+It prints a line for each event, which begins with the target's index: `finds` if the target is
+there, `lists` or `can't-list` and a folder's inode number, and `stops`. With --dry-run it removes
+nothing."""
 import os
 import random
 import stat
@@ -12,12 +14,17 @@ options, targets = sys.argv[1:split], sys.argv[split + 1 :]
 exit_code = 0
 
 
+def tell(event, inode=0):
+    print(index, event, inode)
+
+
 def complain(error=None):
     """Returns whether the error is one to ignore."""
     global exit_code
     if "-rf" in options and isinstance(error, (FileNotFoundError, NotADirectoryError)):
         return True
     if "--on-error=stop" in options:
+        tell("stops")
         sys.exit(1)
     exit_code = 1
     return False
@@ -34,10 +41,10 @@ def empty(name, parent=None):
     try:
         folder = os.open(name, os.O_RDONLY | os.O_DIRECTORY, dir_fd=parent)
     except OSError:
+        tell("can't-list", os.lstat(name, dir_fd=parent).st_ino)
         return True  # It may be empty already.
     names = os.listdir(folder)
-    if "--dry-run" in options:
-        print(os.fstat(folder).st_ino)
+    tell("lists", os.fstat(folder).st_ino)
     random.shuffle(names)
     return all([remove(each, folder) for each in names])
 
@@ -54,8 +61,10 @@ def remove(name, parent=None):
         return complain(error)
 
 
-for target in targets:
+for index, target in enumerate(targets):
     bare = target.rstrip("/")
+    if os.path.lexists(bare):
+        tell("finds")
     if os.path.basename(bare) in (".", "..") and has_kind(stat.S_ISDIR, bare):
         if "--dots=empty" in options:
             empty(bare)
