@@ -38,7 +38,8 @@
   says that the survey failed to list the folder.
 - Only regular files count as data. Sizes are in powers of 1,000.
 - Mode changes are suggested only for the user's own folders, and only add the owner's permissions.
-  It never suggests opening someone else's folder or clearing a sticky bit.
+  It never suggests opening someone else's folder or clearing a sticky bit, nor opening the way to
+  a target that it knows would remove nothing and fail anyway.
 - A mode change can let one target remove a step of a later target's path. The report's totals and
   refusals for after the changes show that.
 - Paths are shown with their links resolved: relative below the working folder, and otherwise

@@ -1,8 +1,9 @@
 // Finds the mode changes that would let the removal finish. It plays the removal again with all of
 // the user's own folders unlocked, and keeps the changes which that run relied on.
+import ./habits { Habits }
 import ./permission { User }
-import ./predict { Prediction, predict }
-import ./survey { Survey }
+import ./predict { Outcome, Prediction, looks_missing, predict }
+import ./survey { Survey, Target }
 import ./tree { Entry, Id, Rights }
 
 // `chmod u+…` on one folder.
@@ -71,13 +72,10 @@ spec fn is_possible(user: User, entry: Entry, rights: Rights) -> Bool {
 fn rights_relied_on(survey: Survey, prediction: Prediction) -> List<Rights> {
   var relied = List.filled(survey.tree.entries.size, Rights {})
   for index, outcome in prediction.outcomes {
-    // A path that leads nowhere matters too, if a closed folder on it would make the tool stop.
-    gets_past = survey.habits.on_error is :stop
-      and outcome.starts is not :no
-      and outcome.complains is not :yes
-    if outcome.arrives is :no and not gets_past { continue }
-
     target = survey.targets[index]
+    gets_past = survey.habits.on_error is :stop and may_be_ignored(survey.habits, outcome)
+    if not gets_past and not is_worth_reaching(survey.habits, target, outcome) { continue }
+
     for step in target.way { relied[step.folder].search = true }
     if target.aim is :empty_behind(link, onward, end) {
       for step in onward { relied[step.folder].search = true }
@@ -95,4 +93,23 @@ fn rights_relied_on(survey: Survey, prediction: Prediction) -> List<Rights> {
   }
 
   relied
+}
+
+// Whether anything may come of getting to the end of a target's path.
+fn is_worth_reaching(habits: Habits, target: Target, outcome: Outcome) -> Bool {
+  if not (outcome.removed.is_empty() and outcome.doubted.is_empty()) { return true }
+  if not outcome.entered_unread.is_empty() { return true }
+
+  // The kernel also forbids a link whose own path goes through a closed folder.
+  is_end_unseen = target.aim is :stuck(:unknown)
+    or target.aim is :empty_behind(_, _, :stuck(:unknown | :link_forbidden))
+  outcome.arrives is not :no and (is_end_unseen or may_be_ignored(habits, outcome))
+}
+
+// A path that leads nowhere matters too, if the tool would pass over it, since it would complain of
+// a closed folder on the way.
+fn may_be_ignored(habits: Habits, outcome: Outcome) -> Bool {
+  habits.ignores_missing
+    and outcome.complains is not :yes
+    and outcome.refusals.any(refusal => looks_missing(refusal.reason))
 }

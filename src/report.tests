@@ -1,3 +1,4 @@
+import file_details
 import system { Disk, FakeDisk, Fs }
 import unix { FileControl, FileInfo }
 import ./fixture { fake_machine, make }
@@ -134,4 +135,21 @@ test "so is the read-only folder of a link that's typed with a slash" {
   make(["real/", "ro/l -> ../real", "ro mode 555", "last"])
   expect section("Mode changes", "ro/l/ last", Habits { ignores_missing: true, on_error: :stop })
     .starts_with("  chmod u+w ro\n  With these: 1 removed")
+}
+
+test "no folder is opened for a target that would fail anyway" {
+  make(["f", "shut/", "shut mode 600"])
+  (typed, ignores_missing) = each(("shut/.", false), ("shut/..", true), ("f shut/../f", false))
+  expect section("Mode changes", typed, Habits { ignores_missing }) == ""
+}
+
+test "nor is a link's folder, if the tool would complain of the link anyway" {
+  make(["dark/", "dark mode 300", "real/", "ro/l -> ../real", "ro mode 555"])
+  file_details.chown("dark", 4242, 4242)
+  expect section("Mode changes", "dark ro/l/", Habits { on_error: :stop }) == ""
+}
+
+test "a closed folder is opened if it hides where a link leads" {
+  make(["shut/f", "shut mode 600", "l -> shut/."])
+  expect section("Mode changes", "l/").starts_with("  chmod u+x shut\n")
 }

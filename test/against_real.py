@@ -8,7 +8,9 @@ import os
 import sys
 
 from random_case import Case, is_within
-from reading import read_drawing, read_listing
+from reading import absolute, read_drawing, read_listing, read_targets
+
+OWNER_BITS = {"r": 0o400, "w": 0o200, "x": 0o100}
 
 
 def check_listable_is_seen(case, visits, fates, totals):
@@ -82,6 +84,71 @@ def removed_by(case):
     return {path for path in fates if fates[path] == "removed"}
 
 
+def effects(case):
+    """Returns how near each entry is to going, what each target removes, and how many errors the
+    tool reports. What's only possible counts half."""
+    fates, _ = read_listing(case, case.survey("--list").stdout)
+    scores = {path: ["remaining", "uncertain", "removed"].index(fates[path]) for path in fates}
+    return scores, *read_targets(case.survey("--all").stdout)
+
+
+def is_needed(case, folder, letter):
+    """Whether the removal would go worse without this one permission."""
+    scores, summaries, errors = effects(case)
+    mode = os.lstat(folder).st_mode
+    os.chmod(folder, mode & ~OWNER_BITS[letter])
+    scores_without, summaries_without, errors_without = effects(case)
+    os.chmod(folder, mode)
+
+    if any(scores_without.get(path, 0) < score for path, score in scores.items()):
+        return True
+    # A target needs its own path, even if a later one would remove the same entries.
+    if letter == "x" and summaries_without != summaries:
+        return True
+    # The tool can ignore a missing target, but not a closed folder on the way to it.
+    may_quiet = "-rf" in case.habits and (letter == "x" or "--on-error=stop" in case.habits)
+    return may_quiet and errors_without > errors
+
+
+def parents(paths):
+    return {os.path.dirname(path) for path in paths}
+
+
+def was_hidden(case, visit, opened):
+    """Whether one of the opened folders kept the survey from seeing all of a target."""
+    if opened & (visit.listed | parents(visit.way | visit.searched)):
+        return True
+    # The survey doesn't look behind a link that the kernel won't follow.
+    if visit.is_behind_link and opened & visit.searched:
+        return True
+    # The working folder may be the only way round a closed folder above it.
+    return case.cwd in opened & visit.searched and not visit.met
+
+
+def used_blindly(case, changes):
+    """Returns the folders that are used by a target whose outcome the changes have uncovered. The
+    survey couldn't know whether changing those would be of use."""
+    opened = {folder for folder, letters in changes if letters != "w"}
+    folders, uncovered, may_have_stopped = set(), set(), False
+    for visit in case.visits():
+        depends_on_earlier = may_have_stopped or uncovered & (visit.way | visit.scope)
+        if depends_on_earlier or was_hidden(case, visit, opened):
+            may_have_stopped = "--on-error=stop" in case.habits
+            uncovered |= visit.scope
+            folders |= visit.searched | visit.scope | parents(visit.scope)
+    return folders
+
+
+def check_changes_are_needed(case, changes, report, totals):
+    excused = used_blindly(case, changes) if "survey again" in report else set()
+    for folder, letters in changes:
+        for letter in letters:
+            if is_needed(case, folder, letter):
+                totals[f"needed {letter}"] += 1
+            else:
+                assert folder in excused, ("needless", folder, letter, report)
+
+
 def follow_advice(case, totals):
     """Makes the suggested mode changes, and surveys again as often as the report says to."""
     for _ in case.kinds:
@@ -92,17 +159,12 @@ def follow_advice(case, totals):
         for command in commands:
             assert case.run(*command).returncode == 0, (command, report)
         totals["mode changes"] += len(commands)
-        if "survey again" in report:
-            continue
 
-        promised = report.split("With these: ")[1].splitlines()[0]
-        assert f"seen: {promised}" in case.survey().stdout, report
-        if "--on-error=stop" not in case.habits:
-            for _, rights, path in commands:
-                removed = removed_by(case)
-                case.run("chmod", rights.replace("+", "-"), path)
-                assert removed - removed_by(case) or case.has_unreadable, ("needless", path, report)
-                case.run("chmod", rights, path)
+        changes = [(absolute(case, path), rights[len("u+") :]) for _, rights, path in commands]
+        check_changes_are_needed(case, changes, report, totals)
+        if "survey again" not in report:
+            promised = report.split("With these: ")[1].splitlines()[0]
+            assert f"seen: {promised}" in case.survey().stdout, report
     raise AssertionError("the advice never ends")
 
 
@@ -140,6 +202,7 @@ def main():
     assert min(totals["removed"], totals["remaining"]) > 5 * totals["uncertain"] > 0
     assert min(totals["data-lost"], totals["data-kept"]) > 5 * totals["data-uncertain"]
     assert min(totals["mode changes"], totals["listable"], totals["unread"]) > 0
+    assert min(totals[f"needed {letter}"] for letter in OWNER_BITS) > 0
 
 
 main()

@@ -1,4 +1,5 @@
 """A random tree and its targets, for against_real.py."""
+import copy
 import os
 import random
 import shutil
@@ -21,10 +22,22 @@ FOLDER_MODES = [0o755] * 14 + [0o555, 0o1777] * 3 + [0o777] + UNREADABLE_MODES +
 
 
 class Visit:
-    """What the tool meets at one target."""
+    """What the tool meets at one target. Make it before any mode is in the way."""
 
-    def __init__(self, way):
-        self.way = way  # the entries that its path needs
+    def __init__(self, kinds, target):
+        self.named = named_by(target)
+        self.is_behind_link = target.endswith("/") and kinds.get(self.named) == "link"
+
+        # Its path needs these entries, and the right to enter these folders.
+        steps = steps_of(target)
+        self.way = {os.path.join(*step) for step in steps if step[1] not in (".", "..")}
+        self.searched = {folder for folder, _ in steps}
+
+        # It could meet these if no mode were in the way.
+        tops = [self.named, os.path.realpath(target)] if self.is_behind_link else [self.named]
+        self.scope = {path for path in kinds if any(is_within(path, top) for top in tops)}
+
+        # Case.visits fills these in.
         self.met = set()  # the target, and what's found below it
         self.listed = set()
         self.unreadable = set()  # folders that the tool tries to list, and can't
@@ -50,9 +63,7 @@ class Case:
         if self.random.random() < 0.4:
             self.habits += self.random.choice(SLASH_HABITS)
             self.habits += self.random.sample(OTHER_HABITS, self.random.randint(0, 2))
-        self.has_unreadable = False
-        self.ways = [entries_on(target) for target in self.targets]
-        self.named = [named_by(target) for target in self.targets]
+        self.blank_visits = [Visit(self.kinds, target) for target in self.targets]
         self.inodes = {path: os.lstat(path).st_ino for path in self.paths("file")}
         self.folders_by_inode = {os.lstat(path).st_ino: path for path in self.paths("folder")}
         self.restrict()
@@ -97,10 +108,7 @@ class Case:
             if IS_ROOT and self.random.random() < 0.15:
                 os.lchown(path, 4242, self.random.choice([0, 4242]))
             if kind == "folder":
-                mode = self.random.choice(FOLDER_MODES)
-                is_own = os.lstat(path).st_uid == os.geteuid()
-                self.has_unreadable |= not mode & (0o400 if is_own else 0o044)
-                os.chmod(path, mode)
+                os.chmod(path, self.random.choice(FOLDER_MODES))
             elif kind == "file":
                 os.chmod(path, self.random.choice([0o644, 0o444, 0o000]))
 
@@ -122,11 +130,11 @@ class Case:
         walk = self.run(sys.executable, "-IS", REMOVER, "--dry-run", *habits, "--", *self.targets)
         assert not walk.stderr, walk
 
-        visits = [Visit(way) for way in self.ways]
+        visits = copy.deepcopy(self.blank_visits)
         for index, event, inode in map(str.split, walk.stdout.splitlines()):
             visit, folder = visits[int(index)], self.folders_by_inode.get(int(inode))
             if event == "finds":
-                visit.met.add(self.named[int(index)])
+                visit.met.add(visit.named)
             elif event == "lists":
                 visit.listed.add(folder)
                 visit.met |= {folder} | self.children(folder)
@@ -170,15 +178,15 @@ def named_by(path):
     return os.path.normpath(f"{os.path.realpath(folder)}/{name}")
 
 
-def entries_on(path, followed=()):
-    """Returns the entries that are looked up to resolve a path, with those that its links add."""
-    names, entries = path.split("/"), set()
+def steps_of(path, followed=()):
+    """Returns each name that's looked up to resolve a path, with its folder. Links add their own."""
+    names, steps = path.split("/"), set()
     for index, name in enumerate(names):
-        if name in ("", ".", ".."):
+        if not name:
             continue
-        entry = named_by("/".join(names[: index + 1]))
-        entries.add(entry)
+        folder = os.path.realpath("/".join([*names[:index], "."]))
+        steps.add((folder, name))
+        entry = os.path.join(folder, name)
         if index + 1 < len(names) and os.path.islink(entry) and entry not in followed:
-            onward = os.path.join(os.path.dirname(entry), os.readlink(entry), "")
-            entries |= entries_on(onward, (*followed, entry))
-    return entries
+            steps |= steps_of(os.path.join(folder, os.readlink(entry), ""), (*followed, entry))
+    return steps

@@ -3,10 +3,15 @@ import os
 import re
 
 
+def absolute(case, *names):
+    path = os.path.join(*names).replace("/proc/self/cwd", ".")
+    return os.path.normpath(os.path.join(case.cwd, path))
+
+
 def read_listing(case, listing):
     """Returns the fates of the entries and of the files' data, by their absolute paths."""
-    lines = [line.split("\t") for line in listing.replace("/proc/self/cwd", ".").splitlines()]
-    rows = {os.path.normpath(os.path.join(case.cwd, line[1])): line for line in lines}
+    lines = [line.split("\t") for line in listing.splitlines()]
+    rows = {absolute(case, line[1]): line for line in lines}
     fates = {path: row[0] for path, row in rows.items()}
     assert len(fates) == len(lines), "an entry was counted twice"
     assert fates.keys() <= case.kinds.keys(), "an entry was made up"
@@ -17,8 +22,16 @@ def read_drawing(case, report):
     """Returns the remarks on each entry of the tree that would remain, by its absolute path."""
     drawing = report.split("What would remain\n")[1].split("\n\n")[0]
     names, remarks = [], {}
-    for line in drawing.replace("/proc/self/cwd", ".").splitlines():
+    for line in drawing.splitlines():
         indent, name, rest = re.fullmatch(r"  ([ │├└─]*)(\S+)(.*)", line).groups()
         names[len(indent) // 4 :] = [name]
-        remarks[os.path.normpath(os.path.join(case.cwd, *names))] = rest
+        remarks[absolute(case, *names)] = rest
     return remarks
+
+
+def read_targets(report):
+    """Returns each target's first line, and a score for the errors: 2 if sure, and 1 if possible."""
+    lines = report.split("Targets, in order\n")[1].split("\n\n")[0].splitlines()
+    spoken = [line.strip() for line in lines if not line.endswith("(the tool says nothing)")]
+    errors = sum(2 * line.startswith("refused:") + line.startswith("may be") for line in spoken)
+    return [line for line in lines if re.match(r"  \d+\. ", line)], errors
