@@ -8,22 +8,33 @@ import os
 import sys
 
 from random_case import Case, is_within
-from reading import absolute, read_drawing, read_listing, read_targets
+from reading import absolute, read_drawing, read_listing, read_targets, read_totals
 
+FATES = ["removed", "remaining", "uncertain"]
 OWNER_BITS = {"r": 0o400, "w": 0o200, "x": 0o100}
 
 
-def check_listable_is_seen(case, visits, fates, totals):
-    """Every name that the tool can list is counted, and its folder isn't said to be unreadable."""
-    listable = {folder for visit in visits for folder in visit.listed}
-    uncounted = {path for path in case.kinds if os.path.dirname(path) in listable} - fates.keys()
-    assert not uncounted, ("names that can be listed weren't counted", uncounted)
+def check_seen(case, visits, fates, report, totals):
+    """All that the tool meets is counted, refused targets too, and nothing outside the targets is.
+    The report counts and draws the same entries as the list."""
+    uncounted = {path for visit in visits for path in visit.met} - fates.keys()
+    assert not uncounted, ("the tool meets these, and they weren't counted", uncounted)
+    strays = fates.keys() - {path for visit in visits for path in visit.scope}
+    assert not strays, ("no target leads to these", strays)
 
-    for path, remarks in read_drawing(case, case.survey("--all").stdout).items():
+    counts = collections.Counter(fates.values())
+    assert read_totals(report) == (len(fates), *(counts[fate] for fate in FATES)), report
+    drawing = read_drawing(case, report)
+    drawn = {path: "uncertain" if "[uncertain" in drawing[path] else "remaining" for path in drawing}
+    assert drawn == {path: fate for path, fate in fates.items() if fate != "removed"}, report
+
+    listable = {folder for visit in visits for folder in visit.listed}
+    for path, remarks in drawing.items():
         if "can't be read" in remarks or "contents not seen" in remarks:
-            assert path in case.kinds.keys() - listable, ("it can be listed", path, remarks)
+            assert path not in listable, ("it can be listed", path, remarks)
             totals["unread"] += 1
     totals["listable"] += len(listable)
+    totals["refused targets"] += sum(fates.get(visit.named) == "remaining" for visit in visits)
 
 
 def unknowable(case, visits, removal):
@@ -58,17 +69,19 @@ def check_doubt_has_cause(case, visits, survey, removal):
 def check_prediction(case, totals):
     before = case.snapshot()
     survey = case.survey("--list")
+    report = case.survey("--all").stdout
     assert case.snapshot() == before, "the survey changed something"
     fates, data = read_listing(case, survey.stdout)
     visits = case.visits()
-    check_listable_is_seen(case, visits, fates, totals)
+    check_seen(case, visits, fates, report, totals)
 
     removal = case.remove()
     assert survey.returncode in (removal.returncode, 3), (survey, removal)
     survivors = case.survivors()
-    for path in case.kinds:
+    assert case.kinds.keys() - survivors <= fates.keys(), ("it went unseen", survey, removal)
+    for path, fate in fates.items():
         actual = "remaining" if path in survivors else "removed"
-        assert fates.get(path, "remaining") in (actual, "uncertain"), (path, survey, removal)
+        assert fate in (actual, "uncertain"), (path, survey, removal)
 
     kept = {inode for path, inode in case.inodes.items() if path in survivors}
     for path, inode in case.inodes.items():
@@ -202,6 +215,7 @@ def main():
     assert min(totals["removed"], totals["remaining"]) > 5 * totals["uncertain"] > 0
     assert min(totals["data-lost"], totals["data-kept"]) > 5 * totals["data-uncertain"]
     assert min(totals["mode changes"], totals["listable"], totals["unread"]) > 0
+    assert totals["refused targets"] > 0
     assert min(totals[f"needed {letter}"] for letter in OWNER_BITS) > 0
 
 

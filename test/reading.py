@@ -22,10 +22,12 @@ def read_drawing(case, report):
     """Returns the remarks on each entry of the tree that would remain, by its absolute path."""
     drawing = report.split("What would remain\n")[1].split("\n\n")[0]
     names, remarks = [], {}
-    for line in drawing.splitlines():
+    for line in drawing.removeprefix("  Nothing that was seen.").splitlines():
         indent, name, rest = re.fullmatch(r"  ([ │├└─]*)(\S+)(.*)", line).groups()
         names[len(indent) // 4 :] = [name]
-        remarks[absolute(case, *names)] = rest
+        path = absolute(case, *names)
+        assert path not in remarks, ("it's drawn twice", path, report)
+        remarks[path] = rest
     return remarks
 
 
@@ -35,3 +37,9 @@ def read_targets(report):
     spoken = [line.strip() for line in lines if not line.endswith("(the tool says nothing)")]
     errors = sum(2 * line.startswith("refused:") + line.startswith("may be") for line in spoken)
     return [line for line in lines if re.match(r"  \d+\. ", line)], errors
+
+
+def read_totals(report):
+    """Returns how many entries are seen, removed, remaining and uncertain."""
+    pattern = r"^(\d+) entr(?:y|ies) seen: (\d+) removed, (\d+) remaining, (\d+) uncertain\.$"
+    return tuple(map(int, re.search(pattern, report, re.MULTILINE).groups()))
