@@ -5,10 +5,11 @@ Usage: against_real.py [CASES [FIRST_SEED]], in an empty folder, with the built 
 """
 import collections
 import os
+import re
 import sys
 
 from random_case import Case, is_within
-from reading import absolute, read_drawing, read_listing, read_targets, read_totals
+from reading import absolute, read_data, read_drawing, read_listing, read_targets, read_totals
 
 FATES = ["removed", "remaining", "uncertain"]
 OWNER_BITS = {"r": 0o400, "w": 0o200, "x": 0o100}
@@ -66,6 +67,32 @@ def check_doubt_has_cause(case, visits, survey, removal):
         assert data[path] != "data-uncertain" or case.inodes[path] in doubtful_files, (path, survey)
 
 
+def check_data(case, fates, data, report, survivors, totals):
+    """The report and the list both name each file that loses a name, and tell the truth about it."""
+    names_of = collections.defaultdict(set)
+    for path, inode in case.inodes.items():
+        names_of[inode].add(path)
+
+    lines, listed = read_data(case, report), {}
+    for line in lines:
+        names = names_of[case.inodes[line.path]]
+        going = {name for name in names if fates.get(name) in ("removed", "uncertain")}
+        actual = "data-kept" if names & survivors else "data-lost"
+        assert line.fate in (actual, "data-uncertain"), (line, report)
+        assert line.path in going - listed.keys(), ("it stays, or is named twice", line, report)
+        assert (line.size, line.going) == (case.sizes[line.path], len(going)), (line, report)
+        if line.still_named:
+            assert line.still_named in names & survivors, (line, report)
+        elif line.fate == "data-kept":
+            assert line.elsewhere == len(names - going), (line, report)
+        listed |= dict.fromkeys(going, line.fate)
+
+    unwarned = case.inodes.keys() - survivors - listed.keys()
+    assert not unwarned, ("these went without a warning", unwarned, report)
+    assert data == listed, (data, report)
+    totals["files with several names"] += sum(line.going > 1 for line in lines)
+
+
 def check_prediction(case, totals):
     before = case.snapshot()
     survey = case.survey("--list")
@@ -83,11 +110,7 @@ def check_prediction(case, totals):
         actual = "remaining" if path in survivors else "removed"
         assert fate in (actual, "uncertain"), (path, survey, removal)
 
-    kept = {inode for path, inode in case.inodes.items() if path in survivors}
-    for path, inode in case.inodes.items():
-        actual = "data-kept" if inode in kept else "data-lost"
-        assert data.get(path, "data-kept") in (actual, "data-uncertain"), (path, survey)
-
+    check_data(case, fates, data, report, survivors, totals)
     check_doubt_has_cause(case, visits, survey, removal)
     totals.update([*fates.values(), *data.values()])
 
@@ -176,8 +199,10 @@ def follow_advice(case, totals):
         changes = [(absolute(case, path), rights[len("u+") :]) for _, rights, path in commands]
         check_changes_are_needed(case, changes, report, totals)
         if "survey again" not in report:
-            promised = report.split("With these: ")[1].splitlines()[0]
-            assert f"seen: {promised}" in case.survey().stdout, report
+            changed = case.survey().stdout
+            counts, lost = re.search(r"With these: (.*\n).* name then: (.*\n)", report).groups()
+            assert f"seen: {counts}" in changed, (report, changed)
+            assert f"Data losing its last name: {lost}" in changed, (report, changed)
     raise AssertionError("the advice never ends")
 
 
@@ -215,7 +240,7 @@ def main():
     assert min(totals["removed"], totals["remaining"]) > 5 * totals["uncertain"] > 0
     assert min(totals["data-lost"], totals["data-kept"]) > 5 * totals["data-uncertain"]
     assert min(totals["mode changes"], totals["listable"], totals["unread"]) > 0
-    assert totals["refused targets"] > 0
+    assert min(totals["refused targets"], totals["files with several names"]) > 0
     assert min(totals[f"needed {letter}"] for letter in OWNER_BITS) > 0
 
 

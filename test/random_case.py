@@ -65,6 +65,7 @@ class Case:
             self.habits += self.random.sample(OTHER_HABITS, self.random.randint(0, 2))
         self.blank_visits = [Visit(self.kinds, target) for target in self.targets]
         self.inodes = {path: os.lstat(path).st_ino for path in self.paths("file")}
+        self.sizes = {path: os.lstat(path).st_size for path in self.paths("file")}
         self.folders_by_inode = {os.lstat(path).st_ino: path for path in self.paths("folder")}
         self.restrict()
 

@@ -1,6 +1,20 @@
 """Reads what the program prints, for against_real.py."""
+import collections
 import os
 import re
+
+DATA_TITLES = {
+    "Data losing its last name": "data-lost",
+    "Data that may lose its last name": "data-uncertain",
+    "Data that keeps another name, and frees no space": "data-kept",
+}
+DATA_LINE = re.compile(
+    r" +(\d+) B  ([^\s,]+)(?: \(and (\d+) more names?\))?"
+    r"(?:, still named (\S+)|, with (\d+) names? elsewhere)?"
+)
+
+# `going` counts the names that go or may go. A kept file has one of the last two.
+DataLine = collections.namedtuple("DataLine", "fate size path going still_named elsewhere")
 
 
 def absolute(case, *names):
@@ -43,3 +57,27 @@ def read_totals(report):
     """Returns how many entries are seen, removed, remaining and uncertain."""
     pattern = r"^(\d+) entr(?:y|ies) seen: (\d+) removed, (\d+) remaining, (\d+) uncertain\.$"
     return tuple(map(int, re.search(pattern, report, re.MULTILINE).groups()))
+
+
+def read_data(case, report):
+    """Returns the files that the report names for their data. Each title has to add its files up."""
+    found = []
+    for paragraph in report.split("\n\n"):
+        heading, *lines = paragraph.splitlines()
+        title, _, amount = heading.partition(": ")
+        if title not in DATA_TITLES:
+            continue
+
+        files = [read_data_line(case, DATA_TITLES[title], line) for line in lines]
+        sizes = [file.size for file in files]
+        assert sizes == sorted(sizes, reverse=True), ("the largest comes first", report)
+        total = f"{sum(sizes)} B" if sum(sizes) < 1000 else r"\S+ kB"
+        assert re.match(f"{len(files)} files?, {total} " if files else "none$", amount), report
+        found += files
+    return found
+
+
+def read_data_line(case, fate, line):
+    size, path, more, other, elsewhere = DATA_LINE.fullmatch(line).groups()
+    going, still_named = 1 + int(more or 0), other and absolute(case, other)
+    return DataLine(fate, int(size), absolute(case, path), going, still_named, int(elsewhere or 0))
