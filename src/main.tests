@@ -1,5 +1,5 @@
 // These tests run the real main on a simulated machine.
-import server/scenarios { CommandResult, run_command }
+import server/scenarios { CommandResult, main_host, run_command, write_file }
 
 fn with_tool(scene: fn()) {
   scenarios.run(main, autostart: false, files: [("a/f", "12345"), ("-old renders", "")], scene)
@@ -38,5 +38,59 @@ test "the exit code is 1 if the tool would complain, and 2 for a wrong command l
     expect run_command("--list -rf ''") == CommandResult { exit_code: 0 }
     expect run_command("--dots=maybe a").exit_code == 2
     expect run_command("").exit_code == 2
+  })
+}
+
+test "--one-file-system keeps out of a mounted disk, unless that's a target" with scenarios {
+  with_tool(() => {
+    write_file("a/usb/photo", "1")
+    main_host().edit_disk(disk => disk.mount("a/usb"))
+    outside = "remaining\ta\nremoved\ta/f\tdata-lost\nremaining\ta/usb\n"
+    inside = "removed\ta/usb/photo\tdata-lost\n"
+
+    expect run_command("--list a") == CommandResult { exit_code: 1, stdout: "{outside}{inside}" }
+    expect run_command("--list --one-file-system a")
+      == CommandResult { exit_code: 1, stdout: outside }
+    expect run_command("--list --one-file-system a/usb")
+      == CommandResult { exit_code: 1, stdout: "remaining\ta/usb\n{inside}" }
+    expect run_command("--one-file-system a").stdout
+      .contains("refused: a/usb: it's on another disk\n")
+  })
+}
+
+test "the root is protected, unless --no-preserve-root is given" with scenarios {
+  with_tool(() => {
+    expect run_command("--list /") == CommandResult { exit_code: 1, stdout: "remaining\t/\n" }
+    expect run_command("/").stdout.contains("refused: /: the tool protects the root folder\n")
+
+    unprotected = run_command("--list --no-preserve-root /")
+    lines = unprotected.stdout.lines()
+    expect unprotected.exit_code == 1 and lines.first() == "remaining\t/"
+    expect lines.has("removed\t/here") and lines.has("removed\ta/f\tdata-lost")
+    expect run_command("--no-preserve-root /").stdout.contains("1. /: 7 removed\n")
+  })
+}
+
+test "each option changes its own habit, and no other" with scenarios {
+  (option, usual, changed) = each(
+    ("-r -R --recursive --all", "protects /", "protects /"),
+    ("-f", "complains of missing", "ignores missing"),
+    ("--force", "complains of missing", "ignores missing"),
+    ("--one-file-system", "enters mounted disks", "stays on one disk"),
+    ("--no-preserve-root", "protects /", "doesn't protect /"),
+    ("--trailing-slash refuse", "follows link/ into the folder behind it", "refuses link/"),
+    (
+      "--trailing-slash strip",
+      "follows link/ into the folder behind it",
+      "ignores a trailing slash",
+    ),
+    ("--dots empty", "refuses . and ..", "empties . and .."),
+    ("--on-error stop", "carries on after an error", "stops at its first error"),
+  )
+
+  with_tool(() => {
+    plain = run_command("a").stdout
+    expect plain.contains(usual)
+    expect run_command("{option} a") == CommandResult { stdout: plain.replace(usual, changed) }
   })
 }
