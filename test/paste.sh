@@ -1,0 +1,54 @@
+#!/bin/bash
+# Pastes the suggested mode changes into a shell, for folders with odd names, and then really removes.
+set -eu
+trap 'chmod -R u+rwx .' EXIT
+top=$PWD
+
+fail() { echo "$*"; cut -c -200 "$top/report"; exit 1; }
+unprivileged() {
+  if [ "$(id -u)" = 0 ]; then setpriv --bounding-set=-all --inh-caps=-all "$@"; else "$@"; fi
+}
+
+# Takes a shell and some targets. One round of advice has to be enough to remove them all.
+paste_and_remove() {
+  unprivileged "$PROGRAM" -- "${@:2}" > "$top/report" && fail "expected a refusal"
+  LC_ALL=C sed -n '/^Mode changes/,/^  With these/p' "$top/report" | sed '1d;$d' > "$top/advice"
+  HOME=$top unprivileged $1 < "$top/advice" > "$top/pasted" 2>&1 \
+    || fail "$1: $(tail -c 200 "$top/pasted")"
+  unprivileged rm -r -- "${@:2}" < /dev/null || fail "$1: the advice wasn't enough"
+}
+
+lock() {
+  for name in "$@"; do
+    mkdir -- "$name"
+    touch -- "$name/f"
+    chmod 555 -- "$name"
+  done
+}
+
+printable=(
+  'old renders' ' lead' 'trail ' "it's" "'" '"' 'back\slash' 'end\' '$HOME' '$(touch ran)'
+  '`touch ran`' 'a;touch ran' 'a&b' 'a|b' '>ran' '(a)' '*' 'b?stander' '[b]ystander' '{bystander,x}'
+  '~' '~root' '#a' '!!' 'a!b' 'a=b' '%1' - -- -R -w --reference=bystander é 日本
+)
+unprintable=($'two\nlines' $'x\ntouch ran' $'end\n' $'tab\tbed' $'\r' $'\e[2J' $'\xff\xfe' $'\x01a1'
+  $'it\'s\n' $'\\n\n' $'-\n' $'!!\n' $'\xe2\x80\xaegnp.exe')
+
+mkdir here
+cd here
+lock bystander
+
+# At a prompt, bash also expands ! and acts on tabs. A plain sh may not know $'…'.
+for shell in 'bash -e' 'bash --norc -i' 'sh -e'; do
+  names=("${printable[@]}")
+  [ "$shell" = 'sh -e' ] || names+=("${unprintable[@]}")
+
+  # They're spelled from the working folder, and then from the root.
+  for prefix in '' ../; do
+    lock "${names[@]/#/$prefix}"
+    paste_and_remove "$shell" "${names[@]/#/$prefix}"
+    [ "$(wc -l < "$top/advice")" = "${#names[@]}" ] || fail "$shell: expected a line for each"
+    [ "$(ls -A)" = bystander ] || fail "$shell: a name was run as a command"
+    [ "$(stat -c %a bystander)" = 555 ] || fail "$shell: another folder was changed"
+  done
+done
