@@ -40,6 +40,8 @@
 - Mode changes are suggested only for the user's own folders, and only add the owner's permissions.
   It never suggests opening someone else's folder or clearing a sticky bit, nor opening the way to
   a target that it knows would remove nothing and fail anyway.
+- If a folder's path is too long for the kernel, its `chmod` goes down in pieces, by `env -C`.
+- A name with a control character or invalid UTF-8 is quoted as `$'…'`, which an old `sh` can't read.
 - A mode change can let one target remove a step of a later target's path. The report's totals and
   refusals for after the changes show that.
 - Paths are shown with their links resolved: relative below the working folder, and otherwise

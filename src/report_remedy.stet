@@ -5,7 +5,7 @@ import ./predict { Prediction, predict }
 import ./remedy { Change }
 import ./report_data
 import ./report_targets
-import ./spelling { path_of }
+import ./spelling { command_on }
 import ./survey { Survey }
 
 pub fn write(edit page: Page, survey: Survey, prediction: Prediction) {
@@ -21,7 +21,7 @@ pub fn write(edit page: Page, survey: Survey, prediction: Prediction) {
   // This list is never cut short, since it's there to be pasted.
   page.heading("Mode changes to finish the job")
   for change in changes {
-    page.line("  chmod u+{letters(change)} {path_of(survey, change.folder)}")
+    page.line("  {command_on(survey, "chmod u+{letters(change)}", change.folder)}")
   }
 
   changed = remedy.after(survey, changes)

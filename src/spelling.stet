@@ -5,13 +5,45 @@ import ./probe
 import ./survey { Survey }
 import ./tree { Id, Tree, root }
 
+pub fn path_of(survey: Survey, id: Id) -> Text { quote(as_operand(unquoted_path_of(survey, id))) }
+
+// Returns a shell command that runs `program` on an entry. If the path is too long for the kernel,
+// the command goes down it a piece at a time.
+pub fn command_on(survey: Survey, program: Str, id: Id) -> Text {
+  var pieces = pieces_of(unquoted_path_of(survey, id)).map(piece => quote(as_operand(piece)))
+  last = pieces.pop() else panic("a path has a piece")
+  "{pieces.map(piece => "env -C {piece} ").join("")}{program} {last}"
+}
+
+// Cuts a path at slashes, so that the kernel takes each piece, even as an operand.
+fn pieces_of(path: Str) -> List<Text> {
+  var pieces = List<Text>(), names = List<Str>(), size = 0
+  for name in path.split('/') {
+    name_size = system.raw_name_bytes(name).size
+    if "./".size + size + name_size >= probe.path_max {
+      pieces.push(names.join("/"))
+      names.clear()
+      size = 0
+    }
+
+    names.push(name)
+    size += name_size + "/".size
+  }
+
+  pieces.push(names.join("/"))
+  pieces
+}
+
+fn as_operand(path: Str) -> Text {
+  if path.starts_with("-") { "./{path}" } else { path }
+}
+
 // The path has no link in it. It's relative if the entry is below the working folder, or if a
 // closed folder would keep the user from following it from the root.
-pub fn path_of(survey: Survey, id: Id) -> Text {
+fn unquoted_path_of(survey: Survey, id: Id) -> Text {
   tree = survey.tree
-  path = tree.path_below(survey.working_folder, id)
+  tree.path_below(survey.working_folder, id)
     else if is_below_closed(tree, id) { climb_to(survey, id) } else { tree.absolute_path(id) }
-  quote(if path.starts_with("-") { "./{path}" } else { path })
 }
 
 fn is_below_closed(tree: Tree, id: Id) -> Bool {
@@ -55,4 +87,11 @@ expect quote(system.decode_file_name([0x61, 0xff])) == `$'a\xff'`
 
 test "no name can start a line or move the cursor" (bytes: List<u8>) {
   expect quote(system.decode_file_name(bytes)).char_list().all(c => not c.is_unsafe_to_print())
+}
+
+test "a path is cut only if it's long, and the kernel takes every piece" {
+  path = each("", "/", "-") + "-é/".repeat(each(1, 1023, 1024, 3000)) + "x".repeat(each(1..6))
+  pieces = pieces_of(path)
+  expect pieces.join("/") == path and (pieces.size == 1) == (path.size < 4094)
+  expect pieces.all(piece => not piece.is_empty() and as_operand(piece).size < 4096)
 }

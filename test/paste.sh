@@ -52,3 +52,15 @@ for shell in 'bash -e' 'bash --norc -i' 'sh -e'; do
     [ "$(stat -c %a bystander)" = 555 ] || fail "$shell: another folder was changed"
   done
 done
+
+# A folder may be deeper than any one path can reach, whose limit is in bytes.
+for shell in 'bash -e' 'sh -e'; do
+  (
+    for name in deep $(printf -- '-é%0200d ' {1..45}); do
+      mkdir -- "$name"
+      cd -- "$name"
+      lock locked
+    done
+  )
+  paste_and_remove "$shell" deep
+done
