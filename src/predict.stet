@@ -206,12 +206,12 @@ fn Run.empty(edit self, folder: Id, reach: Chance) {
 fn Run.remove_name(edit self, id: Id, reach: Chance) {
   entry = @survey.tree.entries[id]
   is_empty = @ledger.is_empty(id)
+  ruling = @ruling(id)
 
-  // The tool has complained of what stays inside, and doesn't try the folder itself.
-  if entry.contents is :listed and is_empty is :no { return }
+  // If the tool got inside, it has complained of what stays, and doesn't try the folder itself.
+  if entry.contents is :listed and is_empty is :no and ruling != :denied(:parent_closed) { return }
 
   tries = both(reach, opposite(@ledger.gone[id]))
-  ruling = @ruling(id)
   match ruling {
     :allowed => {
       is_refused = both(tries, opposite(is_empty))

@@ -163,3 +163,14 @@ test "a failing disk makes answers uncertain, and never wrong" {
     expect ledger.gone[id] == :maybe or ledger.gone[id] == Chance.of(is_removed)
   }
 }
+
+test "a folder in a closed one is refused, even if the survey has seen into it another way" {
+  make(["a/b/f"])
+  var survey = take_survey(fake_machine(), Habits {}, ["a"])
+  :remove(a) = survey.targets[0].aim else panic("it exists")
+  survey.tree.set_access(a, tree.Access { list: :yes, write: :yes, search: :no })
+
+  prediction = predict(survey)
+  expect prediction.ledger.tally() == ledger.Tally { remaining: 3 }
+  expect prediction.complains() == :yes
+}

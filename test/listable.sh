@@ -70,6 +70,17 @@ touch a/b/c/f
   lists 'remaining\t'{"$top/a",../..,..,../f,.,up}
 )
 
+# The survey sees into the working folder, but a tool that comes from the closed folder above can't.
+mkdir -p lone/here
+touch lone/here/f
+(
+  top=$PWD
+  cd lone/here
+  chmod 600 ..
+  survey 1 "$top/lone"
+  says "refused: .: its folder can't be entered"
+)
+
 # Runs a command in a folder below `deep` that no path is long enough to name.
 at_the_bottom() (
   for name in deep $(printf '%0200d ' {1..25}); do
