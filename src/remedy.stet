@@ -4,7 +4,7 @@ import ./habits { Habits }
 import ./permission { User }
 import ./predict { Outcome, Prediction, looks_missing, predict }
 import ./survey { Survey, Target }
-import ./tree { Entry, Id, Rights }
+import ./tree { Entry, Id, Rights, Tree }
 
 // `chmod u+…` on one folder.
 pub data Change { folder: Id, rights: Rights }
@@ -87,12 +87,25 @@ fn rights_relied_on(survey: Survey, prediction: Prediction) -> List<Rights> {
     for id in outcome.removed + outcome.doubted {
       parent = survey.tree.parents[id]
       relied[parent] = Rights { ..relied[parent], write: true, search: true }
+      if target.aim.top() is some(top) { rely_on_descent(edit relied, survey.tree, top, id) }
     }
 
     for id in outcome.entered_unread { relied[id] = every_right }
   }
 
   relied
+}
+
+// The tool has to enter each folder from `top` down to an entry, even one that loses nothing
+// itself.
+fn rely_on_descent(edit relied: List<Rights>, tree: Tree, top: Id, id: Id) {
+  if not tree.is_below(top, id) { return }
+
+  var at = id
+  while at > top {
+    at = tree.parents[at]
+    relied[at].search = true
+  }
 }
 
 // Whether anything may come of getting to the end of a target's path.

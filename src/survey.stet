@@ -29,6 +29,14 @@ pub type Aim =
   | refuse(Id, Objection)
   | stuck(DeadEnd)
 
+// The entry that the tool would remove or empty.
+pub fn Aim.top(self) -> Id? {
+  match self {
+    :remove(id) | :empty(id) | :empty_behind(_, _, :folder(id)) => id
+    :empty_behind(_, _, :stuck(_)) | :refuse(_, _) | :stuck(_) => none
+  }
+}
+
 pub type End = folder(Id) | stuck(DeadEnd)
 pub type DeadEnd = missing | not_folder | link_loop | too_long | link_forbidden | unknown
 pub type Objection = dots | root | slash_after_file | slash_after_link

@@ -79,6 +79,15 @@ touch lone/here/f
   chmod 600 ..
   survey 1 "$top/lone"
   says "refused: .: its folder can't be entered"
+
+  # It has to be opened to get at f, even if someone else's file keeps the working folder itself.
+  if [ "$(id -u)" = 0 ]; then
+    mkdir theirs
+    touch theirs/g
+    chown 4242 theirs
+    survey 1 "$top/lone"
+    says $'/lone\n  With these: 1 removed, 4 remaining, 0 uncertain.'
+  fi
 )
 
 # Runs a command in a folder below `deep` that no path is long enough to name.
