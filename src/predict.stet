@@ -163,17 +163,17 @@ fn Run.is_passable(self, way: Way) -> Chance {
 }
 
 fn Run.empty_target(edit self, folder: Id, reach: Chance) {
+  if @survey.habits.on_error is :skip { return @empty(folder, reach) }
+
   // What a tool removes before its first error depends on the order that it works in, which nobody
   // promises. So nothing is sure until a first pass has met no error.
-  if @survey.habits.on_error is :stop {
-    @ceiling = :maybe
-    @empty(folder, reach)
-    @ceiling = :yes
-    if @outcome.complains is not :no or reach is not :yes { return }
-    @outcome.doubted.clear()
-  }
+  @ceiling = :maybe
+  @empty(folder, reach)
+  @ceiling = :yes
+  if @outcome.complains is not :no or reach is not :yes { return }
 
   @empty(folder, reach)
+  @outcome.doubted.retain(id => @ledger.gone[id] is :maybe)
 }
 
 fn Run.empty(edit self, folder: Id, reach: Chance) {

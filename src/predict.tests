@@ -174,3 +174,14 @@ test "a folder in a closed one is refused, even if the survey has seen into it a
   expect prediction.ledger.tally() == ledger.Tally { remaining: 3 }
   expect prediction.complains() == :yes
 }
+
+test "a target owns up to its doubts, even if the tool would meet no error" {
+  make(["a/b/f", "a/g"])
+  var survey = take_survey(fake_machine(), Habits { on_error: :stop }, ["a"])
+  b = survey.tree.entries.find_where(entry => entry.name == "b") else panic("it exists")
+  survey.tree.set_access(b, tree.Access { list: :maybe, write: :yes, search: :yes })
+
+  prediction = predict(survey)
+  expect prediction.ledger.tally() == ledger.Tally { removed: 1, uncertain: 3 }
+  expect prediction.outcomes.map(each => (each.removed.size, each.doubted.size)) == [(1, 3)]
+}
