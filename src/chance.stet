@@ -27,6 +27,8 @@ pub table opposite(a: Chance) -> Chance {
   :yes   => :no
 }
 
+pub spec fn at_most(a: Chance, b: Chance) -> Bool { a == :no or a == b or b == :yes }
+
 // Whether an answer is still honest once the truth is known.
 spec fn fits(answer: Chance, truth: Bool) -> Bool {
   if truth { answer != :no } else { answer != :yes }

@@ -1,9 +1,13 @@
 // Plays the removal through on the survey, one target after another.
-import ./chance { Chance, both, either, opposite }
+import ./chance { Chance, at_most, both, either, opposite }
 import ./ledger { Ledger }
 import ./permission { Denial, chance_of, may_remove }
+import ./reach {
+  is_allowed, is_found, is_justified, is_met, is_mounted_twice, is_open, is_tried, met_through,
+  within_parent,
+}
 import ./survey { DeadEnd, End, Objection, Survey, Target, Way }
-import ./tree { Id }
+import ./tree { Id, Tree }
 
 // There's one outcome for each target.
 pub data Prediction { ledger: Ledger, outcomes: List<Outcome> }
@@ -47,9 +51,35 @@ pub fn looks_missing(reason: Reason) -> Bool {
 }
 
 pub fn predict(survey: Survey) -> Prediction {
+  claim identical(result.ledger.tree, survey.tree)
+
+  // Nothing is called removed unless the kernel would allow it, and a target leads the tool to it.
+  claim every id, gone in result.ledger.gone {
+    if gone == :yes {
+      is_allowed(survey, id) == :yes
+        and any target in survey.targets { is_tried(survey, target, id) == :yes }
+    }
+  }
+
+  // Nothing is called uncertain if it's sure to be refused or left alone.
+  claim every id, gone in result.ledger.gone {
+    if gone == :maybe and not is_mounted_twice(survey.tree, id) {
+      is_allowed(survey, id) != :no
+        and any target in survey.targets { is_tried(survey, target, id) != :no }
+    }
+  }
+
   var run = Run { survey, ledger: Ledger.new(survey.tree) }, outcomes = List<Outcome>()
   var starts = Chance.yes
   for target in survey.targets {
+    invariant identical(run.survey, survey)
+    invariant every id, gone in run.ledger.gone {
+      gone == :no
+        or (gone == :maybe and is_mounted_twice(survey.tree, id))
+        or (at_most(gone, is_allowed(survey, id))
+          and any each in survey.targets { at_most(gone, is_tried(survey, each, id)) })
+    }
+
     run.outcome.starts = starts
     run.attempt(target, starts)
     if survey.habits.on_error is :stop { starts = both(starts, opposite(run.outcome.complains)) }
@@ -72,8 +102,14 @@ type Run {
   outcome: Outcome = Outcome {},
   ceiling: Chance = :yes,  // No removal is recorded as surer than this.
 }
+  claim identical(@ledger.tree, @survey.tree)
 
 fn Run.attempt(edit self, target: Target, started: Chance) {
+  claim identical(@survey, old @survey)
+  claim every id, gone in @ledger.gone {
+    is_justified(@survey, id, (old self).ledger.gone[id], gone, is_tried(@survey, target, id))
+  }
+
   reach = @travel(target.way, started)
   @outcome.arrives = reach
   if reach is :no { return }
@@ -99,6 +135,9 @@ fn certainty_of(dead_end: DeadEnd) -> Chance {
 
 // Returns the chance of getting to the end of the way, as things stand.
 fn Run.travel(edit self, way: Way, started: Chance) -> Chance {
+  claim identical(self, Run { ..old self, outcome: @outcome })
+  claim at_most(result, is_open(@survey.tree, way))
+
   var reach = started
   for step in way {
     search = @survey.tree.entries[step.folder].access.search
@@ -153,6 +192,8 @@ fn Run.empty_behind(edit self, way: Way, link: Id, onward: Way, end: End, reach:
 }
 
 fn Run.is_passable(self, way: Way) -> Chance {
+  claim at_most(result, is_open(@survey.tree, way))
+
   var passable = Chance.yes
   for step in way {
     passable = both(passable, @survey.tree.entries[step.folder].access.search)
@@ -163,6 +204,17 @@ fn Run.is_passable(self, way: Way) -> Chance {
 }
 
 fn Run.empty_target(edit self, folder: Id, reach: Chance) {
+  claim identical(@survey, old @survey)
+  claim every id, gone in @ledger.gone {
+    is_justified(
+      @survey,
+      id,
+      (old self).ledger.gone[id],
+      gone,
+      both(reach, is_met(@survey, folder, id)),
+    )
+  }
+
   if @survey.habits.on_error is :skip { return @empty(folder, reach) }
 
   // What a tool removes before its first error depends on the order that it works in, which nobody
@@ -177,10 +229,21 @@ fn Run.empty_target(edit self, folder: Id, reach: Chance) {
 }
 
 fn Run.empty(edit self, folder: Id, reach: Chance) {
+  claim identical(@survey, old @survey)
+  claim every id, gone in @ledger.gone {
+    is_justified(
+      @survey,
+      id,
+      (old self).ledger.gone[id],
+      gone,
+      both(reach, is_met(@survey, folder, id)),
+    )
+  }
+
   tree = @survey.tree
   access = tree.entries[folder].access
   lists = both(reach, access.list)
-  if lists is :no { return }
+  if lists is :no or tree.entries[folder].kind is not :folder { return }
 
   if tree.entries[folder].contents is :unreadable | :list_failed {
     @outcome.entered_unread.push(folder)
@@ -192,10 +255,30 @@ fn Run.empty(edit self, folder: Id, reach: Chance) {
   }
 
   for child in tree.children[folder] {
+    invariant identical(@survey, old @survey)
+    invariant every id, gone in @ledger.gone {
+      is_justified(
+        @survey,
+        id,
+        (old self).ledger.gone[id],
+        gone,
+        both(reach, is_met(@survey, folder, id)),
+      )
+    }
+
     if @ledger.gone[child] is :yes { continue }
     if @survey.habits.stays_on_disk and tree.is_folder_on_other_disk(child) {
       @refuse(child, :other_disk, lists)
       continue
+    }
+
+    prove every id in 0..tree.entries.size {
+      if id != child and tree.is_within(child, id) {
+        is_met(@survey, folder, id)
+          == both(both(access.list, access.search), is_met(@survey, child, id))
+      }
+    } by {
+      met_through(@survey, child, id)
     }
 
     @empty(child, both(lists, access.search))
@@ -204,6 +287,10 @@ fn Run.empty(edit self, folder: Id, reach: Chance) {
 }
 
 fn Run.remove_name(edit self, id: Id, reach: Chance) {
+  claim identical(@survey, old @survey)
+  claim every other, gone in @ledger.gone { other == id or gone == (old self).ledger.gone[other] }
+  claim is_justified(@survey, id, (old self).ledger.gone[id], @ledger.gone[id], reach)
+
   entry = @survey.tree.entries[id]
   is_empty = @ledger.is_empty(id)
   ruling = @ruling(id)
@@ -227,7 +314,31 @@ fn Run.remove_name(edit self, id: Id, reach: Chance) {
 
 // The tool is emptying this folder from another mount, where the permissions may differ.
 fn Run.doubt_contents(edit self, folder: Id) {
+  claim identical(@survey, old @survey)
+  claim every id, gone in @ledger.gone {
+    gone == (old self).ledger.gone[id]
+      or ((old self).ledger.gone[id] == :no
+        and gone == :maybe
+        and id != folder
+        and @survey.tree.is_within(folder, id))
+  }
+
   for child in @survey.tree.children[folder] {
+    invariant identical(@survey, old @survey)
+    invariant every id, gone in @ledger.gone {
+      gone == (old self).ledger.gone[id]
+        or ((old self).ledger.gone[id] == :no
+          and gone == :maybe
+          and id != folder
+          and @survey.tree.is_within(folder, id))
+    }
+
+    prove every id in 0..@ledger.gone.size {
+      if @survey.tree.is_within(child, id) { id != folder and @survey.tree.is_within(folder, id) }
+    } by {
+      within_parent(@survey.tree, child, id)
+    }
+
     @doubt_contents(child)
     @record(child, :maybe)
   }

@@ -68,7 +68,11 @@ pub type Tree {
   pub readonly children: List<List<Id>>,
 }
   claim 0 < @entries.size == @parents.size and @parents.size == @children.size
+  claim @parents[root] == root
   claim every id in 1..@parents.size { @parents[id] < id and @children[@parents[id]].has(id) }
+  claim every id, inside in @children {
+    every child in inside { id < child < @parents.size and @parents[child] == id }
+  }
 
 pub fn Tree.new(take top: Entry) -> Tree {
   Tree { entries: [top], parents: [root], children: [[]] }
@@ -103,9 +107,22 @@ pub fn Tree.is_folder_on_other_disk(self, id: Id) -> Bool {
   @entries[id].is_folder_on_other_disk(@entries[@parents[id]])
 }
 
+pub spec fn Tree.is_within(self, top: Int, id: Int) -> Bool {
+  decreases id
+
+  id == top or (0 <= top < id < @parents.size and @is_within(top, @parents[id]))
+}
+
 pub fn Tree.is_below(self, top: Id, id: Id) -> Bool {
+  claim result == (id != top and @is_within(top, id))
+
   var at = id
-  while at > top { at = @parents[at] }
+  while at > top {
+    invariant @is_within(top, at) == @is_within(top, id)
+
+    at = @parents[at]
+  }
+
   at == top and id != top
 }
 
