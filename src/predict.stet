@@ -1,10 +1,12 @@
 // Plays the removal through on the survey, one target after another.
+part predict_proofs
+
 import ./chance { Chance, at_most, both, either, opposite }
 import ./ledger { Ledger }
 import ./permission { Denial, chance_of, may_remove }
 import ./reach {
-  is_allowed, is_found, is_justified, is_met, is_mounted_twice, is_open, is_tried, met_through,
-  within_parent,
+  is_allowed, is_finished, is_found, is_leaf, is_met, is_mounted_twice, is_on_path, is_open,
+  is_path_safe, is_tried, search_of,
 }
 import ./survey { DeadEnd, End, Objection, Survey, Target, Way }
 import ./tree { Id, Tree }
@@ -69,16 +71,22 @@ pub fn predict(survey: Survey) -> Prediction {
     }
   }
 
+  // A file that a target leads to, and that the kernel lets go, is never passed off as remaining.
+  claim every index, target in survey.targets {
+    if is_path_safe(survey, index) {
+      every id, gone in result.ledger.gone {
+        goes = both(is_tried(survey, target, id), is_allowed(survey, id))
+        if is_leaf(survey.tree, id) { at_most(both(is_finished(survey, index), goes), gone) }
+      }
+    }
+  }
+
   var run = Run { survey, ledger: Ledger.new(survey.tree) }, outcomes = List<Outcome>()
   var starts = Chance.yes
-  for target in survey.targets {
-    invariant identical(run.survey, survey)
-    invariant every id, gone in run.ledger.gone {
-      gone == :no
-        or (gone == :maybe and is_mounted_twice(survey.tree, id))
-        or (at_most(gone, is_allowed(survey, id))
-          and any each in survey.targets { at_most(gone, is_tried(survey, each, id)) })
-    }
+  for index, target in survey.targets {
+    invariant identical(run.survey, survey) and run.ceiling == :yes
+    invariant is_finished(survey, index) == :no or starts == :yes
+    invariant run.has_removed_at_most(index) and run.has_removed_at_least(index)
 
     run.outcome.starts = starts
     run.attempt(target, starts)
@@ -105,9 +113,16 @@ type Run {
   claim identical(@ledger.tree, @survey.tree)
 
 fn Run.attempt(edit self, target: Target, started: Chance) {
-  claim identical(@survey, old @survey)
-  claim every id, gone in @ledger.gone {
-    is_justified(@survey, id, (old self).ledger.gone[id], gone, is_tried(@survey, target, id))
+  proved require @ceiling == :yes
+  claim @follows(old self)
+  claim every id in 0..@ledger.gone.size {
+    @is_justified(old self, id, is_tried(@survey, target, id))
+  }
+
+  claim if every id, gone in old @ledger.gone { gone == :no or not is_on_path(target, id) } {
+    every id in 0..@ledger.gone.size {
+      @is_admitted(id, both(both(started, order_allows(@survey)), is_tried(@survey, target, id)))
+    }
   }
 
   reach = @travel(target.way, started)
@@ -137,6 +152,7 @@ fn certainty_of(dead_end: DeadEnd) -> Chance {
 fn Run.travel(edit self, way: Way, started: Chance) -> Chance {
   claim identical(self, Run { ..old self, outcome: @outcome })
   claim at_most(result, is_open(@survey.tree, way))
+  claim if @is_intact(way) { result == both(started, is_open(@survey.tree, way)) }
 
   var reach = started
   for step in way {
@@ -155,9 +171,14 @@ fn Run.travel(edit self, way: Way, started: Chance) -> Chance {
 // Once a folder is emptied, the tool removes the target by the path that was typed. That fails for
 // a path such as a/b/../../a, which ran through what was inside.
 fn Run.come_back(edit self, way: Way, emptied: Id, reach: Chance) -> Chance {
+  claim identical(self, Run { ..old self, outcome: @outcome })
+  claim at_most(result, reach)
+  claim if is_leaf(@survey.tree, emptied) { result == reach }
+
   var is_cut = Chance.no
   for step in way {
     if step.entry is some(id) and @survey.tree.is_below(emptied, id) {
+      proof within_a_child(@survey.tree, emptied, id)
       is_cut = either(is_cut, @ledger.gone[id])
     }
   }
@@ -169,6 +190,8 @@ fn Run.come_back(edit self, way: Way, emptied: Id, reach: Chance) -> Chance {
 // The slash makes the tool take the link for the folder behind it. It empties that folder, and then
 // asks the kernel to remove the link as a folder, which never works.
 fn Run.empty_behind(edit self, way: Way, link: Id, onward: Way, end: End, reach: Chance) {
+  proved require @ceiling == :yes
+
   arrives = both(reach, @is_passable(onward))
   :folder(folder) = end else {
     is_unknown = end == :stuck(:unknown) and arrives is not :no
@@ -193,6 +216,7 @@ fn Run.empty_behind(edit self, way: Way, link: Id, onward: Way, end: End, reach:
 
 fn Run.is_passable(self, way: Way) -> Chance {
   claim at_most(result, is_open(@survey.tree, way))
+  claim if @is_intact(way) { result == is_open(@survey.tree, way) }
 
   var passable = Chance.yes
   for step in way {
@@ -204,16 +228,9 @@ fn Run.is_passable(self, way: Way) -> Chance {
 }
 
 fn Run.empty_target(edit self, folder: Id, reach: Chance) {
-  claim identical(@survey, old @survey)
-  claim every id, gone in @ledger.gone {
-    is_justified(
-      @survey,
-      id,
-      (old self).ledger.gone[id],
-      gone,
-      both(reach, is_met(@survey, folder, id)),
-    )
-  }
+  proved require @ceiling == :yes
+  claim @empties_at_most(old self, folder, reach)
+  claim @empties_at_least(folder, both(order_allows(@survey), reach))
 
   if @survey.habits.on_error is :skip { return @empty(folder, reach) }
 
@@ -229,16 +246,10 @@ fn Run.empty_target(edit self, folder: Id, reach: Chance) {
 }
 
 fn Run.empty(edit self, folder: Id, reach: Chance) {
-  claim identical(@survey, old @survey)
-  claim every id, gone in @ledger.gone {
-    is_justified(
-      @survey,
-      id,
-      (old self).ledger.gone[id],
-      gone,
-      both(reach, is_met(@survey, folder, id)),
-    )
-  }
+  claim @empties_at_most(old self, folder, reach)
+  claim @empties_at_least(folder, both(@ceiling, reach))
+
+  proof found_through_children(@survey, folder)
 
   tree = @survey.tree
   access = tree.entries[folder].access
@@ -254,31 +265,16 @@ fn Run.empty(edit self, folder: Id, reach: Chance) {
     return @doubt_contents(first)
   }
 
-  for child in tree.children[folder] {
-    invariant identical(@survey, old @survey)
-    invariant every id, gone in @ledger.gone {
-      is_justified(
-        @survey,
-        id,
-        (old self).ledger.gone[id],
-        gone,
-        both(reach, is_met(@survey, folder, id)),
-      )
-    }
+  for index, child in tree.children[folder] {
+    invariant @empties_at_most(old self, folder, reach)
+    invariant @empties_branches(folder, tree.children[folder][..index], both(@ceiling, reach))
+
+    proof step_down(self, child)
 
     if @ledger.gone[child] is :yes { continue }
     if @survey.habits.stays_on_disk and tree.is_folder_on_other_disk(child) {
       @refuse(child, :other_disk, lists)
       continue
-    }
-
-    prove every id in 0..tree.entries.size {
-      if id != child and tree.is_within(child, id) {
-        is_met(@survey, folder, id)
-          == both(both(access.list, access.search), is_met(@survey, child, id))
-      }
-    } by {
-      met_through(@survey, child, id)
     }
 
     @empty(child, both(lists, access.search))
@@ -287,9 +283,9 @@ fn Run.empty(edit self, folder: Id, reach: Chance) {
 }
 
 fn Run.remove_name(edit self, id: Id, reach: Chance) {
-  claim identical(@survey, old @survey)
+  claim @follows(old self)
   claim every other, gone in @ledger.gone { other == id or gone == (old self).ledger.gone[other] }
-  claim is_justified(@survey, id, (old self).ledger.gone[id], @ledger.gone[id], reach)
+  claim @is_justified(old self, id, reach) and @is_admitted(id, both(@ceiling, reach))
 
   entry = @survey.tree.entries[id]
   is_empty = @ledger.is_empty(id)
@@ -314,30 +310,12 @@ fn Run.remove_name(edit self, id: Id, reach: Chance) {
 
 // The tool is emptying this folder from another mount, where the permissions may differ.
 fn Run.doubt_contents(edit self, folder: Id) {
-  claim identical(@survey, old @survey)
-  claim every id, gone in @ledger.gone {
-    gone == (old self).ledger.gone[id]
-      or ((old self).ledger.gone[id] == :no
-        and gone == :maybe
-        and id != folder
-        and @survey.tree.is_within(folder, id))
-  }
+  claim @only_doubts(old self, folder)
 
   for child in @survey.tree.children[folder] {
-    invariant identical(@survey, old @survey)
-    invariant every id, gone in @ledger.gone {
-      gone == (old self).ledger.gone[id]
-        or ((old self).ledger.gone[id] == :no
-          and gone == :maybe
-          and id != folder
-          and @survey.tree.is_within(folder, id))
-    }
+    invariant @only_doubts(old self, folder)
 
-    prove every id in 0..@ledger.gone.size {
-      if @survey.tree.is_within(child, id) { id != folder and @survey.tree.is_within(folder, id) }
-    } by {
-      within_parent(@survey.tree, child, id)
-    }
+    proof step_down(self, child)
 
     @doubt_contents(child)
     @record(child, :maybe)

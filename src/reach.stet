@@ -1,6 +1,6 @@
 // The terms for the claims on `predict`: how likely the tool is to get at an entry, and to be
 // allowed to remove it. They look up from one entry, where the code works down from each target.
-import ./chance { Chance, at_most, both }
+import ./chance { Chance, both }
 import ./permission { chance_of, may_remove }
 import ./survey { Survey, Target, Way }
 import ./tree { Tree }
@@ -25,6 +25,7 @@ pub spec fn is_found(survey: Survey, id: Int) -> Chance {
 // Whether a tool that empties `top` would come to the entry.
 pub spec fn is_met(survey: Survey, top: Int, id: Int) -> Chance {
   decreases id
+  claim if result != :no { id != top and survey.tree.is_within(top, id) }
 
   tree = survey.tree
   if top < 0 or id <= top or id >= tree.entries.size { return :no }
@@ -65,42 +66,31 @@ pub spec fn is_mounted_twice(tree: Tree, id: Int) -> Bool {
   }
 }
 
-// The tool only meets what's below the folder that it empties.
-pub proof fn met_is_below(survey: Survey, top: Int, id: Int) {
-  about is_met(survey, top, id)
-  claim if is_met(survey, top, id) != :no { id != top and survey.tree.is_within(top, id) }
+// Whether an entry is known to hold nothing, as a file, a link or an empty folder is.
+pub spec fn is_leaf(tree: Tree, id: Int) -> Bool {
+  0 <= id < tree.entries.size
+    and tree.children[id].is_empty()
+    and (tree.entries[id].kind is :file | :link | :special or tree.entries[id].contents == :listed)
 }
 
-// What's met below a child is met below its folder, if the tool can get into the child.
-pub proof fn met_through(survey: Survey, child: Int, id: Int) {
-  require 0 < child < survey.tree.entries.size
-  require id != child and survey.tree.is_within(child, id)
-  decreases id
-  claim is_met(survey, survey.tree.parents[child], id) == both(
-    both(is_found(survey, child), search_of(survey.tree, survey.tree.parents[child])),
-    is_met(survey, child, id),
-  )
-
-  if survey.tree.parents[id] != child { met_through(survey, child, survey.tree.parents[id]) }
+// Whether a target's path needs the entry.
+pub spec fn is_on_path(target: Target, id: Int) -> Bool {
+  target.way.any(step => step.entry is some(each) and each == id)
+    or (target.aim is :empty_behind(_, onward, _)
+      and onward.any(step => step.entry is some(each) and each == id))
 }
 
-pub proof fn within_parent(tree: Tree, child: Int, id: Int) {
-  require 0 < child < tree.entries.size, tree.is_within(child, id)
-  decreases id
-  claim id >= child and tree.is_within(tree.parents[child], id)
-
-  if id != child { within_parent(tree, child, tree.parents[id]) }
+// Whether no earlier target can take a step out of this one's path.
+pub spec fn is_path_safe(survey: Survey, index: Int) -> Bool {
+  0 <= index < survey.targets.size and every id in 0..survey.tree.entries.size {
+    if is_on_path(survey.targets[index], id) {
+      not is_mounted_twice(survey.tree, id)
+        and every earlier in 0..index { is_tried(survey, survey.targets[earlier], id) == :no }
+    }
+  }
 }
 
-// Whether an entry's chance of being gone has only risen as far as an attempt on it allows.
-pub spec fn is_justified(
-  survey: Survey,
-  id: Int,
-  before: Chance,
-  after: Chance,
-  tried: Chance,
-) -> Bool {
-  after == before
-    or (at_most(before, after) and at_most(after, both(tried, is_allowed(survey, id))))
-    or (before == :no and after == :maybe and is_mounted_twice(survey.tree, id))
+// How sure it is that no error keeps the tool from finishing a target.
+pub spec fn is_finished(survey: Survey, index: Int) -> Chance {
+  if survey.habits.on_error == :skip { :yes } else if index == 0 { :maybe } else { :no }
 }
