@@ -71,6 +71,14 @@ pub fn predict(survey: Survey) -> Prediction {
     }
   }
 
+  // Whatever goes is seen, and so it's counted. take_survey gives a complete survey.
+  claim if survey.is_complete() {
+    every id, gone in result.ledger.gone {
+      is_doubted = gone == :maybe and not is_mounted_twice(survey.tree, id)
+      if gone == :yes or is_doubted { survey.tree.entries[id].is_seen }
+    }
+  }
+
   // A file that a target leads to, and that the kernel lets go, is never passed off as remaining.
   claim every index, target in survey.targets {
     if is_path_safe(survey, index) {
@@ -94,6 +102,7 @@ pub fn predict(survey: Survey) -> Prediction {
     outcomes.push(replace(edit run.outcome, Outcome {}))
   }
 
+  proof tried_is_seen(survey)
   Prediction { ledger: run.ledger, outcomes }
 }
 

@@ -156,3 +156,33 @@ proof fn removed_with_contents(ledger: Ledger, top: Int, id: Int) {
 
   if id != top { removed_with_contents(ledger, top, ledger.tree.parents[id]) }
 }
+
+proof fn tried_is_seen(survey: Survey) {
+  claim if survey.is_complete() {
+    every target in survey.targets {
+      every id, entry in survey.tree.entries {
+        entry.is_seen or is_tried(survey, target, id) == :no
+      }
+    }
+  } by {
+    prove every target in survey.targets {
+      every id, entry in survey.tree.entries {
+        entry.is_seen or is_tried(survey, target, id) == :no
+      }
+    } by {
+      if target.aim.top() is some(top) { met_is_explored(survey, top, id) }
+    }
+  }
+}
+
+proof fn met_is_explored(survey: Survey, top: Int, id: Int) {
+  require survey.is_complete()
+  require 0 <= top < survey.tree.entries.size and survey.tree.entries[top].is_explored()
+  decreases id
+  claim if is_met(survey, top, id) != :no { survey.tree.entries[id].is_explored() }
+
+  if top < id < survey.tree.entries.size {
+    met_is_explored(survey, top, survey.tree.parents[id])
+    prove not survey.tree.is_pending(id, survey.habits.stays_on_disk)
+  }
+}

@@ -32,6 +32,8 @@ pub fn working_folder() -> Text? {
 }
 
 pub fn examine(place: Place, follows_link: Bool = false) -> Finding {
+  claim if result is :found(entry) { entry.contents == :not_entered }
+
   match FileInfo.stat(place.at(), follows_link) {
     :ok(metadata) => :found(describe(place, metadata))
     :failed(:missing) => :missing
@@ -130,6 +132,8 @@ pub data Listing { contents: Contents, names: List<Text> = [], folder: io.Folder
 
 // Gives nothing for a folder that turns out to have been replaced since it was examined.
 pub fn read_folder(place: Place, examined: Stat) -> Listing {
+  claim result.contents is :listed | :unreadable | :list_failed
+
   // Listing it through its own handle would also need the right to enter it.
   listing = match take Fs.list(place.at()) {
     :ok(names) => Listing { contents: :listed, names }

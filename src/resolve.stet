@@ -9,9 +9,23 @@ import ./tree { Id, root }
 const max_links = 40  // Linux follows no more than this for one path.
 
 pub fn take_survey(machine: Machine, habits: Habits, paths: [Text]) -> Survey {
+  claim result.is_complete()
+
   var scanner = Scanner.new(machine, habits.stays_on_disk), targets = List<Target>()
-  for typed in paths { targets.push(resolve(edit scanner, habits, typed)) }
-  for target in targets { look_at(edit scanner, target.aim) }
+  for typed in paths {
+    invariant scanner.is_fresh() and scanner.stays_on_disk == habits.stays_on_disk
+
+    targets.push(resolve(edit scanner, habits, typed))
+  }
+
+  spec resolved = scanner
+  for index, target in targets {
+    invariant scanner.keeps_up(resolved)
+    invariant every done in targets[..index] { done.aim.is_seen_in(scanner.tree) }
+
+    look_at(edit scanner, target.aim)
+  }
+
   Survey {
     tree: scanner.tree,
     working_folder: scanner.working_folder,
@@ -22,6 +36,8 @@ pub fn take_survey(machine: Machine, habits: Habits, paths: [Text]) -> Survey {
 }
 
 fn look_at(edit scanner: Scanner, aim: Aim) {
+  claim scanner.keeps_up(old scanner) and aim.is_seen_in(scanner.tree)
+
   match aim {
     :remove(id) | :empty(id) => scanner.explore(id)
     :empty_behind(link, _, end) => {
@@ -34,6 +50,8 @@ fn look_at(edit scanner: Scanner, aim: Aim) {
 }
 
 fn resolve(edit scanner: Scanner, habits: Habits, typed: Str) -> Target {
+  claim if (old scanner).is_fresh() { scanner.is_fresh() }
+
   var walk = Walk {}
   id = walk.find(edit scanner, scanner.working_folder, typed) catch dead_end {
     return Target { typed, way: walk.way, aim: :stuck(dead_end) }
@@ -77,6 +95,8 @@ type Walk { way: Way = [], links_followed: Int = 0 }
 
 // Returns the entry that a path names. A link at its end isn't followed, even before a slash.
 fn Walk.find(edit self, edit scanner: Scanner, start: Id, path: Str) -> Id fails DeadEnd {
+  claim if (old scanner).is_fresh() { scanner.is_fresh() }
+
   if path.is_empty() { fail DeadEnd.missing }
   if not probe.fits_path_max(path) { fail DeadEnd.too_long }
 
@@ -108,6 +128,8 @@ fn Walk.step(edit self, edit scanner: Scanner, folder: Id, name: Str) -> Id {
 
 // Returns the folder that an entry is, or leads to.
 fn Walk.enter(edit self, edit scanner: Scanner, id: Id) -> Id fails DeadEnd {
+  claim if (old scanner).is_fresh() { scanner.is_fresh() }
+
   match scanner.tree.entries[id].kind {
     :folder => return id
     :file | :special => fail DeadEnd.not_folder

@@ -10,7 +10,7 @@ pub type Scanner {
   pub readonly tree: Tree,
   pub readonly working_folder: Id = root,
   machine: Machine,
-  stays_on_disk: Bool,
+  pub readonly stays_on_disk: Bool,
   explored: Map<(Int, Int), Id> = Map(),  // folders, by device and inode
   // These hold only the entries that were looked up by name, and not those found by a listing.
   paths: Map<Id, Text> = Map(),  // a path with no link in it, by which this user can reach it
@@ -18,10 +18,42 @@ pub type Scanner {
   by_lower_name: Map<(Id, Text), Id> = Map(),
 }
 
+// Whether it has only looked up names so far.
+pub spec fn Scanner.is_fresh(self) -> Bool {
+  every entry in @tree.entries { entry.contents == :not_entered }
+}
+
+// Whether all that was known before still is.
+pub spec fn Scanner.extends(self, before: Scanner) -> Bool {
+  @stays_on_disk == before.stays_on_disk
+    and @tree.entries.size >= before.tree.entries.size
+    and every id, was in before.tree.entries {
+      entry = @tree.entries[id]
+      @tree.parents[id] == before.tree.parents[id]
+        and entry.kind == was.kind
+        and entry.stat == was.stat
+        and (entry.is_seen or not was.is_seen)
+        and (entry.contents == was.contents or was.contents == :not_entered)
+    }
+}
+
+// Whether it has left no more undone than before.
+pub spec fn Scanner.keeps_up(self, before: Scanner) -> Bool { @keeps_up_outside(before, none) }
+
+spec fn Scanner.keeps_up_outside(self, before: Scanner, folder: Id?) -> Bool {
+  @extends(before) and every id in 0..@tree.entries.size {
+    not @tree.is_pending(id, @stays_on_disk)
+      or before.tree.is_pending(id, @stays_on_disk)
+      or @tree.parents[id] == folder
+  }
+}
+
 pub type Lookup = found(Id) | missing | too_long | unknown
 
 // Starts with the folders from the root down to the working folder.
 pub fn Scanner.new(machine: Machine, stays_on_disk: Bool) -> Scanner {
+  claim result.is_fresh() and result.stays_on_disk == stays_on_disk
+
   names = machine.working_path.split('/').filter(name => not name.is_empty())
   var top = Entry { ..folder_above("", ["/"]).0, is_mount_point: true }
   if machine.mounts?.at("/") is some(disk) { top.disk = disk }
@@ -30,6 +62,8 @@ pub fn Scanner.new(machine: Machine, stays_on_disk: Bool) -> Scanner {
   scanner.paths[root] = "/"
 
   for index, name in names {
+    invariant scanner.is_fresh() and scanner.stays_on_disk == stays_on_disk
+
     absolute = "/{names[..index + 1].join("/")}"
     relative = ".{"/..".repeat(names.size - 1 - index)}"
     var paths = [absolute, relative].sorted_by(each => each.size)
@@ -43,6 +77,8 @@ pub fn Scanner.new(machine: Machine, stays_on_disk: Bool) -> Scanner {
 
 // A closed folder on the way may leave only one of the paths open, or none.
 fn folder_above(name: Str, paths: [Text]) -> (Entry, Text) {
+  claim result.0.contents == :not_entered
+
   for path in paths {
     if probe.examine(Place { name, path }, follows_link: true) is :found(entry) {
       return (entry, path)
@@ -54,6 +90,8 @@ fn folder_above(name: Str, paths: [Text]) -> (Entry, Text) {
 
 // Finds one name, which isn't `.` or `..`, in a folder that was itself looked up.
 pub fn Scanner.look_up(edit self, folder: Id, name: Str) -> Lookup {
+  claim if (old self).is_fresh() { @is_fresh() }
+
   if @by_name.get((folder, Text(name))) is some(id) { return :found(id) }
 
   path = join(@path_of(folder), name)
@@ -108,11 +146,15 @@ pub fn Scanner.note(edit self, id: Id) { @tree.mark_seen(id) }
 
 // Reads all that's below an entry that was looked up. Make every lookup before the first of these.
 pub fn Scanner.explore(edit self, id: Id) {
+  claim @keeps_up(old self) and id < @tree.entries.size and @tree.entries[id].is_explored()
+
   (name, path) = (copy @tree.entries[id].name, copy @path_of(id))
   @explore_at(id, Place { name, path })
 }
 
 fn Scanner.explore_at(edit self, id: Id, place: Place) {
+  claim @keeps_up(old self) and id < @tree.entries.size and @tree.entries[id].is_explored()
+
   @tree.mark_seen(id)
   entry = @tree.entries[id]
   if entry.kind is not :folder or entry.contents is not :not_entered { return }
@@ -135,7 +177,13 @@ fn Scanner.explore_at(edit self, id: Id, place: Place) {
     @tree.set_access(id, Access { ..entry.access, list: :yes, search: :no })
   }
 
-  for child in copy @tree.children[id] {
+  spec listed = self
+  for index, child in copy @tree.children[id] {
+    invariant @keeps_up(listed)
+    invariant every done in listed.tree.children[id][..index] {
+      not @tree.is_pending(done, @stays_on_disk)
+    }
+
     name = copy @tree.entries[child].name
 
     if @stays_on_disk and @tree.is_folder_on_other_disk(child) {
@@ -150,8 +198,12 @@ fn Scanner.explore_at(edit self, id: Id, place: Place) {
 }
 
 fn Scanner.add_listed(edit self, id: Id, path: Str, folder: read io.Folder?, names: [Text]) {
+  claim @keeps_up_outside(old self, id)
+
   has_lookups = not @tree.children[id].is_empty()
   for name in names.sorted() {
+    invariant @keeps_up_outside(old self, id)
+
     place = Place { name, path: join(path, name), parent: folder }
     var entry = match take probe.examine(place) {
       :found(found) => found

@@ -13,6 +13,13 @@ pub data Survey {
   targets: List<Target>,
 }
 
+// Whether the survey has seen every target, and all that it has found in the folders that it
+// entered.
+pub spec fn Survey.is_complete(self) -> Bool {
+  every target in @targets { target.aim.is_seen_in(@tree) }
+    and every id in 0..@tree.entries.size { not @tree.is_pending(id, @habits.stays_on_disk) }
+}
+
 pub data Target { typed: Text, way: Way, aim: Aim }
 
 pub type Way = List<Step>
@@ -35,6 +42,21 @@ pub fn Aim.top(self) -> Id? {
     :remove(id) | :empty(id) | :empty_behind(_, _, :folder(id)) => id
     :empty_behind(_, _, :stuck(_)) | :refuse(_, _) | :stuck(_) => none
   }
+}
+
+pub spec fn Aim.is_seen_in(self, tree: Tree) -> Bool {
+  is_named_seen = match self {
+    :remove(id) | :empty(id) | :empty_behind(id, _, _) | :refuse(id, _) =>
+      id < tree.entries.size and tree.entries[id].is_seen
+    :stuck(_) => true
+  }
+
+  is_named_seen
+    and if @top() is some(id) {
+      id < tree.entries.size and tree.entries[id].is_explored()
+    } else {
+      true
+    }
 }
 
 pub type End = folder(Id) | stuck(DeadEnd)

@@ -61,6 +61,11 @@ pub fn Entry.is_folder_on_other_disk(self, parent: Entry) -> Bool {
     and own.device != above.device
 }
 
+// Whether the survey has seen an entry, and gone on to look inside it if it's a folder.
+pub spec fn Entry.is_explored(self) -> Bool {
+  @is_seen and (@kind != :folder or @contents != :not_entered)
+}
+
 // The three lists are indexed by Id. The root is its own parent, as it is for `..`.
 pub type Tree {
   pub readonly entries: List<Entry>,
@@ -105,6 +110,14 @@ pub fn Tree.grant(edit self, id: Id, rights: Rights) {
 // Whether `rm --one-file-system` would keep out of this entry.
 pub fn Tree.is_folder_on_other_disk(self, id: Id) -> Bool {
   @entries[id].is_folder_on_other_disk(@entries[@parents[id]])
+}
+
+// Whether the survey has gone into an entry's folder, and not yet dealt with the entry.
+pub spec fn Tree.is_pending(self, id: Int, stays_on_disk: Bool) -> Bool {
+  0 < id < @entries.size
+    and @entries[@parents[id]].contents is :listed | :unreadable | :list_failed
+    and not @entries[id].is_explored()
+    and not (@entries[id].is_seen and stays_on_disk and @is_folder_on_other_disk(id))
 }
 
 pub spec fn Tree.is_within(self, top: Int, id: Int) -> Bool {
