@@ -1,7 +1,9 @@
 // Which files' contents go with their names. Data is lost only when its last hard link is.
+part last_names_proofs
+
 import ./chance { Chance }
 import ./ledger { Ledger }
-import ./tree { Id, Stat }
+import ./tree { Id, Stat, Tree }
 
 // A regular file that loses at least one name, or may.
 pub data Loss {
@@ -13,30 +15,85 @@ pub data Loss {
 
 // The largest files come first.
 pub fn losses(ledger: Ledger) -> List<Loss> {
-  var files = Map<(Int, Int), (Stat, List<Id>)>()
-  for id, entry in ledger.tree.entries {
-    if entry.kind is :file and entry.stat is some(stat) {
-      files.get_or_insert((stat.device, stat.inode), (stat, [])).1.push(id)
+  // Every file that loses a name, or may, is there.
+  claim every id, gone in ledger.gone {
+    if gone != :no and file_named(ledger.tree, id) is some(file) {
+      any loss in result { file_of(loss.stat) == file and loss.going.has(id) }
     }
   }
 
+  // It's there once, with all of its names and the truth about its data.
+  claim has_each_file_once(result)
+  claim every loss in result { has_its_names(ledger, loss) and has_its_fate(ledger, loss) }
+
+  files = names_by_file(ledger.tree)
   may_remove_unmet = may_remove_unmet_names(ledger)
   var found = List<Loss>()
   for _, (stat, names) in files {
-    going = names.filter(id => ledger.gone[id] is not :no)
-    if going.is_empty() { continue }
+    invariant every loss in found { has_its_names(ledger, loss) and has_its_fate(ledger, loss) }
+    invariant every loss in found { not _rest.has(file_of(loss.stat)) }
+    invariant has_each_file_once(found)
+    invariant every id, gone in ledger.gone {
+      if gone != :no and file_named(ledger.tree, id) is some(file) and not _rest.has(file) {
+        any loss in found { file_of(loss.stat) == file and loss.going.has(id) }
+      }
+    }
 
-    staying = names.filter(id => ledger.gone[id] is :no)
-    is_lost = loses_last_name(stat.links, names.map(id => ledger.gone[id]), may_remove_unmet)
-    found.push(Loss { stat, going, staying, is_lost })
+    if loss_of(ledger, stat, names, may_remove_unmet) is some(loss) { found.push(loss) }
   }
 
   found.sort_by_int(loss => -loss.stat.bytes)
   found
 }
 
+// Returns none if the file keeps all of its names.
+fn loss_of(ledger: Ledger, stat: Stat, names: [Id], may_remove_unmet: Bool) -> Loss? {
+  proved require is_group(ledger.tree, stat, names, ledger.gone.size)
+  proved require may_remove_unmet == has_blind_spot(ledger)
+  claim every id in names {
+    if ledger.gone[id] != :no { result is some(loss) and loss.going.has(id) }
+  }
+
+  claim if result is some(loss) { loss.stat == stat and has_its_names(ledger, loss) }
+  claim if result is some(loss) { has_its_fate(ledger, loss) }
+
+  going = names.filter(id => ledger.gone[id] is not :no)
+  if going.is_empty() { return none }
+
+  staying = names.filter(id => ledger.gone[id] is :no)
+  fates = names.map(id => ledger.gone[id])
+  is_lost = loses_last_name(stat.links, fates, may_remove_unmet)
+
+  proof counts_agree(ledger.gone, names)
+  prove fates.count(each => each != :no) == going.size
+  prove fates.count(each => each == :yes) == going.count(id => ledger.gone.get(id) == :yes)
+  prove fates.count(each => each == :yes) <= going.size
+  prove fates.has(:no) == not staying.is_empty()
+  prove (is_lost == :yes) == (fates.count(each => each == :yes) >= stat.links)
+  prove (is_lost == :no) == (going.size < stat.links and (fates.has(:no) or not may_remove_unmet))
+  Loss { stat, going, staying, is_lost }
+}
+
+// Groups the names of regular files by device and inode.
+fn names_by_file(tree: Tree) -> Map<(Int, Int), (Stat, List<Id>)> {
+  claim groups_names(tree, result, tree.entries.size)
+
+  var files = Map<(Int, Int), (Stat, List<Id>)>()
+  for id, entry in tree.entries {
+    invariant groups_names(tree, files, id)
+
+    if entry.kind is :file and entry.stat is some(stat) {
+      files.get_or_insert((stat.device, stat.inode), (stat, [])).1.push(id)
+    }
+  }
+
+  files
+}
+
 // Whether the tool may remove files that the survey failed to examine. Any could be a hard link.
 fn may_remove_unmet_names(ledger: Ledger) -> Bool {
+  claim result == has_blind_spot(ledger)
+
   for id, entry in ledger.tree.entries {
     if entry.kind is :unknown and ledger.gone[id] is not :no { return true }
     if entry.contents is :unreadable | :list_failed and entry.access.list is not :no { return true }
