@@ -71,6 +71,12 @@ pub fn predict(survey: Survey) -> Prediction {
     }
   }
 
+  // Each removal is put down to a target that leads to it.
+  claim result.outcomes.size == survey.targets.size
+  claim every id, gone in result.ledger.gone {
+    gone != :yes or is_put_down(survey, result.outcomes, id)
+  }
+
   // Whatever goes is seen, and so it's counted. take_survey gives a complete survey.
   claim if survey.is_complete() {
     every id, gone in result.ledger.gone {
@@ -95,6 +101,10 @@ pub fn predict(survey: Survey) -> Prediction {
     invariant identical(run.survey, survey) and run.ceiling == :yes
     invariant is_finished(survey, index) == :no or starts == :yes
     invariant run.has_removed_at_most(index) and run.has_removed_at_least(index)
+    invariant outcomes.size == index and run.outcome.removed.is_empty()
+    invariant every id, gone in run.ledger.gone {
+      gone != :yes or is_put_down(survey, outcomes, id)
+    }
 
     run.outcome.starts = starts
     run.attempt(target, starts)
@@ -104,6 +114,14 @@ pub fn predict(survey: Survey) -> Prediction {
 
   proof tried_is_seen(survey)
   Prediction { ledger: run.ledger, outcomes }
+}
+
+pub spec fn is_put_down(survey: Survey, outcomes: [Outcome], id: Id) -> Bool {
+  any index, outcome in outcomes {
+    outcome.removed.has(id)
+      and survey.targets.get(index) is some(target)
+      and is_tried(survey, target, id) == :yes
+  }
 }
 
 pub fn Prediction.complains(self) -> Chance {
@@ -160,6 +178,7 @@ fn certainty_of(dead_end: DeadEnd) -> Chance {
 // Returns the chance of getting to the end of the way, as things stand.
 fn Run.travel(edit self, way: Way, started: Chance) -> Chance {
   claim identical(self, Run { ..old self, outcome: @outcome })
+    and @outcome.removed == old @outcome.removed
   claim at_most(result, is_open(@survey.tree, way))
   claim if @is_intact(way) { result == both(started, is_open(@survey.tree, way)) }
 
@@ -181,6 +200,7 @@ fn Run.travel(edit self, way: Way, started: Chance) -> Chance {
 // a path such as a/b/../../a, which ran through what was inside.
 fn Run.come_back(edit self, way: Way, emptied: Id, reach: Chance) -> Chance {
   claim identical(self, Run { ..old self, outcome: @outcome })
+    and @outcome.removed == old @outcome.removed
   claim at_most(result, reach)
   claim if is_leaf(@survey.tree, emptied) { result == reach }
 

@@ -15,8 +15,16 @@ spec fn Run.is_admitted(self, id: Int, tried: Chance) -> Bool {
   not is_leaf(@survey.tree, id) or at_most(both(tried, is_allowed(@survey, id)), @ledger.gone[id])
 }
 
+// Whether it's the same run, and has put each new removal down to the current target.
 spec fn Run.follows(self, before: Run) -> Bool {
-  identical(@survey, before.survey) and @ceiling == before.ceiling
+  identical(@survey, before.survey)
+    and @ceiling == before.ceiling
+    and every id, gone in @ledger.gone {
+      was_removed = before.ledger.gone[id] == :yes
+      (gone == :yes or not was_removed)
+        and @outcome.removed.has(id)
+          == (before.outcome.removed.has(id) or (gone == :yes and not was_removed))
+    }
 }
 
 spec fn Run.empties_at_most(self, before: Run, folder: Int, reach: Chance) -> Bool {
