@@ -1,31 +1,72 @@
 // Finds the mode changes that would let the removal finish. It plays the removal again with all of
 // the user's own folders unlocked, and keeps the changes which that run relied on.
+part remedy_proofs
+
 import ./habits { Habits }
 import ./permission { User }
 import ./predict { Outcome, Prediction, looks_missing, predict }
-import ./survey { Survey, Target }
-import ./tree { Entry, Id, Rights, Tree }
+import ./reach { is_allowed, is_met, is_open, is_tried }
+import ./survey { Survey, Target, Way }
+import ./tree { Access, Entry, Id, Rights, Tree }
 
 // `chmod u+…` on one folder.
 pub data Change { folder: Id, rights: Rights }
 
 pub fn changes_needed(survey: Survey) -> List<Change> {
   // Each change opens one of the user's own folders, and only in ways that it's closed.
-  claim every change in result {
-    change.folder < survey.tree.entries.size
-      and is_possible(survey.user, survey.tree.entries[change.folder], change.rights)
+  claim every change in result { is_possible_in(survey, change) }
+
+  // They're enough: whatever would go with all of the user's folders unlocked is, after just these
+  // changes, reached by a target and allowed by the kernel.
+  claim if can_unlock_any(survey) {
+    changed = after(survey, result)
+    every id, gone in predict(unlock_all(survey)).ledger.gone {
+      if gone == :yes {
+        is_allowed(changed, id) == :yes
+          and any target in survey.targets { is_tried(changed, target, id) == :yes }
+      }
+    }
   }
 
-  possible = changes_among(survey, List.filled(survey.tree.entries.size, every_right))
-  if possible.is_empty() { return [] }
+  if possible_changes(survey).is_empty() { return [] }
 
-  unlocked = after(survey, possible)
-  changes_among(survey, rights_relied_on(unlocked, predict(unlocked)))
+  unlocked = unlock_all(survey)
+  prediction = predict(unlocked)
+  relied = rights_relied_on(unlocked, prediction)
+  changes = changes_among(survey, relied)
+  spec changed = after(survey, changes)
+  prove keeps_removals(changed, unlocked, prediction) by {
+    relied_is_enough(changed, unlocked, prediction.outcomes, relied)
+  }
+
+  changes
+}
+
+fn unlock_all(survey: Survey) -> Survey {
+  claim differs_only_in_access(survey, result)
+  claim every id, entry in survey.tree.entries {
+    result.tree.entries[id].access == widened(entry.access, can_give(survey.user, entry))
+  }
+
+  after(survey, possible_changes(survey))
+}
+
+fn possible_changes(survey: Survey) -> List<Change> {
+  changes_among(survey, List.filled(survey.tree.entries.size, every_right))
 }
 
 // Returns the survey as it would be once the changes are made. What they uncover stays unknown.
 pub fn after(take survey: Survey, changes: [Change]) -> Survey {
-  for change in changes { survey.tree.grant(change.folder, change.rights) }
+  require every change in changes { change.folder < survey.tree.entries.size }
+  claim never panics
+  claim has_changes(old survey, result, changes)
+
+  for index, change in changes {
+    invariant has_changes(old survey, survey, changes[..index])
+
+    survey.tree.grant(change.folder, change.rights)
+  }
+
   survey
 }
 
@@ -37,8 +78,14 @@ pub fn uncovers_more(changes: [Change]) -> Bool {
 const every_right = Rights { list: true, write: true, search: true }
 
 fn changes_among(survey: Survey, wanted: [Rights]) -> List<Change> {
+  claim every change in result { is_possible_in(survey, change) }
+  claim gives_wanted(survey, wanted, result, survey.tree.entries.size)
+
   var changes = List<Change>()
   for folder, entry in survey.tree.entries {
+    invariant every change in changes { change.folder < folder and is_possible_in(survey, change) }
+    invariant gives_wanted(survey, wanted, changes, folder)
+
     rights = missing_rights(survey.user, entry, wanted[folder])
     if rights != Rights {} { changes.push(Change { folder, rights }) }
   }
@@ -60,51 +107,82 @@ fn missing_rights(user: User, entry: Entry, wanted: Rights) -> Rights {
   }
 }
 
-spec fn is_possible(user: User, entry: Entry, rights: Rights) -> Bool {
-  entry.kind == :folder
-    and entry.stat is some(stat)
-    and stat.owner == user.id
-    and (not rights.list or entry.access.list == :no)
-    and (not rights.write or entry.access.write == :no)
-    and (not rights.search or entry.access.search == :no)
-}
-
 fn rights_relied_on(survey: Survey, prediction: Prediction) -> List<Rights> {
+  claim covers_outcomes(result, survey, prediction.outcomes, prediction.outcomes.size)
+
   var relied = List.filled(survey.tree.entries.size, Rights {})
   for index, outcome in prediction.outcomes {
-    target = survey.targets[index]
-    gets_past = survey.habits.on_error is :stop and may_be_ignored(survey.habits, outcome)
-    if not gets_past and not is_worth_reaching(survey.habits, target, outcome) { continue }
+    invariant covers_outcomes(relied, survey, prediction.outcomes, index)
 
-    for step in target.way { relied[step.folder].search = true }
-    if target.aim is :empty_behind(link, onward, end) {
-      for step in onward { relied[step.folder].search = true }
-
-      // The link stays either way, but in a read-only folder the tool can't ignore the error.
-      if gets_past and end is :folder(_) { relied[survey.tree.parents[link]].write = true }
-    }
-
-    for id in outcome.removed + outcome.doubted {
-      parent = survey.tree.parents[id]
-      relied[parent] = Rights { ..relied[parent], write: true, search: true }
-      if target.aim.top() is some(top) { rely_on_descent(edit relied, survey.tree, top, id) }
-    }
-
-    for id in outcome.entered_unread { relied[id] = every_right }
+    rely_on_target(edit relied, survey, survey.targets[index], outcome)
   }
 
   relied
 }
 
-// The tool has to enter each folder from `top` down to an entry, even one that loses nothing
-// itself.
-fn rely_on_descent(edit relied: List<Rights>, tree: Tree, top: Id, id: Id) {
+fn rely_on_target(edit relied: [Rights], survey: Survey, target: Target, outcome: Outcome) {
+  proved require relied.size == survey.tree.entries.size
+  claim has_grown(old relied, relied)
+  claim every id in outcome.removed { covers_entry(relied, survey.tree, target, id) }
+  claim outcome.removed.is_empty() or covers_path(relied, target)
+
+  gets_past = survey.habits.on_error is :stop and may_be_ignored(survey.habits, outcome)
+  if not gets_past and not is_worth_reaching(survey.habits, target, outcome) { return }
+
+  rely_on_way(edit relied, target.way)
+  if target.aim is :empty_behind(link, onward, end) {
+    rely_on_way(edit relied, onward)
+
+    // The link stays either way, but in a read-only folder the tool can't ignore the error.
+    if gets_past and end is :folder(_) { relied[survey.tree.parents[link]].write = true }
+  }
+
+  spec with_path = relied
+  for id in outcome.entered_unread {
+    invariant has_grown(with_path, relied)
+
+    relied[id] = every_right
+  }
+
+  going = outcome.removed + outcome.doubted
+  for index, id in going {
+    invariant has_grown(with_path, relied)
+    invariant every done in going[..index] { covers_entry(relied, survey.tree, target, done) }
+
+    rely_on_entry(edit relied, survey.tree, target, id)
+  }
+}
+
+fn rely_on_way(edit relied: [Rights], way: Way) {
+  claim has_grown(old relied, relied) and covers_way(relied, way)
+
+  for step in way { relied[step.folder].search = true }
+}
+
+fn rely_on_entry(edit relied: [Rights], tree: Tree, target: Target, id: Id) {
+  proved require relied.size == tree.entries.size
+  claim has_grown(old relied, relied) and covers_entry(relied, tree, target, id)
+
+  parent = tree.parents[id]
+  relied[parent] = Rights { ..relied[parent], write: true, search: true }
+
+  // The tool has to go down through each folder above, even one that loses nothing itself.
+  top = target.aim.top() else return
   if not tree.is_below(top, id) { return }
 
   var at = id
   while at > top {
+    invariant has_grown(old relied, relied) and relied[parent].write and relied[parent].search
+    invariant tree.is_within(top, at) and at < tree.entries.size
+    invariant every folder in 0..relied.size {
+      if folder != id and tree.is_within(folder, id) {
+        (folder != at and tree.is_within(folder, at))
+          or (relied[folder].list and relied[folder].search)
+      }
+    }
+
     at = tree.parents[at]
-    relied[at].search = true
+    relied[at] = Rights { ..relied[at], list: true, search: true }
   }
 }
 
