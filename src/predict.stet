@@ -98,13 +98,8 @@ pub fn predict(survey: Survey) -> Prediction {
   var run = Run { survey, ledger: Ledger.new(survey.tree) }, outcomes = List<Outcome>()
   var starts = Chance.yes
   for index, target in survey.targets {
-    invariant identical(run.survey, survey) and run.ceiling == :yes
     invariant is_finished(survey, index) == :no or starts == :yes
     invariant run.has_removed_at_most(index) and run.has_removed_at_least(index)
-    invariant outcomes.size == index and run.outcome.removed.is_empty()
-    invariant every id, gone in run.ledger.gone {
-      gone != :yes or is_put_down(survey, outcomes, id)
-    }
 
     run.outcome.starts = starts
     run.attempt(target, starts)
@@ -177,8 +172,7 @@ fn certainty_of(dead_end: DeadEnd) -> Chance {
 
 // Returns the chance of getting to the end of the way, as things stand.
 fn Run.travel(edit self, way: Way, started: Chance) -> Chance {
-  claim identical(self, Run { ..old self, outcome: @outcome })
-    and @outcome.removed == old @outcome.removed
+  claim @removes_nothing(old self)
   claim at_most(result, is_open(@survey.tree, way))
   claim if @is_intact(way) { result == both(started, is_open(@survey.tree, way)) }
 
@@ -199,8 +193,7 @@ fn Run.travel(edit self, way: Way, started: Chance) -> Chance {
 // Once a folder is emptied, the tool removes the target by the path that was typed. That fails for
 // a path such as a/b/../../a, which ran through what was inside.
 fn Run.come_back(edit self, way: Way, emptied: Id, reach: Chance) -> Chance {
-  claim identical(self, Run { ..old self, outcome: @outcome })
-    and @outcome.removed == old @outcome.removed
+  claim @removes_nothing(old self)
   claim at_most(result, reach)
   claim if is_leaf(@survey.tree, emptied) { result == reach }
 
@@ -295,6 +288,7 @@ fn Run.empty(edit self, folder: Id, reach: Chance) {
   }
 
   for index, child in tree.children[folder] {
+    // It never takes more than the folder allows, and has finished with the earlier children.
     invariant @empties_at_most(old self, folder, reach)
     invariant @empties_branches(folder, tree.children[folder][..index], both(@ceiling, reach))
 
@@ -342,8 +336,6 @@ fn Run.doubt_contents(edit self, folder: Id) {
   claim @only_doubts(old self, folder)
 
   for child in @survey.tree.children[folder] {
-    invariant @only_doubts(old self, folder)
-
     proof step_down(self, child)
 
     @doubt_contents(child)

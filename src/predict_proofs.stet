@@ -27,6 +27,11 @@ spec fn Run.follows(self, before: Run) -> Bool {
     }
 }
 
+spec fn Run.removes_nothing(self, before: Run) -> Bool {
+  identical(self, Run { ..before, outcome: @outcome })
+    and @outcome.removed == before.outcome.removed
+}
+
 spec fn Run.empties_at_most(self, before: Run, folder: Int, reach: Chance) -> Bool {
   @follows(before) and every id in 0..@ledger.gone.size {
     @is_justified(before, id, both(reach, is_met(@survey, folder, id)))
@@ -104,10 +109,6 @@ proof fn step_down(run: Run, child: Int) {
             both(is_entered, is_met(run.survey, child, id))
           }
     }
-  } by {
-    within_parent(tree, child, id)
-    if id != child { met_through(run.survey, child, id) }
-    if run.ledger.gone[child] == :yes { removed_with_contents(run.ledger, child, id) }
   }
 }
 
@@ -122,31 +123,8 @@ proof fn found_through_children(survey: Survey, folder: Int) {
     within_a_child(survey.tree, folder, id)
     prove every child in survey.tree.children[folder] {
       if survey.tree.is_within(child, id) { is_found(survey, child) != :no }
-    } by {
-      if id != child { met_through(survey, child, id) }
     }
   }
-}
-
-// What's met below a child is met below its folder, if the tool can get into the child.
-proof fn met_through(survey: Survey, child: Int, id: Int) {
-  require 0 < child < survey.tree.entries.size
-  require id != child and survey.tree.is_within(child, id)
-  decreases id
-  claim is_met(survey, survey.tree.parents[child], id) == both(
-    both(is_found(survey, child), search_of(survey.tree, survey.tree.parents[child])),
-    is_met(survey, child, id),
-  )
-
-  if survey.tree.parents[id] != child { met_through(survey, child, survey.tree.parents[id]) }
-}
-
-proof fn within_parent(tree: Tree, child: Int, id: Int) {
-  require 0 < child < tree.entries.size, tree.is_within(child, id)
-  decreases id
-  claim id >= child and tree.is_within(tree.parents[child], id)
-
-  if id != child { within_parent(tree, child, tree.parents[id]) }
 }
 
 proof fn within_a_child(tree: Tree, top: Int, id: Int) {
@@ -155,14 +133,6 @@ proof fn within_a_child(tree: Tree, top: Int, id: Int) {
   claim any child in tree.children[top] { tree.is_within(child, id) }
 
   if tree.parents[id] != top { within_a_child(tree, top, tree.parents[id]) }
-}
-
-proof fn removed_with_contents(ledger: Ledger, top: Int, id: Int) {
-  require 0 <= top < ledger.gone.size, ledger.gone[top] == :yes, ledger.tree.is_within(top, id)
-  decreases id
-  claim ledger.gone[id] == :yes
-
-  if id != top { removed_with_contents(ledger, top, ledger.tree.parents[id]) }
 }
 
 proof fn tried_is_seen(survey: Survey) {
@@ -189,8 +159,5 @@ proof fn met_is_explored(survey: Survey, top: Int, id: Int) {
   decreases id
   claim if is_met(survey, top, id) != :no { survey.tree.entries[id].is_explored() }
 
-  if top < id < survey.tree.entries.size {
-    met_is_explored(survey, top, survey.tree.parents[id])
-    prove not survey.tree.is_pending(id, survey.habits.stays_on_disk)
-  }
+  if top < id < survey.tree.entries.size { met_is_explored(survey, top, survey.tree.parents[id]) }
 }

@@ -84,7 +84,6 @@ fn changes_among(survey: Survey, wanted: [Rights]) -> List<Change> {
   var changes = List<Change>()
   for folder, entry in survey.tree.entries {
     invariant every change in changes { change.folder < folder and is_possible_in(survey, change) }
-    invariant gives_wanted(survey, wanted, changes, folder)
 
     rights = missing_rights(survey.user, entry, wanted[folder])
     if rights != Rights {} { changes.push(Change { folder, rights }) }
@@ -112,8 +111,6 @@ fn rights_relied_on(survey: Survey, prediction: Prediction) -> List<Rights> {
 
   var relied = List.filled(survey.tree.entries.size, Rights {})
   for index, outcome in prediction.outcomes {
-    invariant covers_outcomes(relied, survey, prediction.outcomes, index)
-
     rely_on_target(edit relied, survey, survey.targets[index], outcome)
   }
 
@@ -137,16 +134,10 @@ fn rely_on_target(edit relied: [Rights], survey: Survey, target: Target, outcome
     if gets_past and end is :folder(_) { relied[survey.tree.parents[link]].write = true }
   }
 
-  spec with_path = relied
-  for id in outcome.entered_unread {
-    invariant has_grown(with_path, relied)
-
-    relied[id] = every_right
-  }
+  for id in outcome.entered_unread { relied[id] = every_right }
 
   going = outcome.removed + outcome.doubted
   for index, id in going {
-    invariant has_grown(with_path, relied)
     invariant every done in going[..index] { covers_entry(relied, survey.tree, target, done) }
 
     rely_on_entry(edit relied, survey.tree, target, id)
@@ -172,8 +163,6 @@ fn rely_on_entry(edit relied: [Rights], tree: Tree, target: Target, id: Id) {
 
   var at = id
   while at > top {
-    invariant has_grown(old relied, relied) and relied[parent].write and relied[parent].search
-    invariant tree.is_within(top, at) and at < tree.entries.size
     invariant every folder in 0..relied.size {
       if folder != id and tree.is_within(folder, id) {
         (folder != at and tree.is_within(folder, at))

@@ -178,13 +178,6 @@ proof fn covered_goes_alike(
   require covers_path(relied, target), covers_entry(relied, unlocked.tree, target, id)
   claim goes_alike(changed, unlocked, target, id)
 
-  prove is_allowed(changed, id) == is_allowed(unlocked, id)
-  prove is_open(changed.tree, target.way) == is_open(unlocked.tree, target.way)
-
-  if target.aim is :empty_behind(_, onward, _) {
-    prove is_open(changed.tree, onward) == is_open(unlocked.tree, onward)
-  }
-
   if target.aim.top() is some(top) and unlocked.tree.is_within(top, id) {
     met_alike(changed, unlocked, relied, top, id)
   }
@@ -202,7 +195,6 @@ proof fn met_alike(changed: Survey, unlocked: Survey, relied: [Rights], top: Int
     if folder != top {
       spec above = unlocked.tree.parents[folder]
       prove unlocked.tree.is_within(above, folder) and unlocked.tree.is_within(top, above)
-      prove unlocked.tree.is_within(above, id) and top <= above
       met_alike(changed, unlocked, relied, top, folder)
     }
   }

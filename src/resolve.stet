@@ -18,9 +18,7 @@ pub fn take_survey(machine: Machine, habits: Habits, paths: [Text]) -> Survey {
     targets.push(resolve(edit scanner, habits, typed))
   }
 
-  spec resolved = scanner
   for index, target in targets {
-    invariant scanner.keeps_up(resolved)
     invariant every done in targets[..index] { done.aim.is_seen_in(scanner.tree) }
 
     look_at(edit scanner, target.aim)

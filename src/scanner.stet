@@ -62,8 +62,6 @@ pub fn Scanner.new(machine: Machine, stays_on_disk: Bool) -> Scanner {
   scanner.paths[root] = "/"
 
   for index, name in names {
-    invariant scanner.is_fresh() and scanner.stays_on_disk == stays_on_disk
-
     absolute = "/{names[..index + 1].join("/")}"
     relative = ".{"/..".repeat(names.size - 1 - index)}"
     var paths = [absolute, relative].sorted_by(each => each.size)

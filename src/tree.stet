@@ -130,11 +130,7 @@ pub fn Tree.is_below(self, top: Id, id: Id) -> Bool {
   claim result == (id != top and @is_within(top, id))
 
   var at = id
-  while at > top {
-    invariant @is_within(top, at) == @is_within(top, id)
-
-    at = @parents[at]
-  }
+  while at > top { at = @parents[at] }
 
   at == top and id != top
 }
