@@ -12,6 +12,8 @@ from random_case import Case, is_within
 from reading import absolute, read_data, read_drawing, read_listing, read_targets, read_totals
 
 FATES = ["removed", "remaining", "uncertain"]
+# In these, a link leads through a closed folder, or the working folder is closed and below another.
+RARE_SEEDS = [3429, 4791, 5795, 6477, 12327, 33423]
 OWNER_BITS = {"r": 0o400, "w": 0o200, "x": 0o100}
 
 
@@ -158,7 +160,10 @@ def was_hidden(case, visit, opened):
     if visit.is_behind_link and opened & visit.searched:
         return True
     # The working folder may be the only way round a closed folder above it.
-    return case.cwd in opened & visit.searched and not visit.met
+    if case.cwd not in opened & visit.searched:
+        return False
+    is_below_opened = any(is_within(os.path.dirname(case.cwd), folder) for folder in opened)
+    return is_below_opened or case.run("test", "-e", case.cwd).returncode != 0
 
 
 def used_blindly(case, changes):
@@ -223,7 +228,7 @@ def main():
     count = int(sys.argv[1]) if len(sys.argv) > 1 else 500
     first = int(sys.argv[2]) if len(sys.argv) > 2 else 0
     totals = collections.Counter()
-    for seed in range(first, first + count):
+    for seed in [*range(first, first + count), *RARE_SEEDS]:
         case = Case(seed)
         try:
             if seed % 2:
