@@ -1,7 +1,7 @@
 // The terms for the claims on `predict`: how likely the tool is to get at an entry, and to be
 // allowed to remove it. They look up from one entry, where the code works down from each target.
 import ./chance { Chance, both }
-import ./permission { chance_of, may_remove }
+import ./permission { may_remove }
 import ./survey { Survey, Target, Way }
 import ./tree { Tree }
 
@@ -9,7 +9,8 @@ import ./tree { Tree }
 pub spec fn is_allowed(survey: Survey, id: Int) -> Chance {
   tree = survey.tree
   if id < 0 or id >= tree.entries.size { return :no }
-  chance_of(may_remove(survey.user, tree.entries[tree.parents[id]], tree.entries[id]))
+  ruling = may_remove(survey.user, tree.entries[tree.parents[id]], tree.entries[id])
+  if ruling is :allowed { :yes } else if ruling is :denied(_) { :no } else { :maybe }
 }
 
 // Whether a tool that's at the entry's folder would go on to the entry.
