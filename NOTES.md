@@ -7,6 +7,8 @@
   about such a file first. The survey takes the answer to be yes.
 - Does rule 8 have to hold past the limits on open files and on a resolved target's length (see
   README.md)? There the survey counts no further names, and says that it got stuck.
+- Do rules 2 and 5 have to hold for a target inside a folder that is mounted twice? Only folders that
+  are emptied through both mounts are matched up (see README.md).
 
 ## Rules that must always hold
 1. The survey removes and changes nothing.

@@ -83,28 +83,55 @@ survey couldn't be made or printed.
   mode 444. Those names remain. If you change its mode, survey again.
 - What lies deeper than the limit on open files, or behind a target whose path has about 4,096 bytes
   or more once its links are resolved. The report says where the survey got stuck.
+- That a target inside a folder that is mounted twice also shows under the other mount. If both
+  places are surveyed, it's counted twice, with a fate for each, and data may wrongly be called lost.
 - Snapshots, clones and open files, which can keep lost data's space in use.
 
 Listing a folder or reading a link may update its access time, as `ls` does.
 
 ## How sure it is
-Proved, for every input:
+The program surveys the disk, and then works out the removal on that survey. The proofs hold whatever
+the survey finds. That it matches the disk is only tested.
+
+Proved:
 - The program only reads files, and runs no other program.
 - A folder is called removed only if it was listed in full and everything in it is called removed.
   If anything in it remains, so does the folder.
 - The ruling on one name ignores that entry's own mode. It allows the removal only in a folder that
   the user may enter and write to, and only as the sticky bit allows. In an ordinary writable folder
   it allows any entry that could be examined, apart from immutable ones and mount points.
-- The totals count each seen entry once, under its own fate.
-- Given the fates of a file's names and a correct link count, its data is called lost exactly when
-  all of them are removed, and safe only if one stays or is out of reach.
-- A suggested `chmod` is for one of your own folders, and adds only permissions that you lack.
+- An entry is called removed only if that ruling allows it and a target reaches it. That means that
+  no folder on the target's path is closed, and the entry is where that path leads or below it. On
+  the way down there's no closed or unreadable folder, and no other disk if the tool keeps to one.
+- An entry that the ruling denies, or that no target reaches, is called remaining. The exception is
+  what's in a folder that is mounted twice, which may be called uncertain.
+- A file, a link or an empty folder that a target reaches, and that the ruling allows, is called
+  removed, and if either is in doubt it's at least uncertain. This leaves out a target whose path an
+  earlier one may cut, or which is in a folder that is mounted twice. For a tool that stops at an
+  error, it covers only the first target, and only says that the entry isn't called remaining.
+- Every target that was found is seen, and so is whatever is called removed. So is what's uncertain,
+  outside a folder that is mounted twice. The totals count each seen entry once, under its own fate.
+- Every file that the survey could examine, and that loses a name or may, is among the losses just
+  once, with all of its names that the survey met. Given a correct link count, its data is called
+  lost exactly when all its names are removed, and safe only if one stays or is out of reach.
+- A suggested mode change is for one of your own folders, and adds only permissions that you lack.
+  Whatever would be called removed with all of your folders unlocked is, after just the suggested
+  changes, reached by a target and allowed by the ruling.
 
-The rest is only tested: reading the disk and finding each entry just once, resolving paths, applying
-the rulings target by target, matching up hard links, the wording, and that the mode changes are
-needed and enough. The main test surveys random trees, follows the advice, really removes the targets
-and compares. It uses GNU `rm`, and a small remover for the other habits. It also checks that every
-name that the tool can list is counted, and that no folder it can list is called unreadable. Mounts
-are tested only on a simulated disk.
+Only tested:
+- Reading the disk, finding each entry just once, telling disks apart and resolving paths.
+- The cases that are left out above, what an earlier target does to a later one's path, that a folder
+  goes once it's emptied, the reasons for refusals and the exit code.
+- That each mode change is needed, that the changes open what couldn't be seen into, and that they
+  get a tool past its errors.
+- The command line and all that's printed, including the warnings about data and the `chmod` lines.
+
+test/against_real.py surveys random trees, follows the advice, really removes the targets and
+compares. It uses GNU `rm`, and a small remover for the other habits. It checks the list, and the
+report's totals, tree and warnings about data. All that the tool meets has to be counted. An entry may
+be uncertain only if it depends on a folder that a target can't list, or on a tool that stops. Each
+suggested permission has to make a difference, unless it's for a target that the survey couldn't yet
+see all of. test/paste.sh pastes the advice for odd names and very deep folders into real shells.
+Mounts, `--one-file-system` and `--no-preserve-root` are tested only on a simulated disk.
 
 A million entries take about 5 seconds and 700 MB, if they're in the disk cache.
