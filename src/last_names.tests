@@ -32,3 +32,13 @@ test "a failing disk never makes lost data look safe" {
   survey = take_survey(machine, Habits {}, ["a"])
   expect losses(predict(survey).ledger).all(loss => loss.is_lost != :no)
 }
+
+test "a folder that couldn't be examined may hold the other name, even if it can't go itself" {
+  make(["a/f 7", "a/ro/sub/g = a/f", "a/ro mode 555"])
+  expect lost_by(["a"]) == [(7, Chance.yes)]
+
+  machine = fake_machine()
+  Fs.failing_calls = [each(0..60)]
+  survey = take_survey(machine, Habits {}, ["a"])
+  expect losses(predict(survey).ledger).all(loss => loss.is_lost != :no)
+}

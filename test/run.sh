@@ -52,3 +52,14 @@ chmod -R u+w deep
 unprivileged "$PROGRAM" --list deep > list
 rm -r deep
 [ "$(grep -c ^removed list)" = 3001 ] || fail "a deep tree goes whole"
+
+# The survey can't read a link in /proc, but the tool goes through it, and takes the last name.
+mkdir one other
+echo x > one/f
+ln one/f other/g
+for target in /proc/self/cwd/other/g /proc/self/cwd/other; do
+  "$PROGRAM" --list one "$target" > list || true
+  grep -qx $'removed\tone/f\tdata-uncertain' list || fail "$target may be its other name: $(cat list)"
+  "$PROGRAM" "$target" > report || true
+  grep -q '^More data may be lost' report || fail "$target needs a warning: $(cat report)"
+done
