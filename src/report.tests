@@ -98,6 +98,34 @@ test "lost data comes largest first, and kept data says where it's kept" {
   expect section("Data that may lose", "a", Habits { on_error: :stop }).lines().size == 2
 }
 
+// The truth is what's predicted while the disk works, which test/against_real.py checks.
+test "whatever the survey fails to see, lost data is never called safe or left without a warning" {
+  other_name = each("a/g", "a/in/g", "a/in/sub/g", "b/g", "b/sub/g")
+  typed = each("a b", "a l/", "l/g l/sub a", "a/in/sub a/f").words().map(word => Text(word))
+  make(["a/f 7", "a/in/sub/own 3", "b/sub/own 5", "{other_name} = a/f", "l -> b"])
+  make(["{each("a/in", "b", "a/in/sub")} mode 555"])
+
+  machine = fake_machine()
+  sound = take_survey(machine, Habits {}, typed)
+  lost = last_names.losses(predict(sound).ledger).filter(loss => loss.is_lost is :yes)
+
+  for failing_call in 0..100 {
+    Fs.failing_calls = [failing_call]
+    survey = take_survey(machine, Habits {}, typed)
+    prediction = predict(survey)
+    losses = last_names.losses(prediction.ledger)
+    for file in lost {
+      if losses.first_where(loss => loss.stat.is_same_file(file.stat)) is some(loss) {
+        expect loss.is_lost != :no
+      } else {
+        expect write(survey, prediction, false).contains("\nMore data may be lost")
+      }
+    }
+  }
+
+  expect Fs.failing_calls != []  // The last survey ended before its failure, so all were tried.
+}
+
 test "only the mode changes that help are suggested" {
   make(["a/ro/deeper/f 5", "a/ro/deeper/f mode 400", "a/empty/", "a/empty mode 555", "other/g"])
   make(["a/ro/deeper mode 555", "a/ro mode 555", "other mode 555"])
