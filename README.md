@@ -81,8 +81,10 @@ survey couldn't be made or printed.
   immutable entry whose path has 4,096 bytes or more.
 - What lies deeper than the names in a folder that you may list but not enter, such as one of
   mode 444. Those names remain. If you change its mode, survey again.
-- What lies deeper than the limit on open files, or behind a target whose path has about 4,096 bytes
-  or more once its links are resolved. The report says where the survey got stuck.
+- What lies deeper than the limit on open files, behind a link in /proc (as /dev/fd/3 is), or behind
+  a target whose path has about 4,096 bytes or more once its links are resolved. The report says
+  where the survey got stuck, and that more data may be lost. The other fates are worked out as if a
+  target that couldn't be followed removed nothing.
 - That a target inside a folder that is mounted twice also shows under the other mount. If both
   places are surveyed, it's counted twice, with a fate for each, and data may wrongly be called lost.
 - Snapshots, clones and open files, which can keep lost data's space in use.
@@ -113,7 +115,8 @@ Proved:
   outside a folder that is mounted twice. The totals count each seen entry once, under its own fate.
 - Every file that the survey could examine, and that loses a name or may, is among the losses just
   once, with all of its names that the survey met. Given a correct link count, its data is called
-  lost exactly when all its names are removed, and safe only if one stays or is out of reach.
+  lost exactly when all its names are removed. It's called safe only if one stays, or if one wasn't
+  met and the prediction says that the tool goes nowhere that the survey couldn't see.
 - A suggested mode change is for one of your own folders, and adds only permissions that you lack.
   Whatever would be called removed with all of your folders unlocked is, after just the suggested
   changes, reached by a target and allowed by the ruling.
@@ -122,6 +125,7 @@ Only tested:
 - Reading the disk, finding each entry just once, telling disks apart and resolving paths.
 - The cases that are left out above, what an earlier target does to a later one's path, that a folder
   goes once it's emptied, the reasons for refusals and the exit code.
+- Whether the tool may go where the survey couldn't see.
 - That each mode change is needed, that the changes open what couldn't be seen into, and that they
   get a tool past its errors.
 - The command line and all that's printed, including the warnings about data and the `chmod` lines.

@@ -3,6 +3,7 @@ part last_names_proofs
 
 import ./chance { Chance }
 import ./ledger { Ledger }
+import ./predict { Prediction }
 import ./tree { Id, Stat, Tree }
 
 // A regular file that loses at least one name, or may.
@@ -14,7 +15,12 @@ pub data Loss {
 }
 
 // The largest files come first.
-pub fn losses(ledger: Ledger) -> List<Loss> {
+pub fn losses(prediction: Prediction) -> List<Loss> {
+  losses_in(prediction.ledger, prediction.may_remove_unseen())
+}
+
+// Any entry that the survey hasn't met could be a hard link to a file that it has.
+fn losses_in(ledger: Ledger, may_remove_unmet: Bool) -> List<Loss> {
   // Every file that loses a name, or may, is there.
   claim every id, gone in ledger.gone {
     if gone != :no and file_named(ledger.tree, id) is some(file) {
@@ -24,13 +30,17 @@ pub fn losses(ledger: Ledger) -> List<Loss> {
 
   // It's there once, with all of its names and the truth about its data.
   claim has_each_file_once(result)
-  claim every loss in result { has_its_names(ledger, loss) and has_its_fate(ledger, loss) }
+  claim every loss in result {
+    has_its_names(ledger, loss) and has_its_fate(ledger, loss, may_remove_unmet)
+  }
 
   files = names_by_file(ledger.tree)
-  may_remove_unmet = may_remove_unmet_names(ledger)
   var found = List<Loss>()
   for _, (stat, names) in files {
-    invariant every loss in found { has_its_names(ledger, loss) and has_its_fate(ledger, loss) }
+    invariant every loss in found {
+      has_its_names(ledger, loss) and has_its_fate(ledger, loss, may_remove_unmet)
+    }
+
     invariant every loss in found { not _rest.has(file_of(loss.stat)) }
     invariant has_each_file_once(found)
     invariant every id, gone in ledger.gone {
@@ -49,13 +59,12 @@ pub fn losses(ledger: Ledger) -> List<Loss> {
 // Returns none if the file keeps all of its names.
 fn loss_of(ledger: Ledger, stat: Stat, names: [Id], may_remove_unmet: Bool) -> Loss? {
   proved require is_group(ledger.tree, stat, names, ledger.gone.size)
-  proved require may_remove_unmet == has_blind_spot(ledger)
   claim every id in names {
     if ledger.gone[id] != :no { result is some(loss) and loss.going.has(id) }
   }
 
   claim if result is some(loss) { loss.stat == stat and has_its_names(ledger, loss) }
-  claim if result is some(loss) { has_its_fate(ledger, loss) }
+  claim if result is some(loss) { has_its_fate(ledger, loss, may_remove_unmet) }
 
   going = names.filter(id => ledger.gone[id] is not :no)
   if going.is_empty() { return none }
@@ -88,18 +97,6 @@ fn names_by_file(tree: Tree) -> Map<(Int, Int), (Stat, List<Id>)> {
   }
 
   files
-}
-
-// Whether the tool may remove files that the survey failed to examine. Any could be a hard link.
-fn may_remove_unmet_names(ledger: Ledger) -> Bool {
-  claim result == has_blind_spot(ledger)
-
-  for id, entry in ledger.tree.entries {
-    if entry.kind is :unknown and ledger.gone[id] is not :no { return true }
-    if entry.contents is :unreadable | :list_failed and entry.access.list is not :no { return true }
-  }
-
-  false
 }
 
 // `gone` has an answer for each name that the survey has met, out of `links` in all.

@@ -10,7 +10,7 @@ with Fs, Disk, FileInfo, FileControl = FakeDisk.new()
 // Gives each file's size, and whether it's lost.
 fn lost_by(targets: [Text]) -> List<(Int, Chance)> {
   survey = take_survey(fake_machine(), Habits {}, targets)
-  losses(predict(survey).ledger).map(loss => (loss.stat.bytes, loss.is_lost))
+  losses(predict(survey)).map(loss => (loss.stat.bytes, loss.is_lost))
 }
 
 test "a file with several names is lost once, when all the targets together take them all" {
@@ -30,7 +30,7 @@ test "a failing disk never makes lost data look safe" {
   machine = fake_machine()
   Fs.failing_calls = [each(0..60)]
   survey = take_survey(machine, Habits {}, ["a"])
-  expect losses(predict(survey).ledger).all(loss => loss.is_lost != :no)
+  expect losses(predict(survey)).all(loss => loss.is_lost != :no)
 }
 
 test "a folder that couldn't be examined may hold the other name, even if it can't go itself" {
@@ -40,5 +40,5 @@ test "a folder that couldn't be examined may hold the other name, even if it can
   machine = fake_machine()
   Fs.failing_calls = [each(0..60)]
   survey = take_survey(machine, Habits {}, ["a"])
-  expect losses(predict(survey).ledger).all(loss => loss.is_lost != :no)
+  expect losses(predict(survey)).all(loss => loss.is_lost != :no)
 }

@@ -1,4 +1,4 @@
-// The terms for the claims on `losses`, and a lemma.
+// The terms for the claims on `losses_in`, and a lemma.
 part of last_names
 
 spec fn has_each_file_once(losses: [Loss]) -> Bool {
@@ -34,18 +34,11 @@ spec fn lists_once(ids: [Id], size: Int) -> Bool {
 
 // Data is called lost just when as many names are removed as it has. It's called safe only if a
 // name stays, or if it has another that the tool can't come across.
-spec fn has_its_fate(ledger: Ledger, loss: Loss) -> Bool {
+spec fn has_its_fate(ledger: Ledger, loss: Loss, may_remove_unmet: Bool) -> Bool {
   removed = loss.going.count(id => ledger.gone.get(id) == :yes)
-  has_safe_name = loss.going.size < loss.stat.links
-    and (not loss.staying.is_empty() or not has_blind_spot(ledger))
+  has_safe_name =
+    loss.going.size < loss.stat.links and (not loss.staying.is_empty() or not may_remove_unmet)
   (loss.is_lost == :yes) == (removed >= loss.stat.links) and (loss.is_lost == :no) == has_safe_name
-}
-
-spec fn has_blind_spot(ledger: Ledger) -> Bool {
-  any id, entry in ledger.tree.entries {
-    (entry.kind == :unknown and ledger.gone[id] != :no)
-      or (entry.contents is :unreadable | :list_failed and entry.access.list != :no)
-  }
 }
 
 spec fn groups_names(tree: Tree, files: Map<(Int, Int), (Stat, List<Id>)>, end: Int) -> Bool {

@@ -3,19 +3,19 @@
 import io
 import ./chance { Chance }
 import ./last_names
-import ./ledger { Ledger }
+import ./predict { Prediction }
 import ./spelling
 import ./survey { Survey }
 
-pub fn write(survey: Survey, ledger: Ledger, add: fn([u8]) fails io.Error) {
+pub fn write(survey: Survey, prediction: Prediction, add: fn([u8]) fails io.Error) {
   var is_lost = List<Chance?>.filled(survey.tree.entries.size, none)
-  for loss in last_names.losses(ledger) {
+  for loss in last_names.losses(prediction) {
     for id in loss.going { is_lost[id] = loss.is_lost }
   }
 
   for id, entry in survey.tree.entries {
     if not entry.is_seen { continue }
-    add("{ledger.fate(id).name}\t{spelling.path_of(survey, id)}")
+    add("{prediction.ledger.fate(id).name}\t{spelling.path_of(survey, id)}")
     add(if is_lost[id] is some(chance) { "\t{data_column(chance)}\n" } else { "\n" })
   }
 }

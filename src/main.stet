@@ -64,7 +64,7 @@ fn main() -> u8 {
   survey = take_survey(here, options.habits(), options.paths)
   prediction = predict(survey)
   io.with_stdout(add => {
-    if options.list { return listing.write(survey, prediction.ledger, add) }
+    if options.list { return listing.write(survey, prediction, add) }
     add(report.write(survey, prediction, options.all))
   }) catch e {
     return io.report(trouble, "before-rm: the output is incomplete: {e}")

@@ -20,6 +20,7 @@ pub data Outcome {
   removed: List<Id> = [],
   doubted: List<Id> = [],         // entries that this target made uncertain
   entered_unread: List<Id> = [],  // folders that the tool can read although the survey couldn't
+  goes_unseen: Bool = false,      // whether it may remove entries that the survey has never met
   refusals: List<Refusal> = [],
   complains: Chance = :no,  // whether the tool reports an error
 }
@@ -125,6 +126,8 @@ pub fn Prediction.complains(self) -> Chance {
   complains
 }
 
+pub fn Prediction.may_remove_unseen(self) -> Bool { @outcomes.any(outcome => outcome.goes_unseen) }
+
 // In its methods, `reach` is the chance that the tool gets as far as that step.
 type Run {
   survey: read Survey,
@@ -162,12 +165,15 @@ fn Run.attempt(edit self, target: Target, started: Chance) {
     }
     :empty_behind(link, onward, end) => @empty_behind(target.way, link, onward, end, reach)
     :refuse(id, objection) => @refuse(id, :objection(objection), reach)
-    :stuck(dead_end) => @refuse(none, :dead_end(dead_end), both(reach, certainty_of(dead_end)))
+    :stuck(:unknown) => @lose_track(none, :dead_end(:unknown))
+    :stuck(dead_end) => @refuse(none, :dead_end(dead_end), reach)
   }
 }
 
-fn certainty_of(dead_end: DeadEnd) -> Chance {
-  if dead_end is :unknown { :maybe } else { :yes }
+// The tool goes on where the survey can't follow, and may or may not meet an error there.
+fn Run.lose_track(edit self, entry: Id?, reason: Reason) {
+  @outcome.goes_unseen = true
+  @refuse(entry, reason, :maybe)
 }
 
 // Returns the chance of getting to the end of the way, as things stand.
@@ -218,7 +224,7 @@ fn Run.empty_behind(edit self, way: Way, link: Id, onward: Way, end: End, reach:
   :folder(folder) = end else {
     is_unknown = end == :stuck(:unknown) and arrives is not :no
     return if is_unknown {
-      @refuse(link, :unknown, :maybe)
+      @lose_track(link, :unknown)
     } else {
       @refuse(link, :link_with_slash, reach)
     }
@@ -276,7 +282,10 @@ fn Run.empty(edit self, folder: Id, reach: Chance) {
   tree = @survey.tree
   access = tree.entries[folder].access
   lists = both(reach, access.list)
-  if lists is :no or tree.entries[folder].kind is not :folder { return }
+  if lists is :no or tree.entries[folder].kind is :file | :link | :special { return }
+
+  if tree.entries[folder].contents is not :listed { @outcome.goes_unseen = true }
+  if tree.entries[folder].kind is :unknown { return }
 
   if tree.entries[folder].contents is :unreadable | :list_failed {
     @outcome.entered_unread.push(folder)

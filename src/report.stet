@@ -1,7 +1,6 @@
 // The report that a person reads.
 import ./chance { Chance }
 import ./habits { Habits }
-import ./last_names
 import ./page { Page, counted }
 import ./predict { Prediction }
 import ./report_data
@@ -15,7 +14,7 @@ pub fn write(survey: Survey, prediction: Prediction, shows_all: Bool) -> Text {
   write_habits(edit page, survey.habits)
   report_targets.write(edit page, survey, prediction.outcomes)
   report_tree.write(edit page, survey, prediction)
-  report_data.write(edit page, survey, last_names.losses(prediction.ledger))
+  report_data.write(edit page, survey, prediction)
   report_remedy.write(edit page, survey, prediction)
 
   tally = prediction.ledger.tally()

@@ -4,6 +4,7 @@ import unix { FileControl, FileInfo }
 import ./fixture { fake_machine, make }
 import ./predict { predict }
 import ./resolve { take_survey }
+import ./last_names
 
 with Fs, Disk, FileInfo, FileControl = FakeDisk.new()
 
@@ -42,6 +43,14 @@ test "refusals in one folder share a line, and a stopped tool is explained" {
 
 test "removing the working folder gets a warning" {
   expect section("Targets", "../here").contains("note: it removes the folder that you're in")
+}
+
+test "so does a target that the survey can't see all of, unless the tool can't either" {
+  make(["a/f", "dark/f", "dark mode 300", "shut/f", "shut mode 600"])
+  expect not section("Targets", "a dark shut shut/f").contains("note:")
+
+  Fs.list.answer_next(:failed(:too_many))
+  expect section("Targets", "a").contains("note: it may remove more than the survey could see")
 }
 
 test "emptying a mounted disk gets a warning" {
@@ -107,13 +116,13 @@ test "whatever the survey fails to see, lost data is never called safe or left w
 
   machine = fake_machine()
   sound = take_survey(machine, Habits {}, typed)
-  lost = last_names.losses(predict(sound).ledger).filter(loss => loss.is_lost is :yes)
+  lost = last_names.losses(predict(sound)).filter(loss => loss.is_lost is :yes)
 
   for failing_call in 0..100 {
     Fs.failing_calls = [failing_call]
     survey = take_survey(machine, Habits {}, typed)
     prediction = predict(survey)
-    losses = last_names.losses(prediction.ledger)
+    losses = last_names.losses(prediction)
     for file in lost {
       if losses.first_where(loss => loss.stat.is_same_file(file.stat)) is some(loss) {
         expect loss.is_lost != :no

@@ -2,12 +2,14 @@
 import printf
 import ./last_names { Loss }
 import ./page { Page, counted }
+import ./predict { Prediction }
 import ./spelling { path_of }
 import ./survey { Survey }
 
 const block_bytes = 512
 
-pub fn write(edit page: Page, survey: Survey, losses: [Loss]) {
+pub fn write(edit page: Page, survey: Survey, prediction: Prediction) {
+  losses = last_names.losses(prediction)
   lost = losses.filter(loss => loss.is_lost is :yes)
   page.heading("Data losing its last name: {amount(lost)}")
   page.list("  ", lost, loss => file_line(survey, loss))
@@ -16,6 +18,10 @@ pub fn write(edit page: Page, survey: Survey, losses: [Loss]) {
   if not doubtful.is_empty() {
     page.heading("Data that may lose its last name: {amount(doubtful)}")
     page.list("  ", doubtful, loss => file_line(survey, loss))
+  }
+
+  if prediction.may_remove_unseen() {
+    page.heading("More data may be lost, since the tool may go where the survey couldn't see.")
   }
 
   kept = losses.filter(loss => loss.is_lost is :no)

@@ -26,7 +26,7 @@ pub fn write(edit page: Page, survey: Survey, prediction: Prediction) {
 
   changed = remedy.after(survey, changes)
   outcome = predict(changed)
-  lost = last_names.losses(outcome.ledger).filter(loss => loss.is_lost is :yes)
+  lost = last_names.losses(outcome).filter(loss => loss.is_lost is :yes)
   page.line("  With these: {outcome.ledger.tally()}.")
   page.line("  Data losing its last name then: {report_data.amount(lost)}")
   if remedy.uncovers_more(changes) {

@@ -63,6 +63,10 @@ fn surprises(survey: Survey, target: Target, outcome: Outcome) -> List<Text> {
     notes.push("it removes from the disk that's mounted at {path_of(survey, id)}")
   }
 
+  if outcome.goes_unseen {
+    notes.push("it may remove more than the survey could see, even what's shown as remaining")
+  }
+
   if outcome.removed.has(survey.working_folder) {
     notes.push("it removes the folder that you're in")
   }

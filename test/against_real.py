@@ -56,12 +56,13 @@ def unknowable(case, visits, removal):
     return doubtful, may_complain
 
 
-def check_doubt_has_cause(case, visits, survey, removal):
+def check_doubt_has_cause(case, visits, survey, report, removal):
     """Nothing is uncertain without a cause of its own."""
     fates, data = read_listing(case, survey.stdout)
     doubtful, may_complain = unknowable(case, visits, removal)
     uncertain = {path for path in fates if fates[path] == "uncertain"}
     assert uncertain <= doubtful, ("this could be known", uncertain - doubtful, survey)
+    assert "More data may be lost" not in report, ("the survey can see all that the tool can", report)
     assert survey.returncode != 3 or may_complain, ("the exit code could be known", survey)
 
     doubtful_files = {case.inodes.get(path) for path in uncertain}
@@ -113,7 +114,7 @@ def check_prediction(case, totals):
         assert fate in (actual, "uncertain"), (path, survey, removal)
 
     check_data(case, fates, data, report, survivors, totals)
-    check_doubt_has_cause(case, visits, survey, removal)
+    check_doubt_has_cause(case, visits, survey, report, removal)
     totals.update([*fates.values(), *data.values()])
 
 
