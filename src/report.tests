@@ -160,6 +160,17 @@ test "a target's own parent may need a change, and a hidden folder another surve
     """
 }
 
+test "the advice warns of data that the changes would put at risk" {
+  make(["a/ro/f 5", "a/ro mode 555", "a/usb/"])
+  Fs.mount("a/usb")
+  expect section("Mode changes", "a", Habits { on_error: :stop }).starts_with("""
+      chmod u+w a/ro
+      With these: 0 removed, 2 remaining, 2 uncertain.
+      Data losing its last name then: none
+      Data that may lose its last name then: 1 file, 5 B
+    """)
+}
+
 test "a closed folder that would only make the tool stop is opened too" {
   make(["f", "shut/", "shut mode 600", "last"])
   expect section("Mode changes", "f shut/../f last", Habits {
