@@ -12,8 +12,9 @@ from random_case import Case, is_within
 from reading import absolute, read_data, read_drawing, read_listing, read_targets, read_totals
 
 FATES = ["removed", "remaining", "uncertain"]
-# In these, a link leads through a closed folder, or the working folder is closed and below another.
-RARE_SEEDS = [3429, 4791, 5795, 6477, 12327, 33423]
+# In these, a link leads through a closed folder, the working folder is closed and below another, or
+# the advice leaves a file's fate uncertain.
+RARE_SEEDS = [3429, 4791, 5795, 5963, 6477, 12327, 33423]
 OWNER_BITS = {"r": 0o400, "w": 0o200, "x": 0o100}
 
 
@@ -206,9 +207,11 @@ def follow_advice(case, totals):
         check_changes_are_needed(case, changes, report, totals)
         if "survey again" not in report:
             changed = case.survey().stdout
-            counts, lost = re.search(r"With these: (.*\n).* name then: (.*\n)", report).groups()
+            counts = re.search(r"With these: (.*\n)", report).group(1)
             assert f"seen: {counts}" in changed, (report, changed)
-            assert f"Data losing its last name: {lost}" in changed, (report, changed)
+            foretold = re.findall(r"^  (Data .* last name) then: (.*)", report, re.MULTILINE)
+            warnings = re.findall(r"^(Data .* last name): (.*)", changed, re.MULTILINE)
+            assert foretold == warnings, ("the advice hides a loss", foretold, warnings)
     raise AssertionError("the advice never ends")
 
 
