@@ -171,6 +171,13 @@ test "the advice warns of data that the changes would put at risk" {
     """)
 }
 
+test "it also warns if they let the tool get as far as something unseen" {
+  make(["ro/f", "ro mode 555", "last/g"])
+  Fs.list.answer_next(:failed(:too_many))
+  expect section("Mode changes", "ro/f last", Habits { on_error: :stop })
+    .ends_with("  More data may be lost then, where the survey couldn't see.")
+}
+
 test "a closed folder that would only make the tool stop is opened too" {
   make(["f", "shut/", "shut mode 600", "last"])
   expect section("Mode changes", "f shut/../f last", Habits {

@@ -1,5 +1,5 @@
 // The part of the report that gives the mode changes, and what would come of them.
-import ./last_names
+import ./last_names { Loss }
 import ./page { Page }
 import ./predict { Prediction, predict }
 import ./remedy { Change }
@@ -26,16 +26,27 @@ pub fn write(edit page: Page, survey: Survey, prediction: Prediction) {
 
   changed = remedy.after(survey, changes)
   outcome = predict(changed)
-  lost = last_names.losses(outcome).filter(loss => loss.is_lost is :yes)
   page.line("  With these: {outcome.ledger.tally()}.")
-  page.line("  Data losing its last name then: {report_data.amount(lost)}")
+  write_losses(edit page, last_names.losses(outcome))
   if remedy.uncovers_more(changes) {
     page.line("  They open folders that couldn't be seen into, so survey again before you remove.")
+  } else if outcome.may_remove_unseen() {
+    page.line("  More data may be lost then, where the survey couldn't see.")
   }
 
   refusals =
     outcome.outcomes.flat_map(each => each.refusals.filter(refusal => refusal.chance is :yes))
   report_targets.write_refusals(edit page, "  Then ", changed, refusals)
+}
+
+fn write_losses(edit page: Page, losses: [Loss]) {
+  lost = losses.filter(loss => loss.is_lost is :yes)
+  page.line("  Data losing its last name then: {report_data.amount(lost)}")
+
+  doubtful = losses.filter(loss => loss.is_lost is :maybe)
+  if not doubtful.is_empty() {
+    page.line("  Data that may lose its last name then: {report_data.amount(doubtful)}")
+  }
 }
 
 fn letters(change: Change) -> Text {
