@@ -142,6 +142,17 @@ test "the mount table shows mounted files, read-only disks and the kernel's own"
   expect play("c/f") == "?c/f unknown"
 }
 
+test "a mount that a later one has covered protects nothing" {
+  make(["a/old/f"])
+  io.save("/mountinfo", concat([
+    "1 0 8:1 / / rw - ext4 /dev/sda1 rw\n",
+    "2 1 11:0 / /here/a/old ro - iso9660 /dev/sr0 ro\n",
+    "3 1 8:2 / /here/a rw - ext4 /dev/sda2 rw\n",
+  ]))
+
+  expect play("a/old") == "-a/old -a/old/f"
+}
+
 test "emptying a folder through a second mount puts its contents in doubt" {
   make(["a/", "b/f", "b mode 555"])
   var survey = take_survey(fake_machine(), Habits {}, ["a", "b"])
