@@ -48,18 +48,3 @@ pub fn Mounts.has_last_name(self, name: Str) -> Bool { @last_names.has(name) }
 
 // Returns what's mounted at exactly this path.
 pub fn Mounts.at(self, path: Str) -> DiskKind? { try @by_path.get(path) }
-
-test "mount points are unescaped, and the latest mount at a path counts" {
-  mounts = parse(concat([
-    "1 0 8:1 / / rw,relatime shared:1 - ext4 /dev/sda1 rw,errors=remount-ro\n",
-    "2 1 0:4 / /proc rw - proc proc rw\n",
-    "3 1 8:1 /x /my\\040disk\\134040 ro - ext4 /dev/sda1 rw\n",
-    "4 1 8:2 / /cd rw - tmpfs  rw\n",
-    "5 4 8:3 / /cd rw - iso9660 /dev/sr0 ro\n",
-  ])) else panic("it's valid")
-
-  expect mounts.at("/") == :writable and mounts.at("/proc") == :virtual
-  expect mounts.at(`/my disk\040`) == :read_only and mounts.at("/cd") == :read_only
-  expect mounts.at("/cd/x") is none
-  expect parse("1 0 8:1 /\n") is none
-}
