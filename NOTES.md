@@ -48,4 +48,5 @@
   refusals for after the changes show that.
 - Paths are shown with their links resolved: relative below the working folder, and otherwise
   absolute, unless a closed folder is in the way.
-- If the working folder has been removed, there's no survey, and the exit code is 2.
+- If the working folder has been removed or covered by a mount, or its path has 4,096 bytes or more,
+  there's no survey, and the exit code is 2.

@@ -14,7 +14,8 @@ pub data Machine {
   mounts: Mounts? = none,  // none without /proc
 }
 
-// Returns none if the working folder has no path, as when it has been removed.
+// Returns none if the working folder has no path, as when it has been removed or covered by a
+// mount.
 pub fn current() -> Machine? {
   Machine {
     working_path: try probe.working_folder(),

@@ -58,8 +58,10 @@ table exit_code(tool_complains: Chance) -> u8 {
 
 fn main() -> u8 {
   options = cli.read<Options>("before-rm") catch e { return cli.report(e) }
-  here =
-    machine.current() else return io.report(trouble, "before-rm: can't find the working folder")
+  here = machine.current() else return io.report(
+    trouble,
+    "before-rm: can't find the working folder. Enter it again by its path",
+  )
 
   survey = take_survey(here, options.habits(), options.paths)
   prediction = predict(survey)

@@ -3,8 +3,11 @@
 import system
 import ./tree { DiskKind }
 
+data Mount { id: Int, parent: Int, path: Text, disk: DiskKind }
+
 pub type Mounts {
-  by_path: Map<Text, DiskKind> = Map(),
+  // By the mount that each is on, unless that's outside our root, and by its path.
+  by_place: Map<(Int?, Text), Mount> = Map(),
   last_names: Set<Text> = Set(),  // saves spelling out the path of every entry
 }
 
@@ -16,25 +19,40 @@ const virtual_types = [
 
 // Reads /proc/self/mountinfo. Returns none if a line isn't in that format.
 pub fn parse(mountinfo: [u8]) -> Mounts? {
-  var mounts = Mounts {}
+  var by_id = Map<Int, Mount>()
   for line in mountinfo.split('\n') {
     if line.is_empty() { continue }
-    (mount, some(file_system)) = line.cut_bytes(" - ") else return none
-    [_, _, _, _, point, options, ..] = mount.split(' ').list() else return none
-    [type_name, _, disk_options, ..] = file_system.split(' ').list() else return none
+    mount = try parse_line(line)
+    by_id[mount.id] = mount
+  }
 
-    path = system.decode_file_name(unescape(point))
-    mounts.last_names.add(path.cut_last('/').1 else return none)
-    mounts.by_path[path] = if is_read_only(options) or is_read_only(disk_options) {
+  var mounts = Mounts {}
+  for id, mount in by_id {
+    parent = if mount.parent != id and by_id.has(mount.parent) { mount.parent } else { none }
+    mounts.by_place[(parent, mount.path)] = mount
+    mounts.last_names.add(try mount.path.cut_last('/').1)
+  }
+
+  mounts
+}
+
+fn parse_line(line: [u8]) -> Mount? {
+  (mount, some(file_system)) = line.cut_bytes(" - ") else return none
+  [id, parent, _, _, point, options, ..] = mount.split(' ').list() else return none
+  [type_name, _, disk_options, ..] = file_system.split(' ').list() else return none
+
+  Mount {
+    id: try id.to_int(),
+    parent: try parent.to_int(),
+    path: system.decode_file_name(unescape(point)),
+    disk: if is_read_only(options) or is_read_only(disk_options) {
       :read_only
     } else if virtual_types.any(name => name.bytes == type_name) {
       :virtual
     } else {
       :writable
-    }
+    },
   }
-
-  mounts
 }
 
 fn is_read_only(options: [u8]) -> Bool { options.cut(',').0 == "ro".bytes }
@@ -46,5 +64,14 @@ fn unescape(field: [u8]) -> List<u8> {
 
 pub fn Mounts.has_last_name(self, name: Str) -> Bool { @last_names.has(name) }
 
-// Returns what's mounted at exactly this path.
-pub fn Mounts.at(self, path: Str) -> DiskKind? { try @by_path.get(path) }
+// Returns what's mounted at exactly this path. The table also has mounts that others have covered,
+// so this goes down the path as the kernel does, from one mount to the next.
+pub fn Mounts.at(self, path: Str) -> DiskKind? {
+  var top = copy @by_place.get((none, "/")), so_far = ""
+  for name in path.split('/').filter(name => not name.is_empty()) {
+    so_far.add("/{name}")
+    while @by_place.get((top?.id, so_far)) is some(mount) { top = mount }
+  }
+
+  if top?.path == path { top?.disk } else { none }
+}

@@ -27,8 +27,15 @@ fn Place.at(self) -> system.At {
 
 pub type Finding = found(Entry) | missing | too_long | unknown
 
+// The kernel goes on giving the old path of a working folder that a mount has covered.
 pub fn working_folder() -> Text? {
-  if Disk.real_path(".") is :ok(path) { path } else { none }
+  :ok(path) = Disk.real_path(".") else return none
+  leads_elsewhere = match FileInfo.stat(:path(to_path(path)), true) {
+    :ok(there) => follow(".") is :leads_to(here) and not here.is_same_file(stat_of(there))
+    :failed(e) => e is :missing | :not_folder
+  }
+
+  if leads_elsewhere { none } else { path }
 }
 
 pub fn examine(place: Place, follows_link: Bool = false) -> Finding {
