@@ -1,5 +1,8 @@
 // These tests run the real main on a simulated machine.
+import system
+import unix { FileInfo }
 import server/scenarios { CommandResult, main_host, run_command, write_file }
+import ./fixture { make }
 
 fn with_tool(scene: fn()) {
   scenarios.run(main, autostart: false, files: [("a/f", "12345"), ("-old renders", "")], scene)
@@ -92,5 +95,63 @@ test "each option changes its own habit, and no other" with scenarios {
     plain = run_command("a").stdout
     expect plain.contains(usual)
     expect run_command("{option} a") == CommandResult { stdout: plain.replace(usual, changed) }
+  })
+}
+
+// The fake disk has no bind mounts, so this passes the link ./mirror off as the folder behind it.
+type BindMount {}
+
+BindMount is FileInfo {
+  forward stat_of,
+    id_of,
+    open_parent,
+    read_folder,
+    read_names,
+    read_link_in,
+    disk_space,
+    get_attribute,
+    read_attributes,
+    check_access,
+    has_writer_in,
+    real_path_of,
+    take_cause,
+    forget_causes,
+    are_new_files_private
+
+  fn stat(self, at: system.At, follow: Bool) -> FileInfo.stat {
+    FileInfo.stat(at, follow or (at is :path(path) and path.display() == "./mirror"))
+  }
+}
+
+// The disk ignores case, `a` is also mounted at `mirror`, and a/f has a second name.
+fn main_with_aliases() -> u8 {
+  layout = ["a/f", "a/sub/g", "a/l -> sub", "backup = a/f", "mirror -> a"]
+  (if not io.exists("backup") { make(layout) }) catch e { panic("{e}") }
+
+  with FileInfo = BindMount {} { main() }
+}
+
+fn with_aliases(scene: fn()) {
+  scenarios.run(main_with_aliases, autostart: false, () => {
+    main_host().edit_disk(disk => { disk.ignores_case = true })
+    scene()
+  })
+}
+
+test "two spellings of a hard link are one name, on a disk that ignores case" with scenarios {
+  with_aliases(() => {
+    expect run_command("--list a/f a/F")
+      == CommandResult { exit_code: 1, stdout: "removed\ta/f\tdata-kept\n" }
+  })
+}
+
+test "a name that's reached through two mounts isn't counted twice" with scenarios {
+  with_aliases(() => {
+    expect run_command("--list mirror/f").stdout == "removed\tmirror/f\tdata-kept\n"
+    expect run_command("--list a/f mirror/f") == CommandResult {
+      exit_code: 2,
+      stderr: "before-rm: a/f and mirror/f are one entry, in a folder that's mounted twice. "
+        + "Give the targets through one mount\n",
+    }
   })
 }
