@@ -155,3 +155,47 @@ test "a name that's reached through two mounts isn't counted twice" with scenari
     }
   })
 }
+
+const names_in_a = ["f", "sub", "sub/g", "l", "l/g"]
+
+type NameInA = Int where 0 <= it < 5
+type Typed = List<(NameInA, Bool)> where 1 <= it.size <= 3  // true for one under its other path
+
+fn plainly_listed(result: CommandResult) -> (Int, List<Text>) {
+  (
+    result.exit_code,
+    result.stdout.lower_ascii().replace("mirror/", "a/").lines().map(line => Text(line)).sorted(),
+  )
+}
+
+// The top folder that a name's path needs, or the link and then the folder behind it.
+fn needs_in_a(name: Str) -> List<Text> {
+  if name == "l/g" { ["l", "sub"] } else { [name.cut('/').0] }
+}
+
+test "another path to a name changes no fate, and stops the survey only if two mounts meet" (
+  typed: Typed,
+  by_mount: Bool,
+  ends_with_all: Bool,
+) with scenarios {
+  var plain = "--list", mixed = "--list", direct = Set<Text>(), mirrored = Set<Text>()
+  for (index, is_aliased) in typed {
+    name = names_in_a[index]
+    alias = if by_mount { "mirror/{name}" } else { "A/{name.upper_ascii()}" }
+    plain.add(" a/{name}")
+    mixed.add(if is_aliased { " {alias}" } else { " a/{name}" })
+    edit needed = if is_aliased and by_mount { mirrored } else { direct }
+    needed.extend(needs_in_a(name))
+  }
+
+  last = if ends_with_all { " a" } else { "" }
+  mounts_meet = mirrored.has_any(direct) or (ends_with_all and not mirrored.is_empty())
+  with_aliases(() => {
+    result = run_command("{mixed}{last}")
+    if result.exit_code == 2 {
+      expect mounts_meet and result.stdout == ""
+    } else {
+      expect plainly_listed(result) == plainly_listed(run_command("{plain}{last}"))
+    }
+  })
+}
