@@ -7,8 +7,9 @@
   about such a file first. The survey takes the answer to be yes.
 - Does rule 8 have to hold past the limits on open files and on a resolved target's length (see
   README.md)? There the survey counts no further names, and says that it got stuck.
-- Do rules 2 and 5 have to hold for a target inside a folder that is mounted twice? Only folders that
-  are emptied through both mounts are matched up (see README.md).
+- If the targets reach one entry through two mounts of its folder, there's no survey, and the exit
+  code is 2. Is that enough? The alternative is to play the removal through both mounts, which needs
+  a tree in which one entry has several places, each with its own permissions.
 
 ## Rules that must always hold
 1. The survey removes and changes nothing.
@@ -38,6 +39,8 @@
   mount.
 - If a listing fails for a reason other than permissions, such as the limit on open files, the report
   says that the survey failed to list the folder.
+- On a disk that ignores case, two spellings are one entry. The exception is a file with several
+  names in a folder that can't be listed, where they can't be told from two hard links.
 - Only regular files count as data. Sizes are in powers of 1,000.
 - Mode changes are suggested only for the user's own folders, and only add the owner's permissions.
   It never suggests opening someone else's folder or clearing a sticky bit, nor opening the way to

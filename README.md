@@ -85,8 +85,8 @@ survey couldn't be made or printed.
   a target whose path has about 4,096 bytes or more once its links are resolved. The report says
   where the survey got stuck, and that more data may be lost. The other fates are worked out as if a
   target that couldn't be followed removed nothing.
-- That a target inside a folder that is mounted twice also shows under the other mount. If both
-  places are surveyed, it's counted twice, with a fate for each, and data may wrongly be called lost.
+- What happens to an entry that the targets reach through two mounts of its folder. There's no survey
+  then, and the message names both paths.
 - Snapshots, clones and open files, which can keep lost data's space in use.
 
 Listing a folder or reading a link may update its access time, as `ls` does.

@@ -7,6 +7,8 @@ import ./machine
 import ./predict { predict }
 import ./report
 import ./resolve { take_survey }
+import ./spelling { path_of }
+import ./twins
 
 // Nothing is removed or changed, and no other program is asked to do it.
 claim never uses files except [files.read]
@@ -64,6 +66,14 @@ fn main() -> u8 {
   )
 
   survey = take_survey(here, options.habits(), options.paths)
+  if twins.find(survey) is some((one, other)) {
+    io.print_error(
+      "before-rm: {path_of(survey, one)} and {path_of(survey, other)} are one entry, "
+        + "in a folder that's mounted twice. Give the targets through one mount"
+    )
+    return trouble
+  }
+
   prediction = predict(survey)
   io.with_stdout(add => {
     if options.list { return listing.write(survey, prediction, add) }

@@ -164,6 +164,12 @@ fn open_folder(place: Place) -> (io.Folder, Stat) {
   (folder, stat)
 }
 
+// Whether a folder has both of these names, just as they're spelled.
+pub fn lists_both(folder: Str, one: Str, other: Str) -> Chance {
+  :ok(names) = Fs.list(:path(to_path(folder))) else return :maybe
+  Chance.of(names.any(name => name == one) and names.any(name => name == other))
+}
+
 // Whether the kernel lists the folder, and yet refuses to look up a name in it.
 pub fn Listing.is_closed(self) -> Bool {
   @folder is some(folder)

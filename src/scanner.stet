@@ -134,9 +134,10 @@ fn Scanner.already_known(self, folder: Id, entry: Entry) -> Id? {
   if @by_name.get((folder, entry.name)) is some(id) { return id }
 
   id = try @by_lower_name.get((folder, unicode.lower(entry.name)))
-  stat = try entry.stat
-  has_one_name = entry.kind is :folder or stat.links == 1
-  if has_one_name and stat.is_same_file(try @tree.entries[id].stat) { id } else { none }
+  (stat, known) = (try entry.stat, @tree.entries[id])
+  if not stat.is_same_file(try known.stat) { return none }
+  if entry.kind is :folder or stat.links == 1 { return id }
+  if probe.lists_both(@path_of(folder), entry.name, known.name) is :no { id } else { none }
 }
 
 // Counts an entry as seen, without looking inside it.
