@@ -47,6 +47,13 @@ test "dead ends" {
   expect aim_of("./".repeat(2047) + "/f") == "too_long"
 }
 
+test "the slashes that the tool drops from the end don't make a path too long" {
+  make(["a/f"])
+  expect aim_of("a" + "/".repeat(5000)) == "remove /here/a"
+  expect aim_of("./".repeat(2047) + "a/") == "too_long"
+  expect aim_of("./".repeat(2047) + "a/", Habits { trailing_slash: :strip }) == "remove /here/a"
+}
+
 test "forty links are followed, and no more" {
   make(["f", "l -> ."])
   expect aim_of("l/".repeat(40) + "f") == "remove /here/f"
