@@ -51,12 +51,19 @@ fn resolve(edit scanner: Scanner, habits: Habits, typed: Str) -> Target {
   claim if (old scanner).is_fresh() { scanner.is_fresh() }
 
   var walk = Walk {}
-  id = walk.find(edit scanner, scanner.working_folder, typed) catch dead_end {
+  id = walk.find(edit scanner, scanner.working_folder, as_passed_on(habits, typed)) catch dead_end {
     return Target { typed, way: walk.way, aim: :stuck(dead_end) }
   }
 
   way = replace(edit walk.way, [])
   Target { typed, way, aim: aim_at(edit scanner, edit walk, habits, id, typed) }
+}
+
+// Returns the path that the tool gives the kernel, which has at most one slash at its end.
+fn as_passed_on(habits: Habits, typed: Str) -> Str {
+  var path = typed
+  while path.ends_with("//") { path = path.trim_suffix("/") }
+  if habits.trailing_slash is :strip and path != "/" { path.trim_suffix("/") } else { path }
 }
 
 fn aim_at(edit scanner: Scanner, edit walk: Walk, habits: Habits, id: Id, typed: Str) -> Aim {
