@@ -59,6 +59,12 @@ test "emptying a mounted disk gets a warning" {
   expect section("Targets", "usb").contains("note: it removes from the disk that's mounted at usb")
 }
 
+test "so does removing only from a folder on it" {
+  make(["usb/mine/f", "usb mode 555"])
+  Fs.mount("usb")
+  expect section("Targets", "usb").contains("note: it removes from the disk that's mounted at usb")
+}
+
 test "among many targets, only plain ones are left out" {
   for n in 0..12 { make(["f{n}"]) }
   typed = "f0 f1 f2 f3 f4 f5 f6 f7 f8 f9 f10 gone f11"
