@@ -65,6 +65,22 @@ test "so does removing only from a folder on it" {
   expect section("Targets", "usb").contains("note: it removes from the disk that's mounted at usb")
 }
 
+test "a disk gets that warning just when the target takes it in, and something on it goes" {
+  folders = ["a", "a/b", "a/b/c", "a/b/c/d"]
+  (mounted, target) = (folders[each(0..4)], folders[each(0..4)])
+  make(["a/b/c/d/f"])
+  Fs.mount(mounted)
+  for folder in folders {
+    if each(false, true) { make(["{folder} mode 555"]) }
+  }
+
+  survey = take_survey(fake_machine(), Habits {}, [Text(target)])
+  loses_some = predict(survey).outcomes[0].removed
+    .any(id => survey.tree.absolute_path(id).starts_with("/here/{mounted}/"))
+  expect section("Targets", target).contains("the disk that's mounted at {mounted}")
+    == (loses_some and mounted.starts_with(target))
+}
+
 test "among many targets, only plain ones are left out" {
   for n in 0..12 { make(["f{n}"]) }
   typed = "f0 f1 f2 f3 f4 f5 f6 f7 f8 f9 f10 gone f11"
