@@ -5,7 +5,7 @@ import ./predict { Outcome, Reason, Refusal, looks_missing }
 import ./reasons { explain }
 import ./spelling { path_of, quote }
 import ./survey { Survey, Target }
-import ./tree { Id }
+import ./tree { Id, Tree }
 
 pub fn write(edit page: Page, survey: Survey, outcomes: [Outcome]) {
   page.heading("Targets, in order")
@@ -51,15 +51,7 @@ fn surprises(survey: Survey, target: Target, outcome: Outcome) -> List<Text> {
     )
   }
 
-  var mount_points = Set<Id>()
-  for id in outcome.removed + outcome.doubted {
-    parent = tree.parents[id]
-    if tree.entries[parent].is_mount_point and tree.entries[parent].is_seen {
-      _ = mount_points.add(parent)
-    }
-  }
-
-  for id in mount_points {
+  for id in mounts_above(tree, outcome.removed + outcome.doubted) {
     notes.push("it removes from the disk that's mounted at {path_of(survey, id)}")
   }
 
@@ -72,6 +64,24 @@ fn surprises(survey: Survey, target: Target, outcome: Outcome) -> List<Text> {
   }
 
   notes
+}
+
+// Returns the mount points of the disks that hold these entries, if they're among what's seen.
+fn mounts_above(tree: Tree, ids: [Id]) -> List<Id> {
+  var passed = Set<Id>(), mount_points = List<Id>()
+  for id in ids {
+    var at = tree.parents[id]
+    while tree.entries[at].is_seen and passed.add(at) {
+      if tree.entries[at].is_mount_point {
+        mount_points.push(at)
+        break
+      }
+
+      at = tree.parents[at]
+    }
+  }
+
+  mount_points
 }
 
 fn is_read_only_file(entry: tree.Entry) -> Bool {
