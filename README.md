@@ -101,7 +101,9 @@ Proved:
   If anything in it remains, so does the folder.
 - The ruling on one name ignores that entry's own mode. It allows the removal only in a folder that
   the user may enter and write to, and only as the sticky bit allows. In an ordinary writable folder
-  it allows any entry that could be examined, apart from immutable ones and mount points.
+  it allows any entry that could be examined, apart from immutable ones and mount points. So it does
+  in a sticky one, for the entry's owner, the folder's owner and root. It denies those two kinds of
+  entry anywhere, and all that's in an immutable folder or on a read-only disk.
 - An entry is called removed only if that ruling allows it and a target reaches it. That means that
   no folder on the target's path is closed, and the entry is where that path leads or below it. On
   the way down there's no closed or unreadable folder, and no other disk if the tool keeps to one.

@@ -38,6 +38,10 @@ pub fn may_remove(user: User, parent: Entry, entry: Entry) -> Ruling {
       or user.id == file.owner
   }
 
+  // Whatever the modes say, a mount, a read-only disk or `chattr +i` keeps the name.
+  claim if entry.is_mount_point or parent.disk == :read_only { result is :denied(_) }
+  claim if entry.is_immutable or parent.is_immutable { result is :denied(_) }
+
   if parent.access.search is :no { return :denied(:parent_closed) }
   if parent.disk is :read_only { return :denied(:read_only_disk) }
   if entry.is_mount_point { return :denied(:mount_point) }
@@ -85,11 +89,16 @@ pub proof fn own_mode_is_ignored(
   }
 }
 
-// Anything in an ordinary writable folder may go, whoever owns it.
+// Anything in an ordinary writable folder may go, whoever owns it. A sticky bit keeps nothing from
+// the entry's owner, the folder's owner or root.
 pub proof fn writable_parent_is_enough(user: User, parent: Entry, entry: Entry) {
   require parent.access.search == :yes, parent.access.write == :yes
-  require parent.stat is some(folder) and (folder.mode & 0o1000) == 0
-  require entry.stat is not none, not parent.is_immutable, not entry.is_immutable
+  require parent.stat is some(folder)
+    and entry.stat is some(file)
+    and ((folder.mode & 0o1000) == 0
+      or user.ignores_sticky
+      or [folder.owner, file.owner].has(user.id))
+  require not parent.is_immutable, not entry.is_immutable
   require parent.disk == :writable, not entry.is_mount_point
   claim may_remove(user, parent, entry) == :allowed
 }
