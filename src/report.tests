@@ -182,6 +182,11 @@ test "a target's own parent may need a change, and a hidden folder another surve
     """
 }
 
+test "the parent of a hidden folder needs no change if the tool would only empty that folder" {
+  make(["a/dark/f", "a/dark mode 000", "a mode 555", "l -> a/dark"])
+  expect section("Mode changes", "l/").starts_with("  chmod u+rwx a/dark\n  With these")
+}
+
 test "the advice warns of data that the changes would put at risk" {
   make(["a/ro/f 5", "a/ro mode 555", "a/usb/"])
   Fs.mount("a/usb")

@@ -178,7 +178,7 @@ def used_blindly(case, changes):
         if depends_on_earlier or was_hidden(case, visit, opened):
             may_have_stopped = "--on-error=stop" in case.habits
             uncovered |= visit.scope
-            folders |= visit.searched | visit.scope | parents(visit.scope)
+            folders |= visit.searched | visit.scope | parents(visit.scope - visit.only_emptied)
     return folders
 
 

@@ -37,6 +37,10 @@ class Visit:
         tops = [self.named, os.path.realpath(target)] if self.is_behind_link else [self.named]
         self.scope = {path for path in kinds if any(is_within(path, top) for top in tops)}
 
+        # It would empty this folder, and never ask to remove it.
+        only_empties = self.is_behind_link or os.path.basename(target.rstrip("/")) in (".", "..")
+        self.only_emptied = {tops[-1]} if only_empties else set()
+
         # Case.visits fills these in.
         self.met = set()  # the target, and what's found below it
         self.listed = set()
