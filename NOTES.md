@@ -7,6 +7,13 @@
   about such a file first. The survey takes the answer to be yes.
 - Does rule 8 have to hold past the limits on open files and on a resolved target's length (see
   README.md)? There the survey counts no further names, and says that it got stuck.
+- Does rule 2 have to hold beside a target that the survey couldn't follow? The other fates are worked
+  out as if it removed nothing, and the report warns of that, but `--list` doesn't. So `x/.
+  /proc/self/cwd/x` lists x as remaining, and it goes. The alternative is to call uncertain all that
+  the kernel would let go, and all that later targets remove, even for one stale network mount.
+- Is it enough that README.md names what else can protect a file? Append-only entries, and immutable
+  ones past the longest path, are called removed and stay. Stet can't read those flags there, so the
+  alternative is a part in C, or running `lsattr`. Swap files could be read from /proc/swaps.
 - If the targets reach one entry through two mounts of its folder, there's no survey, and the exit
   code is 2. Is that enough? The alternative is to play the removal through both mounts, which needs
   a tree in which one entry has several places, each with its own permissions.
@@ -18,7 +25,7 @@
 3. A folder disappears only if everything inside it does.
 4. A read-only file is judged by its parent's permissions, and never by its own.
 5. Every seen entry is counted once, as removed, remaining or uncertain.
-6. I'm warned of every file that loses its last name.
+6. I'm warned of every file that loses its last name, or else that the survey couldn't see them all.
 7. The mode changes that it suggests are ones I can make, and they do what it says.
 8. Every name that I can list in a folder that the tool would try to empty is counted, once, however
    that folder is reached.

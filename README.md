@@ -72,7 +72,7 @@ path quoted for a shell, and for a file that loses that name, `data-lost`, `data
 `data-uncertain`.
 
 The exit code is 0 if the tool would report no error, 1 if it would, 3 if it might, and 2 if the
-survey couldn't be made or printed.
+survey couldn't be made or printed. A closed pipe, as after `| head`, ends it with 141.
 
 ## What it can't see
 - Changes that are made after the survey.
@@ -138,6 +138,7 @@ report's totals, tree and warnings about data. All that the tool meets has to be
 be uncertain only if it depends on a folder that a target can't list, or on a tool that stops. Each
 suggested permission has to make a difference, unless it's for a target that the survey couldn't yet
 see all of. test/paste.sh pastes the advice for odd names and very deep folders into real shells.
-Mounts, `--one-file-system` and `--no-preserve-root` are tested only on a simulated disk.
+test/lengths.sh compares the longest targets with `rm`. Mounts, disks that ignore case or fail,
+`--one-file-system` and `--no-preserve-root` are tested only on a simulated disk.
 
 A million entries take about 5 seconds and 700 MB, if they're in the disk cache.
