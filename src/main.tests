@@ -199,3 +199,51 @@ test "another path to a name changes no fate, and stops the survey only if two m
     }
   })
 }
+
+// Runs a command while one call to the disk fails. Returns none if it makes too few calls for that.
+fn run_on_failing_disk(arguments: Str, failing_call: Int) -> CommandResult? {
+  main_host().edit_disk(disk => { disk.failing_calls = [failing_call] })
+  result = run_command(arguments)
+  var has_failed = false
+  main_host().edit_disk(disk => { has_failed = replace(edit disk.failing_calls, []).is_empty() })
+  if has_failed { result } else { none }
+}
+
+// A first run with no arguments makes the tree, so that later ones only survey it.
+fn main_with_links() -> u8 {
+  layout = ["x/f", "x/sub/g", "y/twin = x/f", "l -> x"]
+  (if Env.args().is_empty() { make(layout) }) catch e { panic("{e}") }
+
+  main()
+}
+
+fn with_links(scene: fn()) {
+  scenarios.run(main_with_links, autostart: false, () => {
+    _ = run_command("")
+    scene()
+  })
+}
+
+// The truth is what's listed while the disk works, which test/against_real.py checks.
+test "whichever call to the disk fails, a sure fate is right or there's no survey" with scenarios {
+  typed = each("x/. x", "l l/", "l/ l/sub", "x/. y/../l/", "--on-error stop y l/f x")
+  with_links(() => {
+    removed = run_command("--list {typed}").stdout
+      .lines()
+      .filter_map(line => line.strip_prefix("removed\t"))
+      .map(rest => Text(rest.cut('\t').0))
+
+    var failing_call = 0
+    while run_on_failing_disk("--list {typed}", failing_call) is some(result) {
+      expect result.exit_code != 2 or result.stdout == ""
+      for line in result.stdout.lines() {
+        [fate, path, ..] = line.split('\t').list() else panic("a line has a fate and a path")
+        expect fate == "uncertain" or (fate == "removed") == removed.has(Text(path))
+      }
+
+      failing_call += 1
+    }
+
+    expect failing_call > 20
+  })
+}
