@@ -5,12 +5,8 @@
   line, and with none the tool is taken to be GNU `rm -r`.
 - The spec says that a read-only file is judged by its parent. At a terminal, `rm` without `-f` asks
   about such a file first. The survey takes the answer to be yes.
-- Does rule 8 have to hold past the limits on open files and on a resolved target's length (see
-  README.md)? There the survey counts no further names, and says that it got stuck.
-- Does rule 2 have to hold beside a target that the survey couldn't follow? The other fates are worked
-  out as if it removed nothing, and the report warns of that, but `--list` doesn't. So `x/.
-  /proc/self/cwd/x` lists x as remaining, and it goes. The alternative is to call uncertain all that
-  the kernel would let go, and all that later targets remove, even for one stale network mount.
+- Does rule 8 have to hold past the limit on open files (see README.md)? There the survey counts no
+  further names, and says that it got stuck.
 - Is it enough that README.md names what else can protect a file? Append-only entries, and immutable
   ones past the longest path, are called removed and stay. Stet can't read those flags there, so the
   alternative is a part in C, or running `lsattr`. Swap files could be read from /proc/swaps.
@@ -20,8 +16,9 @@
 
 ## Rules that must always hold
 1. The survey removes and changes nothing.
-2. What it calls removed really goes, and what it calls remaining really stays. What it can't know,
-   it calls uncertain.
+2. What it calls removed really goes, and what it calls remaining really stays, whatever other targets
+   I give. What it can't know, it calls uncertain. If the tool would or might get to where the survey
+   loses track of a target's path, there's no survey.
 3. A folder disappears only if everything inside it does.
 4. A read-only file is judged by its parent's permissions, and never by its own.
 5. Every seen entry is counted once, as removed, remaining or uncertain.

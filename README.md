@@ -74,6 +74,18 @@ path quoted for a shell, and for a file that loses that name, `data-lost`, `data
 The exit code is 0 if the tool would report no error, 1 if it would, 3 if it might, and 2 if the
 survey couldn't be made or printed. A closed pipe, as after `| head`, ends it with 141.
 
+## A target that it can't follow
+The survey can't follow a path through a link in /proc (as /dev/fd/3 is), one that has about 4,096
+bytes or more once its links are resolved, or one on which the disk fails. That includes the path
+behind a `link/` that the tool would follow. Such a target could lead anywhere. So if the tool would
+or might get that far, there's no report or list, the exit code is 2, and the first one is named:
+
+    before-rm: can't follow /proc/self/cwd/x to its end. Give it by another path, or leave it out
+
+You still get a survey if the path is known to fail before that, since it's missing, loops or runs
+through a closed folder. So you do if the tool is sure to have stopped by then, or to have removed a
+step of the way.
+
 ## What it can't see
 - Changes that are made after the survey.
 - The append-only flag (`chattr +a`), swap files that are in use, and rules of a security module or
@@ -81,10 +93,8 @@ survey couldn't be made or printed. A closed pipe, as after `| head`, ends it wi
   immutable entry whose path has 4,096 bytes or more.
 - What lies deeper than the names in a folder that you may list but not enter, such as one of
   mode 444. Those names remain. If you change its mode, survey again.
-- What lies deeper than the limit on open files, behind a link in /proc (as /dev/fd/3 is), or behind
-  a target whose path has about 4,096 bytes or more once its links are resolved. The report says
-  where the survey got stuck, and that more data may be lost. The other fates are worked out as if a
-  target that couldn't be followed removed nothing.
+- What lies deeper than the limit on open files. The report says where the survey got stuck, and
+  that more data may be lost.
 - What happens to an entry that the targets reach through two mounts of its folder. There's no survey
   then, and the message names both paths.
 - Snapshots, clones and open files, which can keep lost data's space in use.
@@ -138,7 +148,8 @@ report's totals, tree and warnings about data. All that the tool meets has to be
 be uncertain only if it depends on a folder that a target can't list, or on a tool that stops. Each
 suggested permission has to make a difference, unless it's for a target that the survey couldn't yet
 see all of. test/paste.sh pastes the advice for odd names and very deep folders into real shells.
-test/lengths.sh compares the longest targets with `rm`. Mounts, disks that ignore case or fail,
-`--one-file-system` and `--no-preserve-root` are tested only on a simulated disk.
+test/lengths.sh compares the longest targets with `rm`. test/detours.py sends random targets and links
+through /proc, and asks the kernel whether the tool gets there. Mounts, disks that ignore case or
+fail, `--one-file-system` and `--no-preserve-root` are tested only on a simulated disk.
 
 A million entries take about 5 seconds and 700 MB, if they're in the disk cache.

@@ -7,7 +7,7 @@ import ./machine
 import ./predict { predict }
 import ./report
 import ./resolve { take_survey }
-import ./spelling { path_of }
+import ./spelling { path_of, quote }
 import ./twins
 
 // Nothing is removed or changed, and no other program is asked to do it.
@@ -75,6 +75,16 @@ fn main() -> u8 {
   }
 
   prediction = predict(survey)
+
+  // Such a target could lead anywhere, so no fate is sure beside it.
+  if prediction.outcomes.find_where(outcome => outcome.loses_track) is some(index) {
+    io.print_error(
+      "before-rm: can't follow {quote(survey.targets[index].typed)} to its end. "
+        + "Give it by another path, or leave it out"
+    )
+    return trouble
+  }
+
   io.with_stdout(add => {
     if options.list { return listing.write(survey, prediction, add) }
     add(report.write(survey, prediction, options.all))

@@ -21,6 +21,7 @@ pub data Outcome {
   doubted: List<Id> = [],         // entries that this target made uncertain
   entered_unread: List<Id> = [],  // folders that the tool can read although the survey couldn't
   goes_unseen: Bool = false,      // whether it may remove entries that the survey has never met
+  loses_track: Bool = false,      // whether it may get further along the path than the survey did
   refusals: List<Refusal> = [],
   complains: Chance = :no,  // whether the tool reports an error
 }
@@ -172,6 +173,7 @@ fn Run.attempt(edit self, target: Target, started: Chance) {
 
 // The tool goes on where the survey can't follow, and may or may not meet an error there.
 fn Run.lose_track(edit self, entry: Id?, reason: Reason) {
+  @outcome.loses_track = true
   @outcome.goes_unseen = true
   @refuse(entry, reason, :maybe)
 }

@@ -58,8 +58,8 @@ mkdir one other
 echo x > one/f
 ln one/f other/g
 for target in /proc/self/cwd/other/g /proc/self/cwd/other; do
-  "$PROGRAM" --list one "$target" > list || true
-  grep -qx $'removed\tone/f\tdata-uncertain' list || fail "$target may be its other name: $(cat list)"
-  "$PROGRAM" "$target" > report || true
-  grep -q '^More data may be lost' report || fail "$target needs a warning: $(cat report)"
+  code=0
+  "$PROGRAM" --list one "$target" > list 2> error || code=$?
+  [ "$code" = 2 ] && [ ! -s list ] || fail "$target may be its other name: $(cat list)"
+  grep -qF "can't follow $target to its end" error || fail "$target has to be named: $(cat error)"
 done
