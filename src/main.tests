@@ -247,3 +247,36 @@ test "whichever call to the disk fails, a sure fate is right or there's no surve
     expect failing_call > 20
   })
 }
+
+const more_data = "More data may be lost, since the tool may go where the survey couldn't see.\n"
+
+test "whichever call to the disk fails, the list names each lost file or warns as the report does"
+    with scenarios {
+  typed = each("x y", "y l/", "x/sub/g x", "--on-error stop y x")
+  with_links(() => {
+    lost = run_command("--list {typed}").stdout
+      .lines()
+      .filter_map(line => line.strip_prefix("removed\t")?.strip_suffix("\tdata-lost"))
+      .map(path => Text(path))
+
+    var failing_call = 0, warnings = 0
+    while run_on_failing_disk("--list {typed}", failing_call) is some(list) {
+      report = run_on_failing_disk(typed, failing_call) else panic("it makes the same calls")
+      failing_call += 1
+      expect list.exit_code == report.exit_code
+      if list.exit_code == 2 { continue }
+
+      if report.stdout.contains(more_data) {
+        warnings += 1
+        expect list.stderr == more_data
+      } else {
+        expect list.stderr == ""
+        for path in lost {
+          expect ["lost", "uncertain"].any(fate => list.stdout.contains("\t{path}\tdata-{fate}\n"))
+        }
+      }
+    }
+
+    expect warnings > 0 and not lost.is_empty()
+  })
+}
