@@ -22,7 +22,8 @@
 3. A folder disappears only if everything inside it does.
 4. A read-only file is judged by its parent's permissions, and never by its own.
 5. Every seen entry is counted once, as removed, remaining or uncertain.
-6. I'm warned of every file that loses its last name, or else that the survey couldn't see them all.
+6. In the report and in `--list` alike, I'm warned of every file that loses its last name, or else
+   that the survey couldn't see them all.
 7. The mode changes that it suggests are ones I can make, and they do what it says.
 8. Every name that I can list in a folder that the tool would try to empty is counted, once, however
    that folder is reached.

@@ -69,7 +69,9 @@ With no options, the tool is GNU `rm -r`.
 The report cuts long lists short, and `--all` shows them whole. For scripts, `--list` prints only a
 line for each seen entry, with tabs between the columns: `removed`, `remaining` or `uncertain`, the
 path quoted for a shell, and for a file that loses that name, `data-lost`, `data-kept` or
-`data-uncertain`.
+`data-uncertain`. Whenever the report would have this line, `--list` prints it on standard error:
+
+    More data may be lost, since the tool may go where the survey couldn't see.
 
 The exit code is 0 if the tool would report no error, 1 if it would, 3 if it might, and 2 if the
 survey couldn't be made or printed. A closed pipe, as after `| head`, ends it with 141.

@@ -6,6 +6,7 @@ import ./listing
 import ./machine
 import ./predict { predict }
 import ./report
+import ./report_data { unseen_warning }
 import ./resolve { take_survey }
 import ./spelling { path_of, quote }
 import ./twins
@@ -84,6 +85,9 @@ fn main() -> u8 {
     )
     return trouble
   }
+
+  // This comes before the list, since a closed pipe would end the program there.
+  if options.list and unseen_warning(prediction) is some(warning) { io.print_error(warning) }
 
   io.with_stdout(add => {
     if options.list { return listing.write(survey, prediction, add) }

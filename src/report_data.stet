@@ -20,15 +20,19 @@ pub fn write(edit page: Page, survey: Survey, prediction: Prediction) {
     page.list("  ", doubtful, loss => file_line(survey, loss))
   }
 
-  if prediction.may_remove_unseen() {
-    page.heading("More data may be lost, since the tool may go where the survey couldn't see.")
-  }
+  if unseen_warning(prediction) is some(warning) { page.heading(warning) }
 
   kept = losses.filter(loss => loss.is_lost is :no)
   if not kept.is_empty() {
     page.heading("Data that keeps another name, and frees no space: {amount(kept)}")
     page.list("  ", kept, loss => "{file_line(survey, loss)}, {other_names(survey, loss)}")
   }
+}
+
+// `--list` gives this warning too.
+pub fn unseen_warning(prediction: Prediction) -> Text? {
+  if not prediction.may_remove_unseen() { return none }
+  "More data may be lost, since the tool may go where the survey couldn't see."
 }
 
 pub fn amount(losses: [Loss]) -> Text {
