@@ -16,14 +16,9 @@ pub data Loss {
 
 // The largest files come first.
 pub fn losses(prediction: Prediction) -> List<Loss> {
-  losses_in(prediction.ledger, prediction.may_remove_unseen())
-}
-
-// Any entry that the survey hasn't met could be a hard link to a file that it has.
-fn losses_in(ledger: Ledger, may_remove_unmet: Bool) -> List<Loss> {
   // Every file that loses a name, or may, is there.
-  claim every id, gone in ledger.gone {
-    if gone != :no and file_named(ledger.tree, id) is some(file) {
+  claim every id, gone in prediction.ledger.gone {
+    if gone != :no and file_named(prediction.ledger.tree, id) is some(file) {
       any loss in result { file_of(loss.stat) == file and loss.going.has(id) }
     }
   }
@@ -31,9 +26,13 @@ fn losses_in(ledger: Ledger, may_remove_unmet: Bool) -> List<Loss> {
   // It's there once, with all of its names and the truth about its data.
   claim has_each_file_once(result)
   claim every loss in result {
-    has_its_names(ledger, loss) and has_its_fate(ledger, loss, may_remove_unmet)
+    goes_unseen = any outcome in prediction.outcomes { outcome.goes_unseen }
+    has_its_names(prediction.ledger, loss) and has_its_fate(prediction.ledger, loss, goes_unseen)
   }
 
+  // Any entry that the survey hasn't met could be a hard link to a file that it has.
+  may_remove_unmet = prediction.may_remove_unseen()
+  ledger = prediction.ledger
   files = names_by_file(ledger.tree)
   var found = List<Loss>()
   for _, (stat, names) in files {

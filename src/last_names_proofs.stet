@@ -1,4 +1,4 @@
-// The terms for the claims on `losses_in`, and a lemma.
+// The terms for the claims on `losses`, and a lemma.
 part of last_names
 
 spec fn has_each_file_once(losses: [Loss]) -> Bool {
