@@ -131,6 +131,11 @@ Proved:
   once, with all of its names that the survey met. Given a correct link count, its data is called
   lost exactly when all its names are removed. It's called safe only if one stays, or if one wasn't
   met and the prediction says that the tool goes nowhere that the survey couldn't see.
+- If the tool may enter a folder that the survey failed to list, the prediction says that it may go
+  unseen, and a file is called safe only if a name of it that the survey met stays. This covers every
+  order of targets. A target is passed over only if an earlier one is predicted to remove a step of
+  its path for sure, or to meet a sure error that stops the tool. That there is such an error is only
+  tested.
 - A suggested mode change is for one of your own folders, and adds only permissions that you lack.
   Whatever would be called removed with all of your folders unlocked is, after just the suggested
   changes, reached by a target and allowed by the ruling.
@@ -139,7 +144,7 @@ Only tested:
 - Reading the disk, finding each entry just once, telling disks apart and resolving paths.
 - The cases that are left out above, what an earlier target does to a later one's path, that a folder
   goes once it's emptied, the reasons for refusals and the exit code.
-- Whether the tool may go where the survey couldn't see.
+- That the warning about unseen data has a cause.
 - That each mode change is needed, that the changes open what couldn't be seen into, and that they
   get a tool past its errors.
 - The command line and all that's printed, including the warnings about data and the `chmod` lines.

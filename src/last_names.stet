@@ -3,7 +3,8 @@ part last_names_proofs
 
 import ./chance { Chance }
 import ./ledger { Ledger }
-import ./predict { Prediction }
+import ./predict { Prediction, may_enter_unlisted, predict }
+import ./survey { Survey }
 import ./tree { Id, Stat, Tree }
 
 // A regular file that loses at least one name, or may.
@@ -53,6 +54,13 @@ pub fn losses(prediction: Prediction) -> List<Loss> {
 
   found.sort_by_int(loss => -loss.stat.bytes)
   found
+}
+
+// A folder that the survey failed to list may hold any file's other names. So if the tool may enter
+// one, for any target, a file is called safe only if one of the names that the survey met stays.
+pub proof fn unlisted_folders_leave_data_in_doubt(survey: Survey, index: Int) {
+  require may_enter_unlisted(survey, predict(survey).outcomes, index)
+  claim every loss in losses(predict(survey)) { loss.is_lost != :no or not loss.staying.is_empty() }
 }
 
 // Returns none if the file keeps all of its names.

@@ -16,7 +16,7 @@ pub type Ledger { pub readonly tree: read Tree, pub readonly gone: List<Chance> 
   }
   // A folder that may hold more than was seen is never called removed.
   claim every id, entry in @tree.entries {
-    if entry.kind == :folder and @gone[id] == :yes { entry.contents == :listed }
+    if entry.kind is :folder | :unknown and @gone[id] == :yes { entry.contents == :listed }
   }
 
 pub fn Ledger.new(tree: Tree) -> Ledger {

@@ -5,8 +5,8 @@ import ./chance { Chance, at_most, both, either, opposite }
 import ./ledger { Ledger }
 import ./permission { Denial, chance_of, may_remove }
 import ./reach {
-  is_allowed, is_finished, is_found, is_leaf, is_met, is_mounted_twice, is_on_path, is_open,
-  is_path_safe, is_tried, search_of,
+  is_allowed, is_entered, is_finished, is_found, is_leaf, is_listed, is_met, is_mounted_twice,
+  is_on_path, is_open, is_path_safe, is_tried, may_hide_names, search_of,
 }
 import ./survey { DeadEnd, End, Objection, Survey, Target, Way }
 import ./tree { Id, Tree }
@@ -79,6 +79,11 @@ pub fn predict(survey: Survey) -> Prediction {
     gone != :yes or is_put_down(survey, result.outcomes, id)
   }
 
+  // A target is said to remove only what's called removed.
+  claim every id, gone in result.ledger.gone {
+    gone == :yes or every outcome in result.outcomes { not outcome.removed.has(id) }
+  }
+
   // Whatever goes is seen, and so it's counted. take_survey gives a complete survey.
   claim if survey.is_complete() {
     every id, gone in result.ledger.gone {
@@ -97,11 +102,24 @@ pub fn predict(survey: Survey) -> Prediction {
     }
   }
 
+  // A target owns up if it may take the tool into a folder that the survey hasn't listed.
+  claim every index, outcome in result.outcomes {
+    if may_enter_unlisted(survey, result.outcomes, index) { outcome.goes_unseen }
+  }
+
   var run = Run { survey, ledger: Ledger.new(survey.tree) }, outcomes = List<Outcome>()
   var starts = Chance.yes
   for index, target in survey.targets {
     invariant is_finished(survey, index) == :no or starts == :yes
     invariant run.has_removed_at_most(index) and run.has_removed_at_least(index)
+    invariant outcomes.size == index and (starts == :no) == has_stopped(survey, outcomes, index)
+    invariant every id, gone in run.ledger.gone {
+      (gone == :yes) == is_removed_before(outcomes, index, id)
+    }
+
+    invariant every done, outcome in outcomes {
+      if may_enter_unlisted(survey, outcomes, done) { outcome.goes_unseen }
+    }
 
     run.outcome.starts = starts
     run.attempt(target, starts)
@@ -119,6 +137,32 @@ pub spec fn is_put_down(survey: Survey, outcomes: [Outcome], id: Id) -> Bool {
       and survey.targets.get(index) is some(target)
       and is_tried(survey, target, id) == :yes
   }
+}
+
+// Whether a target may take the tool into a folder that the survey hasn't listed.
+pub spec fn may_enter_unlisted(survey: Survey, outcomes: [Outcome], index: Int) -> Bool {
+  survey.targets.get(index) is some(target)
+    and not is_cut_off(survey, outcomes, index)
+    and any id in 0..survey.tree.entries.size {
+      may_hide_names(survey.tree, id) and is_entered(survey, target, id) != :no
+    }
+}
+
+// Whether an earlier target is sure to stop the tool, or to remove a step of this one's path.
+pub spec fn is_cut_off(survey: Survey, outcomes: [Outcome], index: Int) -> Bool {
+  has_stopped(survey, outcomes, index)
+    or (survey.targets.get(index) is some(target) and any id in 0..survey.tree.entries.size {
+      is_on_path(target, id) and is_removed_before(outcomes, index, id)
+    })
+}
+
+pub spec fn has_stopped(survey: Survey, outcomes: [Outcome], index: Int) -> Bool {
+  survey.habits.on_error == :stop
+    and any earlier, outcome in outcomes { earlier < index and outcome.complains == :yes }
+}
+
+pub spec fn is_removed_before(outcomes: [Outcome], index: Int, id: Id) -> Bool {
+  any earlier, outcome in outcomes { earlier < index and outcome.removed.has(id) }
 }
 
 pub fn Prediction.complains(self) -> Chance {
@@ -149,6 +193,10 @@ fn Run.attempt(edit self, target: Target, started: Chance) {
     every id in 0..@ledger.gone.size {
       @is_admitted(id, both(both(started, order_allows(@survey)), is_tried(@survey, target, id)))
     }
+  }
+
+  claim if started != :no and not (old self).is_path_cut(target) {
+    every id in 0..@ledger.gone.size { @owns_up(id, is_entered(@survey, target, id)) }
   }
 
   reach = @travel(target.way, started)
@@ -183,6 +231,7 @@ fn Run.travel(edit self, way: Way, started: Chance) -> Chance {
   claim @removes_nothing(old self)
   claim at_most(result, is_open(@survey.tree, way))
   claim if @is_intact(way) { result == both(started, is_open(@survey.tree, way)) }
+  claim (result == :no) == (started == :no or is_open(@survey.tree, way) == :no or @is_cut(way))
 
   var reach = started
   for step in way {
@@ -247,6 +296,7 @@ fn Run.empty_behind(edit self, way: Way, link: Id, onward: Way, end: End, reach:
 fn Run.is_passable(self, way: Way) -> Chance {
   claim at_most(result, is_open(@survey.tree, way))
   claim if @is_intact(way) { result == is_open(@survey.tree, way) }
+  claim (result == :no) == (is_open(@survey.tree, way) == :no or @is_cut(way))
 
   var passable = Chance.yes
   for step in way {
@@ -261,6 +311,7 @@ fn Run.empty_target(edit self, folder: Id, reach: Chance) {
   proved require @ceiling == :yes
   claim @empties_at_most(old self, folder, reach)
   claim @empties_at_least(folder, both(order_allows(@survey), reach))
+  claim @owns_up_within(folder, reach)
 
   if @survey.habits.on_error is :skip { return @empty(folder, reach) }
 
@@ -278,6 +329,7 @@ fn Run.empty_target(edit self, folder: Id, reach: Chance) {
 fn Run.empty(edit self, folder: Id, reach: Chance) {
   claim @empties_at_most(old self, folder, reach)
   claim @empties_at_least(folder, both(@ceiling, reach))
+  claim @owns_up_within(folder, reach)
 
   proof found_through_children(@survey, folder)
 
@@ -302,6 +354,11 @@ fn Run.empty(edit self, folder: Id, reach: Chance) {
     // It never takes more than the folder allows, and has finished with the earlier children.
     invariant @empties_at_most(old self, folder, reach)
     invariant @empties_branches(folder, tree.children[folder][..index], both(@ceiling, reach))
+    invariant every id in 0..@ledger.gone.size {
+      if id == folder or tree.children[folder][..index].any(done => tree.is_within(done, id)) {
+        @owns_up(id, both(reach, is_listed(@survey, folder, id)))
+      }
+    }
 
     proof step_down(self, child)
 

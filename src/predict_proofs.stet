@@ -15,10 +15,20 @@ spec fn Run.is_admitted(self, id: Int, tried: Chance) -> Bool {
   not is_leaf(@survey.tree, id) or at_most(both(tried, is_allowed(@survey, id)), @ledger.gone[id])
 }
 
+// Whether it has said that it goes unseen, if the tool may list the entry and the survey hasn't.
+spec fn Run.owns_up(self, id: Int, lists: Chance) -> Bool {
+  @outcome.goes_unseen or lists == :no or not may_hide_names(@survey.tree, id)
+}
+
+spec fn Run.owns_up_within(self, folder: Int, reach: Chance) -> Bool {
+  every id in 0..@ledger.gone.size { @owns_up(id, both(reach, is_listed(@survey, folder, id))) }
+}
+
 // Whether it's the same run, and has put each new removal down to the current target.
 spec fn Run.follows(self, before: Run) -> Bool {
   identical(@survey, before.survey)
     and @ceiling == before.ceiling
+    and (@outcome.goes_unseen or not before.outcome.goes_unseen)
     and every id, gone in @ledger.gone {
       was_removed = before.ledger.gone[id] == :yes
       (gone == :yes or not was_removed)
@@ -30,6 +40,7 @@ spec fn Run.follows(self, before: Run) -> Bool {
 spec fn Run.removes_nothing(self, before: Run) -> Bool {
   identical(self, Run { ..before, outcome: @outcome })
     and @outcome.removed == before.outcome.removed
+    and @outcome.goes_unseen == before.outcome.goes_unseen
 }
 
 spec fn Run.empties_at_most(self, before: Run, folder: Int, reach: Chance) -> Bool {
@@ -84,6 +95,15 @@ spec fn Run.is_intact(self, way: Way) -> Bool {
   every step in way {
     if step.entry is some(id) { id >= @ledger.gone.size or @ledger.gone[id] == :no }
   }
+}
+
+// Whether one of them is sure to be gone.
+spec fn Run.is_cut(self, way: Way) -> Bool {
+  any step in way { step.entry is some(id) and @ledger.gone.get(id) == :yes }
+}
+
+spec fn Run.is_path_cut(self, target: Target) -> Bool {
+  any id, gone in @ledger.gone { gone == :yes and is_on_path(target, id) }
 }
 
 spec fn order_allows(survey: Survey) -> Chance {

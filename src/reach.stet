@@ -60,6 +60,39 @@ pub spec fn is_tried(survey: Survey, target: Target, id: Int) -> Chance {
   both(is_open(survey.tree, target.way), at_the_end)
 }
 
+// Whether a tool that empties `top` would list the entry, which may be `top` itself.
+pub spec fn is_listed(survey: Survey, top: Int, id: Int) -> Chance {
+  tree = survey.tree
+  if id < 0 or id >= tree.entries.size { return :no }
+  may_list = tree.entries[id].access.list
+  if id == top { return may_list }
+  both(both(is_met(survey, top, id), search_of(tree, tree.parents[id])), may_list)
+}
+
+// Whether a target would take the tool into the entry, if nothing had gone before.
+pub spec fn is_entered(survey: Survey, target: Target, id: Int) -> Chance {
+  top = target.aim.top() else return :no
+  both(is_path_open(survey.tree, target), is_listed(survey, top, id))
+}
+
+// Whether every folder on a target's path can be entered, including those behind a `link/`.
+pub spec fn is_path_open(tree: Tree, target: Target) -> Chance {
+  beyond = if target.aim is :empty_behind(_, onward, _) {
+    is_open(tree, onward)
+  } else {
+    Chance.yes
+  }
+
+  both(is_open(tree, target.way), beyond)
+}
+
+// Whether the entry is a folder, or may be one, that the survey hasn't listed.
+pub spec fn may_hide_names(tree: Tree, id: Int) -> Bool {
+  tree.entries.get(id) is some(entry)
+    and entry.kind is :folder | :unknown
+    and entry.contents != :listed
+}
+
 // Whether the entry is inside a folder that a second mount shows, with permissions of its own.
 pub spec fn is_mounted_twice(tree: Tree, id: Int) -> Bool {
   any entry in tree.entries {
