@@ -136,12 +136,16 @@ Proved:
   order of targets. A target is passed over only if an earlier one is predicted to remove a step of
   its path for sure, or to meet a sure error that stops the tool. That there is such an error is only
   tested.
+- A target is marked as one that can't be followed just when the survey lost track of its path, no
+  folder up to there is known to be closed, and it isn't passed over in that way. Neither the report
+  nor the list is written if any target has that mark.
 - A suggested mode change is for one of your own folders, and adds only permissions that you lack.
   Whatever would be called removed with all of your folders unlocked is, after just the suggested
   changes, reached by a target and allowed by the ruling.
 
 Only tested:
-- Reading the disk, finding each entry just once, telling disks apart and resolving paths.
+- Reading the disk, finding each entry just once, telling disks apart and resolving paths, which
+  includes telling a path that fails from one that can't be followed.
 - The cases that are left out above, what an earlier target does to a later one's path, that a folder
   goes once it's emptied, the reasons for refusals and the exit code.
 - That the warning about unseen data has a cause.

@@ -15,6 +15,15 @@ import ./twins
 claim never uses files except [files.read]
 claim never uses programs
 
+// There's no list or report beside a target that can't be followed.
+claim before listing.write(_, prediction, _) {
+  prediction.outcomes.all(each => not each.loses_track)
+}
+
+claim before report.write(_, prediction, _) {
+  prediction.outcomes.all(each => not each.loses_track)
+}
+
 type Paths = List<Text> where it.size > 0
 
 // Predicts what a recursive removal would delete, refuse and leave behind. It changes nothing.

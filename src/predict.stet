@@ -6,7 +6,7 @@ import ./ledger { Ledger }
 import ./permission { Denial, chance_of, may_remove }
 import ./reach {
   is_allowed, is_entered, is_finished, is_found, is_leaf, is_listed, is_met, is_mounted_twice,
-  is_on_path, is_open, is_path_safe, is_tried, may_hide_names, search_of,
+  is_on_path, is_open, is_path_safe, is_tried, is_unfollowed, may_hide_names, search_of,
 }
 import ./survey { DeadEnd, End, Objection, Survey, Target, Way }
 import ./tree { Id, Tree }
@@ -107,6 +107,11 @@ pub fn predict(survey: Survey) -> Prediction {
     if may_enter_unlisted(survey, result.outcomes, index) { outcome.goes_unseen }
   }
 
+  // It loses track just when the tool may get further along its path than the survey did.
+  claim every index, outcome in result.outcomes {
+    outcome.loses_track == may_outrun_survey(survey, result.outcomes, index)
+  }
+
   var run = Run { survey, ledger: Ledger.new(survey.tree) }, outcomes = List<Outcome>()
   var starts = Chance.yes
   for index, target in survey.targets {
@@ -119,6 +124,11 @@ pub fn predict(survey: Survey) -> Prediction {
 
     invariant every done, outcome in outcomes {
       if may_enter_unlisted(survey, outcomes, done) { outcome.goes_unseen }
+    }
+
+    invariant not run.outcome.loses_track
+    invariant every done, outcome in outcomes {
+      outcome.loses_track == may_outrun_survey(survey, outcomes, done)
     }
 
     run.outcome.starts = starts
@@ -146,6 +156,13 @@ pub spec fn may_enter_unlisted(survey: Survey, outcomes: [Outcome], index: Int) 
     and any id in 0..survey.tree.entries.size {
       may_hide_names(survey.tree, id) and is_entered(survey, target, id) != :no
     }
+}
+
+// Whether the tool may get to the place where the survey lost track of a target's path.
+pub spec fn may_outrun_survey(survey: Survey, outcomes: [Outcome], index: Int) -> Bool {
+  survey.targets.get(index) is some(target)
+    and not is_cut_off(survey, outcomes, index)
+    and is_unfollowed(survey.tree, target)
 }
 
 // Whether an earlier target is sure to stop the tool, or to remove a step of this one's path.
@@ -195,9 +212,13 @@ fn Run.attempt(edit self, target: Target, started: Chance) {
     }
   }
 
-  claim if started != :no and not (old self).is_path_cut(target) {
+  spec sets_out = started != :no and not (old self).is_path_cut(target)
+  claim if sets_out {
     every id in 0..@ledger.gone.size { @owns_up(id, is_entered(@survey, target, id)) }
   }
+
+  claim @outcome.loses_track
+    == (old @outcome.loses_track or (sets_out and is_unfollowed(@survey.tree, target)))
 
   reach = @travel(target.way, started)
   @outcome.arrives = reach
@@ -374,7 +395,7 @@ fn Run.empty(edit self, folder: Id, reach: Chance) {
 }
 
 fn Run.remove_name(edit self, id: Id, reach: Chance) {
-  claim @follows(old self)
+  claim @stays_on_track(old self)
   claim every other, gone in @ledger.gone { other == id or gone == (old self).ledger.gone[other] }
   claim @is_justified(old self, id, reach) and @is_admitted(id, both(@ceiling, reach))
 

@@ -37,14 +37,19 @@ spec fn Run.follows(self, before: Run) -> Bool {
     }
 }
 
+spec fn Run.stays_on_track(self, before: Run) -> Bool {
+  @follows(before) and @outcome.loses_track == before.outcome.loses_track
+}
+
 spec fn Run.removes_nothing(self, before: Run) -> Bool {
   identical(self, Run { ..before, outcome: @outcome })
     and @outcome.removed == before.outcome.removed
     and @outcome.goes_unseen == before.outcome.goes_unseen
+    and @outcome.loses_track == before.outcome.loses_track
 }
 
 spec fn Run.empties_at_most(self, before: Run, folder: Int, reach: Chance) -> Bool {
-  @follows(before) and every id in 0..@ledger.gone.size {
+  @stays_on_track(before) and every id in 0..@ledger.gone.size {
     @is_justified(before, id, both(reach, is_met(@survey, folder, id)))
   }
 }
@@ -63,7 +68,7 @@ spec fn Run.empties_branches(self, folder: Int, children: [Id], reach: Chance) -
 }
 
 spec fn Run.only_doubts(self, before: Run, folder: Int) -> Bool {
-  @follows(before) and every id, gone in @ledger.gone {
+  @stays_on_track(before) and every id, gone in @ledger.gone {
     was = before.ledger.gone[id]
     gone == was
       or (was == :no and gone == :maybe and id != folder and @survey.tree.is_within(folder, id))

@@ -86,6 +86,12 @@ pub spec fn is_path_open(tree: Tree, target: Target) -> Chance {
   both(is_open(tree, target.way), beyond)
 }
 
+// Whether a target's path may be open as far as a place where the survey lost track of it.
+pub spec fn is_unfollowed(tree: Tree, target: Target) -> Bool {
+  target.aim is :stuck(:unknown) | :empty_behind(_, _, :stuck(:unknown))
+    and is_path_open(tree, target) != :no
+}
+
 // Whether the entry is a folder, or may be one, that the survey hasn't listed.
 pub spec fn may_hide_names(tree: Tree, id: Int) -> Bool {
   tree.entries.get(id) is some(entry)
