@@ -81,3 +81,12 @@ ln -s "$twelve" l1
 declines l1/l2/f l1/l2/f
 declines l1/l2/ l1/l2/
 lists 1 'removed\tl1\n' l1 l1/l2/f
+
+# The advice would get a stopped tool as far as such a target, which removes the x that it counts.
+mkdir ro
+touch ro/f
+chmod 555 ro
+unprivileged "$PROGRAM" --on-error stop ro/f /proc/self/cwd/x x/. > out 2> err || true
+grep -qxF '  chmod u+w ro' out || fail "expected the advice"
+grep -qxF "  These figures may be wrong, since the survey can't follow /proc/self/cwd/x to its end." out \
+  || fail "the advice is sure of what would come of it"
