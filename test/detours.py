@@ -7,6 +7,7 @@ Usage: detours.py [CASES [FIRST_SEED]], in an empty folder, with the built progr
 import collections
 import copy
 import os
+import re
 import sys
 
 from random_case import HOME, Case
@@ -27,6 +28,8 @@ class DetourCase(Case):
         for link in self.paths("link"):
             point(link, self.divert(os.path.dirname(link), os.readlink(link), 0.5))
         self.targets = [self.divert(self.cwd, target, 0.15) for target in self.targets]
+        if self.random.random() < 0.4 and "--on-error=stop" not in self.habits:
+            self.habits.append("--on-error=stop")
         super().restrict()
 
     def divert(self, start, path, chance):
@@ -94,6 +97,21 @@ def check(case, totals):
     totals["not reached" if detours else "no detour"] += 1
 
 
+def check_advice(case, totals):
+    """Unless it says to survey again, the advice doubts its figures just if the next survey declines."""
+    report = case.survey().stdout
+    commands = [line.split() for line in report.splitlines() if line.startswith("  chmod ")]
+    if not commands or "survey again" in report:
+        return
+    for command in commands:
+        assert case.run(*command).returncode == 0, (command, report)
+
+    doubt = re.search(r"These figures may be wrong, since the survey can't follow (\S+) to", report)
+    changed = case.survey()
+    assert changed.stderr == (message(doubt.group(1)) if doubt else ""), (report, changed)
+    totals["doubtful advice" if doubt else "sure advice"] += 1
+
+
 def main():
     count = int(sys.argv[1]) if len(sys.argv) > 1 else 500
     first = int(sys.argv[2]) if len(sys.argv) > 2 else 0
@@ -102,6 +120,7 @@ def main():
     for seed in range(first, first + count):
         case = DetourCase(seed)
         try:
+            check_advice(case, totals)
             check(case, totals)
         except AssertionError:
             print(f"seed {seed}, in {case.cwd}: {case.habits} {case.targets}")
@@ -111,6 +130,7 @@ def main():
 
     print(dict(totals))
     assert min(totals["declined"], totals["not reached"], totals["no detour"]) > 0
+    assert min(totals["doubtful advice"], totals["sure advice"]) > 0
     assert totals["declined"] > 5 * totals["declined in doubt"]
 
 
