@@ -86,7 +86,8 @@ or might get that far, there's no report or list, the exit code is 2, and the fi
 
 You still get a survey if the path is known to fail before that, since it's missing, loops or runs
 through a closed folder. So you do if the tool is sure to have stopped by then, or to have removed a
-step of the way.
+step of the way. If the suggested mode changes would take the tool that far, the advice says that its
+figures may be wrong, or to survey again.
 
 ## What it can't see
 - Changes that are made after the survey.

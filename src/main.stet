@@ -87,7 +87,7 @@ fn main() -> u8 {
   prediction = predict(survey)
 
   // Such a target could lead anywhere, so no fate is sure beside it.
-  if prediction.outcomes.find_where(outcome => outcome.loses_track) is some(index) {
+  if prediction.first_unfollowed() is some(index) {
     io.print_error(
       "before-rm: can't follow {quote(survey.targets[index].typed)} to its end. "
         + "Give it by another path, or leave it out"

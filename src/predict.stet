@@ -190,6 +190,11 @@ pub fn Prediction.complains(self) -> Chance {
 
 pub fn Prediction.may_remove_unseen(self) -> Bool { @outcomes.any(outcome => outcome.goes_unseen) }
 
+// Returns the index of the first target that may take the tool where the survey can't follow.
+pub fn Prediction.first_unfollowed(self) -> Size? {
+  @outcomes.find_where(outcome => outcome.loses_track)
+}
+
 // In its methods, `reach` is the chance that the tool gets as far as that step.
 type Run {
   survey: read Survey,

@@ -5,7 +5,7 @@ import ./predict { Prediction, predict }
 import ./remedy { Change }
 import ./report_data
 import ./report_targets
-import ./spelling { command_on }
+import ./spelling { command_on, quote }
 import ./survey { Survey }
 
 pub fn write(edit page: Page, survey: Survey, prediction: Prediction) {
@@ -32,6 +32,10 @@ pub fn write(edit page: Page, survey: Survey, prediction: Prediction) {
     page.line("  They open folders that couldn't be seen into, so survey again before you remove.")
   } else if outcome.may_remove_unseen() {
     page.line("  More data may be lost then, where the survey couldn't see.")
+    if outcome.first_unfollowed() is some(index) {
+      typed = quote(survey.targets[index].typed)
+      page.line("  These figures may be wrong, since the survey can't follow {typed} to its end.")
+    }
   }
 
   refusals =
