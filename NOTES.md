@@ -1,33 +1,30 @@
 # Notes
 
 ## Open questions
-- The spec doesn't say how the removal tool's habits are described. They are options on the command
-  line, and with none the tool is taken to be GNU `rm -r`.
-- The spec says that a read-only file is judged by its parent. At a terminal, `rm` without `-f` asks
-  about such a file first. The survey takes the answer to be yes.
-- Does rule 8 have to hold past the limit on open files (see README.md)? There the survey counts no
-  further names, and says that it got stuck.
-- Is it enough that README.md names what else can protect a file? Append-only entries, and immutable
-  ones past the longest path, are called removed and stay. Stet can't read those flags there, so the
-  alternative is a part in C, or running `lsattr`. Swap files could be read from /proc/swaps.
-- If the targets reach one entry through two mounts of its folder, there's no survey, and the exit
-  code is 2. Is that enough? The alternative is to play the removal through both mounts, which needs
-  a tree in which one entry has several places, each with its own permissions.
+- Is a warning enough for a second mount that lies deeper than the limit on open files? The survey
+  doesn't see that mount, so the tool could remove through it an entry that another target has had
+  called remaining, against rule 2. The report's note on the target says so, and `--list` warns only
+  of data. The alternative is no survey if /proc lists a mount below a folder that couldn't be listed.
 
 ## Rules that must always hold
-1. The survey removes and changes nothing.
+1. The survey removes and changes nothing. It has no part in C, and runs no other program.
 2. What it calls removed really goes, and what it calls remaining really stays, whatever other targets
    I give. What it can't know, it calls uncertain. If the tool would or might get to where the survey
-   loses track of a target's path, there's no survey.
+   loses track of a target's path, there's no survey. For what else can protect a file, such as the
+   append-only flag, it's enough that README.md names it.
 3. A folder disappears only if everything inside it does.
-4. A read-only file is judged by its parent's permissions, and never by its own.
-5. Every seen entry is counted once, as removed, remaining or uncertain.
+4. A read-only file is judged by its parent's permissions, and never by its own. A prompt about it is
+   taken as answered yes.
+5. Every seen entry is counted once, as removed, remaining or uncertain. On a disk that ignores case,
+   two spellings are one entry, except for a hard link in a folder that can't be listed. If the targets
+   reach one entry through two mounts of its folder, there's no survey, and the exit code is 2.
 6. In the report and in `--list` alike, I'm warned of every file that loses its last name, or else
    that the survey couldn't see them all.
 7. The mode changes that it suggests are ones I can make, and they do what it says.
 8. Every name that I can list in a folder that the tool would try to empty is counted, once, however
-   that folder is reached.
+   that folder is reached. This stops at the limit on open files, where I'm warned.
 9. A folder is said to be unreadable only if it really can't be listed.
+10. The tool's habits are options on the command line, and with none it's GNU `rm -r`.
 
 ## Other rules
 - The seen entries are the targets and all that's found below those that the tool would enter. The
@@ -44,8 +41,11 @@
   mount.
 - If a listing fails for a reason other than permissions, such as the limit on open files, the report
   says that the survey failed to list the folder.
-- On a disk that ignores case, two spellings are one entry. The exception is a file with several
-  names in a folder that can't be listed, where they can't be told from two hard links.
+- The tool counts as sure not to get to a target only if one earlier target is sure to stop it, or
+  to remove a step of the way. If it's uncertain which of the two happens, it might get there.
+- If the targets also reach an entry through two mounts, that message is given in place of the one
+  about a target that can't be followed.
+- `--list` prints its warning about unseen data before the list, so `| head` doesn't lose it.
 - Only regular files count as data. Sizes are in powers of 1,000.
 - Mode changes are suggested only for the user's own folders, and only add the owner's permissions.
   It never suggests opening someone else's folder or clearing a sticky bit, nor opening the way to

@@ -54,7 +54,8 @@ It prints:
     The tool would report an error. This survey has changed nothing.
 
 ## The tool's habits
-With no options, the tool is GNU `rm -r`.
+With no options, the tool is GNU `rm -r`. If it would ask before it removes a read-only file, as `rm`
+does at a terminal, the answer is taken to be yes.
 
 | Option | The removal tool |
 |-|-|
@@ -96,10 +97,14 @@ figures may be wrong, or to survey again.
   immutable entry whose path has 4,096 bytes or more.
 - What lies deeper than the names in a folder that you may list but not enter, such as one of
   mode 444. Those names remain. If you change its mode, survey again.
-- What lies deeper than the limit on open files. The report says where the survey got stuck, and
-  that more data may be lost.
+- What lies deeper than the limit on open files (`ulimit -n`). Those names aren't counted. The report
+  says where the survey got stuck, and both it and `--list` warn that more data may be lost. If a
+  folder is mounted a second time down there, even what's called remaining may go.
 - What happens to an entry that the targets reach through two mounts of its folder. There's no survey
-  then, and the message names both paths.
+  then: the exit code is 2, and the message names both paths.
+- Whether two spellings are one name, on a disk that ignores case, if the file has several names and
+  its folder can't be listed. They're taken for two hard links, so that name is counted twice and
+  its data may wrongly be called lost. Elsewhere on such a disk, they're one entry.
 - Snapshots, clones and open files, which can keep lost data's space in use.
 
 Listing a folder or reading a link may update its access time, as `ls` does.
