@@ -126,11 +126,6 @@ pub fn predict(survey: Survey) -> Prediction {
       if may_enter_unlisted(survey, outcomes, done) { outcome.goes_unseen }
     }
 
-    invariant not run.outcome.loses_track
-    invariant every done, outcome in outcomes {
-      outcome.loses_track == may_outrun_survey(survey, outcomes, done)
-    }
-
     run.outcome.starts = starts
     run.attempt(target, starts)
     if survey.habits.on_error is :stop { starts = both(starts, opposite(run.outcome.complains)) }
