@@ -1,17 +1,18 @@
 # Notes
 
 ## Open questions
-- Is a warning enough for a second mount that lies deeper than the limit on open files? The survey
-  doesn't see that mount, so the tool could remove through it an entry that another target has had
-  called remaining, against rule 2. The report's note on the target says so, and `--list` warns only
-  of data. The alternative is no survey if /proc lists a mount below a folder that couldn't be listed.
+- Should the `kept-` lines of `--list` go by harm first, as the report's lines do? The ticket says only
+  that their paths are sorted by their printed bytes, so they're in one run, whatever their harm.
+- Is a kept link that runs through a closed folder "known to lead nowhere"? It's called at risk, since
+  it may lead somewhere once that folder is opened.
 
 ## Rules that must always hold
 1. The survey removes and changes nothing. It has no part in C, and runs no other program.
 2. What it calls removed really goes, and what it calls remaining really stays, whatever other targets
    I give. What it can't know, it calls uncertain. If the tool would or might get to where the survey
    loses track of a target's path, there's no survey. For what else can protect a file, such as the
-   append-only flag, it's enough that README.md names it.
+   append-only flag, it's enough that README.md names it. For a second mount that lies deeper than the
+   limit on open files, a warning is enough, here and in rule 11.
 3. A folder disappears only if everything inside it does.
 4. A read-only file is judged by its parent's permissions, and never by its own. A prompt about it is
    taken as answered yes.
@@ -25,6 +26,11 @@
    that folder is reached. This stops at the limit on open files, where I'm warned.
 9. A folder is said to be unreadable only if it really can't be listed.
 10. The tool's habits are options on the command line, and with none it's GNU `rm -r`.
+11. Whatever I keep that isn't called harmed or at risk is still there afterwards, and if it's a link,
+    leads where it did. If something kept and a target meet through two mounts, there's no survey.
+12. What's called gone, broken or thinned really is.
+13. Keeping never changes which entries are seen, their order or their fates, nor the mode changes
+    that are suggested.
 
 ## Other rules
 - The seen entries are the targets and all that's found below those that the tool would enter. The
@@ -58,3 +64,15 @@
   absolute, unless a closed folder is in the way.
 - If the working folder has been removed or covered by a mount, or its path has 4,096 bytes or more,
   there's no survey, and the exit code is 2.
+- A broken link's cause is the first removed step along its path, whichever target comes first.
+- A kept folder that can be listed but not entered is at risk, and so is each name in it.
+- A kept entry that the targets' survey didn't meet is at risk, and never gone, if the tool may get
+  into the folder that hides it. If the tool can't list that folder either, the entry stays.
+- A kept link is judged by the fates that are shown, so it's at risk if it runs through an uncertain
+  folder, even one that must hold what the link leads to.
+- If the mode changes would take the tool to a target that can't be followed, all that's kept is at
+  risk then, unless an earlier target is sure to harm it.
+- Under `What you keep then:`, an entry that would no longer be harmed is `unharmed`. There too, a gone
+  folder's line stands for its contents, and long lists are cut short.
+- A PATH that can't be kept is reported before any other reason for making no survey.
+- If several of a file's names stay, `still named` gives a kept one.
