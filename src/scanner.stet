@@ -12,10 +12,12 @@ pub type Scanner {
   machine: Machine,
   pub readonly stays_on_disk: Bool,
   explored: Map<(Int, Int), Id> = Map(),  // folders, by device and inode
-  // These hold only the entries that were looked up by name, and not those found by a listing.
+  // These hold the entries that were looked up by name. The last two also get what a listing found,
+  // once a name is looked up in its folder, which is then `indexed`.
   paths: Map<Id, Text> = Map(),  // a path with no link in it, by which this user can reach it
   by_name: Map<(Id, Text), Id> = Map(),
   by_lower_name: Map<(Id, Text), Id> = Map(),
+  indexed: Set<Id> = Set(),
 }
 
 // Whether it has only looked up names so far.
@@ -73,6 +75,17 @@ pub fn Scanner.new(machine: Machine, stays_on_disk: Bool) -> Scanner {
   scanner
 }
 
+// Carries on from the tree of a finished survey, and goes into any disk.
+pub fn Scanner.resume(machine: Machine, take tree: Tree) -> Scanner {
+  var scanner = Scanner.new(machine, stays_on_disk: false)
+  scanner.tree = tree
+  for id in 1..scanner.tree.entries.size {
+    if scanner.tree.entries[scanner.tree.parents[id]].contents is not :listed { scanner.index(id) }
+  }
+
+  scanner
+}
+
 // A closed folder on the way may leave only one of the paths open, or none.
 fn folder_above(name: Str, paths: [Text]) -> (Entry, Text) {
   claim result.0.contents == :not_entered
@@ -86,9 +99,13 @@ fn folder_above(name: Str, paths: [Text]) -> (Entry, Text) {
   (Entry { name, kind: :folder }, paths[0])
 }
 
-// Finds one name, which isn't `.` or `..`, in a folder that was itself looked up.
+// Finds one name, which isn't `.` or `..`, in a folder.
 pub fn Scanner.look_up(edit self, folder: Id, name: Str) -> Lookup {
   claim if (old self).is_fresh() { @is_fresh() }
+
+  if @tree.entries[folder].contents is :listed and @indexed.add(folder) {
+    for child in copy @tree.children[folder] { @index(child) }
+  }
 
   if @by_name.get((folder, Text(name))) is some(id) { return :found(id) }
 
@@ -101,14 +118,24 @@ pub fn Scanner.look_up(edit self, folder: Id, name: Str) -> Lookup {
   }
 }
 
-pub fn Scanner.path_of(self, id: Id) -> Str { @paths.get(id) else panic("the entry was looked up") }
+pub fn Scanner.path_of(self, id: Id) -> Text {
+  var top = id
+  while not @paths.has(top) { top = @tree.parents[top] }
+
+  if @tree.path_below(top, id) is some(names) { join(@paths[top], names) } else { @paths[top] }
+}
 
 fn Scanner.remember(edit self, folder: Id, entry: Entry, path: Str) -> Id {
   id = @add(folder, entry)
   @paths[id] = path
-  @by_name[(folder, entry.name)] = id
-  @by_lower_name[(folder, unicode.lower(entry.name))] = id
+  @index(id)
   id
+}
+
+fn Scanner.index(edit self, id: Id) {
+  (folder, name) = (@tree.parents[id], @tree.entries[id].name)
+  @by_name[(folder, name)] = id
+  @by_lower_name[(folder, unicode.lower(name))] = id
 }
 
 // Adds an entry to the tree, with what follows from its place among the mounts.
@@ -143,11 +170,11 @@ fn Scanner.already_known(self, folder: Id, entry: Entry) -> Id? {
 // Counts an entry as seen, without looking inside it.
 pub fn Scanner.note(edit self, id: Id) { @tree.mark_seen(id) }
 
-// Reads all that's below an entry that was looked up. Make every lookup before the first of these.
+// Reads all that's below an entry. What's looked up there later isn't counted as seen.
 pub fn Scanner.explore(edit self, id: Id) {
   claim @keeps_up(old self) and id < @tree.entries.size and @tree.entries[id].is_explored()
 
-  (name, path) = (copy @tree.entries[id].name, copy @path_of(id))
+  (name, path) = (copy @tree.entries[id].name, @path_of(id))
   @explore_at(id, Place { name, path })
 }
 

@@ -102,3 +102,20 @@ test "a folder that shows in two places is read once" {
   expect scanner.tree.entries[b].contents == :same_as(a)
   expect scanner.seen() == ["/here/a folder", "/here/a/f file", "/here/b folder"]
 }
+
+test "a scanner that resumes finds the same entries, whether they were looked up or listed" {
+  Fs.ignores_case = each(false, true)
+  make(["a/b/f", "way/g", "way/h"])
+  var first = Scanner.new(fake_machine(), false)
+  (a, g) = (first.find("a"), first.find("way/g"))
+  first.explore(a)
+
+  var scanner = Scanner.resume(fake_machine(), first.tree)
+  f = scanner.find(if Fs.ignores_case { "A/B/F" } else { "a/b/f" })
+  expect scanner.path_of(f) == "./a/b/f" and scanner.find("way/g") == g
+  expect scanner.tree.entries == first.tree.entries
+
+  scanner.explore(scanner.find("way"))
+  expect scanner.tree.absolute_path(scanner.find("way/h")) == "/here/way/h"
+  expect scanner.tree.entries.size == first.tree.entries.size + 1
+}
