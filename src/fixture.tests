@@ -22,15 +22,15 @@ pub fn fake_machine() -> Machine {
 //   a mode 555  a new mode
 pub fn make(lines: [Str]) {
   for line in lines {
-    words = line.words().list()
-    path = system.any_path(words[0])
-    if words[0].cut_last('/') is (above, some(_))
+    parts = line.words().list()
+    path = system.any_path(parts[0])
+    if parts[0].cut_last('/') is (above, some(_))
         and not above.is_empty()
-        and words.get(1) != "mode" {
+        and parts.get(1) != "mode" {
       io.make_folders(system.any_path(above))
     }
 
-    match words[1..] {
+    match parts[1..] {
       ["->", target] => file_details.make_symlink(system.any_path(target), path)
       ["=", other] => file_details.make_hard_link(system.any_path(other), path)
       ["mode", digits] => file_details.chmod(path, digits.parse_digits(8) else panic("a mode"))
@@ -39,3 +39,5 @@ pub fn make(lines: [Str]) {
     }
   }
 }
+
+pub fn words(line: Str) -> List<Text> { line.words().map(word => Text(word)) }

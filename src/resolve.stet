@@ -96,7 +96,37 @@ fn is_root(scanner: Scanner, id: Id) -> Bool {
     or (entries[id].stat is some(a) and entries[root].stat is some(b) and a.is_same_file(b))
 }
 
+pub type Unreached = closed | dead_end(DeadEnd)
+
+// Returns the entry that a path names for the kernel, whatever the tool's habits. So `link` is the
+// link, and `link/` is the folder behind it.
+pub fn locate(edit scanner: Scanner, path: Str) -> Id fails Unreached {
+  var walk = Walk {}
+  id = walk.locate(edit scanner, path) catch dead_end {
+    fail if walk.is_closed(scanner) { Unreached.closed } else { Unreached.dead_end(dead_end) }
+  }
+
+  // The scanner knows the folders above the working folder, even those that are out of reach.
+  if walk.is_closed(scanner) { fail Unreached.closed }
+  id
+}
+
 type Walk { way: Way = [], links_followed: Int = 0 }
+
+fn Walk.is_closed(self, scanner: Scanner) -> Bool {
+  @way.any(step => scanner.tree.entries[step.folder].access.search is :no)
+}
+
+fn Walk.locate(edit self, edit scanner: Scanner, path: Str) -> Id fails DeadEnd {
+  id = @find(edit scanner, scanner.working_folder, path)
+  if not path.ends_with("/") { return id }
+  if scanner.tree.entries[id].kind is not :link { return @enter(edit scanner, id) }
+
+  match @follow_last(edit scanner, id) {
+    :folder(folder) => folder
+    :stuck(dead_end) => fail dead_end
+  }
+}
 
 // Returns the entry that a path names. A link at its end isn't followed, even before a slash.
 fn Walk.find(edit self, edit scanner: Scanner, start: Id, path: Str) -> Id fails DeadEnd {

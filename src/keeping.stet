@@ -1,0 +1,44 @@
+// Finds what the user wants to keep. It comes after the survey and works on a copy of its tree, so
+// nothing that it finds can change what's seen or what's predicted.
+import system
+import ./machine { Machine }
+import ./resolve { Unreached, locate }
+import ./scanner { Scanner }
+import ./survey { Survey }
+import ./tree { Id, Tree, root }
+
+// The tree begins with the survey's entries, under the same ids. Only the survey says what's seen.
+pub data Kept {
+  tree: Tree,
+  is_kept: List<Bool>,  // by Id
+}
+
+pub data CannotKeep { path: Text, reason: Unreached }
+
+pub fn find(machine: Machine, survey: Survey, paths: [Text], endings: [Text]) -> Kept {
+  var scanner = Scanner.resume(machine, survey.tree), tops = seen_with_ending(survey, endings)
+  for path in paths {
+    tops.add(locate(edit scanner, path) catch reason { fail CannotKeep { path, reason } })
+  }
+
+  // The tree grows on the way, and an entry always comes after its folder.
+  var is_kept = List<Bool>()
+  while is_kept.size < scanner.tree.entries.size {
+    id = is_kept.size
+    is_kept.push(tops.has(id) or (id != root and is_kept[scanner.tree.parents[id]]))
+    if is_kept[id] and scanner.tree.entries[id].kind is :folder { scanner.explore(id) }
+  }
+
+  Kept { tree: scanner.tree, is_kept }
+}
+
+fn seen_with_ending(survey: Survey, endings: [Text]) -> Set<Id> {
+  var ids = Set<Id>()
+  for ending in endings.map(each => system.raw_name_bytes(each)) {
+    for id, entry in survey.tree.entries {
+      if entry.is_seen and system.raw_name_bytes(entry.name).ends_with(ending) { ids.add(id) }
+    }
+  }
+
+  ids
+}
