@@ -2,7 +2,7 @@
 // nothing that it finds can change what's seen or what's predicted.
 import system
 import ./machine { Machine }
-import ./resolve { Unreached, locate }
+import ./resolve { Lead, Unreached, follow_link, locate }
 import ./scanner { Scanner }
 import ./survey { Survey }
 import ./tree { Id, Tree, root }
@@ -10,7 +10,8 @@ import ./tree { Id, Tree, root }
 // The tree begins with the survey's entries, under the same ids. Only the survey says what's seen.
 pub data Kept {
   tree: Tree,
-  is_kept: List<Bool>,  // by Id
+  is_kept: List<Bool>,   // by Id
+  leads: Map<Id, Lead>,  // for each kept link
 }
 
 pub data CannotKeep { path: Text, reason: Unreached }
@@ -22,14 +23,20 @@ pub fn find(machine: Machine, survey: Survey, paths: [Text], endings: [Text]) ->
   }
 
   // The tree grows on the way, and an entry always comes after its folder.
-  var is_kept = List<Bool>()
+  var is_kept = List<Bool>(), leads = Map<Id, Lead>()
   while is_kept.size < scanner.tree.entries.size {
     id = is_kept.size
     is_kept.push(tops.has(id) or (id != root and is_kept[scanner.tree.parents[id]]))
-    if is_kept[id] and scanner.tree.entries[id].kind is :folder { scanner.explore(id) }
+    if not is_kept[id] { continue }
+
+    match scanner.tree.entries[id].kind {
+      :folder => scanner.explore(id)
+      :link => leads[id] = follow_link(edit scanner, id)
+      :file | :special | :unknown => {}
+    }
   }
 
-  Kept { tree: scanner.tree, is_kept }
+  Kept { tree: scanner.tree, is_kept, leads }
 }
 
 fn seen_with_ending(survey: Survey, endings: [Text]) -> Set<Id> {

@@ -65,3 +65,43 @@ test "a path that's missing, or out of reach, can't be kept" {
 
   expect keep("f {path}", each("f", "shut")) fails CannotKeep { path, reason }
 }
+
+fn lead_of(link: Str, typed: Str) -> Text {
+  kept = keep(link, typed)
+  [lead] = kept.leads.values() else panic("one link is kept")
+  match lead {
+    :to(end, steps) => {
+      expect steps.last() == end
+      steps.map(id => kept.short_path(id)).join(" ")
+    }
+    else => "{lead}"
+  }
+}
+
+test "a kept link's steps are all the entries that it needs, whatever the survey has met" {
+  make(["a/b/f", "a/x", "m -> a/b", "chain -> m/../b/f", "a/b/up -> ..", "again -> m", "s -> m/"])
+  typed = each("missing", "a", "m/", "a/b/f m")
+  expect lead_of("m", typed) == "a a/b"
+  expect lead_of("chain", typed) == "m a a/b a/b a/b/f"
+  expect lead_of("a/b/up", typed) == "a"
+  expect lead_of(each("again", "s"), typed) == "m a a/b"
+}
+
+test "a link leads nowhere only if that's known" {
+  make(["f", "dangling -> no/f", "slash -> f/", "through -> f/.", "loop -> loop"])
+  make(["shut/f", "shut mode 600", "hidden -> shut/f", "also -> shut/no"])
+  expect lead_of(each("dangling", "slash", "through", "loop"), "f") == "nowhere"
+  expect lead_of(each("hidden", "also"), each("f", "shut")) == "forbidden"
+}
+
+test "a chain of forty links leads somewhere, and a longer one doesn't" {
+  make(["0"])
+  for n in 1..=41 { make(["{n} -> {n - 1}"]) }
+  expect lead_of("40", "0").words().count() == 40 and lead_of("41", "0") == "nowhere"
+}
+
+test "what a link uncovers in a kept folder that can't be read is kept too" {
+  make(["a/dark/f", "a/dark/l -> f", "a/dark/other", "a/m -> dark/l", "a/dark mode 300"])
+  kept = keep("a", "missing")
+  expect kept.names() == "a a/dark a/dark/f a/dark/l a/m" and kept.leads.size == 2
+}

@@ -111,6 +111,28 @@ pub fn locate(edit scanner: Scanner, path: Str) -> Id fails Unreached {
   id
 }
 
+// Where a link leads today. It needs each of `steps`, which are in order and finish with `end`.
+pub type Lead = to(end: Id, steps: List<Id>) | nowhere | forbidden | unknown
+
+pub fn follow_link(edit scanner: Scanner, link: Id) -> Lead {
+  // The kernel has the last word, since it knows of closed folders and of what it won't follow.
+  destination = probe.follow(scanner.path_of(link))
+  if destination is :forbidden { return :forbidden }
+
+  var walk = Walk {}
+  end = walk.arrive(edit scanner, link) catch dead_end {
+    return if dead_end is :unknown or destination is :leads_to(_) { :unknown } else { :nowhere }
+  }
+
+  :leads_to(actual) = destination else return :unknown
+  expected = scanner.tree.entries[end].stat else return :unknown
+  if not actual.is_same_file(expected) { return :unknown }
+
+  var steps = walk.way.filter_map(step => step.entry)
+  if steps.last() != end { steps.push(end) }
+  :to(end, steps)
+}
+
 type Walk { way: Way = [], links_followed: Int = 0 }
 
 fn Walk.is_closed(self, scanner: Scanner) -> Bool {
@@ -172,9 +194,7 @@ fn Walk.enter(edit self, edit scanner: Scanner, id: Id) -> Id fails DeadEnd {
     :link => {}
   }
 
-  @links_followed += 1
-  if @links_followed > max_links { fail DeadEnd.link_loop }
-  text = copy scanner.tree.entries[id].link_text else fail DeadEnd.unknown
+  text = @read_link(scanner, id)
   named = @find(edit scanner, scanner.tree.parents[id], text)
   folder = @enter(edit scanner, named)
 
@@ -186,6 +206,21 @@ fn Walk.enter(edit self, edit scanner: Scanner, id: Id) -> Id fails DeadEnd {
   }
 
   folder
+}
+
+// Returns what an entry is, or leads to, which needn't be a folder.
+fn Walk.arrive(edit self, edit scanner: Scanner, id: Id) -> Id fails DeadEnd {
+  if scanner.tree.entries[id].kind is not :link { return id }
+
+  text = @read_link(scanner, id)
+  named = @find(edit scanner, scanner.tree.parents[id], text)
+  if text.ends_with("/") { @enter(edit scanner, named) } else { @arrive(edit scanner, named) }
+}
+
+fn Walk.read_link(edit self, scanner: Scanner, link: Id) -> Text {
+  @links_followed += 1
+  if @links_followed > max_links { fail DeadEnd.link_loop }
+  scanner.tree.entries[link].link_text else fail DeadEnd.unknown
 }
 
 // With fs.protected_symlinks, the kernel won't follow a stranger's link in a sticky folder if it's
