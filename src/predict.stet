@@ -18,10 +18,11 @@ pub data Outcome {
   starts: Chance = :yes,  // whether the tool gets to this target
   arrives: Chance = :no,  // whether it gets to the end of the path
   removed: List<Id> = [],
-  doubted: List<Id> = [],         // entries that this target made uncertain
-  entered_unread: List<Id> = [],  // folders that the tool can read although the survey couldn't
-  goes_unseen: Bool = false,      // whether it may remove entries that the survey has never met
-  loses_track: Bool = false,      // whether it may get further along the path than the survey did
+  doubted: List<Id> = [],           // entries that this target made uncertain
+  entered_unread: List<Id> = [],    // folders that the tool can read although the survey couldn't
+  entered_unlisted: List<Id> = [],  // all that it may empty of names that the survey hasn't met
+  goes_unseen: Bool = false,        // whether it may remove entries that the survey has never met
+  loses_track: Bool = false,        // whether it may get further along the path than the survey did
   refusals: List<Refusal> = [],
   complains: Chance = :no,  // whether the tool reports an error
 }
@@ -359,7 +360,11 @@ fn Run.empty(edit self, folder: Id, reach: Chance) {
   lists = both(reach, access.list)
   if lists is :no or tree.entries[folder].kind is :file | :link | :special { return }
 
-  if tree.entries[folder].contents is not :listed { @outcome.goes_unseen = true }
+  if tree.entries[folder].contents is not :listed {
+    @outcome.goes_unseen = true
+    @outcome.entered_unlisted.push(folder)
+  }
+
   if tree.entries[folder].kind is :unknown { return }
 
   if tree.entries[folder].contents is :unreadable | :list_failed {

@@ -135,6 +135,17 @@ pub fn Tree.is_below(self, top: Id, id: Id) -> Bool {
   at == top and id != top
 }
 
+// For each entry, returns a marked one that is that entry or is below it.
+pub fn Tree.find_within(self, is_marked: [Bool]) -> List<Id?> {
+  var found = List<Id?>.filled(@entries.size, none)
+  for id in reverse 0..@entries.size {
+    if is_marked[id] { found[id] = id }
+    if found[id] is some(marked) { found[@parents[id]] = marked }
+  }
+
+  found
+}
+
 pub fn Tree.absolute_path(self, id: Id) -> Text { "/{@path_below(root, id) else ""}" }
 
 // Returns the names that lead from `top` down to `id`, or none unless `id` is below `top`.

@@ -1,0 +1,118 @@
+// What a predicted removal does to the entries that the user wants to keep.
+import ./chance { Chance }
+import ./keeping { Kept }
+import ./predict { Prediction }
+import ./tree { Id, Tree }
+
+pub table Harm | label: Str {
+  gone         | "gone"
+  broken       | "broken"
+  thinned      | "thinned"
+  at_risk      | "at-risk"
+}
+
+pub type Cause =
+  | removes(Id)
+  | may_remove(Id)
+  | may_empty(Id)  // a folder that the survey hasn't listed
+  | contents_unknown
+  | kind_unknown
+  | link_forbidden
+  | link_unknown
+
+pub data Finding { harm: Harm, cause: Cause }
+
+// The lists are indexed by the ids of the kept tree.
+pub data Verdict {
+  kept: read Kept,
+  gone: List<Chance>,
+  findings: List<Finding?>,  // none for an entry that's unharmed, or isn't kept
+}
+
+pub fn Verdict.finds_harm(self) -> Bool { @findings.any(finding => finding is not none) }
+
+pub fn judge(kept: Kept, prediction: Prediction) -> Verdict {
+  tree = kept.tree
+  is_entered = entered_unlisted(tree, prediction)
+  gone = chances_of_going(tree, prediction, is_entered)
+  removed = tree.find_within(gone.map(each => each is :yes))
+  doubted = tree.find_within(List.filled_by(gone.size, id => gone[id] is :maybe or is_entered[id]))
+
+  findings = List.filled_by(gone.size, id => {
+    if kept.is_kept[id] { finding_on(kept, id, gone, removed, doubted) } else { none }
+  })
+
+  Verdict { kept, gone, findings }
+}
+
+fn entered_unlisted(tree: Tree, prediction: Prediction) -> List<Bool> {
+  var is_entered = List.filled(tree.entries.size, false)
+  for outcome in prediction.outcomes {
+    for id in outcome.entered_unlisted { is_entered[id] = true }
+  }
+
+  is_entered
+}
+
+// Gives the survey's entries their fates, and extends those to the entries that were met later.
+fn chances_of_going(tree: Tree, prediction: Prediction, is_entered: [Bool]) -> List<Chance> {
+  var gone = copy prediction.ledger.gone
+  surveyed = prediction.ledger.tree.entries
+  for id in surveyed.size..tree.entries.size {
+    folder = tree.parents[id]
+    may_go = if folder < surveyed.size {
+      // What a listing didn't show is new, or is one of the listed names by another spelling.
+      is_entered[folder] or surveyed[folder].contents is :listed
+    } else {
+      gone[folder] is :maybe
+    }
+
+    gone.push(if may_go { :maybe } else { :no })
+  }
+
+  gone
+}
+
+// `removed` and `doubted` give an entry at or below each one that surely goes, and one in doubt.
+fn finding_on(kept: Kept, id: Id, gone: [Chance], removed: [Id?], doubted: [Id?]) -> Finding? {
+  if gone[id] is :yes { return Finding { harm: :gone, cause: :removes(id) } }
+
+  if kept.leads.get(id) is some(:to(end, steps)) {
+    if steps.first_where(each => gone[each] is :yes) is some(step) {
+      return Finding { harm: :broken, cause: :removes(step) }
+    }
+
+    if removed[end] is some(lost) { return Finding { harm: :thinned, cause: :removes(lost) } }
+  }
+
+  Finding { harm: :at_risk, cause: try doubt_about(kept, id, gone, doubted) }
+}
+
+fn doubt_about(kept: Kept, id: Id, gone: [Chance], doubted: [Id?]) -> Cause? {
+  if gone[id] is :maybe { return :may_remove(id) }
+
+  match kept.tree.entries[id].kind {
+    :file | :special => none
+    :unknown => :kind_unknown
+    :folder => if is_examined(kept.tree, id) { none } else { :contents_unknown }
+    :link => match kept.leads[id] {
+      :nowhere => none
+      :forbidden => :link_forbidden
+      :unknown => :link_unknown
+      :to(end, steps) => {
+        if steps.first_where(each => gone[each] is :maybe) is some(step) {
+          return :may_remove(step)
+        }
+
+        below = try doubted[end]
+        if gone[below] is :maybe { :may_remove(below) } else { :may_empty(below) }
+      }
+    }
+  }
+}
+
+// A folder that hides what it holds may hold a link to anything.
+fn is_examined(tree: Tree, folder: Id) -> Bool {
+  tree.entries[folder].contents is :listed
+    and tree.children[folder].all(child => tree.entries[child].kind is not :unknown)
+}
