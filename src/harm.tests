@@ -12,9 +12,7 @@ fn harm_to(paths: Str, typed: Str, habits: Habits = Habits {}) -> Text {
   kept = keeping.find(fake_machine(), survey, words(paths), [])
   var lines = List<Text>()
   for id, finding in judge(kept, predict(survey)).findings {
-    if finding is some(found) {
-      lines.push("{found.harm.label} {kept.tree.absolute_path(id).trim_prefix("/here/")}")
-    }
+    if finding is some(found) { lines.push("{found.harm.label} {kept.path_of(id)}") }
   }
 
   lines.sorted().join(", ")

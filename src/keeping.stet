@@ -4,15 +4,19 @@ import system
 import ./machine { Machine }
 import ./resolve { Lead, Unreached, follow_link, locate }
 import ./scanner { Scanner }
+import ./spelling
 import ./survey { Survey }
 import ./tree { Id, Tree, root }
 
 // The tree begins with the survey's entries, under the same ids. Only the survey says what's seen.
 pub data Kept {
   tree: Tree,
+  working_folder: Id,
   is_kept: List<Bool>,   // by Id
   leads: Map<Id, Lead>,  // for each kept link
 }
+
+pub fn Kept.path_of(self, id: Id) -> Text { spelling.path_in(@tree, @working_folder, id) }
 
 pub data CannotKeep { path: Text, reason: Unreached }
 
@@ -36,7 +40,7 @@ pub fn find(machine: Machine, survey: Survey, paths: [Text], endings: [Text]) ->
     }
   }
 
-  Kept { tree: scanner.tree, is_kept, leads }
+  Kept { tree: scanner.tree, working_folder: survey.working_folder, is_kept, leads }
 }
 
 fn seen_with_ending(survey: Survey, endings: [Text]) -> Set<Id> {

@@ -11,12 +11,10 @@ fn keep(paths: Str, typed: Str, endings: Str = "", habits: Habits = Habits {}) -
   find(fake_machine(), survey, words(paths), words(endings))
 }
 
-fn Kept.short_path(self, id: Id) -> Text { @tree.absolute_path(id).trim_prefix("/here/") }
-
 fn Kept.names(self) -> Text {
   var paths = List<Text>()
   for id, is_kept in @is_kept {
-    if is_kept { paths.push(@short_path(id)) }
+    if is_kept { paths.push(@path_of(id)) }
   }
 
   paths.sorted().join(" ")
@@ -72,7 +70,7 @@ fn lead_of(link: Str, typed: Str) -> Text {
   match lead {
     :to(end, steps) => {
       expect steps.last() == end
-      steps.map(id => kept.short_path(id)).join(" ")
+      steps.map(id => kept.path_of(id)).join(" ")
     }
     else => "{lead}"
   }

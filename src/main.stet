@@ -2,13 +2,17 @@ import cli
 import io
 import ./chance { Chance }
 import ./habits { Dots, Habits, OnError, TrailingSlash }
+import ./harm
+import ./keeping { Kept }
 import ./listing
-import ./machine
+import ./machine { Machine }
 import ./predict { predict }
+import ./reasons { explain_unreached }
 import ./report
 import ./report_data { unseen_warning }
 import ./resolve { take_survey }
 import ./spelling { path_of, quote }
+import ./survey { Survey }
 import ./twins
 
 // Nothing is removed or changed, and no other program is asked to do it.
@@ -16,7 +20,7 @@ claim never uses files except [files.read]
 claim never uses programs
 
 // There's no list or report beside a target that can't be followed.
-claim before listing.write(_, prediction, _) {
+claim before listing.write(_, prediction, _, _) {
   prediction.outcomes.all(each => not each.loses_track)
 }
 
@@ -25,6 +29,7 @@ claim before report.write(_, prediction, _) {
 }
 
 type Paths = List<Text> where it.size > 0
+type Ending = Text where not it.is_empty(), "can't be empty"
 
 // Predicts what a recursive removal would delete, refuse and leave behind. It changes nothing.
 data Options {
@@ -36,6 +41,8 @@ data Options {
   trailing_slash: TrailingSlash = :follow,  // what the tool does with link/
   dots: Dots = :refuse,  // what the tool does with a target that ends in . or ..
   on_error: OnError = :skip,  // whether the tool skips an entry that it can't remove, or stops
+  keep: List<Text>,  // check that this entry and all that's below it come to no harm
+  keep_ending: List<Ending>,  // check the same of every seen entry whose name ends in END
   all: Bool,  // don't cut the report's long lists short
   list: Bool,  // print only each entry's fate and path, a line for each
 }
@@ -46,7 +53,9 @@ Options is cli.Cli {
   force as "-f --force",
   trailing_slash as "--trailing-slash",
   dots as "--dots",
-  on_error as "--on-error"
+  on_error as "--on-error",
+  keep as "--keep PATH",
+  keep_ending as "--keep-ending END"
 }
 
 fn Options.habits(self) -> Habits {
@@ -60,7 +69,13 @@ fn Options.habits(self) -> Habits {
   }
 }
 
+fn Options.find_kept(self, here: Machine, survey: Survey) -> Kept? {
+  if @keep.is_empty() and @keep_ending.is_empty() { return none }
+  keeping.find(here, survey, @keep, @keep_ending)
+}
+
 const trouble: u8 = 2
+const harm_found: u8 = 4
 
 table exit_code(tool_complains: Chance) -> u8 {
   :no    => 0
@@ -76,6 +91,11 @@ fn main() -> u8 {
   )
 
   survey = take_survey(here, options.habits(), options.paths)
+  kept = options.find_kept(here, survey) catch e {
+    io.print_error("before-rm: can't keep {quote(e.path)}: {explain_unreached(e.reason)}")
+    return trouble
+  }
+
   if twins.find(survey) is some((one, other)) {
     io.print_error(
       "before-rm: {path_of(survey, one)} and {path_of(survey, other)} are one entry, "
@@ -95,15 +115,18 @@ fn main() -> u8 {
     return trouble
   }
 
+  verdict = if kept is some(found) { harm.judge(found, prediction) } else { none }
+
   // This comes before the list, since a closed pipe would end the program there.
   if options.list and unseen_warning(prediction) is some(warning) { io.print_error(warning) }
 
   io.with_stdout(add => {
-    if options.list { return listing.write(survey, prediction, add) }
+    if options.list { return listing.write(survey, prediction, verdict, add) }
     add(report.write(survey, prediction, options.all))
   }) catch e {
     return io.report(trouble, "before-rm: the output is incomplete: {e}")
   }
 
+  if verdict is some(given) and given.finds_harm() { return harm_found }
   exit_code(prediction.complains())
 }

@@ -1,4 +1,5 @@
 // These tests run the real main on a simulated machine.
+import shlex
 import system
 import unix { FileInfo }
 import server/scenarios { CommandResult, main_host, run_command, write_file }
@@ -278,5 +279,85 @@ test "whichever call to the disk fails, the list names each lost file or warns a
     }
 
     expect warnings > 0 and not lost.is_empty()
+  })
+}
+
+// A run whose first argument is `make` lays out the others, as the fixture's lines.
+fn main_or_make() -> u8 {
+  arguments = Env.args().map(argument => "{argument}")
+  if arguments.first() != "make" { return main() }
+  make(arguments[1..].map(line => line[..])) catch e { panic("{e}") }
+  0
+}
+
+fn with_layout(lines: [Str], scene: fn()) {
+  scenarios.run(main_or_make, autostart: false, () => {
+    expect run_command("make {shlex.join(lines)}") == CommandResult {}
+    scene()
+  })
+}
+
+fn with_scenes(scene: fn()) {
+  with_layout(
+    [
+      "r/draft.exr", "r/OLD.BLEND", "r/final/a.exr", "r/final/scene.blend", "r/final.txt",
+      "best/t.blend",
+    ],
+    scene,
+  )
+}
+
+test "the list ends with the kept entries that are gone, and then the exit code is 4"
+    with scenarios {
+  r_goes = "removed\tr\nremoved\tr/OLD.BLEND\tdata-lost\nremoved\tr/draft.exr\tdata-lost\n"
+    + "removed\tr/final\nremoved\tr/final.txt\tdata-lost\nremoved\tr/final/a.exr\tdata-lost\n"
+    + "removed\tr/final/scene.blend\tdata-lost\n"
+
+  with_scenes(() => {
+    expect run_command("--list --keep best --keep-ending .png r")
+      == CommandResult { stdout: r_goes }
+    expect run_command("--list --keep r/final/ --keep r/final.txt r") == CommandResult {
+      exit_code: 4,
+      stdout: "{r_goes}kept-gone\tr/final\nkept-gone\tr/final.txt\nkept-gone\tr/final/a.exr\n"
+        + "kept-gone\tr/final/scene.blend\n",
+    }
+
+    expect run_command("--list --keep . --keep best/../r/final r/final/a.exr missing")
+      == CommandResult {
+        exit_code: 4,
+        stdout: "removed\tr/final/a.exr\tdata-lost\nkept-gone\tr/final/a.exr\n",
+      }
+
+    expect run_command("--list --keep-ending .blend r")
+      == CommandResult { exit_code: 4, stdout: "{r_goes}kept-gone\tr/final/scene.blend\n" }
+    expect run_command("--list --keep best --on-error stop missing best")
+      == CommandResult { exit_code: 1, stdout: "remaining\tbest\nremaining\tbest/t.blend\n" }
+    expect run_command("--list --keep best/. --dots empty best/.") == CommandResult {
+      exit_code: 4,
+      stdout: "remaining\tbest\nremoved\tbest/t.blend\tdata-lost\nkept-gone\tbest/t.blend\n",
+    }
+  })
+}
+
+test "there's no survey for a path that can't be kept, or for an empty ending" with scenarios {
+  with_scenes(() => {
+    expect run_command("-rf --keep best --keep bets r") == CommandResult {
+      exit_code: 2,
+      stderr: "before-rm: can't keep bets: there's no such file or folder\n",
+    }
+
+    expect run_command("--keep '' r").stderr.starts_with("before-rm: can't keep '': ")
+    result = run_command("--list --keep-ending .exr --keep-ending '' r")
+    expect result.exit_code == 2
+      and result.stdout == ""
+      and result.stderr.contains("can't be empty")
+  })
+}
+
+test "the list's harms are in the order of their printed paths" with scenarios {
+  with_layout(["k/a -> ../x", "k/b", "k/c -> .", "k/z!", "k/B/", "k/B mode 000", "x"], () => {
+    expect run_command("--list --keep k k/b 'k/z!' x").stdout.ends_with(
+      "kept-gone\t'k/z!'\nkept-at-risk\tk/B\nkept-broken\tk/a\nkept-gone\tk/b\nkept-thinned\tk/c\n"
+    )
   })
 }

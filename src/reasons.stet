@@ -1,6 +1,7 @@
 // Why something is refused, in the user's words.
 import ./permission { Denial }
 import ./predict { Reason }
+import ./resolve { Unreached }
 import ./survey { DeadEnd, Objection }
 
 pub fn explain(reason: Reason) -> Str {
@@ -17,6 +18,13 @@ pub fn explain(reason: Reason) -> Str {
     :unreadable => "it can't be read, so it goes only if it's already empty"
     :list_failed => "the survey failed to list it"
     :unknown => "the system didn't say enough about it"
+  }
+}
+
+pub fn explain_unreached(reason: Unreached) -> Str {
+  match reason {
+    :closed => "the path goes through a folder that can't be entered"
+    :dead_end(dead_end) => explain_dead_end(dead_end)
   }
 }
 

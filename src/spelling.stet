@@ -5,12 +5,17 @@ import ./probe
 import ./survey { Survey }
 import ./tree { Id, Tree, root }
 
-pub fn path_of(survey: Survey, id: Id) -> Text { quote(as_operand(unquoted_path_of(survey, id))) }
+pub fn path_of(survey: Survey, id: Id) -> Text { path_in(survey.tree, survey.working_folder, id) }
+
+pub fn path_in(tree: Tree, working_folder: Id, id: Id) -> Text {
+  quote(as_operand(unquoted_path(tree, working_folder, id)))
+}
 
 // Returns a shell command that runs `program` on an entry. If the path is too long for the kernel,
 // the command goes down it a piece at a time.
 pub fn command_on(survey: Survey, program: Str, id: Id) -> Text {
-  var pieces = pieces_of(unquoted_path_of(survey, id)).map(piece => quote(as_operand(piece)))
+  path = unquoted_path(survey.tree, survey.working_folder, id)
+  var pieces = pieces_of(path).map(piece => quote(as_operand(piece)))
   last = pieces.pop() else panic("a path has a piece")
   "{pieces.map(piece => "env -C {piece} ").join("")}{program} {last}"
 }
@@ -40,10 +45,13 @@ fn as_operand(path: Str) -> Text {
 
 // The path has no link in it. It's relative if the entry is below the working folder, or if a
 // closed folder would keep the user from following it from the root.
-fn unquoted_path_of(survey: Survey, id: Id) -> Text {
-  tree = survey.tree
-  tree.path_below(survey.working_folder, id)
-    else if is_below_closed(tree, id) { climb_to(survey, id) } else { tree.absolute_path(id) }
+fn unquoted_path(tree: Tree, working_folder: Id, id: Id) -> Text {
+  if tree.path_below(working_folder, id) is some(path) { return path }
+  if is_below_closed(tree, id) {
+    climb_to(tree, working_folder, id)
+  } else {
+    tree.absolute_path(id)
+  }
 }
 
 fn is_below_closed(tree: Tree, id: Id) -> Bool {
@@ -56,16 +64,16 @@ fn is_below_closed(tree: Tree, id: Id) -> Bool {
   false
 }
 
-fn climb_to(survey: Survey, id: Id) -> Text {
-  var at = survey.working_folder, names = List<Text>()
-  while at != id and not survey.tree.is_below(at, id) {
-    at = survey.tree.parents[at]
+fn climb_to(tree: Tree, working_folder: Id, id: Id) -> Text {
+  var at = working_folder, names = List<Text>()
+  while at != id and not tree.is_below(at, id) {
+    at = tree.parents[at]
     names.push("..")
   }
 
-  if survey.tree.path_below(at, id) is some(down) { names.push(down) }
+  if tree.path_below(at, id) is some(down) { names.push(down) }
   if not names.is_empty() { return names.join("/") }
-  if survey.tree.entries[id].access.search is :no { probe.working_folder_link } else { "." }
+  if tree.entries[id].access.search is :no { probe.working_folder_link } else { "." }
 }
 
 pub fn quote(name: Str) -> Text {
