@@ -24,7 +24,7 @@ claim before listing.write(_, prediction, _, _) {
   prediction.outcomes.all(each => not each.loses_track)
 }
 
-claim before report.write(_, prediction, _) {
+claim before report.write(_, prediction, _, _) {
   prediction.outcomes.all(each => not each.loses_track)
 }
 
@@ -122,7 +122,7 @@ fn main() -> u8 {
 
   io.with_stdout(add => {
     if options.list { return listing.write(survey, prediction, verdict, add) }
-    add(report.write(survey, prediction, options.all))
+    add(report.write(survey, prediction, options.all, verdict))
   }) catch e {
     return io.report(trouble, "before-rm: the output is incomplete: {e}")
   }

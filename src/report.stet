@@ -1,18 +1,26 @@
 // The report that a person reads.
 import ./chance { Chance }
 import ./habits { Habits }
+import ./harm { Verdict }
 import ./page { Page, counted }
 import ./predict { Prediction }
 import ./report_data
+import ./report_kept
 import ./report_remedy
 import ./report_targets
 import ./report_tree
 import ./survey { Survey }
 
-pub fn write(survey: Survey, prediction: Prediction, shows_all: Bool) -> Text {
+pub fn write(
+  survey: Survey,
+  prediction: Prediction,
+  shows_all: Bool,
+  verdict: Verdict? = none,
+) -> Text {
   var page = Page.new(shows_all)
   write_habits(edit page, survey.habits)
   report_targets.write(edit page, survey, prediction.outcomes)
+  if verdict is some(given) { report_kept.write(edit page, given, prediction) }
   report_tree.write(edit page, survey, prediction)
   report_data.write(edit page, survey, prediction)
   report_remedy.write(edit page, survey, prediction)
@@ -20,7 +28,7 @@ pub fn write(survey: Survey, prediction: Prediction, shows_all: Bool) -> Text {
   tally = prediction.ledger.tally()
   seen = tally.removed + tally.remaining + tally.uncertain
   page.heading("{counted(seen, "entry", "entries")} seen: {tally}.")
-  page.line("{verdict(prediction.complains())} This survey has changed nothing.")
+  page.line("{error_outlook(prediction.complains())} This survey has changed nothing.")
   page.text
 }
 
@@ -34,7 +42,7 @@ fn write_habits(edit page: Page, habits: Habits) {
   page.line("{disks}, {missing} missing targets and {habits.on_error.description}.")
 }
 
-table verdict(complains: Chance) -> Str {
+table error_outlook(complains: Chance) -> Str {
   :no    => "The tool would report no error."
   :maybe => "The tool might report an error."
   :yes   => "The tool would report an error."

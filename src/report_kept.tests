@@ -1,0 +1,69 @@
+import system { Disk, FakeDisk, Fs }
+import unix { FileControl, FileInfo }
+import ./fixture { fake_machine, make, words }
+import ./habits { Habits }
+import ./keeping
+import ./predict { predict }
+import ./report
+import ./resolve { take_survey }
+
+with Fs, Disk, FileInfo, FileControl = FakeDisk.new()
+
+fn report_on(paths: Str, typed: Str, habits: Habits = Habits {}, shows_all: Bool = false) -> Text {
+  survey = take_survey(fake_machine(), habits, words(typed))
+  kept = keeping.find(fake_machine(), survey, words(paths), [])
+  prediction = predict(survey)
+  report.write(survey, prediction, shows_all, harm.judge(kept, prediction))
+}
+
+// The section comes right after the habits and the targets.
+fn section(report: Str) -> Text { report.split_text("\n\n").list()[2] }
+
+test "the lines go by harm and then by path, and a gone folder stands for its contents" {
+  make(["r/b/f", "r/b/sub/g", "r/a", "k/z -> ../r/a", "k/y -> ../m/f", "m -> r/b", "k/t -> .."])
+  make(["k/dark/", "k/dark mode 000"])
+  expect section(report_on("k r/b r/a", "r m")) == """
+    What you keep: 5 gone, 2 broken, 1 thinned, 1 at risk
+      gone: r/a, since target 1 removes r/a
+      gone: r/b, since target 1 removes r/b
+      broken: k/y, since target 2 removes m
+      broken: k/z, since target 1 removes r
+      thinned: k/t, since target 1 removes r
+      at-risk: k/dark, since the survey can't examine its contents
+    """
+}
+
+test "the section is there even if nothing is harmed" {
+  make(["k/f", "x"])
+  expect section(report_on("k", "x")) == "What you keep: 0 gone, 0 broken, 0 thinned, 0 at risk"
+}
+
+test "a removal is put down to the target that's sure to make it" {
+  make(["a/f", "a/ro/g", "a/ro mode 555", "dark/f", "dark mode 300", "l -> dark/f"])
+  expect section(report_on("l", "dark dark/f dark")).ends_with("since target 2 removes dark/f")
+  expect section(report_on("a/f", "l a", Habits { on_error: :stop }))
+    .ends_with("at-risk: a/f, since target 2 may remove a/f")
+}
+
+test "each doubt has its reason" {
+  make(["ro/a/f", "ro mode 555", "k/to_a -> ../ro/a", "k/to_f -> ../ro/a/f"])
+  make(["k/shut/f", "k/shut mode 600", "k/hidden -> shut/f"])
+  Fs.list.answer_next(:failed(:too_many))
+  expect section(report_on("k", "missing ro/a")) == """
+    What you keep: 0 gone, 0 broken, 0 thinned, 5 at risk
+      at-risk: k/hidden, since the system won't let the survey follow the link
+      at-risk: k/shut, since the survey can't examine its contents
+      at-risk: k/shut/f, since the survey can't examine it
+      at-risk: k/to_a, since target 2 may remove more from ro/a than was seen
+      at-risk: k/to_f, since target 2 may remove ro/a/f
+    """
+}
+
+test "each harm's lines are cut short by themselves" {
+  for n in 10..22 { make(["k/gone/{n}", "k/{n} -> gone/{n}"]) }
+  make(["m -> k/gone"])
+  lines = section(report_on("k", "m/")).lines().map(line => Text(line))
+  expect lines.size == 23 and lines[0] == "What you keep: 12 gone, 12 broken, 0 thinned, 0 at risk"
+  expect lines[11] == "  ... and 2 more (--all shows them)" and lines[22] == lines[11]
+  expect section(report_on("k", "m/", shows_all: true)).lines().size == 25
+}
