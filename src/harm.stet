@@ -1,6 +1,7 @@
 // What a predicted removal does to the entries that the user wants to keep.
 import ./chance { Chance }
 import ./keeping { Kept }
+import ./last_names { KeptNames }
 import ./predict { Prediction }
 import ./tree { Id, Tree }
 
@@ -30,6 +31,20 @@ pub data Verdict {
 }
 
 pub fn Verdict.finds_harm(self) -> Bool { @findings.any(finding => finding is not none) }
+
+// The kept hard links that are sure to stay. There are none if nothing is kept.
+pub fn staying_names(verdict: Verdict?) -> KeptNames {
+  var names = KeptNames()
+  given = verdict else return names
+  for id, entry in given.kept.tree.entries {
+    stays = given.kept.is_kept[id] and given.gone[id] is :no
+    if stays and entry.kind is :file and entry.stat is some(stat) and stat.links > 1 {
+      _ = names.get_or_insert((stat.device, stat.inode), id)
+    }
+  }
+
+  names
+}
 
 pub fn judge(kept: Kept, prediction: Prediction) -> Verdict {
   tree = kept.tree

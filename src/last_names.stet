@@ -12,11 +12,15 @@ pub data Loss {
   stat: Stat,
   going: List<Id>,    // its names that are removed or uncertain
   staying: List<Id>,  // its other names, as far as the survey has met them
+  kept_name: Id?,     // a name that's kept and stays, by its id in the kept tree
   is_lost: Chance,
 }
 
+// A kept name that stays, for each file that has one, by device and inode.
+pub type KeptNames = Map<(Int, Int), Id>
+
 // The largest files come first.
-pub fn losses(prediction: Prediction) -> List<Loss> {
+pub fn losses(prediction: Prediction, kept_names: KeptNames = Map()) -> List<Loss> {
   // Every file that loses a name, or may, is there.
   claim every id, gone in prediction.ledger.gone {
     if gone != :no and file_named(prediction.ledger.tree, id) is some(file) {
@@ -31,12 +35,14 @@ pub fn losses(prediction: Prediction) -> List<Loss> {
     has_its_names(prediction.ledger, loss) and has_its_fate(prediction.ledger, loss, goes_unseen)
   }
 
+  claim every loss in result { loss.kept_name == kept_names.get(file_of(loss.stat)) }
+
   // Any entry that the survey hasn't met could be a hard link to a file that it has.
   may_remove_unmet = prediction.may_remove_unseen()
   ledger = prediction.ledger
   files = names_by_file(ledger.tree)
   var found = List<Loss>()
-  for _, (stat, names) in files {
+  for file, (stat, names) in files {
     invariant every loss in found {
       has_its_names(ledger, loss) and has_its_fate(ledger, loss, may_remove_unmet)
     }
@@ -44,12 +50,14 @@ pub fn losses(prediction: Prediction) -> List<Loss> {
     invariant every loss in found { not _rest.has(file_of(loss.stat)) }
     invariant has_each_file_once(found)
     invariant every id, gone in ledger.gone {
-      if gone != :no and file_named(ledger.tree, id) is some(file) and not _rest.has(file) {
-        any loss in found { file_of(loss.stat) == file and loss.going.has(id) }
+      if gone != :no and file_named(ledger.tree, id) is some(done) and not _rest.has(done) {
+        any loss in found { file_of(loss.stat) == done and loss.going.has(id) }
       }
     }
 
-    if loss_of(ledger, stat, names, may_remove_unmet) is some(loss) { found.push(loss) }
+    if loss_of(ledger, stat, names, kept_names.get(file), may_remove_unmet) is some(loss) {
+      found.push(loss)
+    }
   }
 
   found.sort_by_int(loss => -loss.stat.bytes)
@@ -57,20 +65,36 @@ pub fn losses(prediction: Prediction) -> List<Loss> {
 }
 
 // A folder that the survey failed to list may hold any file's other names. So if the tool may enter
-// one, for any target, a file is called safe only if one of the names that the survey met stays.
-pub proof fn unlisted_folders_leave_data_in_doubt(survey: Survey, index: Int) {
+// one, for any target, a file is called safe only if one of the names that the survey met stays,
+// or a kept one does.
+pub proof fn unlisted_folders_leave_data_in_doubt(
+  survey: Survey,
+  index: Int,
+  kept_names: KeptNames,
+) {
   require may_enter_unlisted(survey, predict(survey).outcomes, index)
-  claim every loss in losses(predict(survey)) { loss.is_lost != :no or not loss.staying.is_empty() }
+  claim every loss in losses(predict(survey), kept_names) {
+    loss.is_lost != :no or not loss.staying.is_empty() or kept_names.has(file_of(loss.stat))
+  }
 }
 
 // Returns none if the file keeps all of its names.
-fn loss_of(ledger: Ledger, stat: Stat, names: [Id], may_remove_unmet: Bool) -> Loss? {
+fn loss_of(
+  ledger: Ledger,
+  stat: Stat,
+  names: [Id],
+  kept_name: Id?,
+  may_remove_unmet: Bool,
+) -> Loss? {
   proved require is_group(ledger.tree, stat, names, ledger.gone.size)
   claim every id in names {
     if ledger.gone[id] != :no { result is some(loss) and loss.going.has(id) }
   }
 
-  claim if result is some(loss) { loss.stat == stat and has_its_names(ledger, loss) }
+  claim if result is some(loss) {
+    loss.stat == stat and loss.kept_name == kept_name and has_its_names(ledger, loss)
+  }
+
   claim if result is some(loss) { has_its_fate(ledger, loss, may_remove_unmet) }
 
   going = names.filter(id => ledger.gone[id] is not :no)
@@ -78,7 +102,8 @@ fn loss_of(ledger: Ledger, stat: Stat, names: [Id], may_remove_unmet: Bool) -> L
 
   staying = names.filter(id => ledger.gone[id] is :no)
   fates = names.map(id => ledger.gone[id])
-  is_lost = loses_last_name(stat.links, fates, may_remove_unmet)
+  may_remove_rest = may_remove_unmet and kept_name is none
+  is_lost = loses_last_name(stat.links, fates, may_remove_rest)
 
   proof counts_agree(ledger.gone, names)
   prove fates.count(each => each != :no) == going.size
@@ -86,8 +111,8 @@ fn loss_of(ledger: Ledger, stat: Stat, names: [Id], may_remove_unmet: Bool) -> L
   prove fates.count(each => each == :yes) <= going.size
   prove fates.has(:no) == not staying.is_empty()
   prove (is_lost == :yes) == (fates.count(each => each == :yes) >= stat.links)
-  prove (is_lost == :no) == (going.size < stat.links and (fates.has(:no) or not may_remove_unmet))
-  Loss { stat, going, staying, is_lost }
+  prove (is_lost == :no) == (going.size < stat.links and (fates.has(:no) or not may_remove_rest))
+  Loss { stat, going, staying, kept_name, is_lost }
 }
 
 // Groups the names of regular files by device and inode.

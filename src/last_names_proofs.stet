@@ -36,8 +36,8 @@ spec fn lists_once(ids: [Id], size: Int) -> Bool {
 // name stays, or if it has another that the tool can't come across.
 spec fn has_its_fate(ledger: Ledger, loss: Loss, may_remove_unmet: Bool) -> Bool {
   removed = loss.going.count(id => ledger.gone.get(id) == :yes)
-  has_safe_name =
-    loss.going.size < loss.stat.links and (not loss.staying.is_empty() or not may_remove_unmet)
+  one_stays = not loss.staying.is_empty() or loss.kept_name is not none
+  has_safe_name = loss.going.size < loss.stat.links and (one_stays or not may_remove_unmet)
   (loss.is_lost == :yes) == (removed >= loss.stat.links) and (loss.is_lost == :no) == has_safe_name
 }
 

@@ -16,7 +16,7 @@ pub fn write(
   add: fn([u8]) fails io.Error,
 ) {
   var is_lost = List<Chance?>.filled(survey.tree.entries.size, none)
-  for loss in last_names.losses(prediction) {
+  for loss in last_names.losses(prediction, harm.staying_names(verdict)) {
     for id in loss.going { is_lost[id] = loss.is_lost }
   }
 
@@ -36,7 +36,7 @@ fn write_harms(verdict: Verdict, add: fn([u8]) fails io.Error) {
   }
 
   lines.sort_by(line => line.0[..])
-  for (path, harm) in lines { add("kept-{harm.label}\t{path}\n") }
+  for (path, kind) in lines { add("kept-{kind.label}\t{path}\n") }
 }
 
 table data_column(is_lost: Chance) -> Str {

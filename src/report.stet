@@ -22,7 +22,7 @@ pub fn write(
   report_targets.write(edit page, survey, prediction.outcomes)
   if verdict is some(given) { report_kept.write(edit page, given, prediction) }
   report_tree.write(edit page, survey, prediction)
-  report_data.write(edit page, survey, prediction)
+  report_data.write(edit page, survey, prediction, verdict)
   report_remedy.write(edit page, survey, prediction)
 
   tally = prediction.ledger.tally()

@@ -1,5 +1,6 @@
 // The part of the report about data that loses its last name, and data that keeps another.
 import printf
+import ./harm { Verdict }
 import ./last_names { Loss }
 import ./page { Page, counted }
 import ./predict { Prediction }
@@ -8,8 +9,8 @@ import ./survey { Survey }
 
 const block_bytes = 512
 
-pub fn write(edit page: Page, survey: Survey, prediction: Prediction) {
-  losses = last_names.losses(prediction)
+pub fn write(edit page: Page, survey: Survey, prediction: Prediction, verdict: Verdict?) {
+  losses = last_names.losses(prediction, harm.staying_names(verdict))
   lost = losses.filter(loss => loss.is_lost is :yes)
   page.heading("Data losing its last name: {amount(lost)}")
   page.list("  ", lost, loss => file_line(survey, loss))
@@ -25,7 +26,7 @@ pub fn write(edit page: Page, survey: Survey, prediction: Prediction) {
   kept = losses.filter(loss => loss.is_lost is :no)
   if not kept.is_empty() {
     page.heading("Data that keeps another name, and frees no space: {amount(kept)}")
-    page.list("  ", kept, loss => "{file_line(survey, loss)}, {other_names(survey, loss)}")
+    page.list("  ", kept, loss => "{file_line(survey, loss)}, {other_names(survey, verdict, loss)}")
   }
 }
 
@@ -58,7 +59,11 @@ fn file_line(survey: Survey, loss: Loss) -> Text {
   line
 }
 
-fn other_names(survey: Survey, loss: Loss) -> Text {
+fn other_names(survey: Survey, verdict: Verdict?, loss: Loss) -> Text {
+  if verdict is some(given) and loss.kept_name is some(id) {
+    return "still named {given.kept.path_of(id)}"
+  }
+
   if loss.staying.first() is some(id) { return "still named {path_of(survey, id)}" }
   "with {counted(loss.stat.links - loss.going.size, "name", "names")} elsewhere"
 }

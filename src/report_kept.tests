@@ -67,3 +67,20 @@ test "each harm's lines are cut short by themselves" {
   expect lines[11] == "  ... and 2 more (--all shows them)" and lines[22] == lines[11]
   expect section(report_on("k", "m/", shows_all: true)).lines().size == 25
 }
+
+test "a kept hard link is the name that a file still has, and isn't counted as seen" {
+  make(["renders/1.exr", "portfolio/best.exr = renders/1.exr", "way = renders/1.exr"])
+  report = report_on("portfolio", each("renders", "renders way/x"))
+  expect report.contains("1 B  renders/1.exr, still named portfolio/best.exr\n")
+  expect report.contains("\n2 entries seen: 2 removed")
+  expect report_on("renders/1.exr", "renders").contains("renders/1.exr, with 2 names elsewhere\n")
+}
+
+test "it makes the data safe beside a folder that the survey failed to list, unless it's in there" {
+  make(["a/f", "unseen/g = a/f", "k/h = a/f", "other"])
+  (kept, is_safe) = each(("k", true), ("unseen/g", false), ("other", false))
+  Fs.list.answer_next(:failed(:too_many))
+  report = report_on(kept, "unseen a")
+  expect report.contains("a/f, still named k/h\n") == is_safe
+  expect report.contains("Data that may lose its last name: 1 file") == not is_safe
+}
