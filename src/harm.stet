@@ -2,7 +2,7 @@
 import ./chance { Chance }
 import ./keeping { Kept }
 import ./last_names { KeptNames }
-import ./predict { Prediction }
+import ./predict { Outcome, Prediction }
 import ./tree { Id, Tree }
 
 pub table Harm | label: Str {
@@ -28,6 +28,7 @@ pub data Verdict {
   kept: read Kept,
   gone: List<Chance>,
   findings: List<Finding?>,  // none for an entry that's unharmed, or isn't kept
+  unfollowed: Size?,
 }
 
 pub fn Verdict.finds_harm(self) -> Bool { @findings.any(finding => finding is not none) }
@@ -46,10 +47,17 @@ pub fn staying_names(verdict: Verdict?) -> KeptNames {
   names
 }
 
-pub fn judge(kept: Kept, prediction: Prediction) -> Verdict {
+// `unfollowed` is the first target that may take the tool where the survey can't follow. There's no
+// survey beside one, but the suggested mode changes can get the tool that far.
+pub fn judge(kept: Kept, prediction: Prediction, unfollowed: Size? = none) -> Verdict {
   tree = kept.tree
   is_entered = entered_unlisted(tree, prediction)
-  gone = chances_of_going(tree, prediction, is_entered)
+  gone = if unfollowed is some(index) {
+    sure_only_of(tree, prediction.outcomes[..index])
+  } else {
+    chances_of_going(tree, prediction, is_entered)
+  }
+
   removed = tree.find_within(gone.map(each => each is :yes))
   doubted = tree.find_within(List.filled_by(gone.size, id => gone[id] is :maybe or is_entered[id]))
 
@@ -57,7 +65,7 @@ pub fn judge(kept: Kept, prediction: Prediction) -> Verdict {
     if kept.is_kept[id] { finding_on(kept, id, gone, removed, doubted) } else { none }
   })
 
-  Verdict { kept, gone, findings }
+  Verdict { kept, gone, findings, unfollowed }
 }
 
 fn entered_unlisted(tree: Tree, prediction: Prediction) -> List<Bool> {
@@ -83,6 +91,16 @@ fn chances_of_going(tree: Tree, prediction: Prediction, is_entered: [Bool]) -> L
     }
 
     gone.push(if may_go { :maybe } else { :no })
+  }
+
+  gone
+}
+
+// What these targets remove is gone, and anything else may be.
+fn sure_only_of(tree: Tree, outcomes: [Outcome]) -> List<Chance> {
+  var gone = List.filled(tree.entries.size, Chance.maybe)
+  for outcome in outcomes {
+    for id in outcome.removed { gone[id] = :yes }
   }
 
   gone

@@ -75,6 +75,20 @@ pub fn uncovers_more(changes: [Change]) -> Bool {
   changes.any(change => change.rights.list or change.rights.search)
 }
 
+// Returns the first target that may take the tool, once the changes are made, along a path that the
+// survey couldn't follow to its end. `prediction` is for after the changes.
+pub fn first_unforeseen(survey: Survey, changes: [Change], prediction: Prediction) -> Size? {
+  opens_a_way = changes.any(change => change.rights.search)
+  for index, outcome in prediction.outcomes {
+    // The kernel may have forbidden the link only for a folder that's open by then.
+    was_forbidden = survey.targets[index].aim is :empty_behind(_, _, :stuck(:link_forbidden))
+    may_follow = was_forbidden and opens_a_way and outcome.arrives is not :no
+    if outcome.loses_track or may_follow { return index }
+  }
+
+  none
+}
+
 const every_right = Rights { list: true, write: true, search: true }
 
 fn changes_among(survey: Survey, wanted: [Rights]) -> List<Change> {

@@ -23,7 +23,7 @@ pub fn write(
   if verdict is some(given) { report_kept.write(edit page, given, prediction) }
   report_tree.write(edit page, survey, prediction)
   report_data.write(edit page, survey, prediction, verdict)
-  report_remedy.write(edit page, survey, prediction)
+  report_remedy.write(edit page, survey, prediction, verdict)
 
   tally = prediction.ledger.tally()
   seen = tally.removed + tally.remaining + tally.uncertain

@@ -9,6 +9,21 @@ pub fn write(edit page: Page, verdict: Verdict, prediction: Prediction) {
   write_harms(edit page, "  ", verdict, prediction, List.filled_by(verdict.findings.size, id => id))
 }
 
+// For the advice. It writes nothing unless the mode changes would change some entry's harm.
+pub fn write_changes(edit page: Page, now: Verdict, then: Verdict, prediction: Prediction) {
+  var changed = List<Id>()
+  for id, finding in then.findings {
+    if finding?.harm != now.findings[id]?.harm { changed.push(id) }
+  }
+
+  if changed.is_empty() { return }
+  page.line("  What you keep then: {counts(then)}")
+  write_harms(edit page, "    ", then, prediction, changed)
+
+  spared = changed.filter(id => then.findings[id] is none).map(id => then.kept.path_of(id))
+  page.list("    ", spared.sorted(), path => "unharmed: {path}")
+}
+
 fn counts(verdict: Verdict) -> Text {
   Harm.all
     .map(harm => {
@@ -50,6 +65,8 @@ fn explain(verdict: Verdict, culprits: Culprits, cause: Cause) -> Text {
   kept = verdict.kept
   match cause {
     :removes(id) => "{named(culprits.removing[id])} removes {kept.path_of(id)}"
+    :may_remove(_) if verdict.unfollowed is some(index) =>
+      "the survey can't follow {named(index)} to its end"
     :may_remove(id) => "{named(culprits.endangering(verdict, id))} may remove {kept.path_of(id)}"
     :may_empty(id) =>
       "{named(culprits.entering.get(id))} may remove more from {kept.path_of(id)} than was seen"

@@ -84,3 +84,47 @@ test "it makes the data safe beside a folder that the survey failed to list, unl
   expect report.contains("a/f, still named k/h\n") == is_safe
   expect report.contains("Data that may lose its last name: 1 file") == not is_safe
 }
+
+// Returns what the advice says of what's kept.
+fn harm_then(report: Str) -> Text {
+  rest = report.cut_text("  What you keep then: ").1 else return ""
+  lines = rest.lines()
+  end = lines[1..].find_where(line => not line.starts_with("    ")) else panic("the totals follow")
+  lines[..end + 1].join("\n")
+}
+
+test "the advice names each entry whose harm it would change, and no other" {
+  make(["r/draft", "r/ro/sub/f", "r/ro/g", "r/ro/sub mode 555", "r/ro mode 555", "k/f"])
+  make(["k/same -> ../r/draft", "k/to_g -> ../r/ro/g", "k/to_r -> ../r"])
+  expect harm_then(report_on("k r/ro/sub", "r")) == """
+    2 gone, 3 broken, 0 thinned, 0 at risk
+        gone: r/ro/sub, since target 1 removes r/ro/sub
+        broken: k/to_g, since target 1 removes r
+        broken: k/to_r, since target 1 removes r
+    """
+
+  expect not report_on("k/f k/same r/draft", "r").contains("What you keep then")
+}
+
+test "a change can spare an entry, by cutting a later target's path" {
+  make(["ro/l -> ../k", "ro mode 555", "k/f"])
+  expect harm_then(report_on("k", "ro/l ro/l/f"))
+    == "0 gone, 0 broken, 0 thinned, 0 at risk\n    unharmed: k/f"
+}
+
+test "opening a folder puts what's kept in it at risk, and the data that has a name there" {
+  make(["dark/f", "dark mode 300", "g = dark/f"])
+  report = report_on("dark/f", "g dark")
+  expect report.contains("g, still named dark/f\n")
+  expect report.contains("Data that may lose its last name then: 1 file")
+  expect harm_then(report).ends_with("at-risk: dark/f, since target 2 may remove dark/f")
+}
+
+test "nothing is safe once the changes take the tool where the survey couldn't follow" {
+  make(["k/f", "first", "last", "shut/l -> ../k", "shut mode 600", "m -> shut/../k"])
+  expect harm_then(report_on("k/f first last", "first {each("shut/l/", "m/")} last")) == """
+    1 gone, 0 broken, 0 thinned, 2 at risk
+        at-risk: k/f, since the survey can't follow target 2 to its end
+        at-risk: last, since the survey can't follow target 2 to its end
+    """
+}

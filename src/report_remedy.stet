@@ -1,14 +1,16 @@
 // The part of the report that gives the mode changes, and what would come of them.
+import ./harm { Verdict }
 import ./last_names { Loss }
 import ./page { Page }
 import ./predict { Prediction, predict }
 import ./remedy { Change }
 import ./report_data
+import ./report_kept
 import ./report_targets
 import ./spelling { command_on, quote }
 import ./survey { Survey }
 
-pub fn write(edit page: Page, survey: Survey, prediction: Prediction) {
+pub fn write(edit page: Page, survey: Survey, prediction: Prediction, verdict: Verdict?) {
   changes = remedy.changes_needed(survey)
   if changes.is_empty() {
     tally = prediction.ledger.tally()
@@ -27,7 +29,14 @@ pub fn write(edit page: Page, survey: Survey, prediction: Prediction) {
   changed = remedy.after(survey, changes)
   outcome = predict(changed)
   page.line("  With these: {outcome.ledger.tally()}.")
-  write_losses(edit page, last_names.losses(outcome))
+  if verdict is some(now) {
+    then = harm.judge(now.kept, outcome, remedy.first_unforeseen(survey, changes, outcome))
+    write_losses(edit page, last_names.losses(outcome, harm.staying_names(then)))
+    report_kept.write_changes(edit page, now, then, outcome)
+  } else {
+    write_losses(edit page, last_names.losses(outcome))
+  }
+
   if remedy.uncovers_more(changes) {
     page.line("  They open folders that couldn't be seen into, so survey again before you remove.")
   } else if outcome.may_remove_unseen() {
