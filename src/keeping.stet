@@ -34,7 +34,7 @@ pub fn find(machine: Machine, survey: Survey, paths: [Text], endings: [Text]) ->
     if not is_kept[id] { continue }
 
     match scanner.tree.entries[id].kind {
-      :folder => scanner.explore(id)
+      :folder => scanner.explore_again(id)
       :link => leads[id] = follow_link(edit scanner, id)
       :file | :special | :unknown => {}
     }

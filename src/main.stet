@@ -104,6 +104,14 @@ fn main() -> u8 {
     return trouble
   }
 
+  if kept is some(found) and twins.find_kept(survey, found) is some((one, other)) {
+    io.print_error(
+      "before-rm: {found.path_of(one)} and {found.path_of(other)} are one folder, "
+        + "which is mounted twice. Give the targets through the same mount as what you keep"
+    )
+    return trouble
+  }
+
   prediction = predict(survey)
 
   // Such a target could lead anywhere, so no fate is sure beside it.

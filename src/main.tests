@@ -126,7 +126,15 @@ BindMount is FileInfo {
 
 // The disk ignores case, `a` is also mounted at `mirror`, and a/f has a second name.
 fn main_with_aliases() -> u8 {
-  layout = ["a/f", "a/sub/g", "a/l -> sub", "backup = a/f", "mirror -> a"]
+  layout = [
+    "a/f",
+    "a/sub/g",
+    "a/l -> sub",
+    "backup = a/f",
+    "mirror -> a",
+    "to_mirror -> mirror",
+    "to_g -> mirror/l/g",
+  ]
   (if not io.exists("backup") { make(layout) }) catch e { panic("{e}") }
 
   with FileInfo = BindMount {} { main() }
@@ -154,6 +162,40 @@ test "a name that's reached through two mounts isn't counted twice" with scenari
       stderr: "before-rm: a/f and mirror/f are one entry, in a folder that's mounted twice. "
         + "Give the targets through one mount\n",
     }
+  })
+}
+
+test "there's no survey if something kept and a target meet through two mounts" with scenarios {
+  with_aliases(() => {
+    expect run_command("--keep mirror/f a/f") == CommandResult {
+      exit_code: 2,
+      stderr: "before-rm: a and mirror are one folder, which is mounted twice. "
+        + "Give the targets through the same mount as what you keep\n",
+    }
+
+    arguments = each(
+      "mirror/F a/f",
+      "a/f mirror",
+      "mirror a/sub/g",
+      "a/f --dots empty a/. mirror/.",
+      "to_g a/l",
+      "to_g a/sub/g",
+      "to_mirror a/sub/g",
+    )
+
+    result = run_command("--list --keep {arguments}")
+    expect result.exit_code == 2 and result.stdout == "" and result.stderr.contains("mounted twice")
+  })
+}
+
+test "two mounts that don't bring them together make no difference" with scenarios {
+  with_aliases(() => {
+    expect run_command("--list --keep mirror/sub --keep to_g a/f")
+      == CommandResult { stdout: "removed\ta/f\tdata-kept\n" }
+    expect run_command("--list --keep a --keep mirror --keep to_mirror backup")
+      == CommandResult { stdout: "removed\tbackup\tdata-kept\n" }
+    expect run_command("--list --keep to_g mirror/l")
+      == CommandResult { exit_code: 4, stdout: "removed\tmirror/l\nkept-broken\tto_g\n" }
   })
 }
 

@@ -178,6 +178,19 @@ pub fn Scanner.explore(edit self, id: Id) {
   @explore_at(id, Place { name, path })
 }
 
+// The same, but it also reads a second mount of a folder, whose links may lead elsewhere from
+// there.
+pub fn Scanner.explore_again(edit self, id: Id) {
+  @explore(id)
+  entry = @tree.entries[id]
+  (:same_as(first), some(stat)) = (entry.contents, entry.stat) else return
+  if @tree.is_below(first, id) { return }  // A faulty disk could go round and round.
+
+  @explored[(stat.device, stat.inode)] = id
+  @tree.set_contents(id, :not_entered)
+  @explore(id)
+}
+
 fn Scanner.explore_at(edit self, id: Id, place: Place) {
   claim @keeps_up(old self) and id < @tree.entries.size and @tree.entries[id].is_explored()
 
