@@ -2,6 +2,7 @@
 // nothing that it finds can change what's seen or what's predicted.
 import system
 import ./machine { Machine }
+import ./mounts { path_from }
 import ./resolve { Lead, Unreached, follow_link, locate }
 import ./scanner { Scanner }
 import ./spelling
@@ -26,6 +27,8 @@ pub fn find(machine: Machine, survey: Survey, paths: [Text], endings: [Text]) ->
     tops.add(locate(edit scanner, path) catch reason { fail CannotKeep { path, reason } })
   }
 
+  doubles = machine.mounts?.doubles() else Set()
+
   // The tree grows on the way, and an entry always comes after its folder.
   var is_kept = List<Bool>(), leads = Map<Id, Lead>()
   while is_kept.size < scanner.tree.entries.size {
@@ -35,12 +38,29 @@ pub fn find(machine: Machine, survey: Survey, paths: [Text], endings: [Text]) ->
 
     match scanner.tree.entries[id].kind {
       :folder => scanner.explore_again(id)
-      :link => leads[id] = follow_link(edit scanner, id)
+      :link => {
+        leads[id] = follow_link(edit scanner, id)
+        if leads[id] is :to(end, _) { look_up_below(edit scanner, end, doubles) }
+      }
       :file | :special | :unknown => {}
     }
   }
 
   Kept { tree: scanner.tree, working_folder: survey.working_folder, is_kept, leads }
+}
+
+// What's behind a link isn't read, as it may be the whole machine. But a target could thin it
+// through a second mount, so the folders there that are mounted twice have to be in the tree.
+fn look_up_below(edit scanner: Scanner, end: Id, paths: Set<Text>) {
+  if paths.is_empty() or scanner.tree.entries[end].kind is not :folder { return }
+
+  top = scanner.tree.absolute_path(end)
+  for path in paths {
+    // The table also has mounts that are covered or out of reach, which the link doesn't show.
+    if path_from(top, path) is not none {
+      _ = locate(edit scanner, path) catch _ { continue }
+    }
+  }
 }
 
 fn seen_with_ending(survey: Survey, endings: [Text]) -> Set<Id> {

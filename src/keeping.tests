@@ -1,3 +1,4 @@
+import io
 import system { Disk, FakeDisk, Fs }
 import unix { FileControl, FileInfo }
 import ./fixture { fake_machine, make, words }
@@ -102,4 +103,16 @@ test "what a link uncovers in a kept folder that can't be read is kept too" {
   make(["a/dark/f", "a/dark/l -> f", "a/dark/other", "a/m -> dark/l", "a/dark mode 300"])
   kept = keep("a", "missing")
   expect kept.names() == "a a/dark a/dark/f a/dark/l a/m" and kept.leads.size == 2
+}
+
+test "behind a link, only the folders that are mounted twice are looked up" {
+  make(["big/a/mirror/", "big/other/f", "elsewhere/", "l -> big"])
+  io.save("/mountinfo", concat([
+    "1 0 8:1 / / rw - ext4 disk rw\n",
+    "2 1 8:1 /here/elsewhere /here/big/a/mirror rw - ext4 disk rw\n",
+    "3 1 8:1 /here/big/covered /mnt rw - ext4 disk rw\n",
+  ]))
+
+  kept = keep("l", "missing")
+  expect kept.tree.entries.map(entry => copy entry.name) == ["", "here", "l", "big", "a", "mirror"]
 }

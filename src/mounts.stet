@@ -3,7 +3,8 @@
 import system
 import ./tree { DiskKind }
 
-data Mount { id: Int, parent: Int, path: Text, disk: DiskKind }
+// It shows the folder `source` of the disk `device` at `path`.
+data Mount { id: Int, parent: Int, device: Text, source: Text, path: Text, disk: DiskKind }
 
 pub type Mounts {
   // By the mount that each is on, unless that's outside our root, and by its path.
@@ -38,12 +39,14 @@ pub fn parse(mountinfo: [u8]) -> Mounts? {
 
 fn parse_line(line: [u8]) -> Mount? {
   (mount, some(file_system)) = line.cut_bytes(" - ") else return none
-  [id, parent, _, _, point, options, ..] = mount.split(' ').list() else return none
+  [id, parent, device, source, point, options, ..] = mount.split(' ').list() else return none
   [type_name, _, disk_options, ..] = file_system.split(' ').list() else return none
 
   Mount {
     id: try id.to_int(),
     parent: try parent.to_int(),
+    device: try device.utf8(),
+    source: system.decode_file_name(unescape(source)),
     path: system.decode_file_name(unescape(point)),
     disk: if is_read_only(options) or is_read_only(disk_options) {
       :read_only
@@ -74,4 +77,30 @@ pub fn Mounts.at(self, path: Str) -> DiskKind? {
   }
 
   if top?.path == path { top?.disk } else { none }
+}
+
+// Wherever two mounts overlap, this gives both paths of the highest folder that they share.
+pub fn Mounts.doubles(self) -> Set<Text> {
+  var paths = Set<Text>()
+  for _, mounts in @by_place.values().group_by(mount => copy mount.device) {
+    for inner in mounts {
+      for outer in mounts {
+        if inner.id != outer.id and path_from(outer.source, inner.source) is some(rest) {
+          paths.add(inner.path)
+          paths.add(
+            if outer.path == "/" and not rest.is_empty() { rest } else { outer.path + rest }
+          )
+        }
+      }
+    }
+  }
+
+  paths
+}
+
+// Returns what an absolute path adds to `top`, or none unless it's `top` or is below it.
+pub fn path_from(top: Str, path: Str) -> Text? {
+  if path == top { return "" }
+  rest = try path.strip_prefix(top.trim_suffix("/"))
+  if rest.starts_with("/") { rest } else { none }
 }

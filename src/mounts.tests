@@ -46,3 +46,18 @@ test "a path shows just the mount that's on top, in whatever order they're liste
     expect mounts.at(path) == visible.get(path).map(mount => mount.1)
   }
 }
+
+test "a folder that two mounts show has both of its paths among the doubles" {
+  mounts = parse(concat([
+    "1 0 8:1 / / rw - ext4 disk rw\n",
+    "2 1 8:1 /old\\040work/x /mirror rw - ext4 disk rw\n",
+    "3 1 8:2 /@home /home rw - btrfs other rw\n",
+    "4 1 8:2 /@homes /homes rw - btrfs other rw\n",
+    "5 1 8:2 /@home/me /me rw - btrfs other rw\n",
+    "6 1 8:3 / /usb rw - ext4 third rw\n",
+    "7 1 8:3 / /again rw - ext4 third rw\n",
+  ])) else panic("it's valid")
+
+  expect mounts.doubles().keys().sorted()
+    == ["/again", "/home/me", "/me", "/mirror", "/old work/x", "/usb"]
+}
