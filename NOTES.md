@@ -76,3 +76,6 @@
   folder's line stands for its contents, and long lists are cut short.
 - A PATH that can't be kept is reported before any other reason for making no survey.
 - If several of a file's names stay, `still named` gives a kept one.
+- On a disk that ignores case, an ending is matched with the name as its folder lists it, or as it was
+  typed if the folder can't be listed. In such a folder, a kept hard link whose name differs only in
+  case from one that goes is at risk, on any disk.

@@ -1,4 +1,5 @@
 // What a predicted removal does to the entries that the user wants to keep.
+import unicode
 import ./chance { Chance }
 import ./keeping { Kept }
 import ./last_names { KeptNames }
@@ -85,7 +86,9 @@ fn chances_of_going(tree: Tree, prediction: Prediction, is_entered: [Bool]) -> L
     folder = tree.parents[id]
     may_go = if folder < surveyed.size {
       // What a listing didn't show is new, or is one of the listed names by another spelling.
-      is_entered[folder] or surveyed[folder].contents is :listed
+      is_entered[folder]
+        or surveyed[folder].contents is :listed
+        or may_be_respelled(prediction, tree, id)
     } else {
       gone[folder] is :maybe
     }
@@ -94,6 +97,20 @@ fn chances_of_going(tree: Tree, prediction: Prediction, is_entered: [Bool]) -> L
   }
 
   gone
+}
+
+// On a disk that ignores case, only a listing tells a second spelling of a name that may go from a
+// second hard link.
+fn may_be_respelled(prediction: Prediction, tree: Tree, id: Id) -> Bool {
+  (entry, folder, ledger) = (tree.entries[id], tree.parents[id], prediction.ledger)
+  stat = entry.stat else return false
+  stat.links > 1
+    and tree.entries[folder].access.list is not :yes
+    and ledger.tree.children[folder].any(other => {
+      ledger.gone[other] is not :no
+        and tree.entries[other].stat?.is_same_file(stat) == true
+        and unicode.lower(tree.entries[other].name) == unicode.lower(entry.name)
+    })
 }
 
 // What these targets remove is gone, and anything else may be.

@@ -74,3 +74,15 @@ test "so is an entry that came after its folder was listed" {
   kept = keeping.find(fake_machine(), survey, ["a/new"], [])
   expect judge(kept, predict(survey)).findings.last() is some(some(Finding { harm: :at_risk, .. }))
 }
+
+test "another spelling of a name doesn't hide its removal, on a disk that ignores case" {
+  Fs.ignores_case = true
+  make(["a/f", "a/g = a/f", "l -> A/F", "dark/f = a/f", "dark/g = a/f", "dark mode 300"])
+  expect harm_to("A/F A/G l", "a/f") == "broken l, gone a/f"
+  expect harm_to("dark/F dark/G", "dark/f") == "at-risk dark/F"
+}
+
+test "elsewhere, such names are two hard links" {
+  make(["f", "F = f"])
+  expect harm_to(".", "f") == "gone f" and harm_to("F", "f") == ""
+}

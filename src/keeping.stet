@@ -1,8 +1,10 @@
 // Finds what the user wants to keep. It comes after the survey and works on a copy of its tree, so
 // nothing that it finds can change what's seen or what's predicted.
 import system
+import unicode
 import ./machine { Machine }
 import ./mounts { path_from }
+import ./probe
 import ./resolve { Lead, Unreached, follow_link, locate }
 import ./scanner { Scanner }
 import ./spelling
@@ -22,7 +24,8 @@ pub fn Kept.path_of(self, id: Id) -> Text { spelling.path_in(@tree, @working_fol
 pub data CannotKeep { path: Text, reason: Unreached }
 
 pub fn find(machine: Machine, survey: Survey, paths: [Text], endings: [Text]) -> Kept {
-  var scanner = Scanner.resume(machine, survey.tree), tops = seen_with_ending(survey, endings)
+  var scanner = Scanner.resume(machine, survey.tree)
+  var tops = seen_with_ending(scanner, survey, endings)
   for path in paths {
     tops.add(locate(edit scanner, path) catch reason { fail CannotKeep { path, reason } })
   }
@@ -63,13 +66,36 @@ fn look_up_below(edit scanner: Scanner, end: Id, paths: Set<Text>) {
   }
 }
 
-fn seen_with_ending(survey: Survey, endings: [Text]) -> Set<Id> {
+fn seen_with_ending(scanner: Scanner, survey: Survey, endings: [Text]) -> Set<Id> {
   var ids = Set<Id>()
+  if endings.is_empty() { return ids }
+
+  respelled = respelled_names(scanner, survey)
   for ending in endings.map(each => system.raw_name_bytes(each)) {
     for id, entry in survey.tree.entries {
-      if entry.is_seen and system.raw_name_bytes(entry.name).ends_with(ending) { ids.add(id) }
+      name = respelled.get(id) else entry.name
+      if entry.is_seen and system.raw_name_bytes(name).ends_with(ending) { ids.add(id) }
     }
   }
 
   ids
+}
+
+// On a disk that ignores case, the survey may know a name only as it was typed. This returns such
+// names as their folders list them.
+fn respelled_names(scanner: Scanner, survey: Survey) -> Map<Id, Text> {
+  tree = survey.tree
+  typed = survey.entries_on_ways().keys().filter(id => tree.entries[id].is_seen)
+  var respelled = Map<Id, Text>()
+  for folder, ids in typed.group_by(id => tree.parents[id]) {
+    listed = probe.names_in(scanner.path_of(folder)) else continue
+    spellings = listed.group_by(name => unicode.lower(name))
+    for id in ids {
+      if spellings.get(unicode.lower(tree.entries[id].name)) is some([only]) {
+        respelled[id] = only
+      }
+    }
+  }
+
+  respelled
 }

@@ -116,3 +116,9 @@ test "behind a link, only the folders that are mounted twice are looked up" {
   kept = keep("l", "missing")
   expect kept.tree.entries.map(entry => copy entry.name) == ["", "here", "l", "big", "a", "mirror"]
 }
+
+test "an ending is matched with the name on the disk, however the target was typed" {
+  Fs.ignores_case = true
+  make(["r/a.exr", "r/B.EXR"])
+  expect keep("", each("r/A.EXR r/b.exr", "r/A.EXR r/b.exr r"), ".exr").names() == "r/A.EXR"
+}

@@ -164,9 +164,14 @@ fn open_folder(place: Place) -> (io.Folder, Stat) {
   (folder, stat)
 }
 
+pub fn names_in(folder: Str) -> List<Text>? {
+  :ok(names) = Fs.list(:path(to_path(folder))) else return none
+  names
+}
+
 // Whether a folder has both of these names, just as they're spelled.
 pub fn lists_both(folder: Str, one: Str, other: Str) -> Chance {
-  :ok(names) = Fs.list(:path(to_path(folder))) else return :maybe
+  names = names_in(folder) else return :maybe
   Chance.of(names.any(name => name == one) and names.any(name => name == other))
 }
 

@@ -20,6 +20,19 @@ pub spec fn Survey.is_complete(self) -> Bool {
     and every id in 0..@tree.entries.size { not @tree.is_pending(id, @habits.stays_on_disk) }
 }
 
+// The entries that the targets' paths need, which were all looked up by name.
+pub fn Survey.entries_on_ways(self) -> Set<Id> {
+  var ids = Set<Id>()
+  for target in @targets {
+    ids.extend(target.way.filter_map(step => step.entry))
+    if target.aim is :empty_behind(_, onward, _) {
+      ids.extend(onward.filter_map(step => step.entry))
+    }
+  }
+
+  ids
+}
+
 pub data Target { typed: Text, way: Way, aim: Aim }
 
 pub type Way = List<Step>

@@ -8,7 +8,7 @@ import ./tree { Id, Tree }
 // Returns two entries that are really one, if one is seen and the targets use the other too.
 pub fn find(survey: Survey) -> (Id, Id)? {
   tree = survey.tree
-  on_a_way = entries_on_ways(survey)
+  on_a_way = survey.entries_on_ways()
   for folders in places_of_doubles(tree) {
     var by_name = Map<Text, Id>()
     for id in folders.flat_map(folder => tree.children[folder]) {
@@ -90,16 +90,4 @@ fn places_of_doubles(tree: Tree) -> List<List<Id>> {
   }
 
   places.values().filter(ids => ids.size > 1)
-}
-
-fn entries_on_ways(survey: Survey) -> Set<Id> {
-  var ids = Set<Id>()
-  for target in survey.targets {
-    ids.extend(target.way.filter_map(step => step.entry))
-    if target.aim is :empty_behind(_, onward, _) {
-      ids.extend(onward.filter_map(step => step.entry))
-    }
-  }
-
-  ids
 }
