@@ -403,3 +403,51 @@ test "the list's harms are in the order of their printed paths" with scenarios {
     )
   })
 }
+
+// Returns the harm to each path, from a list.
+fn harms_in(list: Str) -> Map<Text, Text> {
+  var harms = Map<Text, Text>()
+  for line in list.lines() {
+    if line.strip_prefix("kept-")?.cut('\t') is some((kind, some(path))) { harms[path] = kind }
+  }
+
+  harms
+}
+
+// The truth is what's listed while the disk works, which test/kept_against_real.py checks.
+test "whichever call to the disk fails, no harm is hidden or made up, and keeping changes no fate"
+    with scenarios {
+  typed = each("x", "l k/f", "l/sub/g", "--on-error stop missing x")
+  layout = ["x/f", "x/sub/g", "l -> x", "k/f", "k/in/to_f -> ../../l/f", "k/to_x -> ../x"]
+  with_layout(layout, () => {
+    arguments = "--list --keep k --keep x/sub/g {typed}"
+    truth = harms_in(run_command(arguments).stdout)
+
+    var failing_call = 0
+    while run_on_failing_disk(arguments, failing_call) is some(result) {
+      plain = run_on_failing_disk("--list {typed}", failing_call) else run_command("--list {typed}")
+      failing_call += 1
+      if result.exit_code == 2 {
+        expect result.stdout == ""
+          and (plain.exit_code == 2 or result.stderr.contains("can't keep"))
+        continue
+      }
+
+      harms = harms_in(result.stdout)
+      expect result.stdout.cut_text("kept-").0 == plain.stdout
+      expect result.exit_code == if harms.is_empty() { plain.exit_code } else { 4 }
+      expect harms.all(
+        (path, said) => said == "at-risk"
+          or truth.get(path) == said
+          or (said == "thinned" and truth.get(path) == "broken")
+      )
+      for path in truth.keys() {
+        expect harms.any(
+          (top, said) => top == path or (said == "at-risk" and path.starts_with("{top}/"))
+        )
+      }
+    }
+
+    expect failing_call > 50
+  })
+}

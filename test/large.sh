@@ -16,3 +16,16 @@ grep -qF 'Data losing its last name: 100,000 files' report
 timeout 60 "$PROGRAM" -f renders/0/* renders/0 renders/0 > report
 grep -qF '20,001 entries seen: 20,001 removed, 0 remaining, 0 uncertain.' report
 [ "$(wc -l < report)" -lt 50 ]
+
+# Keeps them all, and a link to each of 20,000.
+python3 -c '
+import os
+os.mkdir("portfolio")
+for frame in range(20000):
+    os.symlink(f"../renders/0/{frame}.exr", f"portfolio/{frame}")'
+
+code=0
+timeout 60 "$PROGRAM" --keep portfolio --keep-ending .exr renders/0/* renders > report || code=$?
+[ "$code" = 4 ]
+grep -qF 'What you keep: 100,000 gone, 20,000 broken, 0 thinned, 0 at risk' report
+[ "$(wc -l < report)" -lt 70 ]
