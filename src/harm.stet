@@ -1,9 +1,12 @@
 // What a predicted removal does to the entries that the user wants to keep.
+part harm_proofs
+
 import unicode
 import ./chance { Chance }
 import ./keeping { Kept }
 import ./last_names { KeptNames }
-import ./predict { Outcome, Prediction }
+import ./predict { Outcome, Prediction, is_removed_before }
+import ./resolve { Lead }
 import ./tree { Id, Tree }
 
 pub table Harm | label: Str {
@@ -36,6 +39,8 @@ pub fn Verdict.finds_harm(self) -> Bool { @findings.any(finding => finding is no
 
 // The kept hard links that are sure to stay. There are none if nothing is kept.
 pub fn staying_names(verdict: Verdict?) -> KeptNames {
+  claim every file, id in result { verdict is some(each) and is_staying_name(each, file, id) }
+
   var names = KeptNames()
   given = verdict else return names
   for id, entry in given.kept.tree.entries {
@@ -51,6 +56,38 @@ pub fn staying_names(verdict: Verdict?) -> KeptNames {
 // `unfollowed` is the first target that may take the tool where the survey can't follow. There's no
 // survey beside one, but the suggested mode changes can get the tool that far.
 pub fn judge(kept: Kept, prediction: Prediction, unfollowed: Size? = none) -> Verdict {
+  claim result.gone.size == kept.tree.entries.size and result.findings.size == result.gone.size
+
+  // The survey's entries have their predicted fates, and no other is taken to be removed.
+  claim if unfollowed is none { extends_fates(result.gone, kept.tree, prediction) }
+
+  // Beside a target that can't be followed, nothing is sure but what the earlier ones remove.
+  claim if unfollowed is some(index) {
+    every id, gone in result.gone {
+      gone == if is_removed_before(prediction.outcomes, index, id) { :yes } else { :maybe }
+    }
+  }
+
+  // Each kept entry gets the first harm that applies, and no other entry gets any.
+  claim every id, finding in result.findings {
+    finding?.harm
+      == if kept.is_kept[id] { harm_due(kept, prediction, result.gone, id) } else { none }
+  }
+
+  // What has no warning is sure to stay, and so is all that it needs if it's a link.
+  claim every id, finding in result.findings {
+    if kept.is_kept[id] and finding is none {
+      result.gone[id] == :no and every step in steps_of(kept, id) { result.gone.get(step) == :no }
+    }
+  }
+
+  // The cause of a sure harm is sure to be removed.
+  claim every finding in result.findings {
+    if finding is some(found) and found.harm != :at_risk {
+      found.cause is :removes(id) and result.gone.get(id) == :yes
+    }
+  }
+
   tree = kept.tree
   is_entered = entered_unlisted(tree, prediction)
   gone = if unfollowed is some(index) {
@@ -70,6 +107,9 @@ pub fn judge(kept: Kept, prediction: Prediction, unfollowed: Size? = none) -> Ve
 }
 
 fn entered_unlisted(tree: Tree, prediction: Prediction) -> List<Bool> {
+  claim result.size == tree.entries.size
+  claim every id, each in result { each == is_entered_unlisted(prediction, id) }
+
   var is_entered = List.filled(tree.entries.size, false)
   for outcome in prediction.outcomes {
     for id in outcome.entered_unlisted { is_entered[id] = true }
@@ -80,6 +120,11 @@ fn entered_unlisted(tree: Tree, prediction: Prediction) -> List<Bool> {
 
 // Gives the survey's entries their fates, and extends those to the entries that were met later.
 fn chances_of_going(tree: Tree, prediction: Prediction, is_entered: [Bool]) -> List<Chance> {
+  require prediction.ledger.gone.size <= tree.entries.size
+  proved require is_entered.size == tree.entries.size
+  proved require every id, each in is_entered { each == is_entered_unlisted(prediction, id) }
+  claim result.size == tree.entries.size and extends_fates(result, tree, prediction)
+
   var gone = copy prediction.ledger.gone
   surveyed = prediction.ledger.tree.entries
   for id in surveyed.size..tree.entries.size {
@@ -115,9 +160,25 @@ fn may_be_respelled(prediction: Prediction, tree: Tree, id: Id) -> Bool {
 
 // What these targets remove is gone, and anything else may be.
 fn sure_only_of(tree: Tree, outcomes: [Outcome]) -> List<Chance> {
+  claim result.size == tree.entries.size
+  claim every id, gone in result {
+    gone == if outcomes.any(outcome => outcome.removed.has(id)) { :yes } else { :maybe }
+  }
+
   var gone = List.filled(tree.entries.size, Chance.maybe)
-  for outcome in outcomes {
-    for id in outcome.removed { gone[id] = :yes }
+  for index, outcome in outcomes {
+    invariant every id, chance in gone {
+      chance == if is_removed_before(outcomes, index, id) { :yes } else { :maybe }
+    }
+
+    for at, id in outcome.removed {
+      invariant every other, chance in gone {
+        is_removed = is_removed_before(outcomes, index, other) or outcome.removed[..at].has(other)
+        chance == if is_removed { :yes } else { :maybe }
+      }
+
+      gone[id] = :yes
+    }
   }
 
   gone
@@ -127,7 +188,7 @@ fn sure_only_of(tree: Tree, outcomes: [Outcome]) -> List<Chance> {
 fn finding_on(kept: Kept, id: Id, gone: [Chance], removed: [Id?], doubted: [Id?]) -> Finding? {
   if gone[id] is :yes { return Finding { harm: :gone, cause: :removes(id) } }
 
-  if kept.leads.get(id) is some(:to(end, steps)) {
+  if kept.tree.entries[id].kind is :link and kept.leads[id] is :to(end, steps) {
     if steps.first_where(each => gone[each] is :yes) is some(step) {
       return Finding { harm: :broken, cause: :removes(step) }
     }

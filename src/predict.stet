@@ -108,6 +108,13 @@ pub fn predict(survey: Survey) -> Prediction {
     if may_enter_unlisted(survey, result.outcomes, index) { outcome.goes_unseen }
   }
 
+  // It names each such folder.
+  claim every index, outcome in result.outcomes {
+    every id in 0..survey.tree.entries.size {
+      if may_enter(survey, result.outcomes, index, id) { outcome.entered_unlisted.has(id) }
+    }
+  }
+
   // It loses track just when the tool may get further along its path than the survey did.
   claim every index, outcome in result.outcomes {
     outcome.loses_track == may_outrun_survey(survey, result.outcomes, index)
@@ -125,6 +132,12 @@ pub fn predict(survey: Survey) -> Prediction {
 
     invariant every done, outcome in outcomes {
       if may_enter_unlisted(survey, outcomes, done) { outcome.goes_unseen }
+    }
+
+    invariant every done, outcome in outcomes {
+      every id in 0..survey.tree.entries.size {
+        if may_enter(survey, outcomes, done, id) { outcome.entered_unlisted.has(id) }
+      }
     }
 
     run.outcome.starts = starts
@@ -152,6 +165,14 @@ pub spec fn may_enter_unlisted(survey: Survey, outcomes: [Outcome], index: Int) 
     and any id in 0..survey.tree.entries.size {
       may_hide_names(survey.tree, id) and is_entered(survey, target, id) != :no
     }
+}
+
+// The same, for one such folder.
+pub spec fn may_enter(survey: Survey, outcomes: [Outcome], index: Int, id: Int) -> Bool {
+  survey.targets.get(index) is some(target)
+    and not is_cut_off(survey, outcomes, index)
+    and may_hide_names(survey.tree, id)
+    and is_entered(survey, target, id) != :no
 }
 
 // Whether the tool may get to the place where the survey lost track of a target's path.

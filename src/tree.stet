@@ -137,13 +137,58 @@ pub fn Tree.is_below(self, top: Id, id: Id) -> Bool {
 
 // For each entry, returns a marked one that is that entry or is below it.
 pub fn Tree.find_within(self, is_marked: [Bool]) -> List<Id?> {
+  claim result.size == @entries.size
+  claim every top, each in result { @is_found_within(is_marked, top, each) }
+
   var found = List<Id?>.filled(@entries.size, none)
   for id in reverse 0..@entries.size {
+    invariant found.size == @entries.size
+    invariant every top, each in found {
+      if each is some(marked) { is_marked.get(marked) == true and @is_within(top, marked) }
+    }
+
+    invariant every done in id..@entries.size {
+      (found[done] is not none or is_marked.get(done) != true)
+        and (found[done] is none or found[@parents[done]] is not none)
+    }
+
     if is_marked[id] { found[id] = id }
-    if found[id] is some(marked) { found[@parents[id]] = marked }
+    marked = found[id] else continue
+    proof within_parent(self, id, marked)
+    found[@parents[id]] = marked
+  }
+
+  prove every top, each in found {
+    every id in 0..@entries.size {
+      if @is_within(top, id) and found[id] is not none { each is not none }
+    }
+  } by {
+    passes_up(self, found, top, id)
   }
 
   found
+}
+
+pub spec fn Tree.is_found_within(self, is_marked: [Bool], top: Int, found: Id?) -> Bool {
+  if found is some(id) { return is_marked.get(id) == true and @is_within(top, id) }
+  every id in 0..@entries.size { not @is_within(top, id) or is_marked.get(id) != true }
+}
+
+proof fn within_parent(tree: Tree, top: Int, id: Int) {
+  require 0 <= top < tree.entries.size and tree.is_within(top, id)
+  decreases id
+  claim tree.is_within(tree.parents[top], id)
+
+  if id != top { within_parent(tree, top, tree.parents[id]) }
+}
+
+proof fn passes_up(tree: Tree, found: [Id?], top: Int, id: Int) {
+  require found.size == tree.entries.size and 0 <= top < found.size and 0 <= id < found.size
+  require every at, each in found { each is none or found[tree.parents[at]] is not none }
+  decreases id
+  claim if tree.is_within(top, id) and found[id] is not none { found[top] is not none }
+
+  if top < id { passes_up(tree, found, top, tree.parents[id]) }
 }
 
 pub fn Tree.absolute_path(self, id: Id) -> Text { "/{@path_below(root, id) else ""}" }
