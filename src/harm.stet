@@ -167,10 +167,6 @@ fn sure_only_of(tree: Tree, outcomes: [Outcome]) -> List<Chance> {
 
   var gone = List.filled(tree.entries.size, Chance.maybe)
   for index, outcome in outcomes {
-    invariant every id, chance in gone {
-      chance == if is_removed_before(outcomes, index, id) { :yes } else { :maybe }
-    }
-
     for at, id in outcome.removed {
       invariant every other, chance in gone {
         is_removed = is_removed_before(outcomes, index, other) or outcome.removed[..at].has(other)

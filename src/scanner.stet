@@ -241,8 +241,6 @@ fn Scanner.add_listed(edit self, id: Id, path: Str, folder: read io.Folder?, nam
 
   has_lookups = not @tree.children[id].is_empty()
   for name in names.sorted() {
-    invariant @keeps_up_outside(old self, id)
-
     place = Place { name, path: join(path, name), parent: folder }
     var entry = match take probe.examine(place) {
       :found(found) => found

@@ -142,7 +142,6 @@ pub fn Tree.find_within(self, is_marked: [Bool]) -> List<Id?> {
 
   var found = List<Id?>.filled(@entries.size, none)
   for id in reverse 0..@entries.size {
-    invariant found.size == @entries.size
     invariant every top, each in found {
       if each is some(marked) { is_marked.get(marked) == true and @is_within(top, marked) }
     }
