@@ -3,7 +3,8 @@
 `before-rm` predicts what a recursive removal on Linux would delete, refuse and leave behind. Give it
 the paths as you would give them to `rm -r`, as the same user and from the same folder. It shows
 each target's surprises, the tree that would remain, the data that loses its last name and the
-`chmod` commands that would finish the job. It removes and changes nothing.
+`chmod` commands that would finish the job. Tell it what you keep, and it says whether that comes to
+harm. It removes and changes nothing.
 
 Build it with `stet release -o out/before-rm`, and put that folder on your PATH.
 
@@ -75,7 +76,41 @@ path quoted for a shell, and for a file that loses that name, `data-lost`, `data
     More data may be lost, since the tool may go where the survey couldn't see.
 
 The exit code is 0 if the tool would report no error, 1 if it would, 3 if it might, and 2 if the
-survey couldn't be made or printed. A closed pipe, as after `| head`, ends it with 141.
+survey couldn't be made or printed. It's 4, in place of 0, 1 or 3, if anything that you keep is harmed
+or at risk. A closed pipe, as after `| head`, ends it with 141.
+
+## What you keep
+These options may be repeated. They only check, and the tool spares nothing for them.
+
+| Option | Keeps |
+|-|-|
+| `--keep PATH` | that entry and all below it, without going through links there. `link` is the link, and `link/` the folder behind it, whatever the tool's habits |
+| `--keep-ending END` | in the same way, every seen entry whose name ends in exactly END. If END starts with a dash, write `--keep-ending=-v2` |
+
+If a PATH is missing, or can't be reached or followed, there's no survey and the exit code is 2, even
+with `-f`. An END may match nothing, but can't be empty.
+
+In the example, `before-rm --keep latest --keep-ending .exr renders latest/` adds this after the targets:
+
+    What you keep: 1 gone, 0 broken, 1 thinned, 0 at risk
+      gone: renders/draft.exr, since target 1 removes renders/draft.exr
+      thinned: latest, since target 2 removes best/teapot.png
+
+Each kept entry is judged after all the targets, and gets the first of these that applies:
+1. `gone`: it's surely removed, even if its data keeps another name. A gone folder's line stands for
+   its contents, which are still counted.
+2. `broken`: it's a link that leads somewhere today, and its end or a step on the way is surely removed.
+3. `thinned`: it's a link to a folder, and something below that folder is surely removed.
+4. `at-risk`: one of those may happen, or the survey can't tell. That's so for a folder whose contents
+   it can't examine, whose line stands for what's hidden there, and for a link that it can't follow.
+
+A link that's known to lead nowhere is harmed only by its own removal, and a folder that stays isn't
+harmed by losing entries. `--list` ends with a line for every harmed entry, in the order of the printed
+paths: `kept-gone`, `kept-broken`, `kept-thinned` or `kept-at-risk`, a tab and the path.
+
+If the suggested mode changes would change the harm, the advice adds `What you keep then:`, with the
+new counts and the entries whose harm changes. That doesn't affect the exit code. If a file loses a
+name and has a kept one that stays, the report says that it's `still named` by that one.
 
 ## A target that it can't follow
 The survey can't follow a path through a link in /proc (as /dev/fd/3 is), one that has about 4,096
@@ -99,9 +134,11 @@ figures may be wrong, or to survey again.
   mode 444. Those names remain. If you change its mode, survey again.
 - What lies deeper than the limit on open files (`ulimit -n`). Those names aren't counted. The report
   says where the survey got stuck, and both it and `--list` warn that more data may be lost. If a
-  folder is mounted a second time down there, even what's called remaining may go.
+  folder is mounted a second time down there, even what's called remaining may go, and so may what
+  you keep.
 - What happens to an entry that the targets reach through two mounts of its folder. There's no survey
-  then: the exit code is 2, and the message names both paths.
+  then: the exit code is 2, and the message names both paths. The same goes for something kept and a
+  target that meet through two mounts.
 - Whether two spellings are one name, on a disk that ignores case, if the file has several names and
   its folder can't be listed. They're taken for two hard links, so that name is counted twice and
   its data may wrongly be called lost. Elsewhere on such a disk, they're one entry.
@@ -136,20 +173,29 @@ Proved:
 - Every file that the survey could examine, and that loses a name or may, is among the losses just
   once, with all of its names that the survey met. Given a correct link count, its data is called
   lost exactly when all its names are removed. It's called safe only if one stays, or if one wasn't
-  met and the prediction says that the tool goes nowhere that the survey couldn't see.
+  met and the prediction says that the tool goes nowhere that the survey couldn't see. A kept name
+  counts for that only if it's judged sure to stay.
 - If the tool may enter a folder that the survey failed to list, the prediction says that it may go
-  unseen, and a file is called safe only if a name of it that the survey met stays. This covers every
-  order of targets. A target is passed over only if an earlier one is predicted to remove a step of
-  its path for sure, or to meet a sure error that stops the tool. That there is such an error is only
-  tested.
+  unseen and names that folder, and a file is called safe only if a name of it that the survey met, or
+  a kept one, stays. This covers every order of targets. A target is passed over only if an earlier
+  one is predicted to remove a step of its path for sure, or to meet a sure error that stops the tool.
+  That there is such an error is only tested.
 - A target is marked as one that can't be followed just when the survey lost track of its path, no
   folder up to there is known to be closed, and it isn't passed over in that way. Neither the report
   nor the list is written if any target has that mark.
 - A suggested mode change is for one of your own folders, and adds only permissions that you lack.
   Whatever would be called removed with all of your folders unlocked is, after just the suggested
   changes, reached by a target and allowed by the ruling.
+- Given what's kept and each kept link's steps, a kept entry gets the first of the four harms that
+  applies by the predicted fates, and no other entry gets any. One with no warning is predicted to
+  stay, and so is each of its steps. The cause of a gone, broken or thinned one is predicted to go.
+- An entry that only the search for what's kept has met is never taken to be removed. It's in doubt if
+  the tool may enter the nearest folder above it that the survey met, and the survey didn't list that.
 
 Only tested:
+- Finding what's kept and where its links lead, noticing that it meets a target through two mounts,
+  and which target makes the harm after the mode changes uncertain. That search works on a copy of the
+  finished survey, so it can't change what's seen or predicted.
 - Reading the disk, finding each entry just once, telling disks apart and resolving paths, which
   includes telling a path that fails from one that can't be followed.
 - The cases that are left out above, what an earlier target does to a later one's path, that a folder
@@ -166,7 +212,10 @@ be uncertain only if it depends on a folder that a target can't list, or on a to
 suggested permission has to make a difference, unless it's for a target that the survey couldn't yet
 see all of. test/paste.sh pastes the advice for odd names and very deep folders into real shells.
 test/lengths.sh compares the longest targets with `rm`. test/detours.py sends random targets and links
-through /proc, and asks the kernel whether the tool gets there. Mounts, disks that ignore case or
-fail, `--one-file-system` and `--no-preserve-root` are tested only on a simulated disk.
+through /proc, and asks the kernel whether the tool gets there. test/kept_against_real.py keeps parts of
+random trees, and compares the harm that's foretold, with and without the advice, with a real removal.
+Mounts, disks that ignore case or fail, `--one-file-system` and `--no-preserve-root` are tested only on
+a simulated disk.
 
-A million entries take about 5 seconds and 700 MB, if they're in the disk cache.
+A million entries take about 5 seconds and 700 MB, if they're in the disk cache. Keeping them
+adds about 200 MB. With a million kept links to them as well, it's about 9 seconds and 1.3 GB.
