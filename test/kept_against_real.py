@@ -40,10 +40,13 @@ class KeptCase(Case):
         tops = self.tops | {path for path in seen if path.endswith(tuple(self.endings))}
         return {path for path in self.kinds if any(is_within(path, top) for top in tops)}
 
-    def is_denied(self, path):
+    def ask(self, path, *command):
         """Asks the kernel, by the path from the working folder and by the one from the root."""
         paths = [os.path.relpath(path, self.cwd), path]
-        return all("denied" in self.run("env", "LC_ALL=C", "stat", "-L", "--", each).stderr for each in paths)
+        return [self.run("env", "LC_ALL=C", *command, each) for each in paths]
+
+    def is_denied(self, path):
+        return all("denied" in answer.stderr for answer in self.ask(path, "stat", "-L"))
 
     def harm_by(self, path, removed):
         """The ticket's first three rules."""
@@ -59,9 +62,8 @@ class KeptCase(Case):
     def hides_contents(self, folder):
         if self.kinds[folder] != "folder":
             return False
-        paths = [os.path.relpath(folder, self.cwd), folder]
         rights = ["-r", "-x"] if self.children(folder) else ["-r"]
-        return not all(any(self.run("test", right, path).returncode == 0 for path in paths) for right in rights)
+        return any(all(each.returncode for each in self.ask(folder, "test", right)) for right in rights)
 
 
 def lead_of(link):
