@@ -1,10 +1,11 @@
 # Notes
 
 ## Open questions
-- Should the `kept-` lines of `--list` go by harm first, as the report's lines do? The ticket says only
-  that their paths are sorted by their printed bytes, so they're in one run, whatever their harm.
-- Is a kept link that runs through a closed folder "known to lead nowhere"? It's called at risk, since
-  it may lead somewhere once that folder is opened.
+- Should a folder get its `chmod -R` even if that command would fail on something inside, such as
+  someone else's file? The ticket's three conditions say so, but rule 7 says not, and it's kept.
+- Should a file with a hard link outside the folder rule out `chmod -R`? It isn't about to go, and it
+  becomes writable under its other name too, even if that's kept. The ticket makes no exception for it,
+  so there's none.
 
 ## Rules that must always hold
 1. The survey removes and changes nothing. It has no part in C, and runs no other program.
@@ -31,6 +32,8 @@
 12. What's called gone, broken or thinned really is.
 13. Keeping never changes which entries are seen, their order or their fates, nor the mode changes
     that are suggested.
+14. `chmod -R` never makes the advice longer than a line for each folder would. It changes only the
+    `chmod` lines, and not the rest of the report, `--list` or the exit code.
 
 ## Other rules
 - The seen entries are the targets and all that's found below those that the tool would enter. The
@@ -53,9 +56,17 @@
   about a target that can't be followed.
 - `--list` prints its warning about unseen data before the list, so `| head` doesn't lose it.
 - Only regular files count as data. Sizes are in powers of 1,000.
-- Mode changes are suggested only for the user's own folders, and only add the owner's permissions.
-  It never suggests opening someone else's folder or clearing a sticky bit, nor opening the way to
-  a target that it knows would remove nothing and fail anyway.
+- Each `chmod` names one of the user's own folders, and only adds the owner's permissions. It never
+  suggests opening someone else's folder or clearing a sticky bit, nor opening the way to a target
+  that it knows would remove nothing and fail anyway.
+- One `chmod -R u+w FOLDER` stands for the lines of FOLDER and all below it, if the tool would try to
+  empty FOLDER, its own change is exactly `u+w`, and there are changes below it, all exactly `u+w`.
+  The topmost such folders are used, and each line stands where its folder's own would.
+- For that, the tool would try to empty a folder if it may get into it once the changes are made. So a
+  target doesn't count if it's refused, or if the tool is sure to have stopped or lost the way by then.
+- By rule 7, a folder gets no `chmod -R` if it holds something that the user can't change (someone
+  else's, immutable, or on a read-only or virtual disk), or that the survey couldn't list or examine
+  or kept out of. Links don't count, since `chmod -R` skips them. The folders inside may still get one.
 - If a folder's path is too long for the kernel, its `chmod` goes down in pieces, by `env -C`.
 - A name with a control character or invalid UTF-8 is quoted as `$'…'`, which an old `sh` can't read.
 - A mode change can let one target remove a step of a later target's path. The report's totals and
@@ -64,6 +75,8 @@
   absolute, unless a closed folder is in the way.
 - If the working folder has been removed or covered by a mount, or its path has 4,096 bytes or more,
   there's no survey, and the exit code is 2.
+- The `kept-` lines of `--list` go by path alone, whatever their harm.
+- A kept link that runs through a closed folder is at risk, and isn't "known to lead nowhere".
 - A broken link's cause is the first removed step along its path, whichever target comes first.
 - A kept folder that can be listed but not entered is at risk, and so is each name in it.
 - A kept entry that the targets' survey didn't meet is at risk, and never gone, if the tool may get
