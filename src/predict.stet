@@ -19,6 +19,7 @@ pub data Outcome {
   arrives: Chance = :no,  // whether it gets to the end of the path
   removed: List<Id> = [],
   doubted: List<Id> = [],           // entries that this target made uncertain
+  entered: List<Id> = [],           // folders that it may try to empty
   entered_unread: List<Id> = [],    // folders that the tool can read although the survey couldn't
   entered_unlisted: List<Id> = [],  // all that it may empty of names that the survey hasn't met
   goes_unseen: Bool = false,        // whether it may remove entries that the survey has never met
@@ -388,6 +389,7 @@ fn Run.empty(edit self, folder: Id, reach: Chance) {
 
   if tree.entries[folder].kind is :unknown { return }
 
+  @outcome.entered.push(folder)
   if tree.entries[folder].contents is :unreadable | :list_failed {
     @outcome.entered_unread.push(folder)
   }

@@ -196,3 +196,21 @@ test "a target owns up to its doubts, even if the tool would meet no error" {
   expect prediction.ledger.tally() == ledger.Tally { removed: 1, uncertain: 3 }
   expect prediction.outcomes.map(each => (each.removed.size, each.doubted.size)) == [(1, 3)]
 }
+
+// Lists the folders that the last target may try to empty.
+fn entered_by_last(typed: Str, habits: Habits = Habits {}) -> Text {
+  survey = take_survey(fake_machine(), habits, typed.words().map(word => Text(word)))
+  outcome = predict(survey).outcomes.last() else panic("a target")
+  Set.of(outcome.entered).keys().map(id => survey.tree.entries[id].name).join(" ")
+}
+
+test "a target names the folders that it would try to empty" {
+  make(["a/b/f", "a/dark/in/", "a/dark mode 300", "a/usb/g", "m -> a", "l -> m/b"])
+  Fs.mount("a/usb")
+  expect entered_by_last("a") == "a b usb"
+  expect entered_by_last("a/dark/in a", Habits { stays_on_disk: true }) == "a b"
+  expect entered_by_last("l/") == "b"
+  expect entered_by_last("a/b/.", Habits { dots: :empty }) == "b"
+  expect entered_by_last(each("l", "a/b/f", "a/b/.", "m l/")) == ""
+  expect entered_by_last("missing a", Habits { on_error: :stop }) == ""
+}
