@@ -25,7 +25,7 @@ pub fn for_changes(survey: Survey, changes: [Change], entered: Set<Id>) -> List<
 // Marks the folders whose line can stand for all that's below them.
 fn qualifying(survey: Survey, changes: [Change], entered: Set<Id>) -> List<Bool> {
   tree = survey.tree
-  var is_obstacle = List.filled(tree.entries.size, false)
+  var is_obstacle = List.filled_by(tree.entries.size, id => may_fail_on(survey, id))
   var has_changed_child = List.filled(tree.entries.size, false)
   for change in changes {
     if change.rights != write_only { is_obstacle[change.folder] = true }
@@ -42,6 +42,23 @@ fn qualifying(survey: Survey, changes: [Change], entered: Set<Id>) -> List<Bool>
   }
 
   qualifies
+}
+
+// Whether `chmod -R u+w` may report an error at this entry. It sets the mode of all but links, even
+// where that changes nothing, and goes into every folder, on any disk.
+fn may_fail_on(survey: Survey, id: Id) -> Bool {
+  entry = survey.tree.entries[id]
+  if entry.kind is :link { return false }
+
+  stat = entry.stat else return true
+
+  // CAP_FOWNER does both.
+  acts_as_owner = stat.owner == survey.user.id or survey.user.ignores_sticky
+  if not acts_as_owner or entry.is_immutable or entry.disk is not :writable { return true }
+  if entry.kind is :file | :special { return false }
+
+  is_shut = entry.access.search is :no and not survey.tree.children[id].is_empty()
+  entry.contents is not :listed or is_shut
 }
 
 fn below_marked(tree: Tree, is_marked: [Bool]) -> List<Bool> {

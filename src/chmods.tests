@@ -1,7 +1,10 @@
+import file_details
+import io
 import system { Disk, FakeDisk, Fs }
 import unix { FileControl, FileInfo }
 import ./fixture { fake_machine, make, words }
 import ./habits { Habits }
+import ./permission { User }
 import ./predict { predict }
 import ./remedy { after, changes_needed }
 import ./resolve { take_survey }
@@ -72,4 +75,57 @@ test "a target that the tool wouldn't try to empty keeps its own line" {
 test "a target counts if the changes get the tool as far as that" {
   make_archive()
   expect lines_for("a/b a/d", Habits { on_error: :stop }) == "a, -R a/b, -R a/d"
+}
+
+// These are the lines when a/d/e holds something that rules out `chmod -R`.
+const around_obstacle = "a, -R a/b, a/d, a/d/e"
+
+test "someone else's file or folder would make chmod -R fail, unless the user may act as its owner" {
+  make([each("a/d/e/theirs", "a/d/e/theirs/")])
+  file_details.chown("a/d/e/theirs", 4242, 4242)
+  make_archive()
+  expect lines_for("a") == around_obstacle
+  expect lines_of(Survey { ..survey_of("a"), user: User { id: 0, ignores_sticky: true } }) == "-R a"
+}
+
+test "what a link leads to makes no difference" {
+  make(["theirs", "a/d/e/l -> ../../../theirs", "a/d/e/dead -> nowhere"])
+  file_details.chown("theirs", 4242, 4242)
+  make_archive()
+  expect lines_for("a") == "-R a"
+}
+
+test "chmod -R would fail on a read-only or virtual disk, and go into one that the tool keeps out of" {
+  (mount, habits, lines) = each(
+    ("rw - ext4", Habits {}, "-R a"),
+    ("ro - ext4", Habits {}, around_obstacle),
+    ("rw - proc", Habits {}, around_obstacle),
+    ("rw - ext4", Habits { stays_on_disk: true }, around_obstacle),
+  )
+
+  make(["a/d/e/usb/f", "a/d/h"])
+  Fs.mount("a/d/e/usb")
+  io.save("/mountinfo", "1 0 8:1 / / rw - ext4 x rw\n2 1 8:2 / /here/a/d/e/usb {mount} x rw\n")
+  make_archive()
+  expect lines_for("a", habits) == lines
+}
+
+test "an empty folder that can't be entered is no obstacle" {
+  make(["a/d/e/empty/", "a/d/e/empty mode 444"])
+  make_archive()
+  expect lines_for("a") == "-R a"
+}
+
+test "whichever call to the disk fails, someone else's file never comes under a chmod -R" {
+  make_archive()
+  file_details.chown("a/d/e/g", 4242, 4242)
+
+  machine = fake_machine()
+  for failing_call in 0..100 {
+    Fs.failing_calls = [failing_call]
+    lines = lines_of(take_survey(machine, Habits {}, ["a"])).split_text(", ")
+    expect lines.all(line => line == "-R a/b" or not line.starts_with("-R"))
+  }
+
+  expect Fs.failing_calls != []  // The last survey ended before its failure, so all were tried.
 }
