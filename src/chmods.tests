@@ -15,8 +15,7 @@ with Fs, Disk, FileInfo, FileControl = FakeDisk.new()
 // Lists the folders that get a line, with -R before those whose line is recursive.
 fn lines_of(survey: Survey) -> Text {
   changes = changes_needed(survey)
-  entered = Set.of(predict(after(survey, changes)).outcomes.flat_map(each => each.entered))
-  for_changes(survey, changes, entered)
+  for_changes(survey, changes, predict(after(survey, changes)).entered())
     .map(
       each => "{if each.is_recursive { "-R " } else { "" }}{path_of(survey, each.change.folder)}"
     )

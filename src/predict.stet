@@ -208,6 +208,13 @@ pub fn Prediction.complains(self) -> Chance {
 
 pub fn Prediction.may_remove_unseen(self) -> Bool { @outcomes.any(outcome => outcome.goes_unseen) }
 
+// The folders that the tool may try to empty.
+pub fn Prediction.entered(self) -> Set<Id> {
+  var folders = Set<Id>()
+  for outcome in @outcomes { folders.extend(outcome.entered) }
+  folders
+}
+
 // Returns the index of the first target that may take the tool where the survey can't follow.
 pub fn Prediction.first_unfollowed(self) -> Size? {
   @outcomes.find_where(outcome => outcome.loses_track)

@@ -161,8 +161,7 @@ test "only the mode changes that help are suggested" {
   make(["a/ro/deeper/f 5", "a/ro/deeper/f mode 400", "a/empty/", "a/empty mode 555", "other/g"])
   make(["a/ro/deeper mode 555", "a/ro mode 555", "other mode 555"])
   expect section("Mode changes", "a other/.").starts_with("""
-      chmod u+w a/ro
-      chmod u+w a/ro/deeper
+      chmod -R u+w a/ro
       With these: 5 removed, 1 remaining, 0 uncertain.
       Data losing its last name then: 1 file, 5 B
     """)

@@ -1,9 +1,10 @@
 // The part of the report that gives the mode changes, and what would come of them.
+import ./chmods { Chmod }
 import ./harm { Verdict }
 import ./last_names { Loss }
 import ./page { Page }
 import ./predict { Prediction, predict }
-import ./remedy { Change }
+import ./remedy
 import ./report_data
 import ./report_kept
 import ./report_targets
@@ -20,14 +21,15 @@ pub fn write(edit page: Page, survey: Survey, prediction: Prediction, verdict: V
     )
   }
 
-  // This list is never cut short, since it's there to be pasted.
-  page.heading("Mode changes to finish the job")
-  for change in changes {
-    page.line("  {command_on(survey, "chmod u+{letters(change)}", change.folder)}")
-  }
-
   changed = remedy.after(survey, changes)
   outcome = predict(changed)
+
+  // This list is never cut short, since it's there to be pasted.
+  page.heading("Mode changes to finish the job")
+  for chmod in chmods.for_changes(survey, changes, outcome.entered()) {
+    page.line("  {command_on(survey, program(chmod), chmod.change.folder)}")
+  }
+
   page.line("  With these: {outcome.ledger.tally()}.")
   if verdict is some(now) {
     then = harm.judge(now.kept, outcome, remedy.first_unforeseen(survey, changes, outcome))
@@ -62,10 +64,10 @@ fn write_losses(edit page: Page, losses: [Loss]) {
   }
 }
 
-fn letters(change: Change) -> Text {
-  var text = ""
-  if change.rights.list { text.push('r') }
-  if change.rights.write { text.push('w') }
-  if change.rights.search { text.push('x') }
+fn program(chmod: Chmod) -> Text {
+  var text = if chmod.is_recursive { "chmod -R u+" } else { "chmod u+" }
+  if chmod.change.rights.list { text.push('r') }
+  if chmod.change.rights.write { text.push('w') }
+  if chmod.change.rights.search { text.push('x') }
   text
 }

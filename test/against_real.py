@@ -192,6 +192,19 @@ def check_changes_are_needed(case, changes, report, totals):
                 assert folder in excused, ("needless", folder, letter, report)
 
 
+def changes_by(case, command):
+    """Returns what a chmod is meant to add to each folder. With -R, an empty one isn't meant."""
+    *_, rights, path = command
+    top = absolute(case, path)
+    below = [each for each in case.paths("folder") if is_within(os.path.dirname(each), top)]
+    locked = [
+        each
+        for each in below
+        if "-R" in command and case.children(each) and not os.lstat(each).st_mode & OWNER_BITS["w"]
+    ]
+    return [(folder, rights[len("u+") :]) for folder in [top, *locked]]
+
+
 def follow_advice(case, totals):
     """Makes the suggested mode changes, and surveys again as often as the report says to."""
     for _ in case.kinds:
@@ -199,11 +212,12 @@ def follow_advice(case, totals):
         commands = [line.split() for line in report.splitlines() if line.startswith("  chmod ")]
         if not commands:
             return
+        changes = []
         for command in commands:
+            changes += changes_by(case, command)
             assert case.run(*command).returncode == 0, (command, report)
         totals["mode changes"] += len(commands)
 
-        changes = [(absolute(case, path), rights[len("u+") :]) for _, rights, path in commands]
         check_changes_are_needed(case, changes, report, totals)
         if "survey again" not in report:
             changed = case.survey().stdout
