@@ -8,7 +8,7 @@ import os
 import re
 import sys
 
-from random_case import Case, is_within
+from random_case import IS_ROOT, Case, FrozenCase, is_within
 from reading import absolute, read_data, read_drawing, read_listing, read_targets, read_totals
 
 FATES = ["removed", "remaining", "uncertain"]
@@ -205,6 +205,39 @@ def changes_by(case, command):
     return [(folder, rights[len("u+") :]) for folder in [top, *locked]]
 
 
+def can_unlock_whole(case, top):
+    """Asks the real chmod -R, and puts the modes back."""
+    paths = [path for path in case.kinds if is_within(path, top) and case.kinds[path] != "link"]
+    modes = {path: os.lstat(path).st_mode for path in paths if os.path.lexists(path)}
+    works = case.run("chmod", "-R", "u+w", os.path.relpath(top, case.cwd)).returncode == 0
+    for path, mode in modes.items():
+        os.chmod(path, mode)
+    return works
+
+
+def check_grouping(case, commands, changes, report, totals):
+    """A line has -R just if its folder qualifies and that works, and no line is left below it.
+    The changes have been made."""
+    visits = case.visits()
+    may_empty, sure_to_empty, may_be_gone = set(), set(), set()
+    for index, visit in enumerate(visits):
+        may_empty |= visit.listed
+        if index == 0 or not ("--on-error=stop" in case.habits or visit.way & may_be_gone):
+            sure_to_empty |= visit.listed
+        may_be_gone |= visit.met
+
+    lines = {absolute(case, command[-1]): command for command in commands}
+    for top, command in lines.items():
+        below = {path: letters for path, letters in changes if is_within(os.path.dirname(path), top)}
+        qualifies = command[-2] == "u+w" and set(below.values()) == {"w"}
+        if "-R" in command:
+            assert qualifies and top in may_empty and not below.keys() & lines, (command, report)
+            totals["recursive"] += 1
+        elif qualifies and top in sure_to_empty and "survey again" not in report:
+            assert not can_unlock_whole(case, top), ("one line would do", command, report)
+            totals["can't be recursive"] += 1
+
+
 def follow_advice(case, totals):
     """Makes the suggested mode changes, and surveys again as often as the report says to."""
     for _ in case.kinds:
@@ -219,6 +252,7 @@ def follow_advice(case, totals):
         totals["mode changes"] += len(commands)
 
         check_changes_are_needed(case, changes, report, totals)
+        check_grouping(case, commands, changes, report, totals)
         if "survey again" not in report:
             changed = case.survey().stdout
             counts = re.search(r"With these: (.*\n)", report).group(1)
@@ -246,15 +280,17 @@ def main():
     count = int(sys.argv[1]) if len(sys.argv) > 1 else 500
     first = int(sys.argv[2]) if len(sys.argv) > 2 else 0
     totals = collections.Counter()
-    for seed in [*range(first, first + count), *RARE_SEEDS]:
-        case = Case(seed)
+    plain = [(Case, seed) for seed in [*range(first, first + count), *RARE_SEEDS]]
+    frozen = [(FrozenCase, seed) for seed in range(first, first + count // 5)]
+    for make, seed in plain + frozen:
+        case = make(seed)
         try:
-            if seed % 2:
+            if seed % 2 or make is FrozenCase:
                 follow_advice(case, totals)
                 check_advice_is_complete(case)
             check_prediction(case, totals)
         except AssertionError:
-            print(f"seed {seed}, in {case.cwd}: {case.habits} {case.targets}")
+            print(f"{make.__name__} {seed}, in {case.cwd}: {case.habits} {case.targets}")
             raise
         finally:
             case.clear()
@@ -265,6 +301,7 @@ def main():
     assert min(totals["mode changes"], totals["listable"], totals["unread"]) > 0
     assert min(totals["refused targets"], totals["files with several names"]) > 0
     assert min(totals[f"needed {letter}"] for letter in OWNER_BITS) > 0
+    assert totals["recursive"] > 0 and (totals["can't be recursive"] > 0 or not IS_ROOT)
 
 
 main()

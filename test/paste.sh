@@ -51,6 +51,17 @@ for shell in 'bash -e' 'bash --norc -i' 'sh -e'; do
     [ "$(ls -A)" = bystander ] || fail "$shell: a name was run as a command"
     [ "$(stat -c %a bystander)" = 555 ] || fail "$shell: another folder was changed"
   done
+
+  # Each is an archive, which takes one recursive line, and has a link that leads out of it.
+  for name in "${names[@]}"; do
+    mkdir -p -- "$name/in"
+    ln -s ../../bystander "./$name/in/out"
+    chmod -R a-w -- "$name"
+  done
+  paste_and_remove "$shell" "${names[@]}"
+  [ "$(grep -c '^  chmod -R u+w ' "$top/advice")" = "${#names[@]}" ] || fail "$shell: expected -R"
+  [ "$(ls -A)" = bystander ] || fail "$shell: a name was run as a command"
+  [ "$(stat -c %a bystander)" = 555 ] || fail "$shell: another folder was changed"
 done
 
 # A folder may be deeper than any one path can reach, whose limit is in bytes.
@@ -64,3 +75,16 @@ for shell in 'bash -e' 'sh -e'; do
   )
   paste_and_remove "$shell" deep
 done
+
+# So may an archive, whose bottom is as far again below its top.
+(
+  for name in deep $(printf -- '-é%0200d ' {1..25}) archive $(printf '%0200d ' {1..25}); do
+    mkdir -- "$name"
+    cd -- "$name"
+  done
+  touch f
+)
+find deep -name archive -prune -execdir chmod -R a-w archive \;
+paste_and_remove 'sh -e' deep
+[ "$(wc -l < "$top/advice")" = 1 ] || fail "expected one line"
+grep -qx "  env -C .* chmod -R u+w '.*/archive'" "$top/advice" || fail "expected it in pieces"

@@ -168,6 +168,25 @@ class Case:
             shutil.rmtree(TOP)
 
 
+class FrozenCase(Case):
+    """Nearly all of it has had `chmod -R a-w`, and one target is mostly a folder near the top."""
+
+    def restrict(self):
+        archives = [path for path in self.paths("folder") if os.path.dirname(path) == TOP]
+        if archives and self.random.random() < 0.8:
+            index = self.random.randrange(len(self.targets))
+            self.targets[index] = os.path.relpath(self.random.choice(archives))
+            self.blank_visits[index] = Visit(self.kinds, self.targets[index])
+
+        for path, kind in reversed(self.kinds.items()):
+            if IS_ROOT and self.random.random() < 0.05:
+                os.lchown(path, 4242, 4242)
+            if kind == "folder":
+                os.chmod(path, self.random.choice([0o555] * 100 + FOLDER_MODES))
+            elif kind == "file":
+                os.chmod(path, 0o444)
+
+
 def is_contained(target):
     """The removal is real, so no target may lead out of the tree, with or without its last link."""
     return is_within(os.path.realpath(target), TOP) and is_within(named_by(target), TOP)
