@@ -59,6 +59,7 @@
 - Each `chmod` names one of the user's own folders, and only adds the owner's permissions. It never
   suggests opening someone else's folder or clearing a sticky bit, nor opening the way to a target
   that it knows would remove nothing and fail anyway.
+- A change that gets a stopping tool past an error is suggested even if the next target stops it anyway.
 - One `chmod -R u+w FOLDER` stands for the lines of FOLDER and all below it, if the tool would try to
   empty FOLDER, its own change is exactly `u+w`, and there are changes below it, all exactly `u+w`.
   The topmost such folders are used, and each line stands where its folder's own would.

@@ -218,6 +218,12 @@ test "so is the read-only folder of a link that's typed with a slash" {
     .starts_with("  chmod u+w ro\n  With these: 1 removed")
 }
 
+test "that gets the tool past the link, even if it then stops at the next target" {
+  make(["real/", "ro/l -> ../real", "ro mode 555"])
+  expect section("Mode changes", "ro/l/ .", Habits { ignores_missing: true, on_error: :stop })
+    .starts_with("  chmod u+w ro\n  With these: 0 removed")
+}
+
 test "no folder is opened for a target that would fail anyway" {
   make(["f", "shut/", "shut mode 600"])
   (typed, ignores_missing) = each(("shut/.", false), ("shut/..", true), ("f shut/../f", false))
