@@ -1,4 +1,6 @@
 // Turns the mode changes into commands, where one `chmod -R u+w` may stand for many.
+part chmods_proofs
+
 import ./remedy { Change }
 import ./survey { Survey }
 import ./tree { Id, Rights, Tree, root }
@@ -9,14 +11,50 @@ const write_only = Rights { write: true }
 
 // `entered` has the folders that the tool would try to empty, once the changes are made.
 pub fn for_changes(survey: Survey, changes: [Change], entered: Set<Id>) -> List<Chmod> {
+  require every change in changes { change.folder < survey.tree.entries.size }
+  claim result.size <= changes.size
+
+  // A change keeps its line unless a folder above it qualifies, and then the line is recursive just
+  // if its own folder does.
+  claim every chmod in result {
+    changes.has(chmod.change)
+      and chmod.is_recursive == qualifies(survey, changes, entered, chmod.change.folder)
+      and not is_below_qualifying(survey, changes, entered, chmod.change.folder)
+  }
+
+  // No change is lost: it has its own line, or it's a `u+w` that a recursive line makes.
+  claim every change in changes {
+    any chmod in result { makes(survey.tree, chmod, change) }
+  }
+
+  // A recursive line is a `u+w`, and meets nothing that the user can't change or that's unseen.
+  claim every chmod in result {
+    if chmod.is_recursive {
+      chmod.change.rights == write_only and every id in 0..survey.tree.entries.size {
+        if survey.tree.is_within(chmod.change.folder, id) { can_unlock(survey, id) }
+      }
+    }
+  }
+
   tree = survey.tree
-  qualifies = qualifying(survey, changes, entered)
-  is_covered = below_marked(tree, qualifies)
+  is_qualifying = qualifying(survey, changes, entered)
+  is_covered = below_marked(tree, is_qualifying)
 
   var chmods = List<Chmod>()
-  for change in changes {
+  for index, change in changes {
+    invariant every done in changes[..index] {
+      is_covered[done.folder]
+        or chmods.has(Chmod { change: done, is_recursive: is_qualifying[done.folder] })
+    }
+
     if is_covered[change.folder] { continue }
-    chmods.push(Chmod { change, is_recursive: qualifies[change.folder] })
+    chmods.push(Chmod { change, is_recursive: is_qualifying[change.folder] })
+  }
+
+  prove every change in changes {
+    any chmod in chmods { makes(tree, chmod, change) }
+  } by {
+    has_topmost(tree, is_qualifying, change.folder)
   }
 
   chmods
@@ -24,6 +62,10 @@ pub fn for_changes(survey: Survey, changes: [Change], entered: Set<Id>) -> List<
 
 // Marks the folders whose line can stand for all that's below them.
 fn qualifying(survey: Survey, changes: [Change], entered: Set<Id>) -> List<Bool> {
+  proved require every change in changes { change.folder < survey.tree.entries.size }
+  claim result.size == survey.tree.entries.size
+  claim every id, is_marked in result { is_marked == qualifies(survey, changes, entered, id) }
+
   tree = survey.tree
   var is_obstacle = List.filled_by(tree.entries.size, id => may_fail_on(survey, id))
   var has_changed_child = List.filled(tree.entries.size, false)
@@ -32,16 +74,36 @@ fn qualifying(survey: Survey, changes: [Change], entered: Set<Id>) -> List<Bool>
     if change.folder != root { has_changed_child[tree.parents[change.folder]] = true }
   }
 
+  prove every id, is_marked in is_obstacle {
+    is_marked
+      == (not can_unlock(survey, id)
+        or any change in changes { change.folder == id and change.rights != write_only })
+  }
+
+  prove every id, is_marked in has_changed_child {
+    is_marked
+      == any change in changes { change.folder != root and tree.parents[change.folder] == id }
+  }
+
   obstacles = tree.find_within(is_obstacle)
   changed_parents = tree.find_within(has_changed_child)
 
-  var qualifies = List.filled(tree.entries.size, false)
-  for change in changes {
+  var is_qualifying = List.filled(tree.entries.size, false)
+  for index, change in changes {
+    invariant every top, is_marked in is_qualifying {
+      is_marked
+        == (changes[..index].any(done => done.folder == top)
+          and entered.has(top)
+          and obstacles[top] is none
+          and changed_parents[top] is not none)
+    }
+
     id = change.folder
-    qualifies[id] = entered.has(id) and obstacles[id] is none and changed_parents[id] is not none
+    is_qualifying[id] =
+      entered.has(id) and obstacles[id] is none and changed_parents[id] is not none
   }
 
-  qualifies
+  is_qualifying
 }
 
 // Whether `chmod -R u+w` may report an error at this entry. It sets the mode of all but links, even
@@ -62,6 +124,10 @@ fn may_fail_on(survey: Survey, id: Id) -> Bool {
 }
 
 fn below_marked(tree: Tree, is_marked: [Bool]) -> List<Bool> {
+  proved require is_marked.size == tree.entries.size
+  claim result.size == tree.entries.size
+  claim every id, is_below in result { is_below == is_below_marked(tree, is_marked, id) }
+
   var is_below = List.filled(tree.entries.size, false)
   for id in 1..tree.entries.size {
     parent = tree.parents[id]

@@ -1,0 +1,63 @@
+// The terms for the claims on `for_changes`.
+part of chmods
+
+// The ticket's three conditions, and that the command would work.
+spec fn qualifies(survey: Survey, changes: [Change], entered: Set<Id>, top: Id) -> Bool {
+  tree = survey.tree
+  entered.has(top)
+    and any own in changes { own.folder == top }
+    and any below in changes { below.folder != top and tree.is_within(top, below.folder) }
+    and every change in changes {
+      if tree.is_within(top, change.folder) { change.rights == Rights { write: true } }
+    }
+    and every id in 0..tree.entries.size {
+      if tree.is_within(top, id) { can_unlock(survey, id) }
+    }
+}
+
+spec fn is_below_qualifying(survey: Survey, changes: [Change], entered: Set<Id>, id: Id) -> Bool {
+  any top in 0..id {
+    survey.tree.is_within(top, id) and qualifies(survey, changes, entered, top)
+  }
+}
+
+// Whether `chmod -R` skips the entry, or else may set its mode and gets no further than the survey.
+spec fn can_unlock(survey: Survey, id: Int) -> Bool {
+  entry = survey.tree.entries.get(id) else return false
+  is_changeable = entry.stat is some(stat)
+    and (stat.owner == survey.user.id or survey.user.ignores_sticky)
+    and not entry.is_immutable
+    and entry.disk == :writable
+  is_open = entry.access.search != :no or survey.tree.children[id].is_empty()
+
+  match entry.kind {
+    :link => true
+    :file | :special => is_changeable
+    :folder | :unknown => is_changeable and entry.contents == :listed and is_open
+  }
+}
+
+spec fn makes(tree: Tree, chmod: Chmod, change: Change) -> Bool {
+  chmod.change == change
+    or (chmod.is_recursive
+      and chmod.change.rights == change.rights
+      and tree.is_within(chmod.change.folder, change.folder))
+}
+
+spec fn is_below_marked(tree: Tree, is_marked: [Bool], id: Int) -> Bool {
+  any top in 0..id { is_marked.get(top) == true and tree.is_within(top, id) }
+}
+
+proof fn has_topmost(tree: Tree, is_marked: [Bool], id: Int) {
+  require 0 <= id < tree.entries.size
+  decreases id
+  claim if is_below_marked(tree, is_marked, id) {
+    any top in 0..id {
+      is_marked.get(top) == true
+        and tree.is_within(top, id)
+        and not is_below_marked(tree, is_marked, top)
+    }
+  }
+
+  if id != root { has_topmost(tree, is_marked, tree.parents[id]) }
+}
