@@ -29,3 +29,20 @@ timeout 60 "$PROGRAM" --keep portfolio --keep-ending .exr renders/0/* renders > 
 [ "$code" = 4 ]
 grep -qF 'What you keep: 100,000 gone, 20,000 broken, 0 thinned, 0 at risk' report
 [ "$(wc -l < report)" -lt 70 ]
+
+# Freezes them, along with 10,000 folders that each need a change.
+unprivileged() {
+  if [ "$(id -u)" = 0 ]; then setpriv --bounding-set=-all --inh-caps=-all "$@"; else "$@"; fi
+}
+python3 -c '
+import os
+for take in range(10000):
+    os.makedirs(f"renders/takes/{take}/empty")'
+trap 'chmod -R u+w renders' EXIT
+chmod -R a-w renders
+
+code=0
+unprivileged timeout 60 "$PROGRAM" renders > report || code=$?
+[ "$code" = 1 ]
+[ "$(grep chmod report)" = '  chmod -R u+w renders' ]
+grep -qF 'With these: 120,007 removed, 0 remaining, 0 uncertain.' report
