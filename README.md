@@ -79,6 +79,21 @@ The exit code is 0 if the tool would report no error, 1 if it would, 3 if it mig
 survey couldn't be made or printed. It's 4, in place of 0, 1 or 3, if anything that you keep is harmed
 or at risk. A closed pipe, as after `| head`, ends it with 141.
 
+## A read-only archive
+The advice gives one `chmod -R u+w FOLDER` in place of the lines for FOLDER and all below it, if the
+tool would try to empty FOLDER, its own change is exactly `u+w`, and there are changes below it, all
+exactly `u+w` too. It uses the topmost such folders. So after `chmod -R a-w renders`, `before-rm renders`
+gives just:
+
+    chmod -R u+w renders
+
+That also makes the files in there writable, even under a hard link that they have elsewhere.
+
+A folder keeps its own line if `chmod -R` might fail in it. That's so if it holds something that you
+can't change, such as someone else's file, an immutable one or a read-only disk, or a part that the
+survey didn't see, such as a disk that `--one-file-system` keeps out of. Links are no obstacle, since
+`chmod -R` skips them. The folders inside it are still judged in the same way.
+
 ## What you keep
 These options may be repeated. They only check, and the tool spares nothing for them.
 
@@ -129,7 +144,8 @@ figures may be wrong, or to survey again.
 - Changes that are made after the survey.
 - The append-only flag (`chattr +a`), swap files that are in use, and rules of a security module or
   a file server that apply only to removals. What these protect is wrongly called removed. So is an
-  immutable entry whose path has 4,096 bytes or more.
+  immutable entry whose path has 4,096 bytes or more. A suggested `chmod -R` fails on such an entry, or
+  on an append-only one, and carries on with the rest.
 - What lies deeper than the names in a folder that you may list but not enter, such as one of
   mode 444. Those names remain. If you change its mode, survey again.
 - What lies deeper than the limit on open files (`ulimit -n`). Those names aren't counted. The report
@@ -186,6 +202,11 @@ Proved:
 - A suggested mode change is for one of your own folders, and adds only permissions that you lack.
   Whatever would be called removed with all of your folders unlocked is, after just the suggested
   changes, reached by a target and allowed by the ruling.
+- Given those changes and the folders that the tool would try to empty, a `chmod` is recursive just
+  when its folder qualifies as above, and there's none below it. Each change is made by its own `chmod`
+  or a recursive one, and there are never more of them than changes. A recursive one only adds `u+w`.
+  All that it reaches, apart from links, was examined, is on a writable disk and isn't immutable, and
+  is yours unless you may set anyone's modes. Each folder in it was listed in full.
 - Given what's kept and each kept link's steps, a kept entry gets the first of the four harms that
   applies by the predicted fates, and no other entry gets any. One with no warning is predicted to
   stay, and so is each of its steps. The cause of a gone, broken or thinned one is predicted to go.
@@ -203,6 +224,8 @@ Only tested:
 - That the warning about unseen data has a cause.
 - That each mode change is needed, that the changes open what couldn't be seen into, and that they
   get a tool past its errors.
+- Which folders the tool would try to empty, the order of the `chmod` lines, and that what else
+  `chmod -R` unlocks leaves the advice's figures true.
 - The command line and all that's printed, including the warnings about data and the `chmod` lines.
 
 test/against_real.py surveys random trees, follows the advice, really removes the targets and
@@ -210,7 +233,10 @@ compares. It uses GNU `rm`, and a small remover for the other habits. It checks 
 report's totals, tree and warnings about data. All that the tool meets has to be counted. An entry may
 be uncertain only if it depends on a folder that a target can't list, or on a tool that stops. Each
 suggested permission has to make a difference, unless it's for a target that the survey couldn't yet
-see all of. test/paste.sh pastes the advice for odd names and very deep folders into real shells.
+see all of, or is the `u+w` that `chmod -R` also gives to files and empty folders. Some of the trees are
+frozen, and where the advice is final and a folder that the tool is sure to empty meets the three
+conditions, it may lack `-R` only if the real `chmod -R` fails. test/archive.sh has fixed cases.
+test/paste.sh pastes the advice for odd names and very deep folders into real shells.
 test/lengths.sh compares the longest targets with `rm`. test/detours.py sends random targets and links
 through /proc, and asks the kernel whether the tool gets there. test/kept_against_real.py keeps parts of
 random trees, and compares the harm that's foretold, with and without the advice, with a real removal.
