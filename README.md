@@ -166,59 +166,72 @@ Listing a folder or reading a link may update its access time, as `ls` does.
 The program surveys the disk, and then works out the removal on that survey. The proofs hold whatever
 the survey finds. That it matches the disk is only tested.
 
-Proved:
-- The program only reads files, and runs no other program.
+Below, a folder is *closed* if you may not enter it. An entry is *allowed* if the permissions let you
+remove its name. A target *reaches* an entry if its path leads there or to a folder above, and nothing
+bars the way: no closed folder on the path, and from there down no closed or unreadable one, nor another
+disk if the tool keeps to one.
+
+It's proved that the program only reads files, and runs no other program.
+
+Proved about permissions:
+- An entry's own mode makes no difference to whether it's allowed.
+- An entry is allowed only in a folder that you may enter and write to. If the folder is sticky, you
+  must also own the entry or the folder, or be root.
+- Mount points and immutable entries are never allowed, nor is anything in an immutable folder or on a
+  read-only disk. On an ordinary disk, any other entry that could be examined is allowed if it passes
+  the rule above.
+
+Proved about what goes and what stays:
+- An entry is called removed only if it's allowed and a target reaches it.
 - A folder is called removed only if it was listed in full and everything in it is called removed.
   If anything in it remains, so does the folder.
-- The ruling on one name ignores that entry's own mode. It allows the removal only in a folder that
-  the user may enter and write to, and only as the sticky bit allows. In an ordinary writable folder
-  it allows any entry that could be examined, apart from immutable ones and mount points. So it does
-  in a sticky one, for the entry's owner, the folder's owner and root. It denies those two kinds of
-  entry anywhere, and all that's in an immutable folder or on a read-only disk.
-- An entry is called removed only if that ruling allows it and a target reaches it. That means that
-  no folder on the target's path is closed, and the entry is where that path leads or below it. On
-  the way down there's no closed or unreadable folder, and no other disk if the tool keeps to one.
-- An entry that the ruling denies, or that no target reaches, is called remaining. The exception is
-  what's in a folder that is mounted twice, which may be called uncertain.
-- A file, a link or an empty folder that a target reaches, and that the ruling allows, is called
-  removed, and if either is in doubt it's at least uncertain. This leaves out a target whose path an
-  earlier one may cut, or which is in a folder that is mounted twice. For a tool that stops at an
-  error, it covers only the first target, and only says that the entry isn't called remaining.
-- Every target that was found is seen, and so is whatever is called removed. So is what's uncertain,
-  outside a folder that is mounted twice. The totals count each seen entry once, under its own fate.
-- Every file that the survey could examine, and that loses a name or may, is among the losses just
-  once, with all of its names that the survey met. Given a correct link count, its data is called
-  lost exactly when all its names are removed. It's called safe only if one stays, or if one wasn't
-  met and the prediction says that the tool goes nowhere that the survey couldn't see. A kept name
-  counts for that only if it's judged sure to stay.
-- If the tool may enter a folder that the survey failed to list, the prediction says that it may go
-  unseen and names that folder, and a file is called safe only if a name of it that the survey met, or
-  a kept one, stays. This covers every order of targets. A target is passed over only if an earlier
-  one is predicted to remove a step of its path for sure, or to meet a sure error that stops the tool.
-  That there is such an error is only tested.
-- A target is marked as one that can't be followed just when the survey lost track of its path, no
-  folder up to there is known to be closed, and it isn't passed over in that way. Neither the report
-  nor the list is written if any target has that mark.
-- A suggested mode change is for one of your own folders, and adds only permissions that you lack.
-  Whatever would be called removed with all of your folders unlocked is, after just the suggested
-  changes, reached by a target and allowed by the ruling.
-- Given those changes and the folders that the tool would try to empty, a `chmod` is recursive just
-  when its folder qualifies as above, and there's none below it. Each change is made by its own `chmod`
-  or a recursive one, and there are never more of them than changes. A recursive one only adds `u+w`.
-  All that it reaches, apart from links, was examined, is on a writable disk and isn't immutable, and
-  is yours unless you may set anyone's modes. Each folder in it was listed in full.
-- Given what's kept and each kept link's steps, a kept entry gets the first of the four harms that
-  applies by the predicted fates, and no other entry gets any. One with no warning is predicted to
-  stay, and so is each of its steps. The cause of a gone, broken or thinned one is predicted to go.
-- An entry that only the search for what's kept has met is never taken to be removed. It's in doubt if
-  the tool may enter the nearest folder above it that the survey met, and the survey didn't list that.
+- An entry that's sure not to be allowed, or not to be reached, is called remaining.
+- A file, a link or an empty folder that's allowed and reached is called removed. If either is in
+  doubt, it's at least uncertain. This leaves out a target whose path an earlier one may cut. For a tool
+  that stops at an error, it covers only the first target, and only says that the entry isn't called
+  remaining.
+- Every target that was found is counted, and so is whatever is called removed or uncertain. The totals
+  count each seen entry once, under its own fate.
+- If a folder is mounted twice, the last three rules have exceptions. What's in it may be called
+  uncertain, and then may not be counted, and a target whose path runs through it is left out.
+
+Proved about data, and about what the survey can't see:
+- Every regular file that could be examined, and that loses a name or may, is accounted for once, with
+  all of its names that the survey met.
+- Given a correct link count, a file's data is called lost exactly when all its names are removed.
+- Its data is called safe only if one of its names is predicted to stay, which may be a kept one. A name
+  that the survey didn't meet counts too, but only if the tool is predicted to go nowhere unseen.
+- If the tool may enter a folder that the survey failed to list, it's predicted to go somewhere unseen.
+- There's no report or list if the survey lost track of a target's path, unless a folder on the way
+  there is known to be closed. No other target is judged to be one that can't be followed.
+- The last two rules hold for every order of targets. They leave out only a target that the tool is
+  predicted never to get to, since an earlier one removes a step of its path or stops the tool with an
+  error. That there is such an error is only tested.
+
+Proved about the advice:
+- Each `chmod` names one of your own folders, and gives that folder only permissions that you lack.
+  `chmod -R` does more: it adds `u+w` to all that's inside, needed or not. Nothing is proved about the
+  effect of that on a file that stays, or that has a hard link elsewhere.
+- The changes are enough, in this sense: whatever would be called removed with all of your folders
+  unlocked is allowed and reached after just these changes.
+- Given the folders that the tool would try to empty, `-R` goes to just the topmost ones that qualify,
+  as in "A read-only archive". No change is lost, and there's never more than a line for each.
+- As far as the survey can tell, `chmod -R` meets no obstacle. Each folder in it was listed in full.
+  Everything but links was examined, is on a writable disk, isn't immutable, and is yours unless you may
+  set anyone's modes.
+
+Proved about what you keep, given what's kept and the steps of each kept link's path:
+- A kept entry gets the first of the four harms that applies by the predicted fates, and no other entry
+  gets any.
+- One with no warning is predicted to stay, and if it's a link, so is each of its steps.
+- The entry that's blamed for a gone, broken or thinned one is predicted to go.
+- An entry that was met only in the search for what's kept is never taken to be removed. It's in doubt
+  if the tool may enter the unlisted folder that hid it from the survey.
 
 Only tested:
-- Finding what's kept and where its links lead, noticing that it meets a target through two mounts,
-  and which target makes the harm after the mode changes uncertain. That search works on a copy of the
-  finished survey, so it can't change what's seen or predicted.
 - Reading the disk, finding each entry just once, telling disks apart and resolving paths, which
   includes telling a path that fails from one that can't be followed.
+- Where the tool's habits take it for `link/`, `.`, `..` and `/`, and which of those it refuses.
 - The cases that are left out above, what an earlier target does to a later one's path, that a folder
   goes once it's emptied, the reasons for refusals and the exit code.
 - That the warning about unseen data has a cause.
@@ -226,6 +239,9 @@ Only tested:
   get a tool past its errors.
 - Which folders the tool would try to empty, the order of the `chmod` lines, and that what else
   `chmod -R` unlocks leaves the advice's figures true.
+- Finding what's kept and where its links lead, noticing that it meets a target through two mounts,
+  and which target makes the harm after the mode changes uncertain. That search works on a copy of the
+  finished survey, so it can't change what's seen or predicted.
 - The command line and all that's printed, including the warnings about data and the `chmod` lines.
 
 test/against_real.py surveys random trees, follows the advice, really removes the targets and
