@@ -64,3 +64,73 @@ All of this was on the built program, with modes that bind the user, and showed 
   the second survey was right, so it isn't counted as a bug.
 
 Second mounts and disks that ignore case weren't tried, since the review could make no mounts.
+
+## 2027-01-09, at 08df26c
+
+The code is the same as in the review above, so its bugs and gaps still stand. Two more bugs were found.
+Both need an unusual setup.
+
+### Bug 3: in a shared folder with an ACL, what `rm` can't remove is called removed
+The folder is someone else's. One of my groups has `r-x` on it, and an ACL gives one of my groups `rw-`,
+as after `setfacl -m g:render:rw shared`. Here they're the same group. Set it up as root, and then run
+`before-rm` and `rm` under `setpriv --bounding-set=-all --inh-caps=-all`, as the tests do.
+
+    mkdir shared best
+    echo x > shared/1.exr; echo x > best/teapot.png; ln -s ../best shared/latest
+    chown 4242:$(id -g) shared
+    python3 -c 'import os, struct
+    acl = [(1, 7, -1), (4, 5, -1), (8, 6, os.getgid()), (16, 7, -1), (32, 5, -1)]
+    os.setxattr("shared", "system.posix_acl_access",
+                struct.pack("<I", 2) + b"".join(struct.pack("<HHi", *e) for e in acl))'
+    before-rm shared/*
+
+- **Right answer:** 2 remaining and exit code 1, or else uncertain. The real `rm -r shared/*` says
+  `Permission denied` for both, and removes nothing. By rule 2 what's called removed really goes, and
+  README.md doesn't name ACLs among what the survey can't see.
+- **What it did:** `2 entries seen: 2 removed, 0 remaining, 0 uncertain.` and
+  `The tool would report no error.`, with exit code 0.
+- **It can hide lost data,** against rules 6 and 11. `before-rm --keep best shared/latest shared/latest/`
+  says `0 gone, 0 broken, 0 thinned, 0 at risk` and `Data losing its last name: none`, and draws
+  best/teapot.png as remaining. The real `rm -r shared/latest shared/latest/` deletes it.
+- **It also happens without an ACL,** to a user who has only CAP_DAC_READ_SEARCH
+  (`--bounding-set=-all,+dac_read_search`). A folder of mode 644 with a file in it is called removed, and
+  `rm -r` fails. At mode 444 the advice is `chmod u+w`, with `2 removed`, and `rm -r` fails after it too.
+
+### Bug 4: minutes of work for a deep tree whose folders are called `dev`
+A script that has run away leaves dev/dev/dev/…, 12,000 folders deep. The hard limit on open files was
+20,000. A soft limit of 1,024 makes no difference.
+
+    python3 -c 'import os
+    for _ in range(12000): os.mkdir("dev"); os.chdir("dev")'
+    before-rm dev
+
+- **Right answer:** the same report within a few seconds. With `abc` in place of `dev` it takes 1.7 s,
+  and the real `rm -r dev` takes 0.6 s.
+- **What it did:** it gave the right totals after 137 s. At depths of 3,000 and 6,000 it takes 2.4 and
+  17 s, so eight times as long for twice the depth. At 3,000, `sys` and `proc` are slow as well.
+
+### A gap for the owner to decide
+- **At a terminal, `rm -r` doesn't go into an immutable folder.** With im/sub/f and `chattr +i im`,
+  `before-rm im` calls im/sub/f removed, and its data lost. That's right for root, and in a script. For an
+  ordinary user at a terminal, GNU `rm` 9.1 gives up at im, and the file stays. README.md says only that
+  prompts are taken as answered yes. The review couldn't change user, so this was seen with a preloaded
+  `geteuid` that made `rm` take itself for an ordinary user.
+
+### What else was tried
+All of this was on the built program, and showed no other bug.
+- 1,500 random trees against real removals for each of these: ACLs with a named user, immutable files and
+  folders, some of root's capabilities without the rest, `rm` prompting as at a terminal (with and without
+  immutable entries), and a limit of 4 to 10 open files. They included keeping, and all but the last
+  included following the advice.
+- On 1,500 more, each target's count and reasons against `rm -rv`. The counts agree. In 22 targets the
+  number of refusals isn't that of `rm`'s errors. In the five that were read, the report adds a refusal
+  of the target itself, which `rm` doesn't try once something inside has failed.
+- Names with every Unicode character and every byte, as folders, files, kept links and in the advice.
+  The short ones were also tried as targets and as the working folder.
+- Misspelled, joined and repeated options. `--preserve-root` is rejected with the hint
+  `Did you mean --no-preserve-root?`, which is its opposite.
+- Surveys, with no removal, of real mounts: /dev with `--one-file-system`, a mount point, and /sys.
+- A frozen million entries (3.5 s, 690 MB), and 1,000 `link/` targets that lead to one frozen folder of
+  100,000 files (7 s, 1.2 GB).
+
+Second mounts and disks that ignore case still weren't tried, since the review could make no mounts.
