@@ -8,7 +8,7 @@ import os
 import re
 import sys
 
-from random_case import IS_ROOT, Case, FrozenCase, is_within
+from random_case import IS_ROOT, Case, FrozenCase, SharedCase, is_within
 from reading import absolute, read_data, read_drawing, read_listing, read_targets, read_totals
 
 FATES = ["removed", "remaining", "uncertain"]
@@ -282,7 +282,8 @@ def main():
     totals = collections.Counter()
     plain = [(Case, seed) for seed in [*range(first, first + count), *RARE_SEEDS]]
     frozen = [(FrozenCase, seed) for seed in range(first, first + count // 5)]
-    for make, seed in plain + frozen:
+    shared = [(SharedCase, seed) for seed in range(first, first + count) if IS_ROOT]
+    for make, seed in plain + frozen + shared:
         case = make(seed)
         try:
             if seed % 2 or make is FrozenCase:

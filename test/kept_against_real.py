@@ -8,7 +8,7 @@ import os
 import re
 import sys
 
-from random_case import NAMES, TOP, Case, is_contained, is_within, named_by, steps_of
+from random_case import IS_ROOT, NAMES, TOP, Case, SharedCase, is_contained, is_within, named_by, steps_of
 from reading import absolute, read_listing
 
 HARMS = ["gone", "broken", "thinned", "at-risk"]
@@ -64,6 +64,10 @@ class KeptCase(Case):
             return False
         rights = ["-r", "-x"] if self.children(folder) else ["-r"]
         return any(all(each.returncode for each in self.ask(folder, "test", right)) for right in rights)
+
+
+class SharedKeptCase(KeptCase, SharedCase):
+    """The same, with ACLs and some capabilities."""
 
 
 def lead_of(link):
@@ -181,12 +185,14 @@ def main():
     count = int(sys.argv[1]) if len(sys.argv) > 1 else 500
     first = int(sys.argv[2]) if len(sys.argv) > 2 else 0
     totals = collections.Counter()
-    for seed in range(first, first + count):
-        case = KeptCase(seed)
+    plain = [(KeptCase, seed) for seed in range(first, first + count)]
+    shared = [(SharedKeptCase, seed) for seed in range(first, first + count // 2) if IS_ROOT]
+    for make, seed in plain + shared:
+        case = make(seed)
         try:
             check(case, seed % 2, totals)
         except AssertionError:
-            print(f"seed {seed}, in {case.cwd}: {case.habits} {case.targets}")
+            print(f"{make.__name__} {seed}, in {case.cwd}: {case.habits} {case.targets}")
             print(f"keeping {case.kept_paths} and the endings {case.endings}")
             raise
         finally:

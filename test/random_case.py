@@ -1,8 +1,10 @@
 """A random tree and its targets, for against_real.py."""
 import copy
+import errno
 import os
 import random
 import shutil
+import struct
 import subprocess
 import sys
 
@@ -185,6 +187,39 @@ class FrozenCase(Case):
                 os.chmod(path, self.random.choice([0o555] * 100 + FOLDER_MODES))
             elif kind == "file":
                 os.chmod(path, 0o444)
+
+
+class SharedCase(Case):
+    """Many folders are someone else's or have an ACL, and the user has any mix of the capabilities
+    that bear on a removal. Only root can make one."""
+
+    def restrict(self):
+        super().restrict()
+        chances = {"dac_read_search": 0.5, "dac_override": 0.1, "fowner": 0.2}
+        held = "".join(f",+{name}" for name in chances if self.random.random() < chances[name])
+        self.prefix = ["setpriv", f"--bounding-set=-all{held}", "--inh-caps=-all"]
+        for path in self.paths("folder"):
+            if self.random.random() < 0.4:
+                os.chown(path, 4242, self.random.choice([os.getegid()] * 3 + [4242]))
+                os.chmod(path, os.lstat(path).st_mode & 0o1700 | self.bits() << 3 | self.bits())
+            if self.random.random() < 0.5:
+                self.set_acl(path)
+
+    def bits(self):
+        return self.random.choice([7, 7, 6, 5, 3, *range(8)])
+
+    def set_acl(self, folder):
+        """The entries are the owner, named users, the group, named groups, the mask and the rest."""
+        users = [(0x02, self.bits(), id) for id in (0, 4243) if self.random.random() < 0.2]
+        groups = [(0x08, self.bits(), id) for id in (os.getegid(), 4243) if self.random.random() < 0.8]
+        entries = [(0x01, os.lstat(folder).st_mode >> 6 & 7, -1), *users, (0x04, self.bits(), -1)]
+        entries += [*groups, (0x10, self.random.choice([7, self.bits()]), -1), (0x20, self.bits(), -1)]
+        acl = struct.pack("<I", 2) + b"".join(struct.pack("<HHi", *entry) for entry in entries)
+        try:
+            os.setxattr(folder, "system.posix_acl_access", acl)
+        except OSError as error:
+            if error.errno != errno.EOPNOTSUPP:  # test/shared.sh reports a disk with no ACLs.
+                raise
 
 
 def is_contained(target):
