@@ -13,7 +13,8 @@
    I give. What it can't know, it calls uncertain. If the tool would or might get to where the survey
    loses track of a target's path, there's no survey. For what else can protect a file, such as the
    append-only flag, it's enough that README.md names it. For a second mount that lies deeper than the
-   limit on open files, a warning is enough, here and in rule 11.
+   limit on open files, a warning is enough, here and in rule 11. Both rules also hold where an ACL or a
+   capability decides.
 3. A folder disappears only if everything inside it does.
 4. A read-only file is judged by its parent's permissions, and never by its own. A prompt about it is
    taken as answered yes.
@@ -59,6 +60,8 @@
 - Each `chmod` names one of the user's own folders, and only adds the owner's permissions. It never
   suggests opening someone else's folder or clearing a sticky bit, nor opening the way to a target
   that it knows would remove nothing and fail anyway.
+- A user who gets into their folder only by CAP_DAC_READ_SEARCH is told to add `u+x` just if a name has
+  to go from it. That uncovers nothing, so it comes with no advice to survey again.
 - A change that gets a stopping tool past an error is suggested even if the next target stops it anyway.
 - One `chmod -R u+w FOLDER` stands for the lines of FOLDER and all below it, if the tool would try to
   empty FOLDER, its own change is exactly `u+w`, and there are changes below it, all exactly `u+w`.

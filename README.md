@@ -94,6 +94,16 @@ can't change, such as someone else's file, an immutable one or a read-only disk,
 survey didn't see, such as a disk that `--one-file-system` keeps out of. Links are no obstacle, since
 `chmod -R` skips them. The folders inside it are still judged in the same way.
 
+## ACLs and capabilities
+To remove a name, Linux wants write and search permission on its folder together, from one source. It
+isn't enough that one group's line in an ACL gives `r-x` and another's `rw-`, or that the mode gives `w`
+and CAP_DAC_READ_SEARCH lets you in. The names in such a folder remain. If it's yours, the advice adds
+the `u+x` that it lacks.
+
+The names in someone else's folder are uncertain if the survey fails to read its ACL, or if their
+folder's path has 4,096 bytes or more. So they are if the system lets you write there, and neither the
+ACL nor the mode says why. None of that applies if you have CAP_DAC_OVERRIDE, as root does.
+
 ## What you keep
 These options may be repeated. They only check, and the tool spares nothing for them.
 
@@ -146,6 +156,8 @@ figures may be wrong, or to survey again.
   a file server that apply only to removals. What these protect is wrongly called removed. So is an
   immutable entry whose path has 4,096 bytes or more. A suggested `chmod -R` fails on such an entry, or
   on an append-only one, and carries on with the rest.
+- That a capability in a user namespace, as in a rootless container, doesn't cover what belongs to
+  someone outside it.
 - What lies deeper than the names in a folder that you may list but not enter, such as one of
   mode 444. Those names remain. If you change its mode, survey again.
 - What lies deeper than the limit on open files (`ulimit -n`). Those names aren't counted. The report
@@ -175,8 +187,8 @@ It's proved that the program only reads files, and runs no other program.
 
 Proved about permissions:
 - An entry's own mode makes no difference to whether it's allowed.
-- An entry is allowed only in a folder that you may enter and write to. If the folder is sticky, you
-  must also own the entry or the folder, or be root.
+- An entry is allowed only in a folder that you may enter and write to, with both rights from one
+  source. If the folder is sticky, you must also own the entry or the folder, or be root.
 - Mount points and immutable entries are never allowed, nor is anything in an immutable folder or on a
   read-only disk. On an ordinary disk, any other entry that could be examined is allowed if it passes
   the rule above.
@@ -229,6 +241,8 @@ Proved about what you keep, given what's kept and the steps of each kept link's 
   if the tool may enter the unlisted folder that hid it from the survey.
 
 Only tested:
+- Which rights you have on a folder, and whether they come from one source, by its mode, its ACL and
+  your capabilities.
 - Reading the disk, finding each entry just once, telling disks apart and resolving paths, which
   includes telling a path that fails from one that can't be followed.
 - Where the tool's habits take it for `link/`, `.`, `..` and `/`, and which of those it refuses.
@@ -252,6 +266,8 @@ suggested permission has to make a difference, unless it's for a target that the
 see all of, or is the `u+w` that `chmod -R` also gives to files and empty folders. Some of the trees are
 frozen, and where the advice is final and a folder that the tool is sure to empty meets the three
 conditions, it may lack `-R` only if the real `chmod -R` fails. test/archive.sh has fixed cases.
+If the tests run as root, other trees have ACLs and a user with some capabilities, and test/shared.sh
+has fixed cases of those.
 test/paste.sh pastes the advice for odd names and very deep folders into real shells.
 test/lengths.sh compares the longest targets with `rm`. test/detours.py sends random targets and links
 through /proc, and asks the kernel whether the tool gets there. test/kept_against_real.py keeps parts of

@@ -3,7 +3,7 @@ import ./tree { Access, Contents, Entry, Stat, root }
 // The entries are /, /d and /d/f, with the ids 0, 1 and 2.
 fn folder_with_file(contents: Contents, links: Int = 2) -> Tree {
   var tree = Tree.new(Entry { name: "", kind: :folder })
-  stat = Stat { mode: 0o755, owner: 1, device: 1, inode: 1, links }
+  stat = Stat { mode: 0o755, owner: 1, group: 1, device: 1, inode: 1, links }
   access = Access { list: Chance.of(contents is :listed) }
   folder = tree.add(root, Entry { name: "d", kind: :folder, stat, access, contents, is_seen: true })
   _ = tree.add(folder, Entry { name: "f", kind: :file, is_seen: true })

@@ -6,6 +6,7 @@ import ./permission { User }
 import ./probe
 
 const cap_dac_override = 1
+const cap_dac_read_search = 2
 const cap_fowner = 3
 
 pub data Machine {
@@ -26,12 +27,15 @@ pub fn current() -> Machine? {
 
 fn current_user() -> User {
   id = Process.user()
+  :ok(other_groups) = Process.groups() else panic("Linux tells any process its groups")
 
   // Without /proc, root is taken to have its usual powers.
   capabilities = effective_capabilities(read_proc("/proc/self/status") else [])
     else if id == 0 { u64.max_value() } else { 0 }
   User {
     id,
+    groups: other_groups + [Process.group()],
+    enters_any_folder: ((capabilities >> cap_dac_read_search) & 1) == 1,
     ignores_modes: ((capabilities >> cap_dac_override) & 1) == 1,
     ignores_sticky: ((capabilities >> cap_fowner) & 1) == 1,
   }

@@ -4,8 +4,10 @@ import ./tree { Access, Entry, Stat }
 
 pub data User {
   id: Int,
-  ignores_modes: Bool = false,   // CAP_DAC_OVERRIDE, which root normally has
-  ignores_sticky: Bool = false,  // CAP_FOWNER, likewise
+  groups: List<Int> = [],
+  enters_any_folder: Bool = false,  // CAP_DAC_READ_SEARCH, which also lists any
+  ignores_modes: Bool = false,      // CAP_DAC_OVERRIDE, which root normally has
+  ignores_sticky: Bool = false,     // CAP_FOWNER, likewise
 }
 
 pub type Denial =
@@ -13,6 +15,7 @@ pub type Denial =
   | read_only_disk
   | parent_immutable
   | parent_read_only
+  | parent_split
   | sticky
   | immutable
   | mount_point
@@ -27,8 +30,10 @@ pub table chance_of(ruling: Ruling) -> Chance {
 
 // Judges the name alone. Whether a folder is empty is for the ledger to say.
 pub fn may_remove(user: User, parent: Entry, entry: Entry) -> Ruling {
-  // Nothing is called removable in a folder that the user can't both enter and write to.
-  claim if result is :allowed { parent.access.search == :yes and parent.access.write == :yes }
+  // Nothing is called removable in a folder that the user can't enter and write to at once.
+  claim if result is :allowed {
+    parent.access.search == :yes and parent.access.write == :yes and parent.access.is_split == :no
+  }
 
   // In a sticky folder, someone else's entry is safe from all but the folder's owner and root.
   claim if parent.stat is some(folder) and entry.stat is some(file) and result is :allowed {
@@ -47,12 +52,13 @@ pub fn may_remove(user: User, parent: Entry, entry: Entry) -> Ruling {
   if entry.is_mount_point { return :denied(:mount_point) }
   if parent.is_immutable { return :denied(:parent_immutable) }
   if parent.access.write is :no { return :denied(:parent_read_only) }
+  if parent.access.is_split is :yes { return :denied(:parent_split) }
   if entry.is_immutable { return :denied(:immutable) }
 
   folder = parent.stat else return :unknown
   file = entry.stat else return :unknown
   if is_kept_by_sticky_bit(user, folder, file) { return :denied(:sticky) }
-  if parent.disk is :virtual { return :unknown }
+  if parent.disk is :virtual or parent.access.is_split is :maybe { return :unknown }
   if parent.access.search is :yes and parent.access.write is :yes { :allowed } else { :unknown }
 }
 
@@ -66,13 +72,24 @@ fn is_kept_by_sticky_bit(user: User, folder: Stat, file: Stat) -> Bool {
 // For an entry whose path is too long to ask the kernel about. An ACL can't overrule the owner's
 // bits, but for anyone else the mode isn't the whole story.
 pub fn access_by_mode(user: User, stat: Stat) -> Access {
-  if user.ignores_modes { return Access { list: :yes, write: :yes, search: :yes } }
-  if stat.owner != user.id { return Access {} }
   Access {
-    list: Chance.of((stat.mode & 0o400) != 0),
-    write: Chance.of((stat.mode & 0o200) != 0),
-    search: Chance.of((stat.mode & 0o100) != 0),
+    list: if user.enters_any_folder { :yes } else { right_by_mode(user, stat, 0o400) },
+    write: right_by_mode(user, stat, 0o200),
+    search: if user.enters_any_folder { :yes } else { right_by_mode(user, stat, 0o100) },
+    is_split: split_by_mode(user, stat),
   }
+}
+
+fn right_by_mode(user: User, stat: Stat, owner_bit: u16) -> Chance {
+  if user.ignores_modes { return :yes }
+  if stat.owner == user.id { Chance.of((stat.mode & owner_bit) != 0) } else { :maybe }
+}
+
+// Answers `Access.is_split`, unless that takes the folder's ACL.
+pub fn split_by_mode(user: User, folder: Stat) -> Chance {
+  if user.ignores_modes { return :no }
+  if folder.owner != user.id { return :maybe }
+  Chance.of(user.enters_any_folder and (folder.mode & 0o100) == 0)
 }
 
 // An entry's own mode and permissions make no difference, so a read-only file is judged as any is.
@@ -92,7 +109,7 @@ pub proof fn own_mode_is_ignored(
 // Anything in an ordinary writable folder may go, whoever owns it. A sticky bit keeps nothing from
 // the entry's owner, the folder's owner or root.
 pub proof fn writable_parent_is_enough(user: User, parent: Entry, entry: Entry) {
-  require parent.access.search == :yes, parent.access.write == :yes
+  require parent.access.search == :yes, parent.access.write == :yes, parent.access.is_split == :no
   require parent.stat is some(folder)
     and entry.stat is some(file)
     and ((folder.mode & 0o1000) == 0

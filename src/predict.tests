@@ -179,7 +179,7 @@ test "a folder in a closed one is refused, even if the survey has seen into it a
   make(["a/b/f"])
   var survey = take_survey(fake_machine(), Habits {}, ["a"])
   :remove(a) = survey.targets[0].aim else panic("it exists")
-  survey.tree.set_access(a, tree.Access { list: :yes, write: :yes, search: :no })
+  survey.tree.set_access(a, tree.Access { list: :yes, write: :yes, search: :no, is_split: :no })
 
   prediction = predict(survey)
   expect prediction.ledger.tally() == ledger.Tally { remaining: 3 }
@@ -190,7 +190,7 @@ test "a target owns up to its doubts, even if the tool would meet no error" {
   make(["a/b/f", "a/g"])
   var survey = take_survey(fake_machine(), Habits { on_error: :stop }, ["a"])
   b = survey.tree.entries.find_where(entry => entry.name == "b") else panic("it exists")
-  survey.tree.set_access(b, tree.Access { list: :maybe, write: :yes, search: :yes })
+  survey.tree.set_access(b, tree.Access { list: :maybe, write: :yes, search: :yes, is_split: :no })
 
   prediction = predict(survey)
   expect prediction.ledger.tally() == ledger.Tally { removed: 1, uncertain: 3 }

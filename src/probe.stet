@@ -4,7 +4,9 @@ import file_details
 import io
 import system { Disk, Fs }
 import unix { FileInfo, Metadata }
+import ./acl
 import ./chance { Chance }
+import ./permission { User, split_by_mode }
 import ./tree { Access, Contents, Entry, Kind, Stat }
 
 // Linux takes no path of this many bytes or more.
@@ -38,11 +40,11 @@ pub fn working_folder() -> Text? {
   if leads_elsewhere { none } else { path }
 }
 
-pub fn examine(place: Place, follows_link: Bool = false) -> Finding {
+pub fn examine(user: User, place: Place, follows_link: Bool = false) -> Finding {
   claim if result is :found(entry) { entry.contents == :not_entered }
 
   match FileInfo.stat(place.at(), follows_link) {
-    :ok(metadata) => :found(describe(place, metadata))
+    :ok(metadata) => :found(describe(user, place, metadata))
     :failed(:missing) => :missing
     :failed(e) => {
       is_too_long = FileInfo.take_cause(e)?.number == name_too_long and fits_path_max(place.path)
@@ -53,8 +55,9 @@ pub fn examine(place: Place, follows_link: Bool = false) -> Finding {
 
 pub fn fits_path_max(path: Str) -> Bool { system.raw_name_bytes(path).size < path_max }
 
-fn describe(place: Place, metadata: Metadata) -> Entry {
-  var entry = Entry { name: place.name, kind: kind_of(metadata.kind), stat: stat_of(metadata) }
+fn describe(user: User, place: Place, metadata: Metadata) -> Entry {
+  stat = stat_of(metadata)
+  var entry = Entry { name: place.name, kind: kind_of(metadata.kind), stat }
   if entry.kind is :link { entry.link_text = read_link(place) }
   if entry.kind is not :file | :folder { return entry }
 
@@ -66,9 +69,34 @@ fn describe(place: Place, metadata: Metadata) -> Entry {
   if entry.kind is :folder {
     entry.access.list = ask(path, :read).chance
     entry.access.search = ask(path, :execute).chance
+    entry.access.is_split = split_by_mode(user, stat)
+    if entry.access is Access { write: :yes, search: :yes, is_split: :maybe, .. } {
+      entry.access.is_split = split_by_acl(user, path, stat, entry.access.list)
+    }
   }
 
   entry
+}
+
+// `check_access` asks for one right at a time, so it can't tell whether the two come together.
+fn split_by_acl(user: User, path: Path, examined: Stat, may_list: Chance) -> Chance {
+  // The ACL of an unreadable folder is out of reach. But Stet opens such a folder just if the
+  // kernel grants write and search in one request, as test/shared.sh checks.
+  folder = io.Folder.open_to_read(path) catch e {
+    return if may_list is :no and e.reason is :denied { :yes } else { :maybe }
+  }
+
+  opened = file_details.metadata_of(folder) catch _ { return :maybe }
+  if not stat_of(opened).is_same_file(examined) { return :maybe }
+  if may_list is :no { return :no }
+
+  match FileInfo.get_attribute(folder.handle, acl.attribute) {
+    :ok(bytes) => acl.parse(bytes)?.is_split(user, examined) else :maybe
+    // With no ACL, only a capability can be a second source.
+    :failed(:missing | :unsupported) if not user.enters_any_folder => :no
+    :failed(:missing | :unsupported) => acl.of_mode(examined.mode).is_split(user, examined)
+    :failed(_) => :maybe
+  }
 }
 
 table kind_of(kind: system.FileKind) -> Kind {
@@ -83,6 +111,7 @@ fn stat_of(metadata: Metadata) -> Stat {
   Stat {
     mode: u16(metadata.mode),
     owner: metadata.user,
+    group: metadata.group,
     device: metadata.device,
     inode: metadata.inode,
     links: metadata.links,

@@ -33,6 +33,7 @@ table explain_denial(denial: Denial) -> Str {
   :read_only_disk   => "its disk is read-only"
   :parent_immutable => "its folder is immutable (chattr +i)"
   :parent_read_only => "its folder is read-only"
+  :parent_split     => "its folder doesn't give you write and search permission together"
   :sticky           => "it's someone else's, in a sticky folder"
   :immutable        => "it's immutable (chattr +i)"
   :mount_point      => "it's a mount point"

@@ -71,14 +71,18 @@ pub fn after(take survey: Survey, changes: [Change]) -> Survey {
 }
 
 // Whether the changes open a folder that the survey couldn't see into.
-pub fn uncovers_more(changes: [Change]) -> Bool {
-  changes.any(change => change.rights.list or change.rights.search)
+pub fn uncovers_more(survey: Survey, changes: [Change]) -> Bool {
+  changes.any(change => change.rights.list or opens_closed(survey, change))
+}
+
+fn opens_closed(survey: Survey, change: Change) -> Bool {
+  change.rights.search and survey.tree.entries[change.folder].access.search is :no
 }
 
 // Returns the first target that may take the tool, once the changes are made, along a path that the
 // survey couldn't follow to its end. `prediction` is for after the changes.
 pub fn first_unforeseen(survey: Survey, changes: [Change], prediction: Prediction) -> Size? {
-  opens_a_way = changes.any(change => change.rights.search)
+  opens_a_way = changes.any(change => opens_closed(survey, change))
   for index, outcome in prediction.outcomes {
     // The kernel may have forbidden the link only for a folder that's open by then.
     was_forbidden = survey.targets[index].aim is :empty_behind(_, _, :stuck(:link_forbidden))
@@ -113,10 +117,13 @@ fn missing_rights(user: User, entry: Entry, wanted: Rights) -> Rights {
   can_chmod = stat.owner == user.id and not entry.is_immutable and entry.disk is :writable
   if entry.kind is not :folder or not can_chmod { return Rights {} }
 
+  // A capability that gets the user in doesn't count when they remove a name.
+  lacks_search = (wanted.search and entry.access.search is :no)
+    or (wanted.write and entry.access.is_split is :yes)
   Rights {
     list: wanted.list and entry.access.list is :no and (stat.mode & 0o400) == 0,
     write: wanted.write and entry.access.write is :no and (stat.mode & 0o200) == 0,
-    search: wanted.search and entry.access.search is :no and (stat.mode & 0o100) == 0,
+    search: lacks_search and (stat.mode & 0o100) == 0,
   }
 }
 

@@ -12,7 +12,7 @@ spec fn is_possible(user: User, entry: Entry, rights: Rights) -> Bool {
     and stat.owner == user.id
     and (not rights.list or entry.access.list == :no)
     and (not rights.write or entry.access.write == :no)
-    and (not rights.search or entry.access.search == :no)
+    and (not rights.search or entry.access.search == :no or entry.access.is_split == :yes)
 }
 
 // The rights that the user lacks on a folder, and that `chmod u+…` would give.
@@ -24,7 +24,8 @@ spec fn can_give(user: User, entry: Entry) -> Rights {
   Rights {
     list: entry.access.list == :no and (stat.mode & 0o400) == 0,
     write: entry.access.write == :no and (stat.mode & 0o200) == 0,
-    search: entry.access.search == :no and (stat.mode & 0o100) == 0,
+    search: (entry.access.search == :no or entry.access.is_split == :yes)
+      and (stat.mode & 0o100) == 0,
   }
 }
 
@@ -44,9 +45,11 @@ spec fn gives_wanted(survey: Survey, wanted: [Rights], changes: [Change], end: I
   end <= wanted.size and every folder, entry in survey.tree.entries {
     if folder < end {
       (given, possible) = (given_by(changes, folder), can_give(survey.user, entry))
+      wants_search = (wanted[folder].search and entry.access.search == :no)
+        or (wanted[folder].write and entry.access.is_split == :yes)
       given.list == (wanted[folder].list and possible.list)
         and given.write == (wanted[folder].write and possible.write)
-        and given.search == (wanted[folder].search and possible.search)
+        and given.search == (wants_search and possible.search)
     }
   }
 }
@@ -56,6 +59,7 @@ spec fn widened(access: Access, rights: Rights) -> Access {
     list: if rights.list { :yes } else { access.list },
     write: if rights.write { :yes } else { access.write },
     search: if rights.search { :yes } else { access.search },
+    is_split: if rights.search { :no } else { access.is_split },
   }
 }
 
@@ -129,6 +133,7 @@ spec fn agree(changed: Survey, unlocked: Survey, relied: [Rights]) -> Bool {
       (a.list == b.list or not rights.list)
         and (a.write == b.write or not rights.write)
         and (a.search == b.search or not rights.search)
+        and (a.is_split == b.is_split or not (rights.write and rights.search))
     }
 }
 

@@ -39,7 +39,7 @@ pub fn write(edit page: Page, survey: Survey, prediction: Prediction, verdict: V
     write_losses(edit page, last_names.losses(outcome))
   }
 
-  if remedy.uncovers_more(changes) {
+  if remedy.uncovers_more(survey, changes) {
     page.line("  They open folders that couldn't be seen into, so survey again before you remove.")
   } else if outcome.may_remove_unseen() {
     page.line("  More data may be lost then, where the survey couldn't see.")

@@ -64,7 +64,8 @@ fn Drawing.label(self, id: Id, name: Str) -> Text {
 
   if @ledger.fate(id) is :uncertain { remarks.push("uncertain") }
   if entry.kind is :folder {
-    is_restricted = [entry.access.list, entry.access.write, entry.access.search].has(:no)
+    access = entry.access
+    is_restricted = [access.list, access.write, access.search].has(:no) or access.is_split is :yes
     if entry.stat is some(stat) and (is_restricted or stat.is_sticky()) {
       remarks.push("mode {stat.mode.to_radix(8, 3)}")
     }

@@ -2,7 +2,7 @@
 import io
 import unicode
 import ./machine { Machine }
-import ./permission { access_by_mode }
+import ./permission { User, access_by_mode }
 import ./probe { Listing, Place }
 import ./tree { Access, DiskKind, Entry, Id, Tree, root }
 
@@ -57,7 +57,7 @@ pub fn Scanner.new(machine: Machine, stays_on_disk: Bool) -> Scanner {
   claim result.is_fresh() and result.stays_on_disk == stays_on_disk
 
   names = machine.working_path.split('/').filter(name => not name.is_empty())
-  var top = Entry { ..folder_above("", ["/"]).0, is_mount_point: true }
+  var top = Entry { ..folder_above(machine.user, "", ["/"]).0, is_mount_point: true }
   if machine.mounts?.at("/") is some(disk) { top.disk = disk }
 
   var scanner = Scanner { tree: Tree.new(top), machine, stays_on_disk }
@@ -68,7 +68,7 @@ pub fn Scanner.new(machine: Machine, stays_on_disk: Bool) -> Scanner {
     relative = ".{"/..".repeat(names.size - 1 - index)}"
     var paths = [absolute, relative].sorted_by(each => each.size)
     if relative == "." { paths.push(probe.working_folder_link) }
-    (entry, path) = folder_above(name, paths)
+    (entry, path) = folder_above(machine.user, name, paths)
     scanner.working_folder = scanner.remember(scanner.working_folder, entry, path)
   }
 
@@ -87,11 +87,11 @@ pub fn Scanner.resume(machine: Machine, take tree: Tree) -> Scanner {
 }
 
 // A closed folder on the way may leave only one of the paths open, or none.
-fn folder_above(name: Str, paths: [Text]) -> (Entry, Text) {
+fn folder_above(user: User, name: Str, paths: [Text]) -> (Entry, Text) {
   claim result.0.contents == :not_entered
 
   for path in paths {
-    if probe.examine(Place { name, path }, follows_link: true) is :found(entry) {
+    if probe.examine(user, Place { name, path }, follows_link: true) is :found(entry) {
       return (entry, path)
     }
   }
@@ -110,7 +110,7 @@ pub fn Scanner.look_up(edit self, folder: Id, name: Str) -> Lookup {
   if @by_name.get((folder, Text(name))) is some(id) { return :found(id) }
 
   path = join(@path_of(folder), name)
-  match probe.examine(Place { name, path }) {
+  match probe.examine(@machine.user, Place { name, path }) {
     :found(entry) => :found(@already_known(folder, entry) else @remember(folder, entry, path))
     :missing => :missing
     :too_long => :too_long
@@ -242,7 +242,7 @@ fn Scanner.add_listed(edit self, id: Id, path: Str, folder: read io.Folder?, nam
   has_lookups = not @tree.children[id].is_empty()
   for name in names.sorted() {
     place = Place { name, path: join(path, name), parent: folder }
-    var entry = match take probe.examine(place) {
+    var entry = match take probe.examine(@machine.user, place) {
       :found(found) => found
       :missing => continue  // It went after the listing.
       :too_long | :unknown => Entry { name, kind: :unknown }

@@ -1,5 +1,7 @@
+import file_details
 import system { Disk, FakeDisk, Fs }
 import unix { FileControl, FileInfo }
+import ./chance { Chance }
 import ./fixture { fake_machine, make }
 
 with Fs, Disk, FileInfo, FileControl = FakeDisk.new()
@@ -59,7 +61,8 @@ test "a folder's permissions are asked for, and one that can't be read says so" 
   var scanner = Scanner.new(fake_machine(), false)
   id = scanner.find("a")
   scanner.explore(id)
-  expect scanner.tree.entries[id].access == tree.Access { list: :no, write: :yes, search: :yes }
+  expect scanner.tree.entries[id].access
+    == tree.Access { list: :no, write: :yes, search: :yes, is_split: :no }
   expect scanner.tree.entries[id].contents == :unreadable
 }
 
@@ -118,4 +121,16 @@ test "a scanner that resumes finds the same entries, whether they were looked up
   scanner.explore(scanner.find("way"))
   expect scanner.tree.absolute_path(scanner.find("way/h")) == "/here/way/h"
   expect scanner.tree.entries.size == first.tree.entries.size + 1
+}
+
+test "someone else's folder is in doubt if its ACL can't be read, and not if it has none" {
+  make(["a/"])
+  file_details.chown("a", 4242, 4242)
+  (failure, is_split) =
+    each((system.FsError.missing, Chance.no), (:unsupported, :no), (:other, :maybe))
+
+  FileInfo.get_attribute.answer_next(:failed(failure))
+  var scanner = Scanner.new(fake_machine(), false)
+  id = scanner.find("a")
+  expect scanner.tree.entries[id].access.is_split == is_split
 }

@@ -11,6 +11,7 @@ pub type Kind = file | folder | link | special | unknown
 pub data Stat {
   mode: u16,
   owner: Int,
+  group: Int,
   device: Int,
   inode: Int,
   links: Int = 1,
@@ -25,7 +26,14 @@ pub fn Stat.is_same_file(self, other: Stat) -> Bool {
 pub fn Stat.is_sticky(self) -> Bool { (@mode & 0o1000) != 0 }
 
 // What this user may do with an entry.
-pub data Access { list: Chance = :maybe, write: Chance = :maybe, search: Chance = :maybe }
+pub data Access {
+  list: Chance = :maybe,
+  write: Chance = :maybe,
+  search: Chance = :maybe,
+  // To remove a name, Linux wants `write` and `search` from one source. This says whether the user
+  // gets into the folder only by another, such as a second group's line in an ACL.
+  is_split: Chance = :maybe,
+}
 
 // Some of the permissions on a folder.
 pub data Rights { list: Bool = false, write: Bool = false, search: Bool = false }
@@ -104,7 +112,7 @@ pub fn Tree.grant(edit self, id: Id, rights: Rights) {
   edit access = @entries[id].access
   if rights.list { access.list = :yes }
   if rights.write { access.write = :yes }
-  if rights.search { access.search = :yes }
+  if rights.search { access = Access { ..access, search: :yes, is_split: :no } }
 }
 
 // Whether `rm --one-file-system` would keep out of this entry.
