@@ -64,6 +64,22 @@ survey 'old work' latest/
 advice_is "chmod -R u+w 'old work'" 'chmod -R u+w z'
 prints '  With these: 5 removed, 2 remaining, 0 uncertain.'
 
+# chmod -R would also unfreeze a file under the name that it has in the backup.
+new_tree backed_up a/fog/frames/1.exr a/tex/wood/oak.png
+mkdir backup
+ln a/fog/frames/1.exr backup
+chmod -R a-w a backup
+for keep in '' '--keep backup'; do
+  survey $keep a
+  advice_is 'chmod u+w a' 'chmod u+w a/fog' 'chmod u+w a/fog/frames' 'chmod -R u+w a/tex'
+  prints '  With these: 7 removed, 0 remaining, 0 uncertain.'
+done
+survey a backup
+advice_is 'chmod -R u+w a' 'chmod u+w backup'
+chmod 644 backup/1.exr
+survey a
+advice_is 'chmod -R u+w a'
+
 # Only root can give files away. chmod -R skips someone else's link, but would fail on their file.
 [ "$(id -u)" = 0 ] || exit 0
 new_tree shared renders/fog/frames/1.exr renders/tex/theirs.png
