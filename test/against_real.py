@@ -114,6 +114,10 @@ def check_prediction(case, totals):
         actual = "remaining" if path in survivors else "removed"
         assert fate in (actual, "uncertain"), (path, survey, removal)
 
+    for path in survivors & case.inodes.keys():
+        mode = os.lstat(path).st_mode & 0o7777
+        assert mode == case.file_modes[case.inodes[path]], ("it stays, with a new mode", path)
+
     check_data(case, fates, data, report, survivors, totals)
     check_doubt_has_cause(case, visits, survey, report, removal)
     totals.update([*fates.values(), *data.values()])

@@ -73,6 +73,7 @@ class Case:
         self.inodes = {path: os.lstat(path).st_ino for path in self.paths("file")}
         self.sizes = {path: os.lstat(path).st_size for path in self.paths("file")}
         self.folders_by_inode = {os.lstat(path).st_ino: path for path in self.paths("folder")}
+        self.file_modes = {}  # by inode
         self.restrict()
 
     def paths(self, kind):
@@ -117,7 +118,11 @@ class Case:
             if kind == "folder":
                 os.chmod(path, self.random.choice(FOLDER_MODES))
             elif kind == "file":
-                os.chmod(path, self.random.choice([0o644, 0o444, 0o000]))
+                self.set_file_mode(path, self.random.choice([0o644, 0o444, 0o000]))
+
+    def set_file_mode(self, path, mode):
+        os.chmod(path, mode)
+        self.file_modes[self.inodes[path]] = mode
 
     def run(self, *command):
         return subprocess.run(
@@ -186,7 +191,7 @@ class FrozenCase(Case):
             if kind == "folder":
                 os.chmod(path, self.random.choice([0o555] * 100 + FOLDER_MODES))
             elif kind == "file":
-                os.chmod(path, 0o444)
+                self.set_file_mode(path, self.random.choice([0o444] * 4 + [0o644]))
 
 
 class SharedCase(Case):
