@@ -1,11 +1,11 @@
 # Notes
 
 ## Open questions
-- Should a folder get its `chmod -R` even if that command would fail on something inside, such as
-  someone else's file? The ticket's three conditions say so, but rule 7 says not, and it's kept.
-- Should a file with a hard link outside the folder rule out `chmod -R`? It isn't about to go, and it
-  becomes writable under its other name too, even if that's kept. The ticket makes no exception for it,
-  so there's none.
+- Should all `chmod` lines go down one branch at a time? The ticket's backup case has a/fog/frames before
+  a/tex, which the survey's order doesn't. So the lines that take the place of a `chmod -R` by rule 15
+  go in that order, where it would have stood. All others keep the survey's order.
+- Is a folder a "file" in rule 15? It's taken not to be, since unlocking folders is what the advice is
+  for. So `chmod -R` may add `u+w` to an empty folder that then stays. Pipes, sockets and devices count.
 
 ## Rules that must always hold
 1. The survey removes and changes nothing. It has no part in C, and runs no other program.
@@ -35,6 +35,7 @@
     that are suggested.
 14. `chmod -R` never makes the advice longer than a line for each folder would. It changes only the
     `chmod` lines, and not the rest of the report, `--list` or the exit code.
+15. Following the advice never changes the mode of a file that's still there afterwards, by any name.
 
 ## Other rules
 - The seen entries are the targets and all that's found below those that the tool would enter. The
@@ -71,6 +72,9 @@
 - By rule 7, a folder gets no `chmod -R` if it holds something that the user can't change (someone
   else's, immutable, or on a read-only or virtual disk), or that the survey couldn't list or examine
   or kept out of. Links don't count, since `chmod -R` skips them. The folders inside may still get one.
+- By rule 15, it gets none if it holds a file that lacks `u+w` and may keep a name. If the changes may
+  take the tool to a target that couldn't be followed, a later one counts as sure to remove a name only
+  if its path has no link or detour, and the tool carries on after an error.
 - If a folder's path is too long for the kernel, its `chmod` goes down in pieces, by `env -C`.
 - A name with a control character or invalid UTF-8 is quoted as `$'…'`, which an old `sh` can't read.
 - A mode change can let one target remove a step of a later target's path. The report's totals and

@@ -87,12 +87,14 @@ gives just:
 
     chmod -R u+w renders
 
-That also makes the files in there writable, even under a hard link that they have elsewhere.
+That also makes the files in there writable. So a folder keeps its own line if, at any depth, it holds
+a file that lacks `u+w` and that will or may still have a name once the changes are made and the tool
+has run, such as a hard link in a backup. That's so whether or not you keep that name.
 
-A folder keeps its own line if `chmod -R` might fail in it. That's so if it holds something that you
+A folder also keeps its own line if `chmod -R` might fail in it. That's so if it holds something that you
 can't change, such as someone else's file, an immutable one or a read-only disk, or a part that the
 survey didn't see, such as a disk that `--one-file-system` keeps out of. Links are no obstacle, since
-`chmod -R` skips them. The folders inside it are still judged in the same way.
+`chmod -R` skips them. Either way, the folders inside it are still judged in the same way.
 
 ## ACLs and capabilities
 To remove a name, Linux wants write and search permission on its folder together, from one source. It
@@ -222,8 +224,9 @@ Proved about data, and about what the survey can't see:
 
 Proved about the advice:
 - Each `chmod` names one of your own folders, and gives that folder only permissions that you lack.
-  `chmod -R` does more: it adds `u+w` to all that's inside, needed or not. Nothing is proved about the
-  effect of that on a file that stays, or that has a hard link elsewhere.
+  `chmod -R` does more: it adds `u+w` to all that's inside, needed or not.
+- Given a correct link count and which names are sure to go, a file that gains `u+w` from `chmod -R`
+  loses all of its names.
 - The changes are enough, in this sense: whatever would be called removed with all of your folders
   unlocked is allowed and reached after just these changes.
 - Given the folders that the tool would try to empty, `-R` goes to just the topmost ones that qualify,
@@ -251,8 +254,9 @@ Only tested:
 - That the warning about unseen data has a cause.
 - That each mode change is needed, that the changes open what couldn't be seen into, and that they
   get a tool past its errors.
-- Which folders the tool would try to empty, the order of the `chmod` lines, and that what else
-  `chmod -R` unlocks leaves the advice's figures true.
+- Which folders the tool would try to empty, which names are still sure to go if the changes take it to
+  a target that couldn't be followed, the order of the `chmod` lines, and that what else `chmod -R`
+  unlocks leaves the advice's figures true.
 - Finding what's kept and where its links lead, noticing that it meets a target through two mounts,
   and which target makes the harm after the mode changes uncertain. That search works on a copy of the
   finished survey, so it can't change what's seen or predicted.
@@ -265,7 +269,8 @@ be uncertain only if it depends on a folder that a target can't list, or on a to
 suggested permission has to make a difference, unless it's for a target that the survey couldn't yet
 see all of, or is the `u+w` that `chmod -R` also gives to files and empty folders. Some of the trees are
 frozen, and where the advice is final and a folder that the tool is sure to empty meets the three
-conditions, it may lack `-R` only if the real `chmod -R` fails. test/archive.sh has fixed cases.
+conditions, it may lack `-R` only if the real `chmod -R` fails or a frozen file in it may stay. Each file
+that's left has to have the mode that it had. test/archive.sh has fixed cases.
 If the tests run as root, other trees have ACLs and a user with some capabilities, and test/shared.sh
 has fixed cases of those.
 test/paste.sh pastes the advice for odd names and very deep folders into real shells.

@@ -1,7 +1,7 @@
 // Turns the mode changes into commands, where one `chmod -R u+w` may stand for many.
 part chmods_proofs
 
-import ./remedy { Change }
+import ./remedy { Change, Outlook }
 import ./survey { Survey }
 import ./tree { Id, Rights, Tree, root }
 
@@ -9,8 +9,7 @@ pub data Chmod { change: Change, is_recursive: Bool }
 
 const write_only = Rights { write: true }
 
-// `entered` has the folders that the tool would try to empty, once the changes are made.
-pub fn for_changes(survey: Survey, changes: [Change], entered: Set<Id>) -> List<Chmod> {
+pub fn for_changes(survey: Survey, changes: [Change], outlook: Outlook) -> List<Chmod> {
   require every change in changes { change.folder < survey.tree.entries.size }
   claim result.size <= changes.size
 
@@ -18,8 +17,8 @@ pub fn for_changes(survey: Survey, changes: [Change], entered: Set<Id>) -> List<
   // if its own folder does.
   claim every chmod in result {
     changes.has(chmod.change)
-      and chmod.is_recursive == qualifies(survey, changes, entered, chmod.change.folder)
-      and not is_below_qualifying(survey, changes, entered, chmod.change.folder)
+      and chmod.is_recursive == qualifies(survey, changes, outlook, chmod.change.folder)
+      and not is_below_qualifying(survey, changes, outlook, chmod.change.folder)
   }
 
   // No change is lost: it has its own line, or it's a `u+w` that a recursive line makes.
@@ -36,8 +35,19 @@ pub fn for_changes(survey: Survey, changes: [Change], entered: Set<Id>) -> List<
     }
   }
 
+  // It changes the mode of no file that may still have a name afterwards.
+  claim every chmod in result {
+    every id in 0..survey.tree.entries.size {
+      if chmod.is_recursive and survey.tree.is_within(chmod.change.folder, id) {
+        not stays_frozen(survey.tree, outlook, id)
+      }
+    }
+  }
+
   tree = survey.tree
-  is_qualifying = qualifying(survey, changes, entered)
+  is_archive = archives(survey, changes, outlook.entered)
+  frozen = tree.find_within(staying_frozen(tree, outlook))
+  is_qualifying = List.filled_by(tree.entries.size, id => is_archive[id] and frozen[id] is none)
   is_covered = below_marked(tree, is_qualifying)
 
   var chmods = List<Chmod>()
@@ -57,14 +67,34 @@ pub fn for_changes(survey: Survey, changes: [Change], entered: Set<Id>) -> List<
     has_topmost(tree, is_qualifying, change.folder)
   }
 
+  places = places_of_lines(tree, is_archive)
+  chmods.sort_by_int(chmod => places[chmod.change.folder])
   chmods
 }
 
-// Marks the folders whose line can stand for all that's below them.
-fn qualifying(survey: Survey, changes: [Change], entered: Set<Id>) -> List<Bool> {
+// Lines go in the survey's order. But if an archive takes several, they stand together where its
+// one line would have, and go down one branch at a time.
+fn places_of_lines(tree: Tree, is_archive: [Bool]) -> List<Int> {
+  proved require is_archive.size == tree.entries.size
+
+  var places = List.filled(tree.entries.size, 0), next = 0, waiting = List<Id>()
+  for top, is_in_archive in below_marked(tree, is_archive) {
+    if not is_in_archive { waiting.push(top) }
+    while waiting.pop() is some(id) {
+      places[id] = next
+      next += 1
+      if is_archive[top] { waiting.extend(tree.children[id].reversed()) }
+    }
+  }
+
+  places
+}
+
+// Marks the folders where one `chmod -R u+w` would make all of the changes, and would work.
+fn archives(survey: Survey, changes: [Change], entered: Set<Id>) -> List<Bool> {
   proved require every change in changes { change.folder < survey.tree.entries.size }
   claim result.size == survey.tree.entries.size
-  claim every id, is_marked in result { is_marked == qualifies(survey, changes, entered, id) }
+  claim every id, is_marked in result { is_marked == is_archive_at(survey, changes, entered, id) }
 
   tree = survey.tree
   var is_obstacle = List.filled_by(tree.entries.size, id => may_fail_on(survey, id))
@@ -88,9 +118,9 @@ fn qualifying(survey: Survey, changes: [Change], entered: Set<Id>) -> List<Bool>
   obstacles = tree.find_within(is_obstacle)
   changed_parents = tree.find_within(has_changed_child)
 
-  var is_qualifying = List.filled(tree.entries.size, false)
+  var is_archive = List.filled(tree.entries.size, false)
   for index, change in changes {
-    invariant every top, is_marked in is_qualifying {
+    invariant every top, is_marked in is_archive {
       is_marked
         == (changes[..index].any(done => done.folder == top)
           and entered.has(top)
@@ -99,11 +129,10 @@ fn qualifying(survey: Survey, changes: [Change], entered: Set<Id>) -> List<Bool>
     }
 
     id = change.folder
-    is_qualifying[id] =
-      entered.has(id) and obstacles[id] is none and changed_parents[id] is not none
+    is_archive[id] = entered.has(id) and obstacles[id] is none and changed_parents[id] is not none
   }
 
-  is_qualifying
+  is_archive
 }
 
 // Whether `chmod -R u+w` may report an error at this entry. It sets the mode of all but links, even
@@ -121,6 +150,31 @@ fn may_fail_on(survey: Survey, id: Id) -> Bool {
 
   is_shut = entry.access.search is :no and not survey.tree.children[id].is_empty()
   entry.contents is not :listed or is_shut
+}
+
+// Marks the files that lack `u+w` and may keep a name, whether that's this one or another.
+fn staying_frozen(tree: Tree, outlook: Outlook) -> List<Bool> {
+  claim result.size == tree.entries.size
+  claim every id, is_marked in result { is_marked == stays_frozen(tree, outlook, id) }
+
+  var names_removed = Map<(Int, Int), Int>()
+  for id, entry in tree.entries {
+    invariant every file: (Int, Int) {
+      (names_removed.get(file) else 0) == removed_names(tree, outlook, file, id)
+    }
+
+    if outlook.is_removed[id] and entry.stat is some(stat) {
+      names_removed.increment((stat.device, stat.inode))
+    }
+  }
+
+  List.filled_by(tree.entries.size, id => {
+    entry = tree.entries[id]
+    stat = entry.stat else return false
+    goes =
+      outlook.is_removed[id] and (names_removed.get((stat.device, stat.inode)) else 0) >= stat.links
+    entry.kind is :file | :special and (stat.mode & 0o200) == 0 and not goes
+  })
 }
 
 fn below_marked(tree: Tree, is_marked: [Bool]) -> List<Bool> {

@@ -6,7 +6,7 @@ import ./fixture { fake_machine, make, words }
 import ./habits { Habits }
 import ./permission { User }
 import ./predict { predict }
-import ./remedy { after, changes_needed }
+import ./remedy { after, changes_needed, outlook }
 import ./resolve { take_survey }
 import ./spelling { path_of }
 
@@ -15,7 +15,7 @@ with Fs, Disk, FileInfo, FileControl = FakeDisk.new()
 // Lists the folders that get a line, with -R before those whose line is recursive.
 fn lines_of(survey: Survey) -> Text {
   changes = changes_needed(survey)
-  for_changes(survey, changes, predict(after(survey, changes)).entered())
+  for_changes(survey, changes, outlook(survey, changes, predict(after(survey, changes))))
     .map(
       each => "{if each.is_recursive { "-R " } else { "" }}{path_of(survey, each.change.folder)}"
     )
@@ -85,6 +85,48 @@ test "someone else's file or folder would make chmod -R fail, unless the user ma
   make_archive()
   expect lines_for("a") == around_obstacle
   expect lines_of(Survey { ..survey_of("a"), user: User { id: 0, ignores_sticky: true } }) == "-R a"
+}
+
+test "a frozen file or pipe rules out chmod -R, unless all of its names are sure to go" {
+  make(["a/d/e/", "backup/"])
+  if each(false, true) { file_details.make_pipe("a/d/e/x", 0o644) } else { make(["a/d/e/x"]) }
+  make(["backup/x = a/d/e/x", "a/b/x = a/d/e/x"])
+  make_archive()
+  expect lines_for("a") == "-R a"
+
+  make(["backup/x mode {each("444", "466", "000")}"])
+  expect lines_for("a") == "a, a/b, a/b/c, a/d, a/d/e"
+  expect lines_for("a backup") == "-R a"
+  expect lines_for("a/d backup a/b") == "a, -R a/d, -R a/b"
+  expect lines_for("a missing backup", Habits { on_error: :stop }) == "a, a/b, a/b/c, a/d, a/d/e"
+}
+
+test "the lines that take the place of one chmod -R stand together, and no others move" {
+  make(["z/y/x/f", "z/w/f", "z/y/x mode 555", "z/y mode 555", "z/w mode 555"])
+  make_archive()
+  make(["backup = a/b/c/f", "backup mode 444"])
+  expect lines_for("a z") == "a, a/b, a/b/c, -R a/d, z/w, -R z/y"
+
+  file_details.chown("backup", 4242, 4242)
+  expect lines_for("a z") == "a, a/b, -R a/d, a/b/c, z/w, -R z/y"
+}
+
+test "a frozen file with one name rules out chmod -R, if a tool that stops may not get to it" {
+  make(["a/d/e/usb/"])
+  Fs.mount("a/d/e/usb")
+  make_archive()
+  expect lines_for("a", Habits { on_error: :stop }) == "-R a"
+  make(["a/d/e/g mode 444"])
+  expect lines_for("a", Habits { on_error: :stop }) == "a, -R a/b, a/d/e"
+  expect lines_for("a") == "-R a"
+}
+
+test "a target that couldn't be followed may cut a later one's path, unless that's direct" {
+  make_archive()
+  make(["a/d/e/g mode 444", "l -> a", "shut/up -> ..", "shut mode 600"])
+  expect lines_for("shut/up/l l/") == "shut, a, -R a/b, a/d, a/d/e"
+  expect lines_for("shut/up/l a") == "shut, -R a"
+  expect lines_for("l/ shut/up/l") == "-R a, shut"
 }
 
 test "what a link leads to makes no difference" {

@@ -1,8 +1,15 @@
 // The terms for the claims on `for_changes`.
 part of chmods
 
-// The ticket's three conditions, and that the command would work.
-spec fn qualifies(survey: Survey, changes: [Change], entered: Set<Id>, top: Id) -> Bool {
+// Whether a folder's line can stand for all that's below it.
+spec fn qualifies(survey: Survey, changes: [Change], outlook: Outlook, top: Id) -> Bool {
+  is_archive_at(survey, changes, outlook.entered, top) and every id in 0..survey.tree.entries.size {
+    if survey.tree.is_within(top, id) { not stays_frozen(survey.tree, outlook, id) }
+  }
+}
+
+// The three conditions in README.md, and that the command would work.
+spec fn is_archive_at(survey: Survey, changes: [Change], entered: Set<Id>, top: Id) -> Bool {
   tree = survey.tree
   entered.has(top)
     and any own in changes { own.folder == top }
@@ -15,9 +22,9 @@ spec fn qualifies(survey: Survey, changes: [Change], entered: Set<Id>, top: Id) 
     }
 }
 
-spec fn is_below_qualifying(survey: Survey, changes: [Change], entered: Set<Id>, id: Id) -> Bool {
+spec fn is_below_qualifying(survey: Survey, changes: [Change], outlook: Outlook, id: Id) -> Bool {
   any top in 0..id {
-    survey.tree.is_within(top, id) and qualifies(survey, changes, entered, top)
+    survey.tree.is_within(top, id) and qualifies(survey, changes, outlook, top)
   }
 }
 
@@ -35,6 +42,25 @@ spec fn can_unlock(survey: Survey, id: Int) -> Bool {
     :file | :special => is_changeable
     :folder | :unknown => is_changeable and entry.contents == :listed and is_open
   }
+}
+
+// Whether an entry is a file that lacks `u+w`, and isn't sure to lose all of its names.
+spec fn stays_frozen(tree: Tree, outlook: Outlook, id: Int) -> Bool {
+  entry = tree.entries.get(id) else return false
+  stat = entry.stat else return false
+  removed = removed_names(tree, outlook, (stat.device, stat.inode), tree.entries.size)
+  entry.kind is :file | :special
+    and (stat.mode & 0o200) == 0
+    and (outlook.is_removed.get(id) != true or removed < stat.links)
+}
+
+// Counts a file's names that are sure to go, among the entries before `end`.
+spec fn removed_names(tree: Tree, outlook: Outlook, file: (Int, Int), end: Int) -> Int {
+  if end <= 0 or end > tree.entries.size { return 0 }
+  is_counted = outlook.is_removed.get(end - 1) == true
+    and tree.entries[end - 1].stat is some(stat)
+    and (stat.device, stat.inode) == file
+  removed_names(tree, outlook, file, end - 1) + if is_counted { 1 } else { 0 }
 }
 
 spec fn makes(tree: Tree, chmod: Chmod, change: Change) -> Bool {

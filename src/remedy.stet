@@ -93,6 +93,37 @@ pub fn first_unforeseen(survey: Survey, changes: [Change], prediction: Predictio
   none
 }
 
+// What the tool does once the changes are made.
+pub data Outlook {
+  entered: Set<Id>,        // the folders that it would try to empty
+  is_removed: List<Bool>,  // by Id, and only if that's sure
+}
+
+// `prediction` is for after the changes.
+pub fn outlook(survey: Survey, changes: [Change], prediction: Prediction) -> Outlook {
+  claim every id, is_removed in result.is_removed {
+    not is_removed or any outcome in prediction.outcomes { outcome.removed.has(id) }
+  }
+
+  // An unforeseen target could stop the tool, or cut the path of a later one.
+  foreseen = first_unforeseen(survey, changes, prediction) else prediction.outcomes.size
+  var is_removed = List.filled(survey.tree.entries.size, false)
+  for index, outcome in prediction.outcomes {
+    is_sure = index < foreseen
+      or (survey.habits.on_error is :skip and is_direct(survey.tree, survey.targets[index]))
+    if not is_sure { continue }
+    for id in outcome.removed { is_removed[id] = true }
+  }
+
+  Outlook { entered: prediction.entered(), is_removed }
+}
+
+// Whether no step of a target's path can go while anything of the target is left.
+fn is_direct(tree: Tree, target: Target) -> Bool {
+  top = target.aim.top() else return false
+  target.way.filter_map(step => step.entry).all(id => id == top or tree.is_below(id, top))
+}
+
 const every_right = Rights { list: true, write: true, search: true }
 
 fn changes_among(survey: Survey, wanted: [Rights]) -> List<Change> {

@@ -26,7 +26,7 @@ pub fn write(edit page: Page, survey: Survey, prediction: Prediction, verdict: V
 
   // This list is never cut short, since it's there to be pasted.
   page.heading("Mode changes to finish the job")
-  for chmod in chmods.for_changes(survey, changes, outcome.entered()) {
+  for chmod in chmods.for_changes(survey, changes, remedy.outlook(survey, changes, outcome)) {
     page.line("  {command_on(survey, program(chmod), chmod.change.folder)}")
   }
 

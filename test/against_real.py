@@ -219,9 +219,16 @@ def can_unlock_whole(case, top):
     return works
 
 
+def may_leave_frozen(case, top):
+    """Whether a folder holds a file that lacks u+w, and has a name that isn't called removed."""
+    staying = {case.inodes[path] for path in case.inodes.keys() - removed_by(case)}
+    held = {inode for path, inode in case.inodes.items() if is_within(path, top)}
+    return any(not case.file_modes[inode] & OWNER_BITS["w"] for inode in held & staying)
+
+
 def check_grouping(case, commands, changes, report, totals):
-    """A line has -R just if its folder qualifies and that works, and no line is left below it.
-    The changes have been made."""
+    """A line has -R just if its folder qualifies, that works and it unfreezes nothing that stays. No
+    line is left below it. The changes have been made."""
     visits = case.visits()
     may_empty, sure_to_empty, may_be_gone = set(), set(), set()
     for index, visit in enumerate(visits):
@@ -238,8 +245,11 @@ def check_grouping(case, commands, changes, report, totals):
             assert qualifies and top in may_empty and not below.keys() & lines, (command, report)
             totals["recursive"] += 1
         elif qualifies and top in sure_to_empty and "survey again" not in report:
-            assert not can_unlock_whole(case, top), ("one line would do", command, report)
-            totals["can't be recursive"] += 1
+            if can_unlock_whole(case, top):
+                assert may_leave_frozen(case, top), ("one line would do", command, report)
+                totals["left frozen"] += 1
+            else:
+                totals["can't be recursive"] += 1
 
 
 def follow_advice(case, totals):
@@ -306,7 +316,8 @@ def main():
     assert min(totals["mode changes"], totals["listable"], totals["unread"]) > 0
     assert min(totals["refused targets"], totals["files with several names"]) > 0
     assert min(totals[f"needed {letter}"] for letter in OWNER_BITS) > 0
-    assert totals["recursive"] > 0 and (totals["can't be recursive"] > 0 or not IS_ROOT)
+    assert min(totals["recursive"], totals["left frozen"]) > 0
+    assert totals["can't be recursive"] > 0 or not IS_ROOT
 
 
 main()
