@@ -552,3 +552,39 @@ test "the list's usual lines are in the survey's order, whatever the order of it
       }
   })
 }
+
+fn with_frames(scene: fn()) {
+  with_layout(["-001.exr", "0000.exr", "0001.exr", "-", "r/fog-001.exr", "r/fog0001.exr"], scene)
+}
+
+test "a name that starts like a negative number is taken for an option, as rm takes it"
+    with scenarios {
+  (arguments, name) = each(
+    ("-r -001.exr 0000.exr 0001.exr", "-001.exr"),
+    ("--list -f 0000.exr -.5", "-.5"),
+    ("--list --keep r -1 -- r", "-1"),
+    ("-001.exr -- -001.exr", "-001.exr"),
+    ("'- 1'", "'- 1'"),
+  )
+
+  with_frames(() => {
+    expect run_command(arguments) == CommandResult {
+      exit_code: 2,
+      stderr: "before-rm: unknown option {name}. If it's a target, put ./ or -- before it\n",
+    }
+  })
+}
+
+test "it's a target after ./ or --, and it can be an option's value" with scenarios {
+  with_frames(() => {
+    expect run_command("--list 0000.exr -- -001.exr")
+      == CommandResult { stdout: "removed\t0000.exr\tdata-lost\nremoved\t./-001.exr\tdata-lost\n" }
+    expect run_command("--list ./-001.exr -")
+      == CommandResult { stdout: "removed\t./-001.exr\tdata-lost\nremoved\t./-\tdata-lost\n" }
+    expect run_command("--list --keep-ending -001.exr --keep -001.exr r") == CommandResult {
+      exit_code: 4,
+      stdout: "removed\tr\nremoved\tr/fog-001.exr\tdata-lost\nremoved\tr/fog0001.exr\tdata-lost\n"
+        + "kept-gone\tr/fog-001.exr\n",
+    }
+  })
+}
