@@ -36,6 +36,7 @@
 14. `chmod -R` never makes the advice longer than a line for each folder would. It changes only the
     `chmod` lines, and not the rest of the report, `--list` or the exit code.
 15. Following the advice never changes the mode of a file that's still there afterwards, by any name.
+16. Nothing that `rm` would take for an option is surveyed as a target.
 
 ## Other rules
 - The seen entries are the targets and all that's found below those that the tool would enter. The
@@ -95,7 +96,10 @@
   risk then, unless an earlier target is sure to harm it.
 - Under `What you keep then:`, an entry that would no longer be harmed is `unharmed`. There too, a gone
   folder's line stands for its contents, and long lists are cut short.
-- A PATH that can't be kept is reported before any other reason for making no survey.
+- An argument such as `-1` is rejected once the rest of the command line is read, so `--help` or another
+  mistake in it comes first.
+- After the command line, a PATH that can't be kept is reported before any other reason for making no
+  survey.
 - If several of a file's names stay, `still named` gives a kept one.
 - On a disk that ignores case, an ending is matched with the name as its folder lists it, or as it was
   typed if the folder can't be listed. In such a folder, a kept hard link whose name differs only in

@@ -68,6 +68,9 @@ does at a terminal, the answer is taken to be yes.
 | `--dots refuse` or `empty` | refuses a target that ends in `.` or `..`, or empties it and then fails to remove it |
 | `--on-error skip` or `stop` | carries on after an error, or gives up |
 
+As for `rm`, an argument that starts with a dash is an option, unless it follows `--` or is a lone `-`.
+If it's no known option there's no survey, so put `./` or `--` before a name such as `-001.exr`.
+
 The report cuts long lists short, and `--all` shows them whole. For scripts, `--list` prints only a
 line for each seen entry, with tabs between the columns: `removed`, `remaining` or `uncertain`, the
 path quoted for a shell, and for a file that loses that name, `data-lost`, `data-kept` or
@@ -274,7 +277,8 @@ that's left has to have the mode that it had. test/archive.sh has fixed cases.
 If the tests run as root, other trees have ACLs and a user with some capabilities, and test/shared.sh
 has fixed cases of those.
 test/paste.sh pastes the advice for odd names and very deep folders into real shells.
-test/lengths.sh compares the longest targets with `rm`. test/detours.py sends random targets and links
+test/lengths.sh compares the longest targets with `rm`, and test/dashes.py those with a dash.
+test/detours.py sends random targets and links
 through /proc, and asks the kernel whether the tool gets there. test/kept_against_real.py keeps parts of
 random trees, and compares the harm that's foretold, with and without the advice, with a real removal.
 Mounts, disks that ignore case or fail, `--one-file-system` and `--no-preserve-root` are tested only on

@@ -69,6 +69,13 @@ fn Options.habits(self) -> Habits {
   }
 }
 
+// std/cli takes an argument such as -1 for a path, but to rm it's an option unless it follows `--`.
+// The first `--` is never an option's value, and all that follow it are paths.
+fn Options.first_mistaken_path(self, arguments: [Text]) -> Text? {
+  after_dashes = if arguments.find("--") is some(at) { arguments.size - at - 1 } else { 0 }
+  @paths[..@paths.size - after_dashes].first_where(path => path.starts_with("-") and path != "-")
+}
+
 fn Options.find_kept(self, here: Machine, survey: Survey) -> Kept? {
   if @keep.is_empty() and @keep_ending.is_empty() { return none }
   keeping.find(here, survey, @keep, @keep_ending)
@@ -85,6 +92,13 @@ table exit_code(tool_complains: Chance) -> u8 {
 
 fn main() -> u8 {
   options = cli.read<Options>("before-rm") catch e { return cli.report(e) }
+  if options.first_mistaken_path(Env.args().map(argument => "{argument}")) is some(path) {
+    io.print_error(
+      "before-rm: unknown option {quote(path)}. If it's a target, put ./ or -- before it"
+    )
+    return trouble
+  }
+
   here = machine.current() else return io.report(
     trouble,
     "before-rm: can't find the working folder. Enter it again by its path",

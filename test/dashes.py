@@ -27,8 +27,8 @@ def check(arguments):
     if b"rm --help" in removal.stderr:
         assert (survey.returncode, survey.stdout) == (2, b""), (survey, removal)
     elif survey.returncode == 2:
-        # Only rm takes an abbreviation, such as --r.
-        assert not survey.stdout and any(word[:3] in ("--r", "--f") for word in arguments), survey
+        # Only rm takes an abbreviation, such as --r, or --- for its ---presume-input-tty.
+        assert not survey.stdout and {"--r", "--f", "---"} & set(arguments), survey
     else:
         paths = [line.split(b"\t")[1] for line in survey.stdout.splitlines()]
         called = run("bash", "-c", b"printf '%s\\0' " + b" ".join(paths)).stdout.decode()
