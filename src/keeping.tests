@@ -122,3 +122,39 @@ test "an ending is matched with the name on the disk, however the target was typ
   make(["r/a.exr", "r/B.EXR"])
   expect keep("", each("r/A.EXR r/b.exr", "r/A.EXR r/b.exr r"), ".exr").names() == "r/A.EXR"
 }
+
+// Each file has the names that are marked, which are hard links.
+data Spelled { lower: Use?, upper: Use?, mixed: Use? }
+type Use = unnamed | target | kept
+type Files = List<Spelled> where it.size <= 20
+
+// Were it listed for each of its names, the time would grow as their square.
+test "a folder is listed only a few times, however its names are spelled and used" (
+  files: Files,
+  ignores_case: Bool,
+  targets_all: Bool,
+  keeps_all: Bool,
+) {
+  Fs.ignores_case = ignores_case
+  make(["tex/"])
+  var targets = List<Text>(), paths = List<Text>()
+  for number, file in files {
+    make(["original{number}"])
+    for (ending, use) in [("jpg", file.lower), ("JPG", file.upper), ("Jpg", file.mixed)] {
+      if use is none { continue }
+      path = "tex/{number}.{ending}"
+      if not io.exists(system.any_path(path)) { make(["{path} = original{number}"]) }
+      if use == :target { targets.push(path) }
+      if use == :kept { paths.push(path) }
+    }
+  }
+
+  if targets_all { targets.push("tex") }
+  if keeps_all { paths.push("tex") }
+  machine = fake_machine()
+  _ = find(machine, take_survey(machine, Habits {}, targets), paths, [".jpg"])
+
+  // One is for the contents, two tell spellings apart for the targets and for what's kept, and two
+  // match the ending, in tex and in the folder above.
+  expect Fs.list.calls.size <= 5
+}
