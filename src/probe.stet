@@ -198,12 +198,6 @@ pub fn names_in(folder: Str) -> List<Text>? {
   names
 }
 
-// Whether a folder has both of these names, just as they're spelled.
-pub fn lists_both(folder: Str, one: Str, other: Str) -> Chance {
-  names = names_in(folder) else return :maybe
-  Chance.of(names.any(name => name == one) and names.any(name => name == other))
-}
-
 // Whether the kernel lists the folder, and yet refuses to look up a name in it.
 pub fn Listing.is_closed(self) -> Bool {
   @folder is some(folder)

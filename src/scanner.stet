@@ -18,6 +18,7 @@ pub type Scanner {
   by_name: Map<(Id, Text), Id> = Map(),
   by_lower_name: Map<(Id, Text), Id> = Map(),
   indexed: Set<Id> = Set(),
+  spellings: Map<Id, Set<Text>> = Map(),  // the names in each folder where two differ only in case
 }
 
 // Whether it has only looked up names so far.
@@ -157,14 +158,19 @@ fn Scanner.mounted_at(self, folder: Id, entry: Entry) -> DiskKind? {
 
 // On a disk that ignores case, such as exFAT, two spellings can be one entry. Elsewhere they can be
 // two hard links to one file.
-fn Scanner.already_known(self, folder: Id, entry: Entry) -> Id? {
+fn Scanner.already_known(edit self, folder: Id, entry: Entry) -> Id? {
   if @by_name.get((folder, entry.name)) is some(id) { return id }
 
   id = try @by_lower_name.get((folder, unicode.lower(entry.name)))
   (stat, known) = (try entry.stat, @tree.entries[id])
   if not stat.is_same_file(try known.stat) { return none }
   if entry.kind is :folder or stat.links == 1 { return id }
-  if probe.lists_both(@path_of(folder), entry.name, known.name) is :no { id } else { none }
+
+  if not @spellings.has(folder) {
+    @spellings[folder] = Set.of(try probe.names_in(@path_of(folder)))
+  }
+
+  if @spellings[folder].has(entry.name) and @spellings[folder].has(known.name) { none } else { id }
 }
 
 // Counts an entry as seen, without looking inside it.
