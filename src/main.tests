@@ -588,3 +588,18 @@ test "it's a target after ./ or --, and it can be an option's value" with scenar
     }
   })
 }
+
+test "folders that are called what a mount point is called are ordinary ones" with scenarios {
+  with_layout(["dev/dev/sys/proc/f"], () => {
+    write_file(
+      "/proc/self/mountinfo",
+      "1 0 8:1 / / rw - ext4 x rw\n2 1 0:2 / /dev rw - tmpfs x rw\n"
+        + "3 1 0:3 / /sys rw - sysfs x rw\n4 1 0:4 / /proc rw - proc x rw\n",
+    )
+
+    expect run_command("--list dev") == CommandResult {
+      stdout: "removed\tdev\nremoved\tdev/dev\nremoved\tdev/dev/sys\nremoved\tdev/dev/sys/proc\n"
+        + "removed\tdev/dev/sys/proc/f\tdata-lost\n",
+    }
+  })
+}
