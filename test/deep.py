@@ -34,4 +34,13 @@ def check(names, depth):
     assert named < 3 * plain + 0.5, (names, depth, named, plain)
 
 
+def names_on_mounts():
+    """Returns the names along the paths of some of this machine's mounts, the shortest first."""
+    with open("/proc/self/mountinfo", errors="surrogateescape") as table:
+        paths = {line.split(" ")[4] for line in table} - {"/"}
+    return [path.split("/")[1:] for path in sorted(sorted(paths), key=len)[:10]]
+
+
+for names in names_on_mounts():
+    check(names, 3_000)
 check(["dev"], 12_000)
