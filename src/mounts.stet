@@ -9,7 +9,7 @@ data Mount { id: Int, parent: Int, device: Text, source: Text, path: Text, disk:
 pub type Mounts {
   // By the mount that each is on, unless that's outside our root, and by its path.
   by_place: Map<(Int?, Text), Mount> = Map(),
-  last_names: Set<Text> = Set(),  // saves spelling out the path of every entry
+  endings: Set<Text> = Set(),  // what follows each slash of their paths, such as dev/pts and pts
 }
 
 // These make up their own entries and their own rules about removing them.
@@ -31,7 +31,13 @@ pub fn parse(mountinfo: [u8]) -> Mounts? {
   for id, mount in by_id {
     parent = if mount.parent != id and by_id.has(mount.parent) { mount.parent } else { none }
     mounts.by_place[(parent, mount.path)] = mount
-    mounts.last_names.add(try mount.path.cut_last('/').1)
+
+    var ending = try mount.path.strip_prefix("/")
+    mounts.endings.add(ending)
+    while ending.cut('/').1 is some(rest) {
+      mounts.endings.add(rest)
+      ending = rest
+    }
   }
 
   mounts
@@ -65,7 +71,8 @@ fn unescape(field: [u8]) -> List<u8> {
   field.replace(`\040`, " ").replace(`\011`, "\t").replace(`\012`, "\n").replace(`\134`, `\`)
 }
 
-pub fn Mounts.has_last_name(self, name: Str) -> Bool { @last_names.has(name) }
+// Whether some mount's path ends in these names.
+pub fn Mounts.has_ending(self, names: Str) -> Bool { @endings.has(names) }
 
 // Returns what's mounted at exactly this path. The table also has mounts that others have covered,
 // so this goes down the path as the kernel does, from one mount to the next.

@@ -152,8 +152,15 @@ fn Scanner.mounted_at(self, folder: Id, entry: Entry) -> DiskKind? {
     return if entry.is_folder_on_other_disk(@tree.entries[folder]) { entry.disk } else { none }
   }
 
-  if not mounts.has_last_name(entry.name) { return none }
-  mounts.at(join(@tree.absolute_path(folder), entry.name))
+  // The path is spelled out only as far up as it matches a mount's, so depth costs nothing.
+  var above = folder, ending = copy entry.name
+  while mounts.has_ending(ending) {
+    if above == root { return mounts.at("/{ending}") }
+    ending = "{@tree.entries[above].name}/{ending}"
+    above = @tree.parents[above]
+  }
+
+  none
 }
 
 // On a disk that ignores case, such as exFAT, two spellings can be one entry. Elsewhere they can be

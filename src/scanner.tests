@@ -134,3 +134,13 @@ test "someone else's folder is in doubt if its ACL can't be read, and not if it 
   id = scanner.find("a")
   expect scanner.tree.entries[id].access.is_split == is_split
 }
+
+test "an entry is a mount point just if its whole path is a mount's" {
+  make(["a/a/a/a/", "b/a/a/", "here/a/a/"])
+  io.save("/mountinfo", "1 0 8:1 / / rw - ext4 x rw\n2 1 8:2 / /here/a/a rw - ext4 x rw\n")
+  var scanner = Scanner.new(fake_machine(), false)
+  scanner.explore(scanner.working_folder)
+  for id, entry in scanner.tree.entries {
+    expect entry.is_mount_point == (scanner.tree.absolute_path(id) is "/" | "/here/a/a")
+  }
+}
