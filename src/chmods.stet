@@ -48,6 +48,10 @@ pub fn for_changes(survey: Survey, changes: [Change], outlook: Outlook) -> List<
   is_archive = archives(survey, changes, outlook.entered)
   frozen = tree.find_within(staying_frozen(tree, outlook))
   is_qualifying = List.filled_by(tree.entries.size, id => is_archive[id] and frozen[id] is none)
+  prove every id, is_marked in is_qualifying {
+    is_marked == qualifies(survey, changes, outlook, id)
+  }
+
   is_covered = below_marked(tree, is_qualifying)
 
   var chmods = List<Chmod>()
@@ -76,6 +80,7 @@ pub fn for_changes(survey: Survey, changes: [Change], outlook: Outlook) -> List<
 // one line would have, and go down one branch at a time.
 fn places_of_lines(tree: Tree, is_archive: [Bool]) -> List<Int> {
   proved require is_archive.size == tree.entries.size
+  claim result.size == tree.entries.size
 
   var places = List.filled(tree.entries.size, 0), next = 0, waiting = List<Id>()
   for top, is_in_archive in below_marked(tree, is_archive) {

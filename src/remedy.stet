@@ -149,12 +149,12 @@ fn missing_rights(user: User, entry: Entry, wanted: Rights) -> Rights {
   if entry.kind is not :folder or not can_chmod { return Rights {} }
 
   // A capability that gets the user in doesn't count when they remove a name.
-  lacks_search = (wanted.search and entry.access.search is :no)
-    or (wanted.write and entry.access.is_split is :yes)
+  wants_search = wanted.write or (wanted.search and entry.access.search is not :yes)
+  lacks_search = entry.access.search is :no or entry.access.is_split is :yes
   Rights {
     list: wanted.list and entry.access.list is :no and (stat.mode & 0o400) == 0,
     write: wanted.write and entry.access.write is :no and (stat.mode & 0o200) == 0,
-    search: lacks_search and (stat.mode & 0o100) == 0,
+    search: wants_search and lacks_search and (stat.mode & 0o100) == 0,
   }
 }
 

@@ -45,8 +45,7 @@ spec fn gives_wanted(survey: Survey, wanted: [Rights], changes: [Change], end: I
   end <= wanted.size and every folder, entry in survey.tree.entries {
     if folder < end {
       (given, possible) = (given_by(changes, folder), can_give(survey.user, entry))
-      wants_search = (wanted[folder].search and entry.access.search == :no)
-        or (wanted[folder].write and entry.access.is_split == :yes)
+      wants_search = wanted[folder].write or (wanted[folder].search and entry.access.search != :yes)
       given.list == (wanted[folder].list and possible.list)
         and given.write == (wanted[folder].write and possible.write)
         and given.search == (wants_search and possible.search)
@@ -133,7 +132,7 @@ spec fn agree(changed: Survey, unlocked: Survey, relied: [Rights]) -> Bool {
       (a.list == b.list or not rights.list)
         and (a.write == b.write or not rights.write)
         and (a.search == b.search or not rights.search)
-        and (a.is_split == b.is_split or not (rights.write and rights.search))
+        and (a.is_split == b.is_split or not rights.write)
     }
 }
 
