@@ -90,3 +90,13 @@ survey renders
 advice_is 'chmod u+w renders' 'chmod -R u+w renders/fog' 'chmod u+w renders/tex'
 advice | unprivileged sh -e || fail "the advice failed"
 unprivileged rm -r renders < /dev/null || fail "the advice wasn't enough"
+
+# Any chmod takes the set-group-ID bit from a file whose group isn't the user's.
+new_tree setgid a/bin/render
+chgrp 4242 a/bin/render
+chmod 2755 a/bin/render
+ln a/bin/render backup
+chmod 555 a a/bin
+survey a
+advice | unprivileged sh -e || fail "the advice failed"
+[ "$(stat -c %a backup)" = 2755 ] || fail "the advice changed the mode of backup"
