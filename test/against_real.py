@@ -295,7 +295,7 @@ def main():
     first = int(sys.argv[2]) if len(sys.argv) > 2 else 0
     totals = collections.Counter()
     plain = [(Case, seed) for seed in [*range(first, first + count), *RARE_SEEDS]]
-    frozen = [(FrozenCase, seed) for seed in range(first, first + count // 5)]
+    frozen = [(FrozenCase, seed) for seed in range(first, first + count // 2)]
     shared = [(SharedCase, seed) for seed in range(first, first + count) if IS_ROOT]
     for make, seed in plain + frozen + shared:
         case = make(seed)

@@ -191,7 +191,9 @@ class FrozenCase(Case):
             if kind == "folder":
                 os.chmod(path, self.random.choice([0o555] * 100 + FOLDER_MODES))
             elif kind == "file":
-                self.set_file_mode(path, self.random.choice([0o444] * 4 + [0o644]))
+                if IS_ROOT and self.random.random() < 0.5:
+                    os.chown(path, -1, 4242)
+                self.set_file_mode(path, self.random.choice([0o444] * 4 + [0o644, 0o2755, 0o6644]))
 
 
 class SharedCase(Case):
