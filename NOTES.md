@@ -73,9 +73,10 @@
 - By rule 7, a folder gets no `chmod -R` if it holds something that the user can't change (someone
   else's, immutable, or on a read-only or virtual disk), or that the survey couldn't list or examine
   or kept out of. Links don't count, since `chmod -R` skips them. The folders inside may still get one.
-- By rule 15, it gets none if it holds a file that lacks `u+w` and may keep a name. If the changes may
-  take the tool to a target that couldn't be followed, a later one counts as sure to remove a name only
-  if its path has no link or detour, and the tool carries on after an error.
+- By rule 15, it gets none if it holds a file that may keep a name, and that lacks `u+w` or would lose
+  its set-group-ID bit. If the changes may take the tool to a target that couldn't be followed, a later
+  one counts as sure to remove a name only if its path has no link or detour, and the tool carries on
+  after an error.
 - If a folder's path is too long for the kernel, its `chmod` goes down in pieces, by `env -C`.
 - A name with a control character or invalid UTF-8 is quoted as `$'…'`, which an old `sh` can't read.
 - A mode change can let one target remove a step of a later target's path. The report's totals and

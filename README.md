@@ -92,7 +92,8 @@ gives just:
 
 That also makes the files in there writable. So a folder keeps its own line if, at any depth, it holds
 a file that lacks `u+w` and that will or may still have a name once the changes are made and the tool
-has run, such as a hard link in a backup. That's so whether or not you keep that name.
+has run, such as a hard link in a backup. That's so whether or not you keep that name. The same goes
+for a set-group-ID file whose group isn't one of yours, since any `chmod` clears that bit.
 
 A folder also keeps its own line if `chmod -R` might fail in it. That's so if it holds something that you
 can't change, such as someone else's file, an immutable one or a read-only disk, or a part that the
@@ -174,7 +175,8 @@ figures may be wrong, or to survey again.
   target that meet through two mounts.
 - Whether two spellings are one name, on a disk that ignores case, if the file has several names and
   its folder can't be listed. They're taken for two hard links, so that name is counted twice and
-  its data may wrongly be called lost. Elsewhere on such a disk, they're one entry.
+  its data may wrongly be called lost, or be unfrozen by `chmod -R`. Elsewhere on such a disk, they're
+  one entry.
 - Snapshots, clones and open files, which can keep lost data's space in use.
 
 Listing a folder or reading a link may update its access time, as `ls` does.
@@ -228,8 +230,8 @@ Proved about data, and about what the survey can't see:
 Proved about the advice:
 - Each `chmod` names one of your own folders, and gives that folder only permissions that you lack.
   `chmod -R` does more: it adds `u+w` to all that's inside, needed or not.
-- Given a correct link count and which names are sure to go, a file that gains `u+w` from `chmod -R`
-  loses all of its names.
+- Given a correct link count and which names are sure to go, a file that `chmod -R` would give `u+w`,
+  or rob of its set-group-ID bit, loses all of its names.
 - The changes are enough, in this sense: whatever would be called removed with all of your folders
   unlocked is allowed and reached after just these changes.
 - Given the folders that the tool would try to empty, `-R` goes to just the topmost ones that qualify,

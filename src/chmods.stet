@@ -39,15 +39,15 @@ pub fn for_changes(survey: Survey, changes: [Change], outlook: Outlook) -> List<
   claim every chmod in result {
     every id in 0..survey.tree.entries.size {
       if chmod.is_recursive and survey.tree.is_within(chmod.change.folder, id) {
-        not stays_frozen(survey.tree, outlook, id)
+        not is_changed_survivor(survey, outlook, id)
       }
     }
   }
 
   tree = survey.tree
   is_archive = archives(survey, changes, outlook.entered)
-  frozen = tree.find_within(staying_frozen(tree, outlook))
-  is_qualifying = List.filled_by(tree.entries.size, id => is_archive[id] and frozen[id] is none)
+  survivors = tree.find_within(changed_survivors(survey, outlook))
+  is_qualifying = List.filled_by(tree.entries.size, id => is_archive[id] and survivors[id] is none)
   prove every id, is_marked in is_qualifying {
     is_marked == qualifies(survey, changes, outlook, id)
   }
@@ -157,11 +157,12 @@ fn may_fail_on(survey: Survey, id: Id) -> Bool {
   entry.contents is not :listed or is_shut
 }
 
-// Marks the files that lack `u+w` and may keep a name, whether that's this one or another.
-fn staying_frozen(tree: Tree, outlook: Outlook) -> List<Bool> {
-  claim result.size == tree.entries.size
-  claim every id, is_marked in result { is_marked == stays_frozen(tree, outlook, id) }
+// Marks the files whose mode `chmod u+w` would change, and that may keep this name or another.
+fn changed_survivors(survey: Survey, outlook: Outlook) -> List<Bool> {
+  claim result.size == survey.tree.entries.size
+  claim every id, is_marked in result { is_marked == is_changed_survivor(survey, outlook, id) }
 
+  tree = survey.tree
   var names_removed = Map<(Int, Int), Int>()
   for id, entry in tree.entries {
     invariant every file: (Int, Int) {
@@ -178,7 +179,10 @@ fn staying_frozen(tree: Tree, outlook: Outlook) -> List<Bool> {
     stat = entry.stat else return false
     goes =
       outlook.is_removed[id] and (names_removed.get((stat.device, stat.inode)) else 0) >= stat.links
-    entry.kind is :file | :special and (stat.mode & 0o200) == 0 and not goes
+
+    // Any chmod clears the set-group-ID bit, unless the group is one of the user's.
+    loses_bit = (stat.mode & 0o2000) != 0 and not survey.user.groups.has(stat.group)
+    entry.kind is :file | :special and ((stat.mode & 0o200) == 0 or loses_bit) and not goes
   })
 }
 

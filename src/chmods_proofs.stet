@@ -4,7 +4,7 @@ part of chmods
 // Whether a folder's line can stand for all that's below it.
 spec fn qualifies(survey: Survey, changes: [Change], outlook: Outlook, top: Id) -> Bool {
   is_archive_at(survey, changes, outlook.entered, top) and every id in 0..survey.tree.entries.size {
-    if survey.tree.is_within(top, id) { not stays_frozen(survey.tree, outlook, id) }
+    if survey.tree.is_within(top, id) { not is_changed_survivor(survey, outlook, id) }
   }
 }
 
@@ -44,13 +44,16 @@ spec fn can_unlock(survey: Survey, id: Int) -> Bool {
   }
 }
 
-// Whether an entry is a file that lacks `u+w`, and isn't sure to lose all of its names.
-spec fn stays_frozen(tree: Tree, outlook: Outlook, id: Int) -> Bool {
+// Whether an entry is a file that `chmod u+w` changes, and that isn't sure to lose all its names.
+spec fn is_changed_survivor(survey: Survey, outlook: Outlook, id: Int) -> Bool {
+  tree = survey.tree
   entry = tree.entries.get(id) else return false
   stat = entry.stat else return false
+  new_mode = (stat.mode | 0o200)
+    & if survey.user.groups.has(stat.group) { 0xffff } else { ~u16(0o2000) }
   removed = removed_names(tree, outlook, (stat.device, stat.inode), tree.entries.size)
   entry.kind is :file | :special
-    and (stat.mode & 0o200) == 0
+    and new_mode != stat.mode
     and (outlook.is_removed.get(id) != true or removed < stat.links)
 }
 

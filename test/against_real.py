@@ -220,10 +220,14 @@ def can_unlock_whole(case, top):
 
 
 def may_leave_frozen(case, top):
-    """Whether a folder holds a file that lacks u+w, and has a name that isn't called removed."""
+    """Whether a folder holds a file that chmod u+w changes, and that has a name that isn't called removed."""
     staying = {case.inodes[path] for path in case.inodes.keys() - removed_by(case)}
-    held = {inode for path, inode in case.inodes.items() if is_within(path, top)}
-    return any(not case.file_modes[inode] & OWNER_BITS["w"] for inode in held & staying)
+    for path, inode in case.inodes.items():
+        if is_within(path, top) and inode in staying:
+            mode = case.file_modes[inode]
+            if not mode & OWNER_BITS["w"] or (mode & 0o2000 and os.lstat(path).st_gid != os.getegid()):
+                return True
+    return False
 
 
 def check_grouping(case, commands, changes, report, totals):
