@@ -106,9 +106,10 @@ isn't enough that one group's line in an ACL gives `r-x` and another's `rw-`, or
 and CAP_DAC_READ_SEARCH lets you in. The names in such a folder remain. If it's yours, the advice adds
 the `u+x` that it lacks.
 
-The names in someone else's folder are uncertain if the survey fails to read its ACL, or if their
-folder's path has 4,096 bytes or more. So they are if the system lets you write there, and neither the
-ACL nor the mode says why. None of that applies if you have CAP_DAC_OVERRIDE, as root does.
+Unless you have CAP_DAC_OVERRIDE, as root does, the names in someone else's folder are uncertain if:
+- The disk fails to give its ACL, or the survey can open no more files.
+- Its path has 4,096 bytes or more.
+- The system lets you write there, and neither its ACL nor its mode says why.
 
 ## What you keep
 These options may be repeated. They only check, and the tool spares nothing for them.
@@ -228,10 +229,11 @@ Proved about data, and about what the survey can't see:
   error. That there is such an error is only tested.
 
 Proved about the advice:
-- Each `chmod` names one of your own folders, and gives that folder only permissions that you lack.
-  `chmod -R` does more: it adds `u+w` to all that's inside, needed or not.
-- Given a correct link count and which names are sure to go, a file that `chmod -R` would give `u+w`,
-  or rob of its set-group-ID bit, loses all of its names.
+- Each `chmod` names one of your own folders, and gives that folder only permissions that you lack,
+  or have only by CAP_DAC_READ_SEARCH. `chmod -R` does more: it adds `u+w` to all that's inside, needed
+  or not.
+- If `chmod -R` would add a file's `u+w` or clear its set-group-ID bit, all of that file's names are
+  predicted to go, given a correct link count.
 - The changes are enough, in this sense: whatever would be called removed with all of your folders
   unlocked is allowed and reached after just these changes.
 - Given the folders that the tool would try to empty, `-R` goes to just the topmost ones that qualify,
@@ -283,8 +285,9 @@ test/lengths.sh compares the longest targets with `rm`, and test/dashes.py those
 test/detours.py sends random targets and links
 through /proc, and asks the kernel whether the tool gets there. test/kept_against_real.py keeps parts of
 random trees, and compares the harm that's foretold, with and without the advice, with a real removal.
+test/spellings.sh and test/deep.py time names that differ only in case, and very deep trees.
 Mounts, disks that ignore case or fail, `--one-file-system` and `--no-preserve-root` are tested only on
 a simulated disk.
 
-A million entries take about 5 seconds and 700 MB, if they're in the disk cache. Keeping them
+A million entries take about 5 seconds and 750 MB, if they're in the disk cache. Keeping them
 adds about 200 MB. With a million kept links to them as well, it's about 9 seconds and 1.3 GB.
