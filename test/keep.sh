@@ -1,36 +1,17 @@
 #!/bin/bash
 # Checks what's said of kept entries, on the real kernel and with modes that bind the user.
-set -eu
-trap 'chmod -R u+rwx "$top"' EXIT
-top=$PWD
-
-fail() { echo "$*"; cut -c -200 "$top/out" "$top/err"; exit 1; }
-unprivileged() {
-  if [ "$(id -u)" = 0 ]; then setpriv --bounding-set=-all --inh-caps=-all "$@"; else "$@"; fi
-}
-
-new_tree() { mkdir "$top/$1"; cd "$top/$1"; }
-
-# Takes the exit code to expect, and then the arguments.
-survey() {
-  local code=0
-  unprivileged "$PROGRAM" "${@:2}" > "$top/out" 2> "$top/err" || code=$?
-  [ "$code" = "$1" ] || fail "${*:2}: expected exit code $1, but got $code"
-}
-
-prints() { grep -qxF -- "$1" "$top/out" || fail "expected: $1"; }
-prints_only() { printf '%b' "$1" | cmp -s - "$top/out" || fail "expected just: $1"; }
+. "$(dirname "$0")/helpers.sh"
 
 # Takes the lines of the report's section.
 section_is() {
-  [ "$(sed -n '/^What you keep:/,/^$/p' "$top/out")" = "$(printf '%s\n' "$@")" ] || fail "expected: $*"
+  [ "$(sed -n '/^What you keep:/,/^$/p' "$out")" = "$(printf '%s\n' "$@")" ] || fail "expected: $*"
 }
 
 # Takes the path and the reason.
 cannot_keep() {
   survey 2 -f --keep "$1" x
   prints_only ''
-  [ "$(cat "$top/err")" = "before-rm: can't keep $1: $2" ] || fail "expected: $2"
+  complains "before-rm: can't keep $1: $2"
 }
 
 no_harm='What you keep: 0 gone, 0 broken, 0 thinned, 0 at risk'

@@ -1,22 +1,9 @@
 #!/bin/bash
 # Checks on the real kernel that a folder that can be listed is read, even if it can't be entered.
-set -eu
-trap 'chmod -R u+rwx .' EXIT
+. "$(dirname "$0")/helpers.sh"
 
-fail() { echo "$*"; tail -n 40 <<< "$printed" | cut -c -200; exit 1; }
-unprivileged() {
-  if [ "$(id -u)" = 0 ]; then setpriv --bounding-set=-all --inh-caps=-all "$@"; else "$@"; fi
-}
-
-# Takes the expected exit code and the arguments. The checks below it look at what it printed.
-survey() {
-  local code=0
-  printed=$(unprivileged "$PROGRAM" "${@:2}") || code=$?
-  [ "$code" = "$1" ] || fail "${*:2}: expected exit code $1, but got $code"
-}
-says() { [[ $printed == *"$1"* ]] || fail "expected: $1"; }
-never_says() { [[ $printed != *"$1"* ]] || fail "didn't expect: $1"; }
-lists() { diff <(printf '%b\n' "$@" | sort) <(sort <<< "$printed"); }
+# Takes the lines of the list, in any order.
+lists() { diff <(printf '%b\n' "$@" | sort) <(sort "$out"); }
 
 mkdir -p r/final/sub r/empty
 echo a > r/final/a.exr
@@ -62,7 +49,6 @@ done
 mkdir -p a/b/c/here
 touch a/b/c/f
 (
-  top=$PWD
   cd a/b/c/here
   ln -s .. up
   chmod 444 .. "$top/a"
@@ -74,14 +60,13 @@ touch a/b/c/f
 mkdir -p lone/here
 touch lone/here/f
 (
-  top=$PWD
   cd lone/here
   chmod 600 ..
   survey 1 "$top/lone"
   says "refused: .: its folder can't be entered"
 
   # It has to be opened to get at f, even if someone else's file keeps the working folder itself.
-  if [ "$(id -u)" = 0 ]; then
+  if is_root; then
     mkdir theirs
     touch theirs/g
     chown 4242 theirs
@@ -105,7 +90,7 @@ survey 1 deep
 says '29 entries seen: 1 removed, 28 remaining, 0 uncertain.'
 
 # The same goes for someone else's, which only root can set up.
-if [ "$(id -u)" = 0 ]; then
+if is_root; then
   at_the_bottom chown 4242 empty final
   survey 1 deep
   says '29 entries seen: 1 removed, 28 remaining, 0 uncertain.'

@@ -1,18 +1,11 @@
 #!/bin/bash
 # Pastes the suggested mode changes into a shell, for folders with odd names, and then really removes.
-set -eu
-trap 'chmod -R u+rwx .' EXIT
-top=$PWD
-
-fail() { echo "$*"; cut -c -200 "$top/report"; exit 1; }
-unprivileged() {
-  if [ "$(id -u)" = 0 ]; then setpriv --bounding-set=-all --inh-caps=-all "$@"; else "$@"; fi
-}
+. "$(dirname "$0")/helpers.sh"
 
 # Takes a shell and some targets. One round of advice has to be enough to remove them all.
 paste_and_remove() {
-  unprivileged "$PROGRAM" -- "${@:2}" > "$top/report" && fail "expected a refusal"
-  LC_ALL=C sed -n '/^Mode changes/,/^  With these/p' "$top/report" | sed '1d;$d' > "$top/advice"
+  survey 1 -- "${@:2}"
+  advice > "$top/advice"
   HOME=$top unprivileged $1 < "$top/advice" > "$top/pasted" 2>&1 \
     || fail "$1: $(tail -c 200 "$top/pasted")"
   unprivileged rm -r -- "${@:2}" < /dev/null || fail "$1: the advice wasn't enough"

@@ -4,9 +4,10 @@ import errno
 import os
 import random
 import shutil
-import struct
 import subprocess
 import sys
+
+from acl import set_acl
 
 PROGRAM = os.path.abspath(os.environ["PROGRAM"])
 HOME = os.path.realpath(".")
@@ -210,20 +211,19 @@ class SharedCase(Case):
                 os.chown(path, 4242, self.random.choice([os.getegid()] * 3 + [4242]))
                 os.chmod(path, os.lstat(path).st_mode & 0o1700 | self.bits() << 3 | self.bits())
             if self.random.random() < 0.5:
-                self.set_acl(path)
+                self.add_acl(path)
 
     def bits(self):
         return self.random.choice([7, 7, 6, 5, 3, *range(8)])
 
-    def set_acl(self, folder):
-        """The entries are the owner, named users, the group, named groups, the mask and the rest."""
-        users = [(0x02, self.bits(), id) for id in (0, 4243) if self.random.random() < 0.2]
-        groups = [(0x08, self.bits(), id) for id in (os.getegid(), 4243) if self.random.random() < 0.8]
-        entries = [(0x01, os.lstat(folder).st_mode >> 6 & 7, -1), *users, (0x04, self.bits(), -1)]
-        entries += [*groups, (0x10, self.random.choice([7, self.bits()]), -1), (0x20, self.bits(), -1)]
-        acl = struct.pack("<I", 2) + b"".join(struct.pack("<HHi", *entry) for entry in entries)
+    def add_acl(self, folder):
+        chance = self.random.random
+        users = [f"user:{id}:{self.bits()}" for id in (0, 4243) if chance() < 0.2]
+        groups = [f"group:{id}:{self.bits()}" for id in (os.getegid(), 4243) if chance() < 0.8]
+        lines = [f"user::{os.lstat(folder).st_mode >> 6 & 7}", *users, f"group::{self.bits()}", *groups]
+        lines += [f"mask::{self.random.choice([7, self.bits()])}", f"other::{self.bits()}"]
         try:
-            os.setxattr(folder, "system.posix_acl_access", acl)
+            set_acl(folder, lines)
         except OSError as error:
             if error.errno != errno.EOPNOTSUPP:  # test/shared.sh reports a disk with no ACLs.
                 raise

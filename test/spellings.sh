@@ -1,6 +1,7 @@
-#!/bin/sh
+#!/bin/bash
 # Surveys 15,000 files that each have a hard link whose name differs only in case.
-set -eu
+. "$(dirname "$0")/helpers.sh"
+max_seconds=20
 
 python3 -c '
 import os
@@ -9,12 +10,10 @@ for number in range(15000):
     open(f"tex/{number}.JPG", "w").close()
     os.link(f"tex/{number}.JPG", f"tex/{number}.jpg")'
 
-timeout 20 "$PROGRAM" tex/* > report
-grep -qF '30,000 entries seen: 30,000 removed, 0 remaining, 0 uncertain.' report
-grep -qF 'Data losing its last name: 15,000 files' report
+survey 0 tex/*
+says '30,000 entries seen: 30,000 removed, 0 remaining, 0 uncertain.'
+says 'Data losing its last name: 15,000 files'
 
-code=0
-timeout 20 "$PROGRAM" --keep tex tex/*.JPG > report || code=$?
-[ "$code" = 4 ]
-grep -qF 'What you keep: 15,000 gone, 0 broken, 0 thinned, 0 at risk' report
-grep -qF 'Data losing its last name: none' report
+survey 4 --keep tex tex/*.JPG
+says 'What you keep: 15,000 gone, 0 broken, 0 thinned, 0 at risk'
+says 'Data losing its last name: none'

@@ -1,30 +1,22 @@
 #!/bin/bash
 # Checks on the real kernel that there's no survey if the tool may get to a target that can't be
 # followed, and that there is one if it can't get there.
-set -eu
-trap 'chmod -R u+rwx .' EXIT
-
-fail() { echo "$*"; cut -c -200 out err; exit 1; }
-unprivileged() {
-  if [ "$(id -u)" = 0 ]; then setpriv --bounding-set=-all --inh-caps=-all "$@"; else "$@"; fi
-}
-
-# Takes the exit code, standard output and standard error to expect, and then the arguments.
-gives() {
-  local code=0
-  unprivileged "$PROGRAM" "${@:4}" > out 2> err || code=$?
-  [ "$code" = "$1" ] || fail "${*:4}: expected exit code $1, but got $code"
-  printf '%b' "$2" | cmp -s - out || fail "${*:4}: expected the output: $2"
-  printf '%s' "$3" | cmp -s - err || fail "${*:4}: expected the error: $3"
-}
+. "$(dirname "$0")/helpers.sh"
 
 # Takes the exit code and the list, and then the arguments.
-lists() { gives "$1" "$2" '' --list "${@:3}"; }
+lists() {
+  survey "$1" --list "${@:3}"
+  prints_only "$2"
+  never_complains
+}
 
 # Takes the target as it should be named, and then the arguments.
 declines() {
-  local message="before-rm: can't follow $1 to its end. Give it by another path, or leave it out"
-  for options in '' -rf --list '--list -f'; do gives 2 '' "$message"$'\n' $options "${@:2}"; done
+  for options in '' -rf --list '--list -f'; do
+    survey 2 $options "${@:2}"
+    prints_only ''
+    complains "before-rm: can't follow $1 to its end. Give it by another path, or leave it out"
+  done
 }
 
 mkdir x b
@@ -86,7 +78,6 @@ lists 1 'removed\tl1\n' l1 l1/l2/f
 mkdir ro
 touch ro/f
 chmod 555 ro
-unprivileged "$PROGRAM" --on-error stop ro/f /proc/self/cwd/x x/. > out 2> err || true
-grep -qxF '  chmod u+w ro' out || fail "expected the advice"
-grep -qxF "  These figures may be wrong, since the survey can't follow /proc/self/cwd/x to its end." out \
-  || fail "the advice is sure of what would come of it"
+survey 1 --on-error stop ro/f /proc/self/cwd/x x/.
+advice_is 'chmod u+w ro'
+prints "  These figures may be wrong, since the survey can't follow /proc/self/cwd/x to its end."
