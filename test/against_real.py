@@ -6,10 +6,11 @@ Usage: against_real.py [CASES [FIRST_SEED]], in an empty folder, with the built 
 import collections
 import os
 import re
-import sys
 
-from random_case import IS_ROOT, Case, FrozenCase, SharedCase, is_within
-from reading import absolute, read_data, read_drawing, read_listing, read_targets, read_totals
+from random_case import IS_ROOT, Case, FrozenCase, SharedCase, check_cases, first_half, is_within, seeds
+from reading import (
+    absolute, read_chmods, read_data, read_drawing, read_listing, read_targets, read_totals
+)
 
 FATES = ["removed", "remaining", "uncertain"]
 # In these, a link leads through a closed folder, the working folder is closed and below another, or
@@ -260,13 +261,13 @@ def follow_advice(case, totals):
     """Makes the suggested mode changes, and surveys again as often as the report says to."""
     for _ in case.kinds:
         report = case.survey().stdout
-        commands = [line.split() for line in report.splitlines() if line.startswith("  chmod ")]
+        commands = read_chmods(report)
         if not commands:
             return
         changes = []
         for command in commands:
             changes += changes_by(case, command)
-            assert case.run(*command).returncode == 0, (command, report)
+            case.run_chmod(command, report)
         totals["mode changes"] += len(commands)
 
         check_changes_are_needed(case, changes, report, totals)
@@ -294,27 +295,20 @@ def check_advice_is_complete(case):
         os.chmod(path, modes[path])
 
 
-def main():
-    count = int(sys.argv[1]) if len(sys.argv) > 1 else 500
-    first = int(sys.argv[2]) if len(sys.argv) > 2 else 0
-    totals = collections.Counter()
-    plain = [(Case, seed) for seed in [*range(first, first + count), *RARE_SEEDS]]
-    frozen = [(FrozenCase, seed) for seed in range(first, first + count // 2)]
-    shared = [(SharedCase, seed) for seed in range(first, first + count) if IS_ROOT]
-    for make, seed in plain + frozen + shared:
-        case = make(seed)
-        try:
-            if seed % 2 or make is FrozenCase:
-                follow_advice(case, totals)
-                check_advice_is_complete(case)
-            check_prediction(case, totals)
-        except AssertionError:
-            print(f"{make.__name__} {seed}, in {case.cwd}: {case.habits} {case.targets}")
-            raise
-        finally:
-            case.clear()
+def check(case, totals):
+    if case.seed % 2 or isinstance(case, FrozenCase):
+        follow_advice(case, totals)
+        check_advice_is_complete(case)
+    check_prediction(case, totals)
 
-    print(dict(totals))
+
+def main():
+    totals = check_cases(check, {
+        Case: [*seeds(), *RARE_SEEDS],
+        FrozenCase: first_half(seeds()),
+        SharedCase: seeds() if IS_ROOT else [],
+    })
+
     assert min(totals["removed"], totals["remaining"]) > 5 * totals["uncertain"] > 0
     assert min(totals["data-lost"], totals["data-kept"]) > 5 * totals["data-uncertain"]
     assert min(totals["mode changes"], totals["listable"], totals["unread"]) > 0

@@ -4,14 +4,12 @@ It has to decline if the tool gets there, and otherwise to be right about a real
 
 Usage: detours.py [CASES [FIRST_SEED]], in an empty folder, with the built program in $PROGRAM.
 """
-import collections
 import copy
 import os
 import re
-import sys
 
-from random_case import HOME, Case
-from reading import read_listing
+from random_case import HOME, Case, check_cases, seeds
+from reading import read_chmods, read_listing
 
 # A link to /proc/self/root, so a path leads to the same place with this in front of it.
 PORTAL = HOME + "/portal"
@@ -72,7 +70,7 @@ def message(target):
     return f"before-rm: can't follow {target} to its end. Give it by another path, or leave it out\n"
 
 
-def check(case, totals):
+def check_survey(case, totals):
     survey, report = case.survey("--list"), case.survey()
     assert survey.returncode == report.returncode, (survey, report)
     detours = [index for index, target in enumerate(case.targets) if case.gets_to_portal(target)]
@@ -100,11 +98,11 @@ def check(case, totals):
 def check_advice(case, totals):
     """Unless it says to survey again, the advice doubts its figures just if the next survey declines."""
     report = case.survey().stdout
-    commands = [line.split() for line in report.splitlines() if line.startswith("  chmod ")]
+    commands = read_chmods(report)
     if not commands or "survey again" in report:
         return
     for command in commands:
-        assert case.run(*command).returncode == 0, (command, report)
+        case.run_chmod(command, report)
 
     doubt = re.search(r"These figures may be wrong, since the survey can't follow (\S+) to", report)
     changed = case.survey()
@@ -112,23 +110,15 @@ def check_advice(case, totals):
     totals["doubtful advice" if doubt else "sure advice"] += 1
 
 
-def main():
-    count = int(sys.argv[1]) if len(sys.argv) > 1 else 500
-    first = int(sys.argv[2]) if len(sys.argv) > 2 else 0
-    totals = collections.Counter()
-    point(PORTAL, "/proc/self/root")
-    for seed in range(first, first + count):
-        case = DetourCase(seed)
-        try:
-            check_advice(case, totals)
-            check(case, totals)
-        except AssertionError:
-            print(f"seed {seed}, in {case.cwd}: {case.habits} {case.targets}")
-            raise
-        finally:
-            case.clear()
+def check(case, totals):
+    check_advice(case, totals)
+    check_survey(case, totals)
 
-    print(dict(totals))
+
+def main():
+    point(PORTAL, "/proc/self/root")
+    totals = check_cases(check, {DetourCase: seeds()})
+
     assert min(totals["declined"], totals["not reached"], totals["no detour"]) > 0
     assert min(totals["doubtful advice"], totals["sure advice"]) > 0
     assert totals["declined"] > 5 * totals["declined in doubt"]

@@ -6,10 +6,12 @@ Usage: kept_against_real.py [CASES [FIRST_SEED]], in an empty folder, with the p
 import collections
 import os
 import re
-import sys
 
-from random_case import IS_ROOT, NAMES, TOP, Case, SharedCase, is_contained, is_within, named_by, steps_of
-from reading import absolute, read_listing
+from random_case import (
+    IS_ROOT, NAMES, TOP, Case, SharedCase, check_cases, first_half, is_contained, is_within, named_by,
+    seeds, steps_of,
+)
+from reading import absolute, read_chmods, read_listing
 
 HARMS = ["gone", "broken", "thinned", "at-risk"]
 
@@ -32,6 +34,9 @@ class KeptCase(Case):
         self.leads = {link: lead_of(link) for link in sound_links}
         super().restrict()
 
+    def __str__(self):
+        return f"{super().__str__()}, keeping {self.kept_paths} and the endings {self.endings}"
+
     def survey_keeping(self, *options):
         paths = [f"--keep={path}" for path in self.kept_paths]
         return self.survey(*paths, *[f"--keep-ending={end}" for end in self.endings], *options)
@@ -49,7 +54,7 @@ class KeptCase(Case):
         return all("denied" in answer.stderr for answer in self.ask(path, "stat", "-L"))
 
     def harm_by(self, path, removed):
-        """The ticket's first three rules."""
+        """Returns the first that applies of gone, broken and thinned, as README.md defines them."""
         if path in removed:
             return "gone"
         if path not in self.leads:
@@ -114,7 +119,7 @@ def check_survey(case, totals):
     report = case.survey_keeping("--all")
     assert read_section(case, report.stdout, "What you keep") == (counts_of(harms), harms), report
     assert report.returncode == survey.returncode, (report, survey)
-    assert commands_in(report.stdout) == commands_in(case.survey().stdout), report
+    assert read_chmods(report.stdout) == read_chmods(case.survey().stdout), report
 
     fates, _ = read_listing(case, usual)
     assert harms.keys() <= case.kept(fates), ("some of these aren't kept", harms)
@@ -128,10 +133,6 @@ def check_survey(case, totals):
     return fates.keys(), harms
 
 
-def commands_in(report):
-    return [line.split() for line in report.splitlines() if line.startswith("  chmod ")]
-
-
 def follow_advice(case, harms, totals):
     """Makes the mode changes, and returns the harms that the advice foretells."""
     report = case.survey_keeping("--all").stdout
@@ -139,8 +140,8 @@ def follow_advice(case, harms, totals):
     then = {path: harm for path, harm in (harms | changes).items() if harm != "unharmed"}
     assert counts == (counts_of(then) if then != harms else None), report
 
-    for command in commands_in(report):
-        assert case.run(*command).returncode == 0, (command, report)
+    for command in read_chmods(report):
+        case.run_chmod(command, report)
     if "survey again" not in report:
         assert read_harms(case, case.survey_keeping("--list").stdout)[1] == then, report
     totals["changed by the advice"] += then != harms
@@ -163,7 +164,7 @@ def check_removal(case, seen, harms, hiding, totals):
             totals["unharmed links" if path in case.leads else "unharmed"] += 1
 
 
-def check(case, follows_advice, totals):
+def check(case, totals):
     unreached = [path for path in case.kept_paths if case.run("stat", "--", path).returncode != 0]
     if unreached:
         survey = case.survey_keeping()
@@ -176,29 +177,17 @@ def check(case, follows_advice, totals):
 
     # Such a folder's warning stands for the names in it that the survey couldn't find.
     hiding = [path for path in harms if case.hides_contents(path)]
-    if follows_advice:
+    if case.seed % 2:
         harms = follow_advice(case, harms, totals)
     check_removal(case, seen, harms, hiding, totals)
 
 
 def main():
-    count = int(sys.argv[1]) if len(sys.argv) > 1 else 500
-    first = int(sys.argv[2]) if len(sys.argv) > 2 else 0
-    totals = collections.Counter()
-    plain = [(KeptCase, seed) for seed in range(first, first + count)]
-    shared = [(SharedKeptCase, seed) for seed in range(first, first + count // 2) if IS_ROOT]
-    for make, seed in plain + shared:
-        case = make(seed)
-        try:
-            check(case, seed % 2, totals)
-        except AssertionError:
-            print(f"{make.__name__} {seed}, in {case.cwd}: {case.habits} {case.targets}")
-            print(f"keeping {case.kept_paths} and the endings {case.endings}")
-            raise
-        finally:
-            case.clear()
+    totals = check_cases(check, {
+        KeptCase: seeds(),
+        SharedKeptCase: first_half(seeds()) if IS_ROOT else [],
+    })
 
-    print(dict(totals))
     kinds = [*HARMS, "unharmed", "unharmed links", "can't keep", "changed by the advice"]
     assert min(totals[kind] for kind in kinds) > 0
 

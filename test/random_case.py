@@ -1,4 +1,5 @@
-"""A random tree and its targets, for against_real.py."""
+"""Random trees and their targets, and the loop that checks one for each seed."""
+import collections
 import copy
 import errno
 import os
@@ -54,6 +55,7 @@ class Case:
     """A random tree below TOP, a working folder in it, and some targets."""
 
     def __init__(self, seed):
+        self.seed = seed
         self.random = random.Random(seed)
         self.kinds = {TOP: "folder"}  # Parents come before what they hold.
         os.mkdir(TOP)
@@ -76,6 +78,9 @@ class Case:
         self.folders_by_inode = {os.lstat(path).st_ino: path for path in self.paths("folder")}
         self.file_modes = {}  # by inode
         self.restrict()
+
+    def __str__(self):
+        return f"{type(self).__name__} {self.seed}, in {self.cwd}: {self.habits} {self.targets}"
 
     def paths(self, kind):
         return [path for path in self.kinds if self.kinds[path] == kind]
@@ -132,6 +137,9 @@ class Case:
 
     def survey(self, *options):
         return self.run(PROGRAM, *self.habits, *options, "--", *self.targets)
+
+    def run_chmod(self, command, report):
+        assert self.run(*command).returncode == 0, (command, report)
 
     def remove(self):
         tool = ["rm"] if len(self.habits) == 1 else [sys.executable, "-IS", REMOVER]
@@ -227,6 +235,36 @@ class SharedCase(Case):
         except OSError as error:
             if error.errno != errno.EOPNOTSUPP:  # test/shared.sh reports a disk with no ACLs.
                 raise
+
+
+def seeds():
+    """Returns the seeds that the command line asks for, as [CASES [FIRST_SEED]]."""
+    count = int(sys.argv[1]) if len(sys.argv) > 1 else 500
+    first = int(sys.argv[2]) if len(sys.argv) > 2 else 0
+    return range(first, first + count)
+
+
+def first_half(items):
+    return items[: len(items) // 2]
+
+
+def check_cases(check, seeds_by_class):
+    """Calls check(case, totals) on a case for each seed of each class. Returns the totals, in which
+    the checks count what they've met, so that a script can tell that its cases weren't all trivial."""
+    totals = collections.Counter()
+    for make, its_seeds in seeds_by_class.items():
+        for seed in its_seeds:
+            case = make(seed)
+            try:
+                check(case, totals)
+            except AssertionError:
+                print(case)
+                raise
+            finally:
+                case.clear()
+
+    print(dict(totals))
+    return totals
 
 
 def is_contained(target):

@@ -1,4 +1,4 @@
-"""Reads what the program prints, for against_real.py."""
+"""Reads what the program prints, for the scripts that try random cases."""
 import collections
 import os
 import re
@@ -51,6 +51,11 @@ def read_targets(report):
     spoken = [line.strip() for line in lines if not line.endswith("(the tool says nothing)")]
     errors = sum(2 * line.startswith("refused:") + line.startswith("may be") for line in spoken)
     return [line for line in lines if re.match(r"  \d+\. ", line)], errors
+
+
+def read_chmods(report):
+    """Returns the words of each suggested command. No random name needs quoting."""
+    return [line.split() for line in report.splitlines() if line.startswith("  chmod ")]
 
 
 def read_totals(report):
