@@ -2,7 +2,7 @@ import file_details
 import io
 import system { Disk, FakeDisk, Fs }
 import unix { FileControl, FileInfo }
-import ./fixture { fake_machine, make, words }
+import ./fixture { fake_machine, make, survey_of }
 import ./habits { Habits }
 import ./permission { User }
 import ./predict { predict }
@@ -20,10 +20,6 @@ fn lines_of(survey: Survey) -> Text {
       each => "{if each.is_recursive { "-R " } else { "" }}{path_of(survey, each.change.folder)}"
     )
     .join(", ")
-}
-
-fn survey_of(typed: Str, habits: Habits = Habits {}) -> Survey {
-  take_survey(fake_machine(), habits, words(typed))
 }
 
 fn lines_for(typed: Str, habits: Habits = Habits {}) -> Text { lines_of(survey_of(typed, habits)) }

@@ -1,10 +1,16 @@
-// Builds a tree on the fake disk, whose working folder is /here.
+// What the tests share: they build a tree on the fake disk, whose working folder is /here, and
+// survey it.
 import file_details
 import io
+import shlex
 import system
+import ./habits { Habits }
+import ./keeping { Kept }
 import ./machine { Machine }
 import ./mounts
 import ./permission { User }
+import ./resolve { take_survey }
+import ./survey { Survey }
 
 // The fake disk's user, who is bound by modes. The mounts are those in /mountinfo, if a test has
 // written it.
@@ -40,4 +46,13 @@ pub fn make(lines: [Str]) {
   }
 }
 
-pub fn words(line: Str) -> List<Text> { line.words().map(word => Text(word)) }
+// The targets are typed as in a shell, and so are the paths and endings below.
+pub fn survey_of(typed: Str, habits: Habits = Habits {}) -> Survey {
+  take_survey(fake_machine(), habits, words(typed))
+}
+
+pub fn kept_beside(survey: Survey, paths: Str, endings: Str = "") -> Kept {
+  keeping.find(fake_machine(), survey, words(paths), words(endings))
+}
+
+fn words(line: Str) -> List<Text> { shlex.split(line) else panic("the quotes are closed") }

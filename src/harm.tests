@@ -1,15 +1,14 @@
 import system { Disk, FakeDisk, Fs }
 import unix { FileControl, FileInfo }
-import ./fixture { fake_machine, make, words }
+import ./fixture { kept_beside, make, survey_of }
 import ./habits { Habits }
 import ./predict { predict }
-import ./resolve { take_survey }
 
 with Fs, Disk, FileInfo, FileControl = FakeDisk.new()
 
 fn harm_to(paths: Str, typed: Str, habits: Habits = Habits {}) -> Text {
-  survey = take_survey(fake_machine(), habits, words(typed))
-  kept = keeping.find(fake_machine(), survey, words(paths), [])
+  survey = survey_of(typed, habits)
+  kept = kept_beside(survey, paths)
   var lines = List<Text>()
   for id, finding in judge(kept, predict(survey)).findings {
     if finding is some(found) { lines.push("{found.harm.label} {kept.path_of(id)}") }
@@ -69,9 +68,9 @@ test "it's at risk in one that only the survey failed to list, and so is a link 
 
 test "so is an entry that came after its folder was listed" {
   make(["a/"])
-  survey = take_survey(fake_machine(), Habits {}, ["a"])
+  survey = survey_of("a")
   make(["a/new"])
-  kept = keeping.find(fake_machine(), survey, ["a/new"], [])
+  kept = kept_beside(survey, "a/new")
   expect judge(kept, predict(survey)).findings.last() is some(some(Finding { harm: :at_risk, .. }))
 }
 

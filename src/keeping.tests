@@ -1,15 +1,13 @@
 import io
 import system { Disk, FakeDisk, Fs }
 import unix { FileControl, FileInfo }
-import ./fixture { fake_machine, make, words }
+import ./fixture { kept_beside, make, survey_of }
 import ./habits { Habits }
-import ./resolve { take_survey }
 
 with Fs, Disk, FileInfo, FileControl = FakeDisk.new()
 
 fn keep(paths: Str, typed: Str, endings: Str = "", habits: Habits = Habits {}) -> Kept {
-  survey = take_survey(fake_machine(), habits, words(typed))
-  find(fake_machine(), survey, words(paths), words(endings))
+  kept_beside(survey_of(typed, habits), paths, endings)
 }
 
 fn Kept.names(self) -> Text {
@@ -151,8 +149,7 @@ test "a folder is listed only a few times, however its names are spelled and use
 
   if targets_all { targets.push("tex") }
   if keeps_all { paths.push("tex") }
-  machine = fake_machine()
-  _ = find(machine, take_survey(machine, Habits {}, targets), paths, [".jpg"])
+  _ = keep(paths.join(" "), targets.join(" "), ".jpg")
 
   // One is for the contents, two tell spellings apart for the targets and for what's kept, and two
   // match the ending, in tex and in the folder above.

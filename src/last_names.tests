@@ -1,6 +1,6 @@
 import system { Disk, FakeDisk, Fs }
 import unix { FileControl, FileInfo }
-import ./fixture { fake_machine, make }
+import ./fixture { fake_machine, make, survey_of }
 import ./habits { Habits }
 import ./predict { predict }
 import ./resolve { take_survey }
@@ -8,21 +8,20 @@ import ./resolve { take_survey }
 with Fs, Disk, FileInfo, FileControl = FakeDisk.new()
 
 // Gives each file's size, and whether it's lost.
-fn lost_by(targets: [Text]) -> List<(Int, Chance)> {
-  survey = take_survey(fake_machine(), Habits {}, targets)
-  losses(predict(survey)).map(loss => (loss.stat.bytes, loss.is_lost))
+fn lost_by(typed: Str) -> List<(Int, Chance)> {
+  losses(predict(survey_of(typed))).map(loss => (loss.stat.bytes, loss.is_lost))
 }
 
 test "a file with several names is lost once, when all the targets together take them all" {
   make(["a/one 1", "a/two 20", "a/again = a/two", "b/backup = a/two", "a/l -> one"])
-  expect lost_by(["a"]) == [(20, Chance.no), (1, :yes)]
-  expect lost_by(["a", "a", "a/two"]) == [(20, Chance.no), (1, :yes)]
-  expect lost_by(["a", "b"]) == [(20, Chance.yes), (1, :yes)]
+  expect lost_by("a") == [(20, Chance.no), (1, :yes)]
+  expect lost_by("a a a/two") == [(20, Chance.no), (1, :yes)]
+  expect lost_by("a b") == [(20, Chance.yes), (1, :yes)]
 }
 
 test "a name that's refused keeps the data" {
   make(["a/f 7", "a/ro/g = a/f", "a/ro/h 3", "a/ro mode 555"])
-  expect lost_by(["a"]) == [(7, Chance.no)]
+  expect lost_by("a") == [(7, Chance.no)]
 }
 
 test "a failing disk never makes lost data look safe" {
@@ -35,7 +34,7 @@ test "a failing disk never makes lost data look safe" {
 
 test "a folder that couldn't be examined may hold the other name, even if it can't go itself" {
   make(["a/f 7", "a/ro/sub/g = a/f", "a/ro mode 555"])
-  expect lost_by(["a"]) == [(7, Chance.yes)]
+  expect lost_by("a") == [(7, Chance.yes)]
 
   machine = fake_machine()
   Fs.failing_calls = [each(0..60)]

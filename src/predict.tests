@@ -1,7 +1,7 @@
 import io
 import system { Disk, FakeDisk, Fs }
 import unix { FileControl, FileInfo }
-import ./fixture { fake_machine, make }
+import ./fixture { fake_machine, make, survey_of }
 import ./habits { Habits }
 import ./resolve { take_survey }
 
@@ -10,7 +10,7 @@ with Fs, Disk, FileInfo, FileControl = FakeDisk.new()
 // Lists the seen entries in order, with - before one that's removed and ? before an uncertain one.
 // Then it gives each target's reasons.
 fn play(typed: Str, habits: Habits = Habits {}) -> Text {
-  survey = take_survey(fake_machine(), habits, typed.words().map(word => Text(word)))
+  survey = survey_of(typed, habits)
   prediction = predict(survey)
   var fates = List<(Text, Text)>()
   for id, entry in survey.tree.entries {
@@ -155,7 +155,7 @@ test "a mount that a later one has covered protects nothing" {
 
 test "emptying a folder through a second mount puts its contents in doubt" {
   make(["a/", "b/f", "b mode 555"])
-  var survey = take_survey(fake_machine(), Habits {}, ["a", "b"])
+  var survey = survey_of("a b")
   [:remove(a), :remove(b)] = survey.targets.map(each => each.aim) else panic("both exist")
   survey.tree.set_contents(a, :same_as(b))
   expect predict(survey).ledger.tally() == ledger.Tally { uncertain: 3 }
@@ -177,7 +177,7 @@ test "a failing disk makes answers uncertain, and never wrong" {
 
 test "a folder in a closed one is refused, even if the survey has seen into it another way" {
   make(["a/b/f"])
-  var survey = take_survey(fake_machine(), Habits {}, ["a"])
+  var survey = survey_of("a")
   :remove(a) = survey.targets[0].aim else panic("it exists")
   survey.tree.set_access(a, tree.Access { list: :yes, write: :yes, search: :no, is_split: :no })
 
@@ -188,7 +188,7 @@ test "a folder in a closed one is refused, even if the survey has seen into it a
 
 test "a target owns up to its doubts, even if the tool would meet no error" {
   make(["a/b/f", "a/g"])
-  var survey = take_survey(fake_machine(), Habits { on_error: :stop }, ["a"])
+  var survey = survey_of("a", Habits { on_error: :stop })
   b = survey.tree.entries.find_where(entry => entry.name == "b") else panic("it exists")
   survey.tree.set_access(b, tree.Access { list: :maybe, write: :yes, search: :yes, is_split: :no })
 
@@ -199,7 +199,7 @@ test "a target owns up to its doubts, even if the tool would meet no error" {
 
 // Lists the folders that the last target may try to empty.
 fn entered_by_last(typed: Str, habits: Habits = Habits {}) -> Text {
-  survey = take_survey(fake_machine(), habits, typed.words().map(word => Text(word)))
+  survey = survey_of(typed, habits)
   outcome = predict(survey).outcomes.last() else panic("a target")
   Set.of(outcome.entered).keys().map(id => survey.tree.entries[id].name).join(" ")
 }

@@ -1,7 +1,7 @@
 import file_details
 import system { Disk, FakeDisk, Fs }
 import unix { FileControl, FileInfo }
-import ./fixture { fake_machine, make }
+import ./fixture { fake_machine, make, survey_of }
 import ./predict { predict }
 import ./resolve { take_survey }
 import ./last_names
@@ -10,7 +10,7 @@ with Fs, Disk, FileInfo, FileControl = FakeDisk.new()
 
 // Returns the paragraph of the report that begins with `title`, without its first line.
 fn section(title: Str, typed: Str, habits: Habits = Habits {}, shows_all: Bool = false) -> Text {
-  survey = take_survey(fake_machine(), habits, typed.words().map(word => Text(word)))
+  survey = survey_of(typed, habits)
   report = write(survey, predict(survey), shows_all)
   paragraph = report.split_text("\n\n").first_where(each => each.starts_with(title)) else ""
   paragraph.cut('\n').1 else ""
@@ -74,7 +74,7 @@ test "a disk gets that warning just when the target takes it in, and something o
     if each(false, true) { make(["{folder} mode 555"]) }
   }
 
-  survey = take_survey(fake_machine(), Habits {}, [Text(target)])
+  survey = survey_of(target)
   loses_some = predict(survey).outcomes[0].removed
     .any(id => survey.tree.absolute_path(id).starts_with("/here/{mounted}/"))
   expect section("Targets", target).contains("the disk that's mounted at {mounted}")

@@ -1,17 +1,15 @@
 import system { Disk, FakeDisk, Fs }
 import unix { FileControl, FileInfo }
-import ./fixture { fake_machine, make, words }
+import ./fixture { kept_beside, make, survey_of }
 import ./habits { Habits }
-import ./keeping
 import ./predict { predict }
 import ./report
-import ./resolve { take_survey }
 
 with Fs, Disk, FileInfo, FileControl = FakeDisk.new()
 
 fn report_on(paths: Str, typed: Str, habits: Habits = Habits {}, shows_all: Bool = false) -> Text {
-  survey = take_survey(fake_machine(), habits, words(typed))
-  kept = keeping.find(fake_machine(), survey, words(paths), [])
+  survey = survey_of(typed, habits)
+  kept = kept_beside(survey, paths)
   prediction = predict(survey)
   report.write(survey, prediction, shows_all, harm.judge(kept, prediction))
 }

@@ -1,11 +1,11 @@
 import system { Disk, FakeDisk, Fs }
 import unix { FileControl, FileInfo }
-import ./fixture { fake_machine, make }
+import ./fixture { fake_machine, make, survey_of }
 
 with Fs, Disk, FileInfo, FileControl = FakeDisk.new()
 
 fn aim_of(typed: Str, habits: Habits = Habits {}) -> Text {
-  survey = take_survey(fake_machine(), habits, [Text(typed)])
+  survey = survey_of(typed, habits)
   match survey.targets[0].aim {
     :remove(id) => "remove {survey.tree.absolute_path(id)}"
     :empty(id) | :empty_behind(_, _, :folder(id)) => "empty {survey.tree.absolute_path(id)}"
@@ -40,7 +40,7 @@ test "dots, the root and a file with a slash are refused" {
 
 test "dead ends" {
   make(["f", "loop -> loop"])
-  expect aim_of("") == "missing" and aim_of("x/../f") == "missing"
+  expect aim_of("''") == "missing" and aim_of("x/../f") == "missing"
   expect aim_of("f/x") == "not_folder" and aim_of("f/.") == "not_folder"
   expect aim_of("loop/x") == "link_loop"
   expect aim_of("./".repeat(2047) + "f") == "remove /here/f"
