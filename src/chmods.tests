@@ -2,12 +2,11 @@ import file_details
 import io
 import system { Disk, FakeDisk, Fs }
 import unix { FileControl, FileInfo }
-import ./fixture { fake_machine, make, survey_of }
+import ./fixture { make, survey_of, surveys_on_failing_disk }
 import ./habits { Habits }
 import ./permission { User }
 import ./predict { predict }
 import ./remedy { after, changes_needed, outlook }
-import ./resolve { take_survey }
 import ./spelling { path_of }
 
 with Fs, Disk, FileInfo, FileControl = FakeDisk.new()
@@ -157,12 +156,8 @@ test "whichever call to the disk fails, someone else's file never comes under a 
   make_archive()
   file_details.chown("a/d/e/g", 4242, 4242)
 
-  machine = fake_machine()
-  for failing_call in 0..100 {
-    Fs.failing_calls = [failing_call]
-    lines = lines_of(take_survey(machine, Habits {}, ["a"])).split_text(", ")
+  for survey in surveys_on_failing_disk("a") {
+    lines = lines_of(survey).split_text(", ")
     expect lines.all(line => line == "-R a/b" or not line.starts_with("-R"))
   }
-
-  expect Fs.failing_calls != []  // The last survey ended before its failure, so all were tried.
 }

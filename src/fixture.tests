@@ -3,7 +3,8 @@
 import file_details
 import io
 import shlex
-import system
+import system { Disk, FakeDisk, Fs }
+import unix { FileControl, FileInfo }
 import ./habits { Habits }
 import ./keeping { Kept }
 import ./machine { Machine }
@@ -11,6 +12,8 @@ import ./mounts
 import ./permission { User }
 import ./resolve { take_survey }
 import ./survey { Survey }
+
+with Fs, Disk, FileInfo, FileControl = FakeDisk.new()
 
 // The fake disk's user, who is bound by modes. The mounts are those in /mountinfo, if a test has
 // written it.
@@ -53,6 +56,34 @@ pub fn survey_of(typed: Str, habits: Habits = Habits {}) -> Survey {
 
 pub fn kept_beside(survey: Survey, paths: Str, endings: Str = "") -> Kept {
   keeping.find(fake_machine(), survey, words(paths), words(endings))
+}
+
+// Returns a survey for each call to the disk, with that call failing, and last one with none
+// failing.
+pub fn surveys_on_failing_disk(typed: Str) -> List<Survey> {
+  machine = fake_machine()
+  with_each_call_failing(
+    calls => replace(edit Fs.failing_calls, calls),
+    () => take_survey(machine, Habits {}, words(typed)),
+  )
+}
+
+// Fails the first call of a run, then the second call of another, and so on. It stops only when a
+// run has ended before its failure, so every call is tried. `swap_failures` sets the disk's
+// `failing_calls`, and returns those that hadn't come yet.
+pub fn with_each_call_failing<T>(
+  swap_failures: fn(List<Int>) -> List<Int>,
+  run: fn() -> T,
+) -> List<T> {
+  var results = List<T>()
+  loop {
+    _ = swap_failures([results.size])
+    results.push(run())
+    if not swap_failures([]).is_empty() { break }
+  }
+
+  expect results.size > 1
+  results
 }
 
 fn words(line: Str) -> List<Text> { shlex.split(line) else panic("the quotes are closed") }

@@ -1,9 +1,7 @@
 import system { Disk, FakeDisk, Fs }
 import unix { FileControl, FileInfo }
-import ./fixture { fake_machine, make, survey_of }
-import ./habits { Habits }
+import ./fixture { make, survey_of, surveys_on_failing_disk }
 import ./predict { predict }
-import ./resolve { take_survey }
 
 with Fs, Disk, FileInfo, FileControl = FakeDisk.new()
 
@@ -26,18 +24,16 @@ test "a name that's refused keeps the data" {
 
 test "a failing disk never makes lost data look safe" {
   make(["a/f 7", "a/b/g = a/f"])
-  machine = fake_machine()
-  Fs.failing_calls = [each(0..60)]
-  survey = take_survey(machine, Habits {}, ["a"])
-  expect losses(predict(survey)).all(loss => loss.is_lost != :no)
+  for survey in surveys_on_failing_disk("a") {
+    expect losses(predict(survey)).all(loss => loss.is_lost != :no)
+  }
 }
 
 test "a folder that couldn't be examined may hold the other name, even if it can't go itself" {
   make(["a/f 7", "a/ro/sub/g = a/f", "a/ro mode 555"])
   expect lost_by("a") == [(7, Chance.yes)]
 
-  machine = fake_machine()
-  Fs.failing_calls = [each(0..60)]
-  survey = take_survey(machine, Habits {}, ["a"])
-  expect losses(predict(survey)).all(loss => loss.is_lost != :no)
+  for survey in surveys_on_failing_disk("a") {
+    expect losses(predict(survey)).all(loss => loss.is_lost != :no)
+  }
 }

@@ -3,7 +3,7 @@ import shlex
 import system
 import unix { FileInfo }
 import server/scenarios { CommandResult, main_host, run_command, write_file }
-import ./fixture { make }
+import ./fixture { make, with_each_call_failing }
 
 fn with_tool(scene: fn()) {
   scenarios.run(main, autostart: false, files: [("a/f", "12345"), ("-old renders", "")], scene)
@@ -243,13 +243,16 @@ test "another path to a name changes no fate, and stops the survey only if two m
   })
 }
 
-// Runs a command while one call to the disk fails. Returns none if it makes too few calls for that.
-fn run_on_failing_disk(arguments: Str, failing_call: Int) -> CommandResult? {
-  main_host().edit_disk(disk => { disk.failing_calls = [failing_call] })
-  result = run_command(arguments)
-  var has_failed = false
-  main_host().edit_disk(disk => { has_failed = replace(edit disk.failing_calls, []).is_empty() })
-  if has_failed { result } else { none }
+// Returns a result for each call to the disk, with that call failing, and last one with none
+// failing.
+fn runs_on_failing_disk(arguments: Str) -> List<CommandResult> {
+  with_each_call_failing(swap_failures, () => run_command(arguments))
+}
+
+fn swap_failures(calls: List<Int>) -> List<Int> {
+  var left = List<Int>()
+  main_host().edit_disk(disk => { left = replace(edit disk.failing_calls, calls) })
+  left
 }
 
 // A first run with no arguments makes the tree, so that later ones only survey it.
@@ -276,18 +279,15 @@ test "whichever call to the disk fails, a sure fate is right or there's no surve
       .filter_map(line => line.strip_prefix("removed\t"))
       .map(rest => Text(rest.cut('\t').0))
 
-    var failing_call = 0
-    while run_on_failing_disk("--list {typed}", failing_call) is some(result) {
+    results = runs_on_failing_disk("--list {typed}")
+    expect results.size > 21
+    for result in results {
       expect result.exit_code != 2 or result.stdout == ""
       for line in result.stdout.lines() {
         [fate, path, ..] = line.split('\t').list() else panic("a line has a fate and a path")
         expect fate == "uncertain" or (fate == "removed") == removed.has(Text(path))
       }
-
-      failing_call += 1
     }
-
-    expect failing_call > 20
   })
 }
 
@@ -302,10 +302,12 @@ test "whichever call to the disk fails, the list names each lost file or warns a
       .filter_map(line => line.strip_prefix("removed\t")?.strip_suffix("\tdata-lost"))
       .map(path => Text(path))
 
-    var failing_call = 0, warnings = 0
-    while run_on_failing_disk("--list {typed}", failing_call) is some(list) {
-      report = run_on_failing_disk(typed, failing_call) else panic("it makes the same calls")
-      failing_call += 1
+    (lists, reports) = (runs_on_failing_disk("--list {typed}"), runs_on_failing_disk(typed))
+    expect lists.size == reports.size  // They make the same calls.
+
+    var warnings = 0
+    for failing_call, list in lists {
+      report = reports[failing_call]
       expect list.exit_code == report.exit_code
       if list.exit_code == 2 { continue }
 
@@ -423,10 +425,12 @@ test "whichever call to the disk fails, no harm is hidden or made up, and keepin
     arguments = "--list --keep k --keep x/sub/g {typed}"
     truth = harms_in(run_command(arguments).stdout)
 
-    var failing_call = 0
-    while run_on_failing_disk(arguments, failing_call) is some(result) {
-      plain = run_on_failing_disk("--list {typed}", failing_call) else run_command("--list {typed}")
-      failing_call += 1
+    (results, plains) = (runs_on_failing_disk(arguments), runs_on_failing_disk("--list {typed}"))
+    expect results.size > 51
+
+    for failing_call, result in results {
+      // Keeping makes more calls, and the plain survey has ended before those.
+      plain = plains[min(failing_call, plains.size - 1)]
       if result.exit_code == 2 {
         expect result.stdout == ""
           and (plain.exit_code == 2 or result.stderr.contains("can't keep"))
@@ -447,8 +451,6 @@ test "whichever call to the disk fails, no harm is hidden or made up, and keepin
         )
       }
     }
-
-    expect failing_call > 50
   })
 }
 

@@ -1,9 +1,8 @@
 import io
 import system { Disk, FakeDisk, Fs }
 import unix { FileControl, FileInfo }
-import ./fixture { fake_machine, make, survey_of }
+import ./fixture { make, survey_of, surveys_on_failing_disk }
 import ./habits { Habits }
-import ./resolve { take_survey }
 
 with Fs, Disk, FileInfo, FileControl = FakeDisk.new()
 
@@ -163,15 +162,12 @@ test "emptying a folder through a second mount puts its contents in doubt" {
 
 test "a failing disk makes answers uncertain, and never wrong" {
   make(["a/f", "a/b/g", "a/ro/h", "a/ro mode 555", "real/i", "l -> real"])
-  machine = fake_machine()
-  Fs.failing_calls = [each(0..90)]
-  survey = take_survey(machine, Habits {}, ["a", "l/"])
-  ledger = predict(survey).ledger
-
   really_removed = ["/here/a/f", "/here/a/b", "/here/a/b/g", "/here/real/i"]
-  for id in 0..survey.tree.entries.size {
-    is_removed = really_removed.any(path => path == survey.tree.absolute_path(id))
-    expect ledger.gone[id] == :maybe or ledger.gone[id] == Chance.of(is_removed)
+  for survey in surveys_on_failing_disk("a l/") {
+    for id, gone in predict(survey).ledger.gone {
+      is_removed = really_removed.any(path => path == survey.tree.absolute_path(id))
+      expect gone == :maybe or gone == Chance.of(is_removed)
+    }
   }
 }
 

@@ -1,9 +1,8 @@
 import file_details
 import system { Disk, FakeDisk, Fs }
 import unix { FileControl, FileInfo }
-import ./fixture { fake_machine, make, survey_of }
+import ./fixture { make, survey_of, surveys_on_failing_disk }
 import ./predict { predict }
-import ./resolve { take_survey }
 import ./last_names
 
 with Fs, Disk, FileInfo, FileControl = FakeDisk.new()
@@ -132,17 +131,12 @@ test "lost data comes largest first, and kept data says where it's kept" {
 // The truth is what's predicted while the disk works, which test/against_real.py checks.
 test "whatever the survey fails to see, lost data is never called safe or left without a warning" {
   other_name = each("a/g", "a/in/g", "a/in/sub/g", "b/g", "b/sub/g")
-  typed = each("a b", "a l/", "l/g l/sub a", "a/in/sub a/f").words().map(word => Text(word))
+  typed = each("a b", "a l/", "l/g l/sub a", "a/in/sub a/f")
   make(["a/f 7", "a/in/sub/own 3", "b/sub/own 5", "{other_name} = a/f", "l -> b"])
   make(["{each("a/in", "b", "a/in/sub")} mode 555"])
 
-  machine = fake_machine()
-  sound = take_survey(machine, Habits {}, typed)
-  lost = last_names.losses(predict(sound)).filter(loss => loss.is_lost is :yes)
-
-  for failing_call in 0..100 {
-    Fs.failing_calls = [failing_call]
-    survey = take_survey(machine, Habits {}, typed)
+  lost = last_names.losses(predict(survey_of(typed))).filter(loss => loss.is_lost is :yes)
+  for survey in surveys_on_failing_disk(typed) {
     prediction = predict(survey)
     losses = last_names.losses(prediction)
     for file in lost {
@@ -153,8 +147,6 @@ test "whatever the survey fails to see, lost data is never called safe or left w
       }
     }
   }
-
-  expect Fs.failing_calls != []  // The last survey ended before its failure, so all were tried.
 }
 
 test "only the mode changes that help are suggested" {
