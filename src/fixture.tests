@@ -1,13 +1,15 @@
 // What the tests share: they build a tree on the fake disk, whose working folder is /here, and
-// survey it.
+// survey it or run the whole program on it.
 import file_details
 import io
 import shlex
 import system { Disk, FakeDisk, Fs }
 import unix { FileControl, FileInfo }
+import server/scenarios
 import ./habits { Habits }
 import ./keeping { Kept }
 import ./machine { Machine }
+import ./main
 import ./mounts
 import ./permission { User }
 import ./resolve { take_survey }
@@ -22,7 +24,7 @@ pub fn fake_machine() -> Machine {
   Machine { working_path: "/here", user: User { id: 0 }, mounts: known }
 }
 
-// Each line makes or changes one entry:
+// Each line makes or changes one entry, whose name may be quoted as in a shell:
 //
 //   a/b/        a folder, with those above it
 //   a/f 12      a file of 12 bytes, or of 1 with no number
@@ -31,7 +33,7 @@ pub fn fake_machine() -> Machine {
 //   a mode 555  a new mode
 pub fn make(lines: [Str]) {
   for line in lines {
-    parts = line.words().list()
+    parts = words(line)
     path = system.any_path(parts[0])
     if parts[0].cut_last('/') is (above, some(_))
         and not above.is_empty()
@@ -47,6 +49,14 @@ pub fn make(lines: [Str]) {
       else => if not line.ends_with("/") { io.save(path, "x") }
     }
   }
+}
+
+// Makes a tree from such lines, and plays a scene in which `run_command` runs the program.
+pub fn with_tree(lines: [Str], scene: fn(), program: concurrent fn() -> u8 = main.main) {
+  scenarios.run(program, autostart: false, () => {
+    make(lines)
+    scene()
+  })
 }
 
 // The targets are typed as in a shell, and so are the paths and endings below.

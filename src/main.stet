@@ -90,7 +90,7 @@ table exit_code(tool_complains: Chance) -> u8 {
   :maybe => 3
 }
 
-fn main() -> u8 {
+pub fn main() -> u8 {
   options = cli.read<Options>("before-rm") catch e { return cli.report(e) }
   if options.first_mistaken_path(Env.args().map(argument => "{argument}")) is some(path) {
     io.print_error(

@@ -1,16 +1,13 @@
 // These tests run the real main on a simulated machine.
-import shlex
 import system
 import unix { FileInfo }
 import server/scenarios { CommandResult, main_host, run_command, write_file }
-import ./fixture { make, with_each_call_failing }
+import ./fixture { with_each_call_failing, with_tree }
 
-fn with_tool(scene: fn()) {
-  scenarios.run(main, autostart: false, files: [("a/f", "12345"), ("-old renders", "")], scene)
-}
+const two_files = ["a/f 5", "'-old renders' 0"]
 
 test "each seen entry is listed with its fate" with scenarios {
-  with_tool(() => {
+  with_tree(two_files, () => {
     expect run_command("--list -- a '-old renders'") == CommandResult {
       stdout: "removed\ta\nremoved\t'./-old renders'\tdata-lost\nremoved\ta/f\tdata-lost\n",
     }
@@ -18,13 +15,12 @@ test "each seen entry is listed with its fate" with scenarios {
 }
 
 test "targets that overlap list each entry once" with scenarios {
-  files = [("r/draft.exr", "b\n"), ("r/final/a.exr", "a\n"), ("r/final/sub/c.exr", "c\n")]
   (top, final) = ("removed\tr\n", "removed\tr/final\n")
   draft = "removed\tr/draft.exr\tdata-lost\n"
   inside = "removed\tr/final/a.exr\tdata-lost\nremoved\tr/final/sub\n"
     + "removed\tr/final/sub/c.exr\tdata-lost\n"
 
-  scenarios.run(main, autostart: false, files: files.map(x => (x.0, x.1.bytes)), () => {
+  with_tree(["r/draft.exr", "r/final/a.exr", "r/final/sub/c.exr"], () => {
     expect run_command("--list r") == CommandResult { stdout: "{top}{draft}{final}{inside}" }
     expect run_command("--list r/final") == CommandResult { stdout: "{final}{inside}" }
     expect run_command("--list r/final r")
@@ -36,7 +32,7 @@ test "targets that overlap list each entry once" with scenarios {
 
 test "the exit code is 1 if the tool would complain, and 2 for a wrong command line"
     with scenarios {
-  with_tool(() => {
+  with_tree(two_files, () => {
     expect run_command("--list a/.") == CommandResult { exit_code: 1, stdout: "remaining\ta\n" }
     expect run_command("--list ''") == CommandResult { exit_code: 1 }
     expect run_command("--list -rf ''") == CommandResult { exit_code: 0 }
@@ -46,7 +42,7 @@ test "the exit code is 1 if the tool would complain, and 2 for a wrong command l
 }
 
 test "--one-file-system keeps out of a mounted disk, unless that's a target" with scenarios {
-  with_tool(() => {
+  with_tree(two_files, () => {
     write_file("a/usb/photo", "1")
     main_host().edit_disk(disk => disk.mount("a/usb"))
     outside = "remaining\ta\nremoved\ta/f\tdata-lost\nremaining\ta/usb\n"
@@ -63,7 +59,7 @@ test "--one-file-system keeps out of a mounted disk, unless that's a target" wit
 }
 
 test "the root is protected, unless --no-preserve-root is given" with scenarios {
-  with_tool(() => {
+  with_tree(two_files, () => {
     expect run_command("--list /") == CommandResult { exit_code: 1, stdout: "remaining\t/\n" }
     expect run_command("/").stdout.contains("refused: /: the tool protects the root folder\n")
 
@@ -92,7 +88,7 @@ test "each option changes its own habit, and no other" with scenarios {
     ("--on-error stop", "carries on after an error", "stops at its first error"),
   )
 
-  with_tool(() => {
+  with_tree(two_files, () => {
     plain = run_command("a").stdout
     expect plain.contains(usual)
     expect run_command("{option} a") == CommandResult { stdout: plain.replace(usual, changed) }
@@ -124,9 +120,13 @@ BindMount is FileInfo {
   }
 }
 
+fn main_with_mirror() -> u8 {
+  with FileInfo = BindMount {} { main() }
+}
+
 // The disk ignores case, `a` is also mounted at `mirror`, and a/f has a second name.
-fn main_with_aliases() -> u8 {
-  layout = [
+fn with_aliases(scene: fn()) {
+  lines = [
     "a/f",
     "a/sub/g",
     "a/l -> sub",
@@ -135,13 +135,8 @@ fn main_with_aliases() -> u8 {
     "to_mirror -> mirror",
     "to_g -> mirror/l/g",
   ]
-  (if not io.exists("backup") { make(layout) }) catch e { panic("{e}") }
 
-  with FileInfo = BindMount {} { main() }
-}
-
-fn with_aliases(scene: fn()) {
-  scenarios.run(main_with_aliases, autostart: false, () => {
+  with_tree(lines, program: main_with_mirror, scene: () => {
     main_host().edit_disk(disk => { disk.ignores_case = true })
     scene()
   })
@@ -255,25 +250,12 @@ fn swap_failures(calls: List<Int>) -> List<Int> {
   left
 }
 
-// A first run with no arguments makes the tree, so that later ones only survey it.
-fn main_with_links() -> u8 {
-  layout = ["x/f", "x/sub/g", "y/twin = x/f", "l -> x"]
-  (if Env.args().is_empty() { make(layout) }) catch e { panic("{e}") }
-
-  main()
-}
-
-fn with_links(scene: fn()) {
-  scenarios.run(main_with_links, autostart: false, () => {
-    _ = run_command("")
-    scene()
-  })
-}
+const links = ["x/f", "x/sub/g", "y/twin = x/f", "l -> x"]
 
 // The truth is what's listed while the disk works, which test/against_real.py checks.
 test "whichever call to the disk fails, a sure fate is right or there's no survey" with scenarios {
   typed = each("x/. x", "l l/", "l/ l/sub", "x/. y/../l/", "--on-error stop y l/f x")
-  with_links(() => {
+  with_tree(links, () => {
     removed = run_command("--list {typed}").stdout
       .lines()
       .filter_map(line => line.strip_prefix("removed\t"))
@@ -296,7 +278,7 @@ const more_data = "More data may be lost, since the tool may go where the survey
 test "whichever call to the disk fails, the list names each lost file or warns as the report does"
     with scenarios {
   typed = each("x y", "y l/", "x/sub/g x", "--on-error stop y x")
-  with_links(() => {
+  with_tree(links, () => {
     lost = run_command("--list {typed}").stdout
       .lines()
       .filter_map(line => line.strip_prefix("removed\t")?.strip_suffix("\tdata-lost"))
@@ -326,30 +308,10 @@ test "whichever call to the disk fails, the list names each lost file or warns a
   })
 }
 
-// A run whose first argument is `make` lays out the others, as the fixture's lines.
-fn main_or_make() -> u8 {
-  arguments = Env.args().map(argument => "{argument}")
-  if arguments.first() != "make" { return main() }
-  make(arguments[1..].map(line => line[..])) catch e { panic("{e}") }
-  0
-}
-
-fn with_layout(lines: [Str], scene: fn()) {
-  scenarios.run(main_or_make, autostart: false, () => {
-    expect run_command("make {shlex.join(lines)}") == CommandResult {}
-    scene()
-  })
-}
-
-fn with_scenes(scene: fn()) {
-  with_layout(
-    [
-      "r/draft.exr", "r/OLD.BLEND", "r/final/a.exr", "r/final/scene.blend", "r/final.txt",
-      "best/t.blend",
-    ],
-    scene,
-  )
-}
+const scenes = [
+  "r/draft.exr", "r/OLD.BLEND", "r/final/a.exr", "r/final/scene.blend", "r/final.txt",
+  "best/t.blend",
+]
 
 test "the list ends with the kept entries that are gone, and then the exit code is 4"
     with scenarios {
@@ -357,7 +319,7 @@ test "the list ends with the kept entries that are gone, and then the exit code 
     + "removed\tr/final\nremoved\tr/final.txt\tdata-lost\nremoved\tr/final/a.exr\tdata-lost\n"
     + "removed\tr/final/scene.blend\tdata-lost\n"
 
-  with_scenes(() => {
+  with_tree(scenes, () => {
     expect run_command("--list --keep best --keep-ending .png r")
       == CommandResult { stdout: r_goes }
     expect run_command("--list --keep r/final/ --keep r/final.txt r") == CommandResult {
@@ -384,7 +346,7 @@ test "the list ends with the kept entries that are gone, and then the exit code 
 }
 
 test "there's no survey for a path that can't be kept, or for an empty ending" with scenarios {
-  with_scenes(() => {
+  with_tree(scenes, () => {
     expect run_command("-rf --keep best --keep bets r") == CommandResult {
       exit_code: 2,
       stderr: "before-rm: can't keep bets: there's no such file or folder\n",
@@ -399,7 +361,7 @@ test "there's no survey for a path that can't be kept, or for an empty ending" w
 }
 
 test "the list's harms are in the order of their printed paths" with scenarios {
-  with_layout(["k/a -> ../x", "k/b", "k/c -> .", "k/z!", "k/B/", "k/B mode 000", "x"], () => {
+  with_tree(["k/a -> ../x", "k/b", "k/c -> .", "k/z!", "k/B/", "k/B mode 000", "x"], () => {
     expect run_command("--list --keep k k/b 'k/z!' x").stdout.ends_with(
       "kept-gone\t'k/z!'\nkept-at-risk\tk/B\nkept-broken\tk/a\nkept-gone\tk/b\nkept-thinned\tk/c\n"
     )
@@ -421,7 +383,7 @@ test "whichever call to the disk fails, no harm is hidden or made up, and keepin
     with scenarios {
   typed = each("x", "l k/f", "l/sub/g", "--on-error stop missing x")
   layout = ["x/f", "x/sub/g", "l -> x", "k/f", "k/in/to_f -> ../../l/f", "k/to_x -> ../x"]
-  with_layout(layout, () => {
+  with_tree(layout, () => {
     arguments = "--list --keep k --keep x/sub/g {typed}"
     truth = harms_in(run_command(arguments).stdout)
 
@@ -454,10 +416,7 @@ test "whichever call to the disk fails, no harm is hidden or made up, and keepin
   })
 }
 
-fn with_renders(scene: fn()) {
-  files = [("renders/fog/frames/1.exr", ""), ("renders/tex/wood.png", "")]
-  scenarios.run(main, autostart: false, files: files.map(x => (x.0, x.1.bytes)), scene)
-}
+const renders = ["renders/fog/frames/1.exr 0", "renders/tex/wood.png 0"]
 
 test "the whole report of a removal that needs no mode change" with scenarios {
   report = """
@@ -480,7 +439,7 @@ test "the whole report of a removal that needs no mode change" with scenarios {
 
     """
 
-  with_renders(() => {
+  with_tree(renders, () => {
     expect run_command("-r renders/fog") == CommandResult { stdout: report }
   })
 }
@@ -507,7 +466,7 @@ test "the whole report of one that no mode change would help" with scenarios {
 
     """
 
-  with_renders(() => {
+  with_tree(renders, () => {
     expect run_command("--all --dots empty renders/fog/.")
       == CommandResult { exit_code: 1, stdout: report }
   })
@@ -537,7 +496,7 @@ test "the whole report of one that takes something kept" with scenarios {
 
     """
 
-  with_renders(() => {
+  with_tree(renders, () => {
     expect run_command("--keep-ending .png renders/tex")
       == CommandResult { exit_code: 4, stdout: report }
   })
@@ -545,7 +504,7 @@ test "the whole report of one that takes something kept" with scenarios {
 
 test "the list's usual lines are in the survey's order, whatever the order of its harms"
     with scenarios {
-  with_renders(() => {
+  with_tree(renders, () => {
     expect run_command("--list --keep renders renders/tex/wood.png renders/fog/frames/1.exr")
       == CommandResult {
         exit_code: 4,
@@ -555,9 +514,7 @@ test "the list's usual lines are in the survey's order, whatever the order of it
   })
 }
 
-fn with_frames(scene: fn()) {
-  with_layout(["-001.exr", "0000.exr", "0001.exr", "-", "r/fog-001.exr", "r/fog0001.exr"], scene)
-}
+const frames = ["-001.exr", "0000.exr", "0001.exr", "-", "r/fog-001.exr", "r/fog0001.exr"]
 
 test "a name that starts like a negative number is taken for an option, as rm takes it"
     with scenarios {
@@ -569,7 +526,7 @@ test "a name that starts like a negative number is taken for an option, as rm ta
     ("'- 1'", "'- 1'"),
   )
 
-  with_frames(() => {
+  with_tree(frames, () => {
     expect run_command(arguments) == CommandResult {
       exit_code: 2,
       stderr: "before-rm: unknown option {name}. If it's a target, put ./ or -- before it\n",
@@ -578,7 +535,7 @@ test "a name that starts like a negative number is taken for an option, as rm ta
 }
 
 test "it's a target after ./ or --, and it can be an option's value" with scenarios {
-  with_frames(() => {
+  with_tree(frames, () => {
     expect run_command("--list 0000.exr -- -001.exr")
       == CommandResult { stdout: "removed\t0000.exr\tdata-lost\nremoved\t./-001.exr\tdata-lost\n" }
     expect run_command("--list ./-001.exr -")
@@ -592,7 +549,7 @@ test "it's a target after ./ or --, and it can be an option's value" with scenar
 }
 
 test "folders that are called what a mount point is called are ordinary ones" with scenarios {
-  with_layout(["dev/dev/sys/proc/f"], () => {
+  with_tree(["dev/dev/sys/proc/f"], () => {
     write_file(
       "/proc/self/mountinfo",
       "1 0 8:1 / / rw - ext4 x rw\n2 1 0:2 / /dev rw - tmpfs x rw\n"
