@@ -1,3 +1,6 @@
+import server/scenarios { CommandResult, run_command, write_file }
+import ./fixture { with_tree }
+
 test "mount points are unescaped, and the latest mount at a path counts" {
   mounts = parse(concat([
     "1 0 8:1 / / rw,relatime shared:1 - ext4 /dev/sda1 rw,errors=remount-ro\n",
@@ -60,4 +63,19 @@ test "a folder that two mounts show has both of its paths among the doubles" {
 
   expect mounts.doubles().keys().sorted()
     == ["/again", "/home/me", "/me", "/mirror", "/old work/x", "/usb"]
+}
+
+test "folders that are called what a mount point is called are ordinary ones" with scenarios {
+  with_tree(["dev/dev/sys/proc/f"], () => {
+    write_file(
+      "/proc/self/mountinfo",
+      "1 0 8:1 / / rw - ext4 x rw\n2 1 0:2 / /dev rw - tmpfs x rw\n"
+        + "3 1 0:3 / /sys rw - sysfs x rw\n4 1 0:4 / /proc rw - proc x rw\n",
+    )
+
+    expect run_command("--list dev") == CommandResult {
+      stdout: "removed\tdev\nremoved\tdev/dev\nremoved\tdev/dev/sys\nremoved\tdev/dev/sys/proc\n"
+        + "removed\tdev/dev/sys/proc/f\tdata-lost\n",
+    }
+  })
 }

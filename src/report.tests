@@ -1,4 +1,5 @@
-import ./fixture { survey_of }
+import server/scenarios { CommandResult, run_command }
+import ./fixture { survey_of, with_tree }
 import ./predict { predict }
 
 // Returns the paragraph of the report that begins with `title`, without its first line.
@@ -12,4 +13,90 @@ pub fn section(
   report = write(survey, predict(survey), shows_all)
   paragraph = report.split_text("\n\n").first_where(each => each.starts_with(title)) else ""
   paragraph.cut('\n').1 else ""
+}
+
+const renders = ["renders/fog/frames/1.exr 0", "renders/tex/wood.png 0"]
+
+test "the whole report of a removal that needs no mode change" with scenarios {
+  report = """
+    For a tool that follows link/ into the folder behind it, refuses . and .., protects /,
+    enters mounted disks, complains of missing targets and carries on after an error.
+
+    Targets, in order
+      1. renders/fog: 3 removed
+
+    What would remain
+      Nothing that was seen.
+
+    Data losing its last name: 1 file, 0 B (0 B on disk)
+           0 B  renders/fog/frames/1.exr
+
+    Mode changes to finish the job: none needed
+
+    3 entries seen: 3 removed, 0 remaining, 0 uncertain.
+    The tool would report no error. This survey has changed nothing.
+
+    """
+
+  with_tree(renders, () => {
+    expect run_command("-r renders/fog") == CommandResult { stdout: report }
+  })
+}
+
+test "the whole report of one that no mode change would help" with scenarios {
+  report = """
+    For a tool that follows link/ into the folder behind it, empties . and .., protects /,
+    enters mounted disks, complains of missing targets and carries on after an error.
+
+    Targets, in order
+      1. renders/fog/.: 2 removed
+           refused: renders/fog: a path that ends in . or .. is never removed
+
+    What would remain
+      renders/fog/  [a path that ends in . or .. is never removed]
+
+    Data losing its last name: 1 file, 0 B (0 B on disk)
+           0 B  renders/fog/frames/1.exr
+
+    Mode changes to finish the job: none that you can make would help
+
+    3 entries seen: 2 removed, 1 remaining, 0 uncertain.
+    The tool would report an error. This survey has changed nothing.
+
+    """
+
+  with_tree(renders, () => {
+    expect run_command("--all --dots empty renders/fog/.")
+      == CommandResult { exit_code: 1, stdout: report }
+  })
+}
+
+test "the whole report of one that takes something kept" with scenarios {
+  report = """
+    For a tool that follows link/ into the folder behind it, refuses . and .., protects /,
+    enters mounted disks, complains of missing targets and carries on after an error.
+
+    Targets, in order
+      1. renders/tex: 2 removed
+
+    What you keep: 1 gone, 0 broken, 0 thinned, 0 at risk
+      gone: renders/tex/wood.png, since target 1 removes renders/tex/wood.png
+
+    What would remain
+      Nothing that was seen.
+
+    Data losing its last name: 1 file, 0 B (0 B on disk)
+           0 B  renders/tex/wood.png
+
+    Mode changes to finish the job: none needed
+
+    2 entries seen: 2 removed, 0 remaining, 0 uncertain.
+    The tool would report no error. This survey has changed nothing.
+
+    """
+
+  with_tree(renders, () => {
+    expect run_command("--keep-ending .png renders/tex")
+      == CommandResult { exit_code: 4, stdout: report }
+  })
 }
