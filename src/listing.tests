@@ -25,6 +25,23 @@ test "targets that overlap list each entry once" with scenarios {
   })
 }
 
+test "a stripped slash, a path through its own contents and a refused root each show in the list"
+    with scenarios {
+  with_tree(["r/a.exr", "r/sub/b.exr", "'old work/$1.exr'"], () => {
+    expect run_command("--list --trailing-slash strip r/a.exr/")
+      == CommandResult { stdout: "removed\tr/a.exr\tdata-lost\n" }
+    expect run_command("--list r/sub/../../r") == CommandResult {
+      exit_code: 1,
+      stdout: "remaining\tr\nremoved\tr/sub\nremoved\tr/a.exr\tdata-lost\nremoved\tr/sub/b.exr\tdata-lost\n",
+    }
+
+    expect run_command("--list 'old work' /") == CommandResult {
+      exit_code: 1,
+      stdout: "remaining\t/\nremoved\t'old work'\nremoved\t'old work/$1.exr'\tdata-lost\n",
+    }
+  })
+}
+
 const scenes = [
   "r/draft.exr", "r/OLD.BLEND", "r/final/a.exr", "r/final/scene.blend", "r/final.txt",
   "best/t.blend",

@@ -77,7 +77,7 @@ test "there's no survey for a path that can't be kept, or for an empty ending" w
     }
 
     expect run_command("--keep '' r").stderr.starts_with("before-rm: can't keep '': ")
-    result = run_command("--list --keep-ending .exr --keep-ending '' r")
+    result = run_command("--list {each("", "--keep-ending .exr")} --keep-ending '' r")
     expect result.exit_code == 2
       and result.stdout == ""
       and result.stderr.contains("can't be empty")
