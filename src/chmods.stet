@@ -148,8 +148,7 @@ fn may_fail_on(survey: Survey, id: Id) -> Bool {
 
   stat = entry.stat else return true
 
-  // CAP_FOWNER, which overrules the sticky bit, also lets a user set anyone's modes.
-  acts_as_owner = stat.owner == survey.user.id or survey.user.ignores_sticky
+  acts_as_owner = stat.owner == survey.user.id or survey.user.acts_as_any_owner
   if not acts_as_owner or entry.is_immutable or entry.disk is not :writable { return true }
   if entry.kind is :file | :special { return false }
 

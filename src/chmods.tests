@@ -79,7 +79,8 @@ test "someone else's file or folder would make chmod -R fail, unless the user ma
   file_details.chown("a/d/e/theirs", 4242, 4242)
   make_archive()
   expect lines_for("a") == around_obstacle
-  expect lines_of(Survey { ..survey_of("a"), user: User { id: 0, ignores_sticky: true } }) == "-R a"
+  expect lines_of(Survey { ..survey_of("a"), user: User { id: 0, acts_as_any_owner: true } })
+    == "-R a"
 }
 
 test "a frozen file or pipe rules out chmod -R, unless all of its names are sure to go" {

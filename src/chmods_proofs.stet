@@ -32,7 +32,7 @@ spec fn is_below_qualifying(survey: Survey, changes: [Change], outlook: Outlook,
 spec fn can_unlock(survey: Survey, id: Int) -> Bool {
   entry = survey.tree.entries.get(id) else return false
   is_changeable = entry.stat is some(stat)
-    and (stat.owner == survey.user.id or survey.user.ignores_sticky)
+    and (stat.owner == survey.user.id or survey.user.acts_as_any_owner)
     and not entry.is_immutable
     and entry.disk == :writable
   is_open = entry.access.search != :no or survey.tree.children[id].is_empty()

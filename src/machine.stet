@@ -37,7 +37,7 @@ fn current_user() -> User {
     groups: other_groups + [Process.group()],
     enters_any_folder: ((capabilities >> cap_dac_read_search) & 1) == 1,
     ignores_modes: ((capabilities >> cap_dac_override) & 1) == 1,
-    ignores_sticky: ((capabilities >> cap_fowner) & 1) == 1,
+    acts_as_any_owner: ((capabilities >> cap_fowner) & 1) == 1,
   }
 }
 

@@ -7,7 +7,7 @@ pub data User {
   groups: List<Int> = [],
   enters_any_folder: Bool = false,  // CAP_DAC_READ_SEARCH, which also lists any
   ignores_modes: Bool = false,      // CAP_DAC_OVERRIDE, which root normally has
-  ignores_sticky: Bool = false,     // CAP_FOWNER, likewise
+  acts_as_any_owner: Bool = false,  // CAP_FOWNER, likewise: for chmod, and in a sticky folder
 }
 
 pub type Denial =
@@ -38,7 +38,7 @@ pub fn may_remove(user: User, parent: Entry, entry: Entry) -> Ruling {
   // In a sticky folder, someone else's entry is safe from all but the folder's owner and root.
   claim if parent.stat is some(folder) and entry.stat is some(file) and result is :allowed {
     (folder.mode & 0o1000) == 0
-      or user.ignores_sticky
+      or user.acts_as_any_owner
       or user.id == folder.owner
       or user.id == file.owner
   }
@@ -64,7 +64,7 @@ pub fn may_remove(user: User, parent: Entry, entry: Entry) -> Ruling {
 
 fn is_kept_by_sticky_bit(user: User, folder: Stat, file: Stat) -> Bool {
   folder.is_sticky()
-    and not user.ignores_sticky
+    and not user.acts_as_any_owner
     and user.id != folder.owner
     and user.id != file.owner
 }
@@ -113,7 +113,7 @@ pub proof fn writable_parent_is_enough(user: User, parent: Entry, entry: Entry) 
   require parent.stat is some(folder)
     and entry.stat is some(file)
     and ((folder.mode & 0o1000) == 0
-      or user.ignores_sticky
+      or user.acts_as_any_owner
       or [folder.owner, file.owner].has(user.id))
   require not parent.is_immutable, not entry.is_immutable
   require parent.disk == :writable, not entry.is_mount_point

@@ -22,7 +22,8 @@ test "a sticky folder yields to the entry's owner, its own owner and root" {
   expect may_remove(me, entry_of(0, 0o1777), theirs) == :denied(:sticky)
   expect may_remove(me, entry_of(0, 0o1777), entry_of(1000, 0o400)) == :allowed
   expect may_remove(me, entry_of(1000, 0o1777), theirs) == :allowed
-  expect may_remove(User { id: 0, ignores_sticky: true }, entry_of(1, 0o1777), theirs) == :allowed
+  expect may_remove(User { id: 0, acts_as_any_owner: true }, entry_of(1, 0o1777), theirs)
+    == :allowed
 }
 
 test "an immutable entry stays, and so does what's in an immutable folder" {
