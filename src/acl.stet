@@ -1,5 +1,4 @@
-// A folder's POSIX ACL, as far as it's needed to tell which of a user's rights come together.
-import ./chance { Chance }
+// A folder's POSIX ACL, and which of its lines apply to a user.
 import ./permission { User }
 import ./tree { Stat }
 
@@ -34,28 +33,12 @@ pub fn parse(bytes: [u8]) -> Acl? {
   Acl { rules }
 }
 
-// The ACL that a mode amounts to, for all but the owner.
-pub fn of_mode(mode: u16) -> Acl {
-  Acl { rules: [Rule { whom: :owning_group, bits: mode >> 3 }, Rule { whom: :others, bits: mode }] }
-}
-
-const write: u16 = 2
-const write_and_search: u16 = 3
-
-// Answers `Access.is_split` for someone else's folder, which the kernel lets the user write to. If
-// no line accounts for that, there are rules here that the survey doesn't know.
-pub fn Acl.is_split(self, user: User, folder: Stat) -> Chance {
-  // With an empty mask, which the mode shows as its group's bits, Linux goes by the mode alone.
-  has_mask = (folder.mode & 0o070) != 0
-  grants = if has_mask { @grants(user, folder) } else { of_mode(folder.mode).grants(user, folder) }
-
-  if grants.any(bits => (bits & write_and_search) == write_and_search) { return :no }
-  if grants.any(bits => (bits & write) != 0) { :yes } else { :maybe }
-}
-
 // Returns the bits of the lines that apply to a user other than the owner. Linux never adds them
 // up.
-fn Acl.grants(self, user: User, folder: Stat) -> List<u16> {
+pub fn Acl.grants(self, user: User, folder: Stat) -> List<u16> {
+  // With an empty mask, which the mode shows as its group's bits, Linux goes by the mode alone.
+  if (folder.mode & 0o070) == 0 { return grants_by_mode(user, folder) }
+
   by_name = @rules.filter(rule => rule.whom == :user(user.id))
   by_group = @rules.filter(rule => match rule.whom {
     :owning_group => user.groups.has(folder.group)
@@ -70,4 +53,10 @@ fn Acl.grants(self, user: User, folder: Stat) -> List<u16> {
 
   mask = @rules.first_where(rule => rule.whom is :mask)?.bits else 0o7
   own.map(rule => rule.bits & mask)
+}
+
+// The same for a folder with no ACL.
+pub fn grants_by_mode(user: User, folder: Stat) -> List<u16> {
+  bits = if user.groups.has(folder.group) { folder.mode >> 3 } else { folder.mode }
+  [bits & 0o7]
 }

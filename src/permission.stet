@@ -69,29 +69,6 @@ fn is_kept_by_sticky_bit(user: User, folder: Stat, file: Stat) -> Bool {
     and user.id != file.owner
 }
 
-// For an entry whose path is too long to ask the kernel about. An ACL can't overrule the owner's
-// bits, but for anyone else the mode isn't the whole story.
-pub fn access_by_mode(user: User, stat: Stat) -> Access {
-  Access {
-    list: if user.enters_any_folder { :yes } else { right_by_mode(user, stat, 0o400) },
-    write: right_by_mode(user, stat, 0o200),
-    search: if user.enters_any_folder { :yes } else { right_by_mode(user, stat, 0o100) },
-    is_split: split_by_mode(user, stat),
-  }
-}
-
-fn right_by_mode(user: User, stat: Stat, owner_bit: u16) -> Chance {
-  if user.ignores_modes { return :yes }
-  if stat.owner == user.id { Chance.of((stat.mode & owner_bit) != 0) } else { :maybe }
-}
-
-// Answers `Access.is_split`, unless that takes the folder's ACL.
-pub fn split_by_mode(user: User, folder: Stat) -> Chance {
-  if user.ignores_modes { return :no }
-  if folder.owner != user.id { return :maybe }
-  Chance.of(user.enters_any_folder and (folder.mode & 0o100) == 0)
-}
-
 // An entry's own mode and permissions make no difference, so a read-only file is judged as any is.
 pub proof fn own_mode_is_ignored(
   user: User,

@@ -47,24 +47,9 @@ test "mounts matter whatever the modes say" {
   expect may_remove(me, Entry { ..plain, disk: :virtual }, plain) == :unknown
 }
 
-test "a mode settles access only for its owner and for root" {
-  stat = Stat { mode: 0o577, owner: 1000, group: 100, device: 1, inode: 1 }
-  expect access_by_mode(me, stat) == Access { list: :yes, write: :no, search: :yes, is_split: :no }
-  expect access_by_mode(User { id: 2000 }, stat).write == :maybe
-  expect access_by_mode(User { id: 0, ignores_modes: true }, stat).write == :yes
-}
-
 test "write and search permission have to come together" {
   plain = entry_of(2000, 0o775)
   (is_split, ruling) = each((Chance.yes, Ruling.denied(:parent_split)), (:maybe, :unknown))
   parent = Entry { ..plain, access: Access { ..plain.access, is_split } }
   expect may_remove(me, parent, plain) == ruling
-}
-
-test "a capability to enter any folder gives no right to change it" {
-  stat = Stat { mode: 0o200, owner: 1000, group: 100, device: 1, inode: 1 }
-  expect access_by_mode(User { id: 1000, enters_any_folder: true }, stat)
-    == Access { list: :yes, write: :yes, search: :yes, is_split: :yes }
-  expect access_by_mode(User { id: 2000, enters_any_folder: true }, stat)
-    == Access { list: :yes, write: :maybe, search: :yes, is_split: :maybe }
 }

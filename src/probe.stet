@@ -1,12 +1,14 @@
-// The questions that the survey asks the operating system. Permissions come from the kernel and not
-// from mode bits, so that groups, ACLs and capabilities count as they will for the removal.
+// The questions that the survey asks the operating system. Each permission is asked of the kernel,
+// so that groups, ACLs and capabilities count as they will for the removal. But it's asked for one
+// right at a time, so access.stet has to work out whether two of them come together.
 import file_details
 import io
 import system { Disk, Fs }
 import unix { FileInfo, Metadata }
+import ./access { AclReading, is_split }
 import ./acl
 import ./chance { Chance }
-import ./permission { User, split_by_mode }
+import ./permission { User }
 import ./tree { Access, Contents, Entry, Kind, Stat }
 
 // Linux takes no path of this many bytes or more.
@@ -67,35 +69,34 @@ fn describe(user: User, place: Place, metadata: Metadata) -> Entry {
   entry.is_immutable = write is :immutable
   if write is :read_only_disk { entry.disk = :read_only }
   if entry.kind is :folder {
-    entry.access.list = ask(path, :read).chance
-    entry.access.search = ask(path, :execute).chance
-    entry.access.is_split = split_by_mode(user, stat)
-    if entry.access is Access { write: :yes, search: :yes, is_split: :maybe, .. } {
-      entry.access.is_split = split_by_acl(user, path, stat, entry.access.list)
+    (list, search) = (ask(path, :read).chance, ask(path, :execute).chance)
+    entry.access = Access {
+      list,
+      write: write.chance,
+      search,
+      is_split: is_split(user, stat, write.chance, search, () => read_acl(path, stat, list)),
     }
   }
 
   entry
 }
 
-// `check_access` asks for one right at a time, so it can't tell whether the two come together.
-fn split_by_acl(user: User, path: Path, examined: Stat, may_list: Chance) -> Chance {
-  // The ACL of an unreadable folder is out of reach. But Stet opens such a folder just if the
-  // kernel grants write and search in one request, as test/shared.sh checks.
+fn read_acl(path: Path, examined: Stat, may_list: Chance) -> AclReading {
+  // Stet opens an unreadable folder just if the kernel grants write and search in one request, as
+  // test/shared.sh checks.
   folder = io.Folder.open_to_read(path) catch e {
-    return if may_list is :no and e.reason is :denied { :yes } else { :maybe }
+    is_refused = may_list is :no and e.reason is :denied
+    return if is_refused { :unreadable(grants_both: false) } else { :failed }
   }
 
-  opened = file_details.metadata_of(folder) catch _ { return :maybe }
-  if not stat_of(opened).is_same_file(examined) { return :maybe }
-  if may_list is :no { return :no }
+  opened = file_details.metadata_of(folder) catch _ { return :failed }
+  if not stat_of(opened).is_same_file(examined) { return :failed }
+  if may_list is :no { return :unreadable(grants_both: true) }
 
   match FileInfo.get_attribute(folder.handle, acl.attribute) {
-    :ok(bytes) => acl.parse(bytes)?.is_split(user, examined) else :maybe
-    // With no ACL, only a capability can be a second source.
-    :failed(:missing | :unsupported) if not user.enters_any_folder => :no
-    :failed(:missing | :unsupported) => acl.of_mode(examined.mode).is_split(user, examined)
-    :failed(_) => :maybe
+    :ok(bytes) => if acl.parse(bytes) is some(found) { :found(found) } else { :failed }
+    :failed(:missing | :unsupported) => :absent
+    :failed(_) => :failed
   }
 }
 

@@ -1,8 +1,9 @@
 // Copies as much of the file system into a Tree as the targets call for.
 import io
 import unicode
+import ./access { access_by_mode }
 import ./machine { Machine }
-import ./permission { User, access_by_mode }
+import ./permission { User }
 import ./probe { Listing, Place }
 import ./tree { Access, DiskKind, Entry, Id, Tree, root }
 

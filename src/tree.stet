@@ -31,7 +31,8 @@ pub data Access {
   write: Chance = :maybe,
   search: Chance = :maybe,
   // To remove a name, Linux wants `write` and `search` from one source. This says whether the user
-  // gets into the folder only by another, such as a second group's line in an ACL.
+  // gets into the folder only by another, such as a second group's line in an ACL. It's decided
+  // in access.stet.
   is_split: Chance = :maybe,
 }
 
