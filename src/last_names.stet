@@ -31,20 +31,24 @@ pub fn losses(prediction: Prediction, kept_names: KeptNames = Map()) -> List<Los
   // It's there once, with all of its names and the truth about its data.
   claim has_each_file_once(result)
   claim every loss in result {
-    goes_unseen = any outcome in prediction.outcomes { outcome.goes_unseen }
-    has_its_names(prediction.ledger, loss) and has_its_fate(prediction.ledger, loss, goes_unseen)
+    may_remove_unseen = any outcome in prediction.outcomes {
+      outcome.loses_track or not outcome.entered_unlisted.is_empty()
+    }
+
+    has_its_names(prediction.ledger, loss)
+      and has_its_fate(prediction.ledger, loss, may_remove_unseen)
   }
 
   claim every loss in result { loss.kept_name == kept_names.get(file_of(loss.stat)) }
 
   // Any entry that the survey hasn't met could be a hard link to a file that it has.
-  may_remove_unmet = prediction.may_remove_unseen()
+  may_remove_unseen = prediction.may_remove_unseen()
   ledger = prediction.ledger
   files = names_by_file(ledger.tree)
   var found = List<Loss>()
   for file, (stat, names) in files {
     invariant every loss in found {
-      has_its_names(ledger, loss) and has_its_fate(ledger, loss, may_remove_unmet)
+      has_its_names(ledger, loss) and has_its_fate(ledger, loss, may_remove_unseen)
     }
 
     invariant every loss in found { not _rest.has(file_of(loss.stat)) }
@@ -55,7 +59,7 @@ pub fn losses(prediction: Prediction, kept_names: KeptNames = Map()) -> List<Los
       }
     }
 
-    if loss_of(ledger, stat, names, kept_names.get(file), may_remove_unmet) is some(loss) {
+    if loss_of(ledger, stat, names, kept_names.get(file), may_remove_unseen) is some(loss) {
       found.push(loss)
     }
   }
@@ -84,7 +88,7 @@ fn loss_of(
   stat: Stat,
   names: [Id],
   kept_name: Id?,
-  may_remove_unmet: Bool,
+  may_remove_unseen: Bool,
 ) -> Loss? {
   proved require is_group(ledger.tree, stat, names, ledger.gone.size)
   claim every id in names {
@@ -95,15 +99,14 @@ fn loss_of(
     loss.stat == stat and loss.kept_name == kept_name and has_its_names(ledger, loss)
   }
 
-  claim if result is some(loss) { has_its_fate(ledger, loss, may_remove_unmet) }
+  claim if result is some(loss) { has_its_fate(ledger, loss, may_remove_unseen) }
 
   going = names.filter(id => ledger.gone[id] is not :no)
   if going.is_empty() { return none }
 
   staying = names.filter(id => ledger.gone[id] is :no)
   fates = names.map(id => ledger.gone[id])
-  may_remove_rest = may_remove_unmet and kept_name is none
-  is_lost = loses_last_name(stat.links, fates, may_remove_rest)
+  is_lost = loses_last_name(stat.links, fates, kept_name is not none, may_remove_unseen)
 
   proof counts_agree(ledger.gone, names)
   prove fates.count(each => each != :no) == going.size
@@ -111,7 +114,9 @@ fn loss_of(
   prove fates.count(each => each == :yes) <= going.size
   prove fates.has(:no) == not staying.is_empty()
   prove (is_lost == :yes) == (fates.count(each => each == :yes) >= stat.links)
-  prove (is_lost == :no) == (going.size < stat.links and (fates.has(:no) or not may_remove_rest))
+  prove (is_lost == :no)
+    == (going.size < stat.links
+      and (fates.has(:no) or kept_name is not none or not may_remove_unseen))
   Loss { stat, going, staying, kept_name, is_lost }
 }
 
@@ -131,11 +136,17 @@ fn names_by_file(tree: Tree) -> Map<(Int, Int), (Stat, List<Id>)> {
   files
 }
 
-// `gone` has an answer for each name that the survey has met, out of `links` in all.
-fn loses_last_name(links: Int, gone: [Chance], may_remove_unmet: Bool = false) -> Chance {
+// `gone` has an answer for each name that the survey has met, out of `links` in all. A kept name
+// is sure to stay, whether or not it's among those.
+fn loses_last_name(
+  links: Int,
+  gone: [Chance],
+  has_kept_name: Bool,
+  may_remove_unseen: Bool,
+) -> Chance {
   // Data is called safe only if some name is sure to stay, or is out of the targets' reach.
   claim if result == :no {
-    gone.has(:no) or (gone.size < links and not may_remove_unmet)
+    gone.has(:no) or (gone.size < links and (has_kept_name or not may_remove_unseen))
   }
 
   // If the link count is right, it's called lost exactly when every name is met and removed.
@@ -144,12 +155,17 @@ fn loses_last_name(links: Int, gone: [Chance], may_remove_unmet: Bool = false) -
   }
 
   if gone.count(each => each == :yes) >= links { return :yes }
-  if may_remove_unmet and not gone.has(:no) { return :maybe }
+  if may_remove_unseen and not has_kept_name and not gone.has(:no) { return :maybe }
   if gone.count(each => each != :no) >= links { :maybe } else { :no }
 }
 
-expect loses_last_name(1, [Chance.yes]) == :yes
-expect loses_last_name(2, [Chance.yes]) == :no
-expect loses_last_name(2, [Chance.yes, :no]) == :no
-expect loses_last_name(2, [Chance.yes, :maybe]) == :maybe
-expect loses_last_name(2, [Chance.yes, :yes]) == :yes
+// The last two arguments are `has_kept_name` and `may_remove_unseen`.
+test loses_last_name {
+  1, [Chance.yes], false, false         => :yes
+  2, [Chance.yes], false, false         => :no
+  2, [Chance.yes], false, true          => :maybe
+  2, [Chance.yes], true, true           => :no
+  2, [Chance.yes, :no], false, false    => :no
+  2, [Chance.yes, :maybe], false, false => :maybe
+  2, [Chance.yes, :yes], false, false   => :yes
+}

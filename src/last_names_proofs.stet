@@ -34,10 +34,10 @@ spec fn lists_once(ids: [Id], size: Int) -> Bool {
 
 // Data is called lost just when as many names are removed as it has. It's called safe only if a
 // name stays, or if it has another that the tool can't come across.
-spec fn has_its_fate(ledger: Ledger, loss: Loss, may_remove_unmet: Bool) -> Bool {
+spec fn has_its_fate(ledger: Ledger, loss: Loss, may_remove_unseen: Bool) -> Bool {
   removed = loss.going.count(id => ledger.gone.get(id) == :yes)
   one_stays = not loss.staying.is_empty() or loss.kept_name is not none
-  has_safe_name = loss.going.size < loss.stat.links and (one_stays or not may_remove_unmet)
+  has_safe_name = loss.going.size < loss.stat.links and (one_stays or not may_remove_unseen)
   (loss.is_lost == :yes) == (removed >= loss.stat.links) and (loss.is_lost == :no) == has_safe_name
 }
 

@@ -18,15 +18,17 @@ pub data Outcome {
   starts: Chance = :yes,  // whether the tool gets to this target
   arrives: Chance = :no,  // whether it gets to the end of the path
   removed: List<Id> = [],
-  doubted: List<Id> = [],           // entries that this target made uncertain
-  entered: List<Id> = [],           // folders that it may try to empty
-  entered_unread: List<Id> = [],    // folders that the tool can read although the survey couldn't
-  entered_unlisted: List<Id> = [],  // all that it may empty of names that the survey hasn't met
-  goes_unseen: Bool = false,        // whether it may remove entries that the survey has never met
-  loses_track: Bool = false,        // whether it may get further along the path than the survey did
+  doubted: List<Id> = [],  // entries that this target made uncertain
+  entered: List<Id> = [],  // the folders that it may try to empty, and entries that may be folders
+  // These are the two ways in which the tool may go where the survey didn't see.
+  entered_unlisted: List<Id> = [],  // those of `entered` that the survey hasn't listed
+  loses_track: Bool = false,  // whether it may get further along the path than the survey did
   refusals: List<Refusal> = [],
   complains: Chance = :no,  // whether the tool reports an error
 }
+
+// Whether the tool may remove entries that the survey has never met.
+pub fn Outcome.may_remove_unseen(self) -> Bool { @loses_track or not @entered_unlisted.is_empty() }
 
 // A refusal has no entry if the path doesn't lead to one.
 pub data Refusal { entry: Id?, reason: Reason, chance: Chance }
@@ -106,7 +108,7 @@ pub fn predict(survey: Survey) -> Prediction {
 
   // A target owns up if it may take the tool into a folder that the survey hasn't listed.
   claim every index, outcome in result.outcomes {
-    if may_enter_unlisted(survey, result.outcomes, index) { outcome.goes_unseen }
+    if may_enter_unlisted(survey, result.outcomes, index) { outcome.may_remove_unseen() }
   }
 
   // It names each such folder.
@@ -132,7 +134,7 @@ pub fn predict(survey: Survey) -> Prediction {
     }
 
     invariant every done, outcome in outcomes {
-      if may_enter_unlisted(survey, outcomes, done) { outcome.goes_unseen }
+      if may_enter_unlisted(survey, outcomes, done) { outcome.may_remove_unseen() }
     }
 
     invariant every done, outcome in outcomes {
@@ -206,7 +208,9 @@ pub fn Prediction.complains(self) -> Chance {
   complains
 }
 
-pub fn Prediction.may_remove_unseen(self) -> Bool { @outcomes.any(outcome => outcome.goes_unseen) }
+pub fn Prediction.may_remove_unseen(self) -> Bool {
+  @outcomes.any(outcome => outcome.may_remove_unseen())
+}
 
 // The folders that the tool may try to empty.
 pub fn Prediction.entered(self) -> Set<Id> {
@@ -273,7 +277,6 @@ fn Run.attempt(edit self, target: Target, started: Chance) {
 // The tool goes on where the survey can't follow, and may or may not meet an error there.
 fn Run.lose_track(edit self, entry: Id?, reason: Reason) {
   @outcome.loses_track = true
-  @outcome.goes_unseen = true
   @refuse(entry, reason, :maybe)
 }
 
@@ -389,17 +392,9 @@ fn Run.empty(edit self, folder: Id, reach: Chance) {
   lists = both(reach, access.list)
   if lists is :no or tree.entries[folder].kind is :file | :link | :special { return }
 
-  if tree.entries[folder].contents is not :listed {
-    @outcome.goes_unseen = true
-    @outcome.entered_unlisted.push(folder)
-  }
-
-  if tree.entries[folder].kind is :unknown { return }
-
   @outcome.entered.push(folder)
-  if tree.entries[folder].contents is :unreadable | :list_failed {
-    @outcome.entered_unread.push(folder)
-  }
+  if tree.entries[folder].contents is not :listed { @outcome.entered_unlisted.push(folder) }
+  if tree.entries[folder].kind is :unknown { return }
 
   if tree.entries[folder].contents is :same_as(first) {
     @refuse(folder, :seen_twice, :maybe)

@@ -15,14 +15,13 @@ spec fn Run.is_admitted(self, id: Int, tried: Chance) -> Bool {
   not is_leaf(@survey.tree, id) or at_most(both(tried, is_allowed(@survey, id)), @ledger.gone[id])
 }
 
-// Whether it has said that it goes unseen, and where, if the tool may list the entry and the survey
-// hasn't.
+// Whether it has named the entry, if the tool may list that and the survey hasn't.
 spec fn Run.owns_up(self, id: Int, lists: Chance) -> Bool {
   @outcome.admits_entering(id) or lists == :no or not may_hide_names(@survey.tree, id)
 }
 
 spec fn Outcome.admits_entering(self, id: Int) -> Bool {
-  @goes_unseen and any folder in @entered_unlisted { folder == id }
+  any folder in @entered_unlisted { folder == id }
 }
 
 spec fn Run.owns_up_within(self, folder: Int, reach: Chance) -> Bool {
@@ -33,7 +32,6 @@ spec fn Run.owns_up_within(self, folder: Int, reach: Chance) -> Bool {
 spec fn Run.follows(self, before: Run) -> Bool {
   identical(@survey, before.survey)
     and @ceiling == before.ceiling
-    and (@outcome.goes_unseen or not before.outcome.goes_unseen)
     and every id in before.outcome.entered_unlisted { @outcome.entered_unlisted.has(id) }
     and every id, gone in @ledger.gone {
       was_removed = before.ledger.gone[id] == :yes
@@ -50,7 +48,6 @@ spec fn Run.stays_on_track(self, before: Run) -> Bool {
 spec fn Run.removes_nothing(self, before: Run) -> Bool {
   identical(self, Run { ..before, outcome: @outcome })
     and @outcome.removed == before.outcome.removed
-    and @outcome.goes_unseen == before.outcome.goes_unseen
     and @outcome.entered_unlisted == before.outcome.entered_unlisted
     and @outcome.loses_track == before.outcome.loses_track
 }

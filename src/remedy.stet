@@ -176,7 +176,7 @@ fn rely_on_target(edit relied: [Rights], survey: Survey, target: Target, outcome
   claim outcome.removed.is_empty() or covers_path(relied, target)
 
   gets_past = survey.habits.on_error is :stop and may_be_ignored(survey.habits, outcome)
-  if not gets_past and not is_worth_reaching(survey.habits, target, outcome) { return }
+  if not gets_past and not is_worth_reaching(survey, target, outcome) { return }
 
   rely_on_way(edit relied, target.way)
   if target.aim is :empty_behind(link, onward, end) {
@@ -186,7 +186,9 @@ fn rely_on_target(edit relied: [Rights], survey: Survey, target: Target, outcome
     if gets_past and end is :folder(_) { relied[survey.tree.parents[link]].write = true }
   }
 
-  for id in outcome.entered_unread { relied[id] = every_right }
+  for id in outcome.entered_unlisted {
+    if failed_to_list(survey.tree, id) { relied[id] = every_right }
+  }
 
   going = outcome.removed + outcome.doubted
   for index, id in going {
@@ -228,14 +230,20 @@ fn rely_on_entry(edit relied: [Rights], tree: Tree, target: Target, id: Id) {
 }
 
 // Whether anything may come of getting to the end of a target's path.
-fn is_worth_reaching(habits: Habits, target: Target, outcome: Outcome) -> Bool {
+fn is_worth_reaching(survey: Survey, target: Target, outcome: Outcome) -> Bool {
   if not (outcome.removed.is_empty() and outcome.doubted.is_empty()) { return true }
-  if not outcome.entered_unread.is_empty() { return true }
+  if outcome.entered_unlisted.any(id => failed_to_list(survey.tree, id)) { return true }
 
   // The kernel also forbids a link whose own path goes through a closed folder.
   is_end_unseen = target.aim is :stuck(:unknown)
     or target.aim is :empty_behind(_, _, :stuck(:unknown | :link_forbidden))
-  outcome.arrives is not :no and (is_end_unseen or may_be_ignored(habits, outcome))
+  outcome.arrives is not :no and (is_end_unseen or may_be_ignored(survey.habits, outcome))
+}
+
+// Whether the survey tried to list a folder and failed. It doesn't try a second mount, or an entry
+// that it couldn't examine.
+fn failed_to_list(tree: Tree, folder: Id) -> Bool {
+  tree.entries[folder].contents is :unreadable | :list_failed
 }
 
 // A path that leads nowhere matters too, if the tool would pass over it, since it would complain of

@@ -55,7 +55,7 @@ fn surprises(survey: Survey, target: Target, outcome: Outcome) -> List<Text> {
     notes.push("it removes from the disk that's mounted at {path_of(survey, id)}")
   }
 
-  if outcome.goes_unseen {
+  if outcome.may_remove_unseen() {
     notes.push("it may remove more than the survey could see, even what's shown as remaining")
   }
 
