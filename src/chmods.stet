@@ -3,7 +3,7 @@ part chmods_proofs
 
 import ./remedy { Change, Outlook }
 import ./survey { Survey }
-import ./tree { Id, Rights, Tree, root }
+import ./tree { FileId, Id, Rights, Tree, file_of, root }
 
 pub data Chmod { change: Change, is_recursive: Bool }
 
@@ -162,22 +162,21 @@ fn changed_survivors(survey: Survey, outlook: Outlook) -> List<Bool> {
   claim every id, is_marked in result { is_marked == is_changed_survivor(survey, outlook, id) }
 
   tree = survey.tree
-  var names_removed = Map<(Int, Int), Int>()
+  var names_removed = Map<FileId, Int>()
   for id, entry in tree.entries {
-    invariant every file: (Int, Int) {
+    invariant every file: FileId {
       (names_removed.get(file) else 0) == removed_names(tree, outlook, file, id)
     }
 
     if outlook.is_removed[id] and entry.stat is some(stat) {
-      names_removed.increment((stat.device, stat.inode))
+      names_removed.increment(stat.file_id())
     }
   }
 
   List.filled_by(tree.entries.size, id => {
     entry = tree.entries[id]
     stat = entry.stat else return false
-    goes =
-      outlook.is_removed[id] and (names_removed.get((stat.device, stat.inode)) else 0) >= stat.links
+    goes = outlook.is_removed[id] and (names_removed.get(stat.file_id()) else 0) >= stat.links
 
     // Any chmod clears the set-group-ID bit, unless the group is one of the user's.
     loses_bit = (stat.mode & 0o2000) != 0 and not survey.user.groups.has(stat.group)

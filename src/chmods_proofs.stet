@@ -51,18 +51,18 @@ spec fn is_changed_survivor(survey: Survey, outlook: Outlook, id: Int) -> Bool {
   stat = entry.stat else return false
   new_mode = (stat.mode | 0o200)
     & if survey.user.groups.has(stat.group) { 0xffff } else { ~u16(0o2000) }
-  removed = removed_names(tree, outlook, (stat.device, stat.inode), tree.entries.size)
+  removed = removed_names(tree, outlook, file_of(stat), tree.entries.size)
   entry.kind is :file | :special
     and new_mode != stat.mode
     and (outlook.is_removed.get(id) != true or removed < stat.links)
 }
 
 // Counts a file's names that are sure to go, among the entries before `end`.
-spec fn removed_names(tree: Tree, outlook: Outlook, file: (Int, Int), end: Int) -> Int {
+spec fn removed_names(tree: Tree, outlook: Outlook, file: FileId, end: Int) -> Int {
   if end <= 0 or end > tree.entries.size { return 0 }
   is_counted = outlook.is_removed.get(end - 1) == true
     and tree.entries[end - 1].stat is some(stat)
-    and (stat.device, stat.inode) == file
+    and file_of(stat) == file
   removed_names(tree, outlook, file, end - 1) + if is_counted { 1 } else { 0 }
 }
 

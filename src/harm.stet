@@ -7,7 +7,7 @@ import ./keeping { Kept }
 import ./last_names { KeptNames }
 import ./predict { Outcome, Prediction, is_removed_before }
 import ./resolve { Lead }
-import ./tree { Id, Tree }
+import ./tree { FileId, Id, Tree, file_of }
 
 pub table Harm | label: Str {
   gone         | "gone"
@@ -46,7 +46,7 @@ pub fn staying_names(verdict: Verdict?) -> KeptNames {
   for id, entry in given.kept.tree.entries {
     stays = given.kept.is_kept[id] and given.gone[id] is :no
     if stays and entry.kind is :file and entry.stat is some(stat) and stat.links > 1 {
-      _ = names.get_or_insert((stat.device, stat.inode), id)
+      _ = names.get_or_insert(stat.file_id(), id)
     }
   }
 

@@ -31,12 +31,12 @@ spec fn is_entered_unlisted(prediction: Prediction, id: Int) -> Bool {
   any outcome in prediction.outcomes { outcome.entered_unlisted.any(folder => folder == id) }
 }
 
-spec fn is_staying_name(verdict: Verdict, file: (Int, Int), id: Id) -> Bool {
+spec fn is_staying_name(verdict: Verdict, file: FileId, id: Id) -> Bool {
   verdict.kept.is_kept.get(id) == true
     and verdict.gone.get(id) == :no
     and verdict.kept.tree.entries.get(id) is some(entry)
     and entry.stat is some(stat)
-    and (stat.device, stat.inode) == file
+    and file_of(stat) == file
 }
 
 // The rules for the four harms, in order.

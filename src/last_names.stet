@@ -5,7 +5,7 @@ import ./chance { Chance }
 import ./ledger { Ledger }
 import ./predict { Prediction, may_enter_unlisted, predict }
 import ./survey { Survey }
-import ./tree { Id, Stat, Tree }
+import ./tree { FileId, Id, Stat, Tree, file_of }
 
 // A regular file that loses at least one name, or may.
 pub data Loss {
@@ -16,8 +16,8 @@ pub data Loss {
   is_lost: Chance,
 }
 
-// A kept name that stays, for each file that has one, by device and inode.
-pub type KeptNames = Map<(Int, Int), Id>
+// A kept name that stays, for each file that has one.
+pub type KeptNames = Map<FileId, Id>
 
 // The largest files come first.
 pub fn losses(prediction: Prediction, kept_names: KeptNames = Map()) -> List<Loss> {
@@ -120,16 +120,16 @@ fn loss_of(
   Loss { stat, going, staying, kept_name, is_lost }
 }
 
-// Groups the names of regular files by device and inode.
-fn names_by_file(tree: Tree) -> Map<(Int, Int), (Stat, List<Id>)> {
+// Groups the names of regular files.
+fn names_by_file(tree: Tree) -> Map<FileId, (Stat, List<Id>)> {
   claim groups_names(tree, result, tree.entries.size)
 
-  var files = Map<(Int, Int), (Stat, List<Id>)>()
+  var files = Map<FileId, (Stat, List<Id>)>()
   for id, entry in tree.entries {
     invariant groups_names(tree, files, id)
 
     if entry.kind is :file and entry.stat is some(stat) {
-      files.get_or_insert((stat.device, stat.inode), (stat, [])).1.push(id)
+      files.get_or_insert(stat.file_id(), (stat, [])).1.push(id)
     }
   }
 

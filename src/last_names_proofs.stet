@@ -7,9 +7,7 @@ spec fn has_each_file_once(losses: [Loss]) -> Bool {
   }
 }
 
-spec fn file_of(stat: Stat) -> (Int, Int) { (stat.device, stat.inode) }
-
-spec fn file_named(tree: Tree, id: Int) -> (Int, Int)? {
+spec fn file_named(tree: Tree, id: Int) -> FileId? {
   entry = try tree.entries.get(id)
   if entry.kind == :file and entry.stat is some(stat) { file_of(stat) } else { none }
 }
@@ -41,7 +39,7 @@ spec fn has_its_fate(ledger: Ledger, loss: Loss, may_remove_unseen: Bool) -> Boo
   (loss.is_lost == :yes) == (removed >= loss.stat.links) and (loss.is_lost == :no) == has_safe_name
 }
 
-spec fn groups_names(tree: Tree, files: Map<(Int, Int), (Stat, List<Id>)>, end: Int) -> Bool {
+spec fn groups_names(tree: Tree, files: Map<FileId, (Stat, List<Id>)>, end: Int) -> Bool {
   every file, (stat, names) in files { file == file_of(stat) and is_group(tree, stat, names, end) }
     and every id in 0..end {
       if file_named(tree, id) is some(file) { files.has(file) }

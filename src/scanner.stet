@@ -5,17 +5,17 @@ import ./access { access_by_mode }
 import ./machine { Machine }
 import ./permission { User }
 import ./probe { Listing, Place }
-import ./tree { Access, DiskKind, Entry, Id, Tree, root }
+import ./tree { Access, DiskKind, Entry, FileId, Id, Tree, root }
 
 pub type Scanner {
   pub readonly tree: Tree,
   pub readonly working_folder: Id = root,
   machine: Machine,
   pub readonly stays_on_disk: Bool,
-  explored: Map<(Int, Int), Id> = Map(),  // folders, by device and inode
+  explored: Map<FileId, Id> = Map(),  // the first place of each folder that has been read
   // These hold the entries that were looked up by name. The last two also get what a listing found,
   // once a name is looked up in its folder, which is then `indexed`.
-  paths: Map<Id, Text> = Map(),  // a path with no link in it, by which this user can reach it
+  paths: Map<Id, Text> = Map(),       // a path with no link in it, by which this user can reach it
   by_name: Map<(Id, Text), Id> = Map(),
   by_lower_name: Map<(Id, Text), Id> = Map(),
   indexed: Set<Id> = Set(),
@@ -200,7 +200,7 @@ pub fn Scanner.explore_again(edit self, id: Id) {
   (:same_as(first), some(stat)) = (entry.contents, entry.stat) else return
   if @tree.is_below(first, id) { return }  // A faulty disk could go round and round.
 
-  @explored[(stat.device, stat.inode)] = id
+  @explored[stat.file_id()] = id
   @tree.set_contents(id, :not_entered)
   @explore(id)
 }
@@ -213,7 +213,7 @@ fn Scanner.explore_at(edit self, id: Id, place: Place) {
   if entry.kind is not :folder or entry.contents is not :not_entered { return }
 
   if entry.stat is some(stat) {
-    first = copy @explored.get_or_insert((stat.device, stat.inode), id)
+    first = copy @explored.get_or_insert(stat.file_id(), id)
     if first != id { return @tree.set_contents(id, :same_as(first)) }
   }
 

@@ -100,7 +100,7 @@ test "a folder that shows in two places is read once" {
 
   // The fake disk has no bind mounts, so b's identity is put down as a's.
   stat = scanner.tree.entries[b].stat else panic("b was examined")
-  scanner.explored[(stat.device, stat.inode)] = a
+  scanner.explored[stat.file_id()] = a
   scanner.explore(b)
   expect scanner.tree.entries[b].contents == :same_as(a)
   expect scanner.seen() == ["/here/a folder", "/here/a/f file", "/here/b folder"]

@@ -19,9 +19,16 @@ pub data Stat {
   blocks: Int = 0,  // of 512 bytes
 }
 
-pub fn Stat.is_same_file(self, other: Stat) -> Bool {
-  @device == other.device and @inode == other.inode
-}
+// Which file or folder an entry names. Hard links share one, and so do two mounts of a folder.
+// Whether two such entries are also one name is for same_name.stet and twins.stet to say.
+pub data FileId { device: Int, inode: Int }
+
+pub fn Stat.file_id(self) -> FileId { FileId { device: @device, inode: @inode } }
+
+// The same for claims, which don't rely on the code's own answer.
+pub spec fn file_of(stat: Stat) -> FileId { FileId { device: stat.device, inode: stat.inode } }
+
+pub fn Stat.is_same_file(self, other: Stat) -> Bool { @file_id() == other.file_id() }
 
 pub fn Stat.is_sticky(self) -> Bool { (@mode & 0o1000) != 0 }
 

@@ -3,7 +3,7 @@
 import unicode
 import ./keeping { Kept }
 import ./survey { Survey }
-import ./tree { Id, Tree }
+import ./tree { FileId, Id, Tree }
 
 // Returns two entries that are really one, if one is seen and the targets use the other too.
 pub fn find(survey: Survey) -> (Id, Id)? {
@@ -82,10 +82,10 @@ fn behind_links(kept: Kept) -> List<Bool> {
 
 // Returns the places of each folder that has more than one.
 fn places_of_doubles(tree: Tree) -> List<List<Id>> {
-  var places = Map<(Int, Int), List<Id>>()
+  var places = Map<FileId, List<Id>>()
   for id, entry in tree.entries {
     if entry.kind is :folder and entry.stat is some(stat) {
-      places.get_or_insert((stat.device, stat.inode), []).push(id)
+      places.get_or_insert(stat.file_id(), []).push(id)
     }
   }
 
