@@ -7,7 +7,7 @@ import ./habits { Habits }
 import ./permission { User }
 import ./predict { predict }
 import ./remedy { after, changes_needed, outlook }
-import ./spelling { path_of }
+import ./path_text { path_of }
 
 with Fs, Disk, FileInfo, FileControl = FakeDisk.new()
 

@@ -7,7 +7,7 @@ import ./mounts { path_from }
 import ./probe
 import ./resolve { Lead, Unreached, follow_link, locate }
 import ./scanner { Scanner }
-import ./spelling
+import ./path_text
 import ./survey { Survey }
 import ./tree { Id, Tree, root }
 
@@ -19,7 +19,7 @@ pub data Kept {
   leads: Map<Id, Lead>,  // for each kept link
 }
 
-pub fn Kept.path_of(self, id: Id) -> Text { spelling.path_in(@tree, @working_folder, id) }
+pub fn Kept.path_of(self, id: Id) -> Text { path_text.path_in(@tree, @working_folder, id) }
 
 pub data CannotKeep { path: Text, reason: Unreached }
 

@@ -6,7 +6,7 @@ import ./chance { Chance }
 import ./harm { Harm, Verdict }
 import ./last_names
 import ./predict { Prediction }
-import ./spelling
+import ./path_text
 import ./survey { Survey }
 
 pub fn write(
@@ -22,7 +22,7 @@ pub fn write(
 
   for id, entry in survey.tree.entries {
     if not entry.is_seen { continue }
-    add("{prediction.ledger.fate(id).name}\t{spelling.path_of(survey, id)}")
+    add("{prediction.ledger.fate(id).name}\t{path_text.path_of(survey, id)}")
     add(if is_lost[id] is some(chance) { "\t{data_column(chance)}\n" } else { "\n" })
   }
 

@@ -11,7 +11,7 @@ import ./reasons { explain_unreached }
 import ./report
 import ./report_data { unseen_warning }
 import ./resolve { take_survey }
-import ./spelling { path_of, quote }
+import ./path_text { path_of, quote }
 import ./survey { Survey }
 import ./twins
 

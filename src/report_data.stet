@@ -4,7 +4,7 @@ import ./harm { Verdict }
 import ./last_names { Loss }
 import ./page { Page, counted }
 import ./predict { Prediction }
-import ./spelling { path_of }
+import ./path_text { path_of }
 import ./survey { Survey }
 
 const block_bytes = 512

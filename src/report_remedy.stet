@@ -8,7 +8,7 @@ import ./remedy
 import ./report_data
 import ./report_kept
 import ./report_targets
-import ./spelling { command_on, quote }
+import ./path_text { command_on, quote }
 import ./survey { Survey }
 
 pub fn write(edit page: Page, survey: Survey, prediction: Prediction, verdict: Verdict?) {

@@ -3,7 +3,7 @@ import ./chance { Chance }
 import ./page { Page, counted, left_out }
 import ./predict { Outcome, Reason, Refusal, looks_missing }
 import ./reasons { explain }
-import ./spelling { path_of, quote }
+import ./path_text { path_of, quote }
 import ./survey { Survey, Target }
 import ./tree { Id, Tree }
 

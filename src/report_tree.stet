@@ -3,7 +3,7 @@ import ./ledger { Ledger }
 import ./page { Page, left_out }
 import ./predict { Prediction, Reason }
 import ./reasons { explain }
-import ./spelling { path_of, quote }
+import ./path_text { path_of, quote }
 import ./survey { Survey }
 import ./tree { Id, root }
 
