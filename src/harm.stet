@@ -1,12 +1,12 @@
 // What a predicted removal does to the entries that the user wants to keep.
 part harm_proofs
 
-import unicode
 import ./chance { Chance }
 import ./keeping { Kept }
 import ./last_names { KeptNames }
 import ./predict { Outcome, Prediction, is_removed_before }
 import ./resolve { Lead }
+import ./same_name
 import ./tree { FileId, Id, Tree, file_of }
 
 pub table Harm | label: Str {
@@ -133,7 +133,7 @@ fn chances_of_going(tree: Tree, prediction: Prediction, is_entered: [Bool]) -> L
       // What a listing didn't show is new, or is one of the listed names by another spelling.
       is_entered[folder]
         or surveyed[folder].contents is :listed
-        or may_be_respelled(prediction, tree, id)
+        or may_go_by_other_spelling(prediction, tree, id)
     } else {
       gone[folder] is :maybe
     }
@@ -144,18 +144,11 @@ fn chances_of_going(tree: Tree, prediction: Prediction, is_entered: [Bool]) -> L
   gone
 }
 
-// On a disk that ignores case, only a listing tells a second spelling of a name that may go from a
-// second hard link.
-fn may_be_respelled(prediction: Prediction, tree: Tree, id: Id) -> Bool {
-  (entry, folder, ledger) = (tree.entries[id], tree.parents[id], prediction.ledger)
-  stat = entry.stat else return false
-  stat.links > 1
-    and tree.entries[folder].access.list is not :yes
-    and ledger.tree.children[folder].any(other => {
-      ledger.gone[other] is not :no
-        and tree.entries[other].stat?.is_same_file(stat) == true
-        and unicode.lower(tree.entries[other].name) == unicode.lower(entry.name)
-    })
+fn may_go_by_other_spelling(prediction: Prediction, tree: Tree, id: Id) -> Bool {
+  ledger = prediction.ledger
+  same_name.is_unsettled(tree, id) and ledger.tree.children[tree.parents[id]].any(other => {
+    ledger.gone[other] is not :no and same_name.are_alike(tree.entries[id], tree.entries[other])
+  })
 }
 
 // What these targets remove is gone, and anything else may be.

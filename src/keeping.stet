@@ -1,11 +1,10 @@
 // Finds what the user wants to keep. It comes after the survey and works on a copy of its tree, so
 // nothing that it finds can change what's seen or what's predicted.
 import system
-import unicode
 import ./machine { Machine }
 import ./mounts { path_from }
-import ./probe
 import ./resolve { Lead, Unreached, follow_link, locate }
+import ./same_name
 import ./scanner { Scanner }
 import ./path_text
 import ./survey { Survey }
@@ -70,10 +69,10 @@ fn seen_with_ending(scanner: Scanner, survey: Survey, endings: [Text]) -> Set<Id
   var ids = Set<Id>()
   if endings.is_empty() { return ids }
 
-  respelled = respelled_names(scanner, survey)
+  listed_names = typed_names_as_listed(scanner, survey)
   for ending in endings.map(each => system.raw_name_bytes(each)) {
     for id, entry in survey.tree.entries {
-      name = respelled.get(id) else entry.name
+      name = listed_names.get(id) else entry.name
       if entry.is_seen and system.raw_name_bytes(name).ends_with(ending) { ids.add(id) }
     }
   }
@@ -81,21 +80,16 @@ fn seen_with_ending(scanner: Scanner, survey: Survey, endings: [Text]) -> Set<Id
   ids
 }
 
-// On a disk that ignores case, the survey may know a name only as it was typed. This returns such
-// names as their folders list them.
-fn respelled_names(scanner: Scanner, survey: Survey) -> Map<Id, Text> {
+// An ending is matched with the name on the disk, and not as a target spelled it.
+fn typed_names_as_listed(scanner: Scanner, survey: Survey) -> Map<Id, Text> {
   tree = survey.tree
   typed = survey.entries_on_ways().keys().filter(id => tree.entries[id].is_seen)
-  var respelled = Map<Id, Text>()
+  var names = Map<Id, Text>()
   for folder, ids in typed.group_by(id => tree.parents[id]) {
-    listed = probe.names_in(scanner.path_of(folder)) else continue
-    spellings = listed.group_by(name => unicode.lower(name))
-    for id in ids {
-      if spellings.get(unicode.lower(tree.entries[id].name)) is some([only]) {
-        respelled[id] = only
-      }
+    for (id, name) in take same_name.as_listed(tree, scanner.path_of(folder), ids) {
+      names[id] = name
     }
   }
 
-  respelled
+  names
 }

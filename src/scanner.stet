@@ -1,10 +1,10 @@
 // Copies as much of the file system into a Tree as the targets call for.
 import io
-import unicode
 import ./access { access_by_mode }
 import ./machine { Machine }
 import ./permission { User }
 import ./probe { Listing, Place }
+import ./same_name { NameIndex }
 import ./tree { Access, DiskKind, Entry, FileId, Id, Tree, root }
 
 pub type Scanner {
@@ -13,13 +13,10 @@ pub type Scanner {
   machine: Machine,
   pub readonly stays_on_disk: Bool,
   explored: Map<FileId, Id> = Map(),  // the first place of each folder that has been read
-  // These hold the entries that were looked up by name. The last two also get what a listing found,
-  // once a name is looked up in its folder, which is then `indexed`.
+  // These two hold the entries that were looked up by name. What a listing found is added to
+  // `names` only once a name is looked up in its folder, since most folders never need that.
   paths: Map<Id, Text> = Map(),       // a path with no link in it, by which this user can reach it
-  by_name: Map<(Id, Text), Id> = Map(),
-  by_lower_name: Map<(Id, Text), Id> = Map(),
-  indexed: Set<Id> = Set(),
-  spellings: Map<Id, Set<Text>> = Map(),  // the names in each folder where two differ only in case
+  names: NameIndex = NameIndex.new(),
 }
 
 // Whether it has only looked up names so far.
@@ -82,7 +79,9 @@ pub fn Scanner.resume(machine: Machine, take tree: Tree) -> Scanner {
   var scanner = Scanner.new(machine, stays_on_disk: false)
   scanner.tree = tree
   for id in 1..scanner.tree.entries.size {
-    if scanner.tree.entries[scanner.tree.parents[id]].contents is not :listed { scanner.index(id) }
+    if scanner.tree.entries[scanner.tree.parents[id]].contents is not :listed {
+      scanner.names.add(scanner.tree, id)
+    }
   }
 
   scanner
@@ -105,15 +104,15 @@ fn folder_above(user: User, name: Str, paths: [Text]) -> (Entry, Text) {
 pub fn Scanner.look_up(edit self, folder: Id, name: Str) -> Lookup {
   claim if (old self).is_fresh() { @is_fresh() }
 
-  if @tree.entries[folder].contents is :listed and @indexed.add(folder) {
-    for child in copy @tree.children[folder] { @index(child) }
-  }
+  if @tree.entries[folder].contents is :listed { @names.add_contents(@tree, folder) }
+  if @names.get(folder, name) is some(id) { return :found(id) }
 
-  if @by_name.get((folder, Text(name))) is some(id) { return :found(id) }
-
-  path = join(@path_of(folder), name)
+  folder_path = @path_of(folder)
+  path = join(folder_path, name)
   match probe.examine(@machine.user, Place { name, path }) {
-    :found(entry) => :found(@already_known(folder, entry) else @remember(folder, entry, path))
+    :found(entry) => :found(
+      @names.find_same(@tree, folder, folder_path, entry) else @remember(folder, entry, path)
+    )
     :missing => :missing
     :too_long => :too_long
     :unknown => :unknown
@@ -130,14 +129,8 @@ pub fn Scanner.path_of(self, id: Id) -> Text {
 fn Scanner.remember(edit self, folder: Id, entry: Entry, path: Str) -> Id {
   id = @add(folder, entry)
   @paths[id] = path
-  @index(id)
+  @names.add(@tree, id)
   id
-}
-
-fn Scanner.index(edit self, id: Id) {
-  (folder, name) = (@tree.parents[id], @tree.entries[id].name)
-  @by_name[(folder, name)] = id
-  @by_lower_name[(folder, unicode.lower(name))] = id
 }
 
 // Adds an entry to the tree, with what follows from its place among the mounts.
@@ -162,23 +155,6 @@ fn Scanner.mounted_at(self, folder: Id, entry: Entry) -> DiskKind? {
   }
 
   none
-}
-
-// On a disk that ignores case, such as exFAT, two spellings can be one entry. Elsewhere they can be
-// two hard links to one file.
-fn Scanner.already_known(edit self, folder: Id, entry: Entry) -> Id? {
-  if @by_name.get((folder, entry.name)) is some(id) { return id }
-
-  id = try @by_lower_name.get((folder, unicode.lower(entry.name)))
-  (stat, known) = (try entry.stat, @tree.entries[id])
-  if not stat.is_same_file(try known.stat) { return none }
-  if entry.kind is :folder or stat.links == 1 { return id }
-
-  if not @spellings.has(folder) {
-    @spellings[folder] = Set.of(try probe.names_in(@path_of(folder)))
-  }
-
-  if @spellings[folder].has(entry.name) and @spellings[folder].has(known.name) { none } else { id }
 }
 
 // Counts an entry as seen, without looking inside it.
@@ -253,7 +229,8 @@ fn Scanner.explore_at(edit self, id: Id, place: Place) {
 fn Scanner.add_listed(edit self, id: Id, path: Str, folder: read io.Folder?, names: [Text]) {
   claim @keeps_up_outside(old self, id)
 
-  has_lookups = not @tree.children[id].is_empty()
+  // A listed name can be in the tree already only if some were looked up here, by this path.
+  lookup_path = if @tree.children[id].is_empty() { none } else { @path_of(id) }
   for name in names.sorted() {
     place = Place { name, path: join(path, name), parent: folder }
     var entry = match take probe.examine(@machine.user, place) {
@@ -266,7 +243,9 @@ fn Scanner.add_listed(edit self, id: Id, path: Str, folder: read io.Folder?, nam
       entry.access = access_by_mode(@machine.user, stat)
     }
 
-    if not has_lookups or @already_known(id, entry) is none { _ = @add(id, entry) }
+    is_known =
+      lookup_path is some(known_path) and @names.find_same(@tree, id, known_path, entry) is not none
+    if not is_known { _ = @add(id, entry) }
   }
 }
 

@@ -1,7 +1,7 @@
 // A folder that's mounted twice shows each of its names in two places, which the tree takes for two
 // entries. A removal at one would leave the other standing, so no prediction is made from both.
-import unicode
 import ./keeping { Kept }
+import ./same_name { key_of }
 import ./survey { Survey }
 import ./tree { FileId, Id, Tree }
 
@@ -37,23 +37,24 @@ pub fn find_kept(survey: Survey, kept: Kept) -> (Id, Id)? {
   for places in doubles {
     for one in places.filter(id => seen[id] is not none) {
       is_entered = surveyed[one].contents is not :not_entered
-      seen_names = Set.of(tree.children[one].filter(id => is_seen[id]).map(id => key_of(tree, id)))
+      seen_names = Set.of(
+        tree.children[one].filter(id => is_seen[id]).map(id => key_of(tree.entries[id].name))
+      )
       for other in places.filter(id => id != one) {
         if is_behind_link[other] or (is_entered and needed[other] is not none) {
           return (one, other)
         }
 
         needed_names = tree.children[other].filter(id => needed[id] is not none)
-        if needed_names.any(id => seen_names.has(key_of(tree, id))) { return (one, other) }
+        if needed_names.any(id => seen_names.has(key_of(tree.entries[id].name))) {
+          return (one, other)
+        }
       }
     }
   }
 
   none
 }
-
-// The disk may ignore case.
-fn key_of(tree: Tree, id: Id) -> Text { unicode.lower(tree.entries[id].name) }
 
 // Marks the kept entries, and the steps of the links among them.
 fn needed_by(kept: Kept) -> List<Bool> {
