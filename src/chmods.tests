@@ -2,19 +2,19 @@ import file_details
 import io
 import system { Disk, FakeDisk, Fs }
 import unix { FileControl, FileInfo }
+import ./advice
 import ./fixture { make, survey_of, surveys_on_failing_disk }
 import ./habits { Habits }
 import ./permission { User }
 import ./predict { predict }
-import ./remedy { after, changes_needed, outlook }
 import ./path_text { path_of }
 
 with Fs, Disk, FileInfo, FileControl = FakeDisk.new()
 
 // Lists the folders that get a line, with -R before those whose line is recursive.
 fn lines_of(survey: Survey) -> Text {
-  changes = changes_needed(survey)
-  for_changes(survey, changes, outlook(survey, changes, predict(after(survey, changes))))
+  :changes(plan) = advice.work_out(survey, predict(survey), none) else return ""
+  plan.chmods
     .map(
       each => "{if each.is_recursive { "-R " } else { "" }}{path_of(survey, each.change.folder)}"
     )

@@ -56,6 +56,8 @@ pub fn staying_names(verdict: Verdict?) -> KeptNames {
 // `unfollowed` is the first target that may take the tool where the survey can't follow. There's no
 // survey beside one, but the suggested mode changes can get the tool that far.
 pub fn judge(kept: Kept, prediction: Prediction, unfollowed: Size? = none) -> Verdict {
+  from kept
+
   claim result.gone.size == kept.tree.entries.size and result.findings.size == result.gone.size
 
   // The survey's entries have their predicted fates, and no other is taken to be removed.

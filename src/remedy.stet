@@ -79,9 +79,10 @@ fn opens_closed(survey: Survey, change: Change) -> Bool {
   change.rights.search and survey.tree.entries[change.folder].access.search is :no
 }
 
-// Returns the first target that may take the tool, once the changes are made, along a path that the
-// survey couldn't follow to its end. `prediction` is for after the changes.
-pub fn first_unforeseen(survey: Survey, changes: [Change], prediction: Prediction) -> Size? {
+// Returns the first target whose outcome can't be predicted once the changes are made. Either the
+// survey lost track of its path, or the changes may let the tool through a link that the survey
+// wasn't allowed to follow. `prediction` is for after the changes.
+pub fn first_unpredictable(survey: Survey, changes: [Change], prediction: Prediction) -> Size? {
   opens_a_way = changes.any(change => opens_closed(survey, change))
   for index, outcome in prediction.outcomes {
     // The kernel may have forbidden the link only for a folder that's open by then.
@@ -99,17 +100,17 @@ pub data Outlook {
   is_removed: List<Bool>,  // by Id, and only if that's sure
 }
 
-// `prediction` is for after the changes.
-pub fn outlook(survey: Survey, changes: [Change], prediction: Prediction) -> Outlook {
+// `prediction` is for after the changes, and `unpredictable` is from `first_unpredictable`.
+pub fn outlook(survey: Survey, prediction: Prediction, unpredictable: Size?) -> Outlook {
   claim every id, is_removed in result.is_removed {
     not is_removed or any outcome in prediction.outcomes { outcome.removed.has(id) }
   }
 
-  // An unforeseen target could stop the tool, or cut the path of a later one.
-  foreseen = first_unforeseen(survey, changes, prediction) else prediction.outcomes.size
+  // An unpredictable target could stop the tool, or cut the path of a later one.
+  predictable_count = unpredictable else prediction.outcomes.size
   var is_removed = List.filled(survey.tree.entries.size, false)
   for index, outcome in prediction.outcomes {
-    is_sure = index < foreseen
+    is_sure = index < predictable_count
       or (survey.habits.on_error is :skip and is_direct(survey.tree, survey.targets[index]))
     if not is_sure { continue }
     for id in outcome.removed { is_removed[id] = true }

@@ -1,4 +1,5 @@
 // The report that a person reads.
+import ./advice
 import ./chance { Chance }
 import ./habits { Habits }
 import ./harm { Verdict }
@@ -20,10 +21,13 @@ pub fn write(
   var page = Page.new(shows_all)
   write_habits(edit page, survey.habits)
   report_targets.write(edit page, survey, prediction.outcomes)
-  if verdict is some(given) { report_kept.write(edit page, given, prediction) }
+  if verdict is some(given) {
+    report_kept.write(edit page, given, survey, prediction.outcomes)
+  }
+
   report_tree.write(edit page, survey, prediction)
   report_data.write(edit page, survey, prediction, verdict)
-  report_remedy.write(edit page, survey, prediction, verdict)
+  report_remedy.write(edit page, survey, verdict, advice.work_out(survey, prediction, verdict))
 
   tally = prediction.ledger.tally()
   seen = tally.removed + tally.remaining + tally.uncertain

@@ -1,16 +1,24 @@
 // The part of the report about what the user keeps: each harm, and its cause.
 import ./harm { Cause, Harm, Verdict }
 import ./page { Page }
-import ./predict { Prediction }
+import ./predict { Outcome }
+import ./survey { Survey }
 import ./tree { Id, root }
 
-pub fn write(edit page: Page, verdict: Verdict, prediction: Prediction) {
+pub fn write(edit page: Page, verdict: Verdict, survey: Survey, outcomes: [Outcome]) {
   page.heading("What you keep: {counts(verdict)}")
-  write_harms(edit page, "  ", verdict, prediction, List.filled_by(verdict.findings.size, id => id))
+  ids: List<Id> = List.filled_by(verdict.findings.size, id => id)
+  write_harms(edit page, "  ", verdict, Culprits.new(survey, outcomes), ids)
 }
 
 // For the advice. It writes nothing unless the mode changes would change some entry's harm.
-pub fn write_changes(edit page: Page, now: Verdict, then: Verdict, prediction: Prediction) {
+pub fn write_changes(
+  edit page: Page,
+  now: Verdict,
+  then: Verdict,
+  survey: Survey,
+  outcomes: [Outcome],
+) {
   var changed = List<Id>()
   for id, finding in then.findings {
     if finding?.harm != now.findings[id]?.harm { changed.push(id) }
@@ -18,7 +26,7 @@ pub fn write_changes(edit page: Page, now: Verdict, then: Verdict, prediction: P
 
   if changed.is_empty() { return }
   page.line("  What you keep then: {counts(then)}")
-  write_harms(edit page, "    ", then, prediction, changed)
+  write_harms(edit page, "    ", then, Culprits.new(survey, outcomes), changed)
 
   spared = changed.filter(id => then.findings[id] is none).map(id => then.kept.path_of(id))
   page.list("    ", spared.sorted(), path => "unharmed: {path}")
@@ -34,8 +42,7 @@ fn counts(verdict: Verdict) -> Text {
 }
 
 // Writes the lines for those of `ids` that are harmed.
-fn write_harms(edit page: Page, indent: Str, verdict: Verdict, prediction: Prediction, ids: [Id]) {
-  culprits = Culprits.new(prediction)
+fn write_harms(edit page: Page, indent: Str, verdict: Verdict, culprits: Culprits, ids: [Id]) {
   for harm in Harm.all {
     var lines = List<(Text, Cause)>()
     for id in ids {
@@ -87,9 +94,9 @@ type Culprits {
   entering: Map<Id, Size> = Map(),  // the first that may enter each folder that wasn't listed
 }
 
-fn Culprits.new(prediction: Prediction) -> Culprits {
-  var culprits = Culprits { removing: List.filled(prediction.ledger.gone.size, none) }
-  for index, outcome in prediction.outcomes {
+fn Culprits.new(survey: Survey, outcomes: [Outcome]) -> Culprits {
+  var culprits = Culprits { removing: List.filled(survey.tree.entries.size, none) }
+  for index, outcome in outcomes {
     for id in outcome.doubted { culprits.removing[id] = index }
     for id in outcome.removed { culprits.removing[id] = index }
     for id in outcome.entered_unlisted { _ = culprits.entering.get_or_insert(id, index) }

@@ -1,57 +1,59 @@
 // The part of the report that gives the mode changes, and what would come of them.
+import ./advice { Advice, Caveat, Plan }
 import ./chmods { Chmod }
 import ./harm { Verdict }
 import ./last_names { Loss }
 import ./page { Page }
-import ./predict { Prediction, predict }
-import ./remedy
+import ./path_text { command_on, quote }
 import ./report_data
 import ./report_kept
 import ./report_targets
-import ./path_text { command_on, quote }
 import ./survey { Survey }
 
-pub fn write(edit page: Page, survey: Survey, prediction: Prediction, verdict: Verdict?) {
-  changes = remedy.changes_needed(survey)
-  if changes.is_empty() {
-    tally = prediction.ledger.tally()
-    is_finished = tally.remaining == 0 and tally.uncertain == 0 and prediction.complains() is :no
-    return page.heading(
-      "Mode changes to finish the job: {if is_finished { "none needed" } else { "none that you can make would help" }}"
-    )
+const title = "Mode changes to finish the job"
+
+// `survey` and `verdict` are from before the changes.
+pub fn write(edit page: Page, survey: Survey, verdict: Verdict?, advice: Advice) {
+  match advice {
+    :none_needed => page.heading("{title}: none needed")
+    :none_helps => page.heading("{title}: none that you can make would help")
+    :changes(plan) => write_plan(edit page, survey, verdict, plan)
   }
+}
 
-  changed = remedy.after(survey, changes)
-  outcome = predict(changed)
-
+fn write_plan(edit page: Page, survey: Survey, verdict: Verdict?, plan: Plan) {
   // This list is never cut short, since it's there to be pasted.
-  page.heading("Mode changes to finish the job")
-  for chmod in chmods.for_changes(survey, changes, remedy.outlook(survey, changes, outcome)) {
+  page.heading(title)
+  for chmod in plan.chmods {
     page.line("  {command_on(survey, program(chmod), chmod.change.folder)}")
   }
 
-  page.line("  With these: {outcome.ledger.tally()}.")
-  if verdict is some(now) {
-    then = harm.judge(now.kept, outcome, remedy.first_unforeseen(survey, changes, outcome))
-    write_losses(edit page, last_names.losses(outcome, harm.staying_names(then)))
-    report_kept.write_changes(edit page, now, then, outcome)
-  } else {
-    write_losses(edit page, last_names.losses(outcome))
+  page.line("  With these: {plan.tally}.")
+  write_losses(edit page, plan.losses)
+  if verdict is some(now) and plan.verdict is some(then) {
+    report_kept.write_changes(edit page, now, then, plan.survey, plan.outcomes)
   }
 
-  if remedy.uncovers_more(survey, changes) {
-    page.line("  They open folders that couldn't be seen into, so survey again before you remove.")
-  } else if outcome.may_remove_unseen() {
-    page.line("  More data may be lost then, where the survey couldn't see.")
-    if outcome.first_unfollowed() is some(index) {
-      typed = quote(survey.targets[index].typed)
-      page.line("  These figures may be wrong, since the survey can't follow {typed} to its end.")
-    }
-  }
+  if plan.caveat is some(caveat) { write_caveat(edit page, survey, caveat) }
 
   refusals =
-    outcome.outcomes.flat_map(each => each.refusals.filter(refusal => refusal.chance is :yes))
-  report_targets.write_refusals(edit page, "  Then ", changed, refusals)
+    plan.outcomes.flat_map(outcome => outcome.refusals.filter(refusal => refusal.chance is :yes))
+  report_targets.write_refusals(edit page, "  Then ", plan.survey, refusals)
+}
+
+fn write_caveat(edit page: Page, survey: Survey, caveat: Caveat) {
+  match caveat {
+    :uncovers_more => page.line(
+      "  They open folders that couldn't be seen into, so survey again before you remove."
+    )
+    :may_remove_unseen(unpredictable) => {
+      page.line("  More data may be lost then, where the survey couldn't see.")
+      if unpredictable is some(index) {
+        typed = quote(survey.targets[index].typed)
+        page.line("  These figures may be wrong, since the survey can't follow {typed} to its end.")
+      }
+    }
+  }
 }
 
 fn write_losses(edit page: Page, losses: [Loss]) {
