@@ -1,4 +1,8 @@
 // Turns the mode changes into commands, where one `chmod -R u+w` may stand for many.
+//
+// A folder is an *archive* if that one command would make all of the changes at and below it, and
+// would meet no error. It's a *safe archive* if the command would also change the mode of no file
+// that may stay. Only a safe archive gets the command.
 part chmods_proofs
 
 import ./remedy { Change, Outlook }
@@ -13,12 +17,12 @@ pub fn for_changes(survey: Survey, changes: [Change], outlook: Outlook) -> List<
   require every change in changes { change.folder < survey.tree.entries.size }
   claim result.size <= changes.size
 
-  // A change keeps its line unless a folder above it qualifies, and then the line is recursive just
-  // if its own folder does.
+  // A change keeps its line unless a folder above it is a safe archive, and then the line is
+  // recursive just if its own folder is one.
   claim every chmod in result {
     changes.has(chmod.change)
-      and chmod.is_recursive == qualifies(survey, changes, outlook, chmod.change.folder)
-      and not is_below_qualifying(survey, changes, outlook, chmod.change.folder)
+      and chmod.is_recursive == is_safe_archive_at(survey, changes, outlook, chmod.change.folder)
+      and not is_below_safe_archive(survey, changes, outlook, chmod.change.folder)
   }
 
   // No change is lost: it has its own line, or it's a `u+w` that a recursive line makes.
@@ -47,28 +51,29 @@ pub fn for_changes(survey: Survey, changes: [Change], outlook: Outlook) -> List<
   tree = survey.tree
   is_archive = archives(survey, changes, outlook.entered)
   survivors = tree.find_within(changed_survivors(survey, outlook))
-  is_qualifying = List.filled_by(tree.entries.size, id => is_archive[id] and survivors[id] is none)
-  prove every id, is_marked in is_qualifying {
-    is_marked == qualifies(survey, changes, outlook, id)
+  is_safe_archive =
+    List.filled_by(tree.entries.size, id => is_archive[id] and survivors[id] is none)
+  prove every id, is_marked in is_safe_archive {
+    is_marked == is_safe_archive_at(survey, changes, outlook, id)
   }
 
-  is_covered = below_marked(tree, is_qualifying)
+  is_covered = below_marked(tree, is_safe_archive)
 
   var chmods = List<Chmod>()
   for index, change in changes {
     invariant every done in changes[..index] {
       is_covered[done.folder]
-        or chmods.has(Chmod { change: done, is_recursive: is_qualifying[done.folder] })
+        or chmods.has(Chmod { change: done, is_recursive: is_safe_archive[done.folder] })
     }
 
     if is_covered[change.folder] { continue }
-    chmods.push(Chmod { change, is_recursive: is_qualifying[change.folder] })
+    chmods.push(Chmod { change, is_recursive: is_safe_archive[change.folder] })
   }
 
   prove every change in changes {
     any chmod in chmods { makes(tree, chmod, change) }
   } by {
-    has_topmost(tree, is_qualifying, change.folder)
+    has_topmost(tree, is_safe_archive, change.folder)
   }
 
   places = places_of_lines(tree, is_archive)
@@ -76,8 +81,12 @@ pub fn for_changes(survey: Survey, changes: [Change], outlook: Outlook) -> List<
   chmods
 }
 
-// Lines go in the survey's order. But if an archive takes several, they stand together where its
-// one line would have, and go down one branch at a time.
+// Returns each folder's place among the lines. A folder always comes before what's in it, so that
+// each pasted line can reach its own.
+//
+// The lines go in the survey's order, as those of `--list` do. That order would scatter the lines
+// of an archive that isn't safe, although they do one job. So they stand together where its
+// `chmod -R` would have, and go down one branch at a time as that would.
 fn places_of_lines(tree: Tree, is_archive: [Bool]) -> List<Int> {
   proved require is_archive.size == tree.entries.size
   claim result.size == tree.entries.size
@@ -95,7 +104,7 @@ fn places_of_lines(tree: Tree, is_archive: [Bool]) -> List<Int> {
   places
 }
 
-// Marks the folders where one `chmod -R u+w` would make all of the changes, and would work.
+// Marks the archives, whether or not they're safe.
 fn archives(survey: Survey, changes: [Change], entered: Set<Id>) -> List<Bool> {
   proved require every change in changes { change.folder < survey.tree.entries.size }
   claim result.size == survey.tree.entries.size

@@ -2,13 +2,14 @@
 part of chmods
 
 // Whether a folder's line can stand for all that's below it.
-spec fn qualifies(survey: Survey, changes: [Change], outlook: Outlook, top: Id) -> Bool {
+spec fn is_safe_archive_at(survey: Survey, changes: [Change], outlook: Outlook, top: Id) -> Bool {
   is_archive_at(survey, changes, outlook.entered, top) and every id in 0..survey.tree.entries.size {
     if survey.tree.is_within(top, id) { not is_changed_survivor(survey, outlook, id) }
   }
 }
 
-// The three conditions in README.md, and that the command would work.
+// Whether the tool would try to empty a folder, there are changes both at it and below it, all of
+// them are `u+w`, and `chmod -R` would work.
 spec fn is_archive_at(survey: Survey, changes: [Change], entered: Set<Id>, top: Id) -> Bool {
   tree = survey.tree
   entered.has(top)
@@ -22,9 +23,9 @@ spec fn is_archive_at(survey: Survey, changes: [Change], entered: Set<Id>, top: 
     }
 }
 
-spec fn is_below_qualifying(survey: Survey, changes: [Change], outlook: Outlook, id: Id) -> Bool {
+spec fn is_below_safe_archive(survey: Survey, changes: [Change], outlook: Outlook, id: Id) -> Bool {
   any top in 0..id {
-    survey.tree.is_within(top, id) and qualifies(survey, changes, outlook, top)
+    survey.tree.is_within(top, id) and is_safe_archive_at(survey, changes, outlook, top)
   }
 }
 
