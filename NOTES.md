@@ -30,8 +30,8 @@
 13. There's no survey if the targets reach one entry through two mounts of its folder, or if a target
     and something kept meet in that way.
 
-Below the limit on open files, a warning is enough: for the names there in rule 5, and for a second
-mount there in rules 2, 11 and 13.
+For what lies deeper than the limit on open files, a warning is enough. That goes for the names there in
+rule 5, and for a second mount there in rules 2, 11 and 13.
 
 ## Other rules
 ### What's seen, and its fate

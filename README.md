@@ -1,14 +1,15 @@
 # Before You Remove It
 
-`before-rm` predicts what a recursive removal on Linux would delete, refuse and leave behind. Give it
-the paths as you would give them to `rm -r`, as the same user and from the same folder. It shows
-each target's surprises, the tree that would remain, the data that loses its last name and the
-`chmod` commands that would finish the job. Tell it what you keep, and it says whether that comes to
-harm. It removes and changes nothing.
+`before-rm` shows what a recursive removal on Linux would do, before you run it. Links, trailing slashes
+and read-only folders can make `rm -r` delete more or less than you meant. This program *surveys* the
+paths that you would give to `rm`, which it calls *targets*, and tells you what would be refused, what
+would remain, which data would be lost and which `chmod` commands would finish the job. It removes and
+changes nothing.
 
-Build it with `stet release -o out/before-rm`, and put that folder on your PATH.
+## Try it
+Build it with `stet release -o out/before-rm`, and put the folder out on your PATH. Run it as the same
+user and from the same folder as you would run `rm`.
 
-## An example
 Try this in an empty folder, as an ordinary user, since modes don't bind root.
 
     mkdir -p renders/final best
@@ -20,7 +21,7 @@ Try this in an empty folder, as an ordinary user, since modes don't bind root.
     chmod 555 renders/final
     before-rm -r renders latest/
 
-It prints:
+It prints this report, in which the sizes on disk depend on your file system:
 
     For a tool that follows link/ into the folder behind it, refuses . and .., protects /,
     enters mounted disks, complains of missing targets and carries on after an error.
@@ -54,73 +55,36 @@ It prints:
     7 entries seen: 2 removed, 5 remaining, 0 uncertain.
     The tool would report an error. This survey has changed nothing.
 
-## The tool's habits
-With no options, the tool is GNU `rm -r`. If it would ask before it removes a read-only file, as `rm`
-does at a terminal, the answer is taken to be yes.
+You can paste the `chmod` lines into a shell. A whole read-only tree gets one `chmod -R u+w`, unless that
+might fail or change a file that stays, such as a hard link in a backup. The report cuts other long lists
+short, and `--all` shows them whole.
+
+## Describe your removal tool
+With no options, the tool is GNU `rm -r`. If it would ask before it removes a read-only file, the answer
+is taken to be yes.
 
 | Option | The removal tool |
 |-|-|
-| `-r` | is recursive, which is always assumed |
-| `-f` | says nothing of a target that seems to be missing |
-| `--one-file-system` | keeps out of other disks that are mounted inside a target |
-| `--no-preserve-root` | doesn't refuse `/` |
-| `--trailing-slash follow`, `refuse` or `strip` | given `link/`, empties the folder behind the link, refuses it, or drops the slash and removes the link |
-| `--dots refuse` or `empty` | refuses a target that ends in `.` or `..`, or empties it and then fails to remove it |
-| `--on-error skip` or `stop` | carries on after an error, or gives up |
+| `-r` | is recursive, which is always assumed. |
+| `-f` | says nothing of a target that seems to be missing. |
+| `--one-file-system` | keeps out of other disks that are mounted inside a target. |
+| `--no-preserve-root` | doesn't refuse `/`. |
+| `--trailing-slash follow`, `refuse` or `strip` | given `link/`, empties the folder behind the link, refuses it, or drops the slash and removes the link. |
+| `--dots refuse` or `empty` | refuses a target that ends in `.` or `..`, or empties it and then fails to remove it. |
+| `--on-error skip` or `stop` | carries on after an error, or gives up. |
 
 As for `rm`, an argument that starts with a dash is an option, unless it follows `--` or is a lone `-`.
-If it's no known option there's no survey, so put `./` or `--` before a name such as `-001.exr`.
+An unknown option is an error, so put `./` or `--` before a name such as `-001.exr`.
 
-The report cuts long lists short, and `--all` shows them whole. For scripts, `--list` prints only a
-line for each seen entry, with tabs between the columns: `removed`, `remaining` or `uncertain`, the
-path quoted for a shell, and for a file that loses that name, `data-lost`, `data-kept` or
-`data-uncertain`. Whenever the report would have this line, `--list` prints it on standard error:
+## Check what you keep
+Two options ask whether the removal would harm something that you want to keep. You may repeat them. They
+only check, and don't make the tool spare anything.
 
-    More data may be lost, since the tool may go where the survey couldn't see.
-
-The exit code is 0 if the tool would report no error, 1 if it would, 3 if it might, and 2 if the
-survey couldn't be made or printed. It's 4, in place of 0, 1 or 3, if anything that you keep is harmed
-or at risk. A closed pipe, as after `| head`, ends it with 141.
-
-## A read-only archive
-The advice gives one `chmod -R u+w FOLDER` in place of the lines for FOLDER and all below it, if the
-tool would try to empty FOLDER, its own change is exactly `u+w`, and there are changes below it, all
-exactly `u+w` too. It uses the topmost such folders. So after `chmod -R a-w renders`, `before-rm renders`
-gives just:
-
-    chmod -R u+w renders
-
-That also makes the files in there writable. So a folder keeps its own line if, at any depth, it holds
-a file that lacks `u+w` and that will or may still have a name once the changes are made and the tool
-has run, such as a hard link in a backup. That's so whether or not you keep that name. The same goes
-for a set-group-ID file whose group isn't one of yours, since any `chmod` clears that bit.
-
-A folder also keeps its own line if `chmod -R` might fail in it. That's so if it holds something that you
-can't change, such as someone else's file, an immutable one or a read-only disk, or a part that the
-survey didn't see, such as a disk that `--one-file-system` keeps out of. Links are no obstacle, since
-`chmod -R` skips them. Either way, the folders inside it are still judged in the same way.
-
-## ACLs and capabilities
-To remove a name, Linux wants write and search permission on its folder together, from one source. It
-isn't enough that one group's line in an ACL gives `r-x` and another's `rw-`, or that the mode gives `w`
-and CAP_DAC_READ_SEARCH lets you in. The names in such a folder remain. If it's yours, the advice adds
-the `u+x` that it lacks.
-
-Unless you have CAP_DAC_OVERRIDE, as root does, the names in someone else's folder are uncertain if:
-- The disk fails to give its ACL, or the survey can open no more files.
-- Its path has 4,096 bytes or more.
-- The system lets you write there, and neither its ACL nor its mode says why.
-
-## What you keep
-These options may be repeated. They only check, and the tool spares nothing for them.
-
-| Option | Keeps |
-|-|-|
-| `--keep PATH` | that entry and all below it, without going through links there. `link` is the link, and `link/` the folder behind it, whatever the tool's habits |
-| `--keep-ending END` | in the same way, every seen entry whose name ends in exactly END. If END starts with a dash, write `--keep-ending=-v2` |
-
-If a PATH is missing, or can't be reached or followed, there's no survey and the exit code is 2, even
-with `-f`. An END may match nothing, but can't be empty.
+- `--keep PATH` keeps that entry and all below it, without going through links there. `link` is the link,
+  and `link/` is the folder behind it, whatever the tool's habits. It's an error, even with `-f`, if PATH
+  is missing or can't be reached or followed.
+- `--keep-ending END` does the same for every seen entry whose name ends in exactly END. END may match
+  nothing, but can't be empty. If it starts with a dash, write `--keep-ending=-v2`.
 
 In the example, `before-rm --keep latest --keep-ending .exr renders latest/` adds this after the targets:
 
@@ -128,166 +92,108 @@ In the example, `before-rm --keep latest --keep-ending .exr renders latest/` add
       gone: renders/draft.exr, since target 1 removes renders/draft.exr
       thinned: latest, since target 2 removes best/teapot.png
 
-Each kept entry is judged after all the targets, and gets the first of these that applies:
-1. `gone`: it's surely removed, even if its data keeps another name. A gone folder's line stands for
-   its contents, which are still counted.
-2. `broken`: it's a link that leads somewhere today, and its end or a step on the way is surely removed.
-3. `thinned`: it's a link to a folder, and something below that folder is surely removed.
-4. `at-risk`: one of those may happen, or the survey can't tell. That's so for a folder whose contents
-   it can't examine, whose line stands for what's hidden there, and for a link that it can't follow.
+After all the targets, each kept entry gets the first of these harms that applies:
+1. It's `gone` if it's surely removed, even if its data keeps another name.
+2. It's `broken` if it's a link that leads somewhere today, and its end or a step on the way surely goes.
+3. It's `thinned` if it's a link to a folder, and something below that folder surely goes.
+4. It's `at-risk` if one of those may happen, or if the survey can't examine its contents or follow it.
 
-A link that's known to lead nowhere is harmed only by its own removal, and a folder that stays isn't
-harmed by losing entries. `--list` ends with a line for every harmed entry, in the order of the printed
-paths: `kept-gone`, `kept-broken`, `kept-thinned` or `kept-at-risk`, a tab and the path.
+A folder that stays isn't harmed by losing entries. If the suggested mode changes would change the harm,
+the report adds `What you keep then:`.
 
-If the suggested mode changes would change the harm, the advice adds `What you keep then:`, with the
-new counts and the entries whose harm changes. That doesn't affect the exit code. If a file loses a
-name and has a kept one that stays, the report says that it's `still named` by that one.
+## Use it in a script
+`--list` prints only a line for each seen entry, with tabs between the columns. The first is `removed`,
+`remaining` or `uncertain`, and the second is the path, quoted for a shell. A file that loses its name has
+a third, which is `data-lost`, `data-kept` or `data-uncertain`. Each harmed entry follows, in the order of
+the printed paths, as `kept-gone`, `kept-broken`, `kept-thinned` or `kept-at-risk`, a tab and the path.
+If the report would warn that more data may be lost, `--list` does so on standard error.
 
-## A target that it can't follow
-The survey can't follow a path through a link in /proc (as /dev/fd/3 is), one that has about 4,096
-bytes or more once its links are resolved, or one on which the disk fails. That includes the path
-behind a `link/` that the tool would follow. Such a target could lead anywhere. So if the tool would
-or might get that far, there's no report or list, the exit code is 2, and the first one is named:
+The exit code is 0 if the tool would report no error, 1 if it would, and 3 if it might. It's 4 in place of
+those if anything that you keep is harmed or at risk. It's 2 if the survey couldn't be made or printed, and
+141 after a closed pipe, as with `| head`.
 
-    before-rm: can't follow /proc/self/cwd/x to its end. Give it by another path, or leave it out
+## Limits
+**It can be wrong, or leave something out,** in these cases:
+- It doesn't see changes that are made after the survey.
+- It doesn't see the append-only flag (`chattr +a`), swap files that are in use, or rules of a security
+  module or a file server that apply only to removals. What these protect is wrongly called removed, and
+  so is an immutable entry whose path has 4,096 bytes or more. A suggested `chmod -R` fails on such an
+  entry or an append-only one, and carries on with the rest.
+- For an ordinary user at a terminal, GNU `rm` doesn't go into an immutable folder, so what's called
+  removed below one may stay.
+- It doesn't know that a capability in a user namespace, as in a rootless container, doesn't cover what
+  belongs to someone outside it.
+- In a folder that you may list but not enter, it sees the names, which remain, and nothing deeper. If you
+  change that folder's mode, survey again.
+- It doesn't count what lies deeper than the limit on open files (`ulimit -n`). It says where it got
+  stuck, and warns that more data may be lost. If a folder is mounted a second time down there, even
+  what's called remaining may go, and so may what you keep.
+- On a disk that ignores case, it takes two spellings for two hard links if the file has several names and
+  its folder can't be listed. That name is counted twice, and its data may wrongly be called lost or be
+  made writable by `chmod -R`.
+- `--keep latest/t` keeps that entry, and not the links on the way to it.
+- `--keep-ending` matches only what the survey saw, so `0 at risk` says nothing of the rest.
+- It doesn't see snapshots, clones or open files, which can keep lost data's space in use.
 
-You still get a survey if the path is known to fail before that, since it's missing, loops or runs
-through a closed folder. So you do if the tool is sure to have stopped by then, or to have removed a
-step of the way. If the suggested mode changes would take the tool that far, the advice says that its
-figures may be wrong, or to survey again.
+**It calls the names in someone else's folder uncertain** if the disk fails to give the folder's ACL, if the
+survey can open no more files, if the path has 4,096 bytes or more, or if you may write there and neither
+the ACL nor the mode says why. That doesn't apply if you have CAP_DAC_OVERRIDE, as root does.
 
-## What it can't see
-- Changes that are made after the survey.
-- The append-only flag (`chattr +a`), swap files that are in use, and rules of a security module or
-  a file server that apply only to removals. What these protect is wrongly called removed. So is an
-  immutable entry whose path has 4,096 bytes or more. A suggested `chmod -R` fails on such an entry, or
-  on an append-only one, and carries on with the rest.
-- That a capability in a user namespace, as in a rootless container, doesn't cover what belongs to
-  someone outside it.
-- What lies deeper than the names in a folder that you may list but not enter, such as one of
-  mode 444. Those names remain. If you change its mode, survey again.
-- What lies deeper than the limit on open files (`ulimit -n`). Those names aren't counted. The report
-  says where the survey got stuck, and both it and `--list` warn that more data may be lost. If a
-  folder is mounted a second time down there, even what's called remaining may go, and so may what
-  you keep.
-- What happens to an entry that the targets reach through two mounts of its folder. There's no survey
-  then: the exit code is 2, and the message names both paths. The same goes for something kept and a
-  target that meet through two mounts.
-- Whether two spellings are one name, on a disk that ignores case, if the file has several names and
-  its folder can't be listed. They're taken for two hard links, so that name is counted twice and
-  its data may wrongly be called lost, or be unfrozen by `chmod -R`. Elsewhere on such a disk, they're
-  one entry.
-- Snapshots, clones and open files, which can keep lost data's space in use.
+**It makes no survey** if the tool might get to a target that it can't follow. That's a path through a link
+in /proc (as /dev/fd/3 is), one of about 4,096 bytes or more once its links are resolved, or one on which
+the disk fails. Give that target by another path. Nor does it make one if two targets, or a target and
+something that you keep, meet through two mounts of one folder.
 
 Listing a folder or reading a link may update its access time, as `ls` does.
 
-## How sure it is
-The program surveys the disk, and then works out the removal on that survey. The proofs hold whatever
-the survey finds. That it matches the disk is only tested.
+A million entries take about 5 seconds and 750 MB, if they're in the disk cache. Keeping them adds about
+200 MB. With a million kept links to them as well, it takes about 9 seconds and 1.3 GB.
 
-Below, a folder is *closed* if you may not enter it. An entry is *allowed* if the permissions let you
-remove its name. A target *reaches* an entry if its path leads there or to a folder above, and nothing
-bars the way: no closed folder on the path, and from there down no closed or unreadable one, nor another
-disk if the tool keeps to one.
+## What's proved, and what's only tested
+The program surveys the disk, and then works out the removal on that survey. The proofs hold whatever the
+survey finds. That the survey matches the disk is only tested.
 
-It's proved that the program only reads files, and runs no other program.
-
-Proved about permissions:
-- An entry's own mode makes no difference to whether it's allowed.
-- An entry is allowed only in a folder that you may enter and write to, with both rights from one
-  source. If the folder is sticky, you must also own the entry or the folder, or be root.
-- Mount points and immutable entries are never allowed, nor is anything in an immutable folder or on a
-  read-only disk. On an ordinary disk, any other entry that could be examined is allowed if it passes
-  the rule above.
-
-Proved about what goes and what stays:
-- An entry is called removed only if it's allowed and a target reaches it.
-- A folder is called removed only if it was listed in full and everything in it is called removed.
-  If anything in it remains, so does the folder.
-- An entry that's sure not to be allowed, or not to be reached, is called remaining.
-- A file, a link or an empty folder that's allowed and reached is called removed. If either is in
-  doubt, it's at least uncertain. This leaves out a target whose path an earlier one may cut. For a tool
-  that stops at an error, it covers only the first target, and only says that the entry isn't called
-  remaining.
+**These are proved.** `stet prove --list-claims` gives their exact terms. Here a target *reaches* an entry
+if its path leads there or to a folder above, and no closed or unreadable folder bars the way, nor another
+disk that the tool keeps out of.
+- The program only reads files, and runs no other program.
+- An entry is called removed only if a target reaches it, and you may enter and write to its folder, with
+  both rights from one source. In a sticky folder, you must also own the entry or the folder, or be root.
+  The entry's own mode makes no difference. A mount point or an immutable entry is never called removed,
+  nor is a name in an immutable folder or on a read-only disk.
+- A folder is called removed only if it was listed in full and everything in it is called removed. If
+  anything in it remains, so does the folder.
+- An entry is called remaining if those permissions are sure to keep it, or if it's sure not to be reached.
+  A file, a link or an empty folder is called removed if it could be examined, is on an ordinary disk, and
+  is sure to be reached and permitted. The second part leaves out a tool that stops at an error, and a
+  target whose path an earlier one may cut.
 - Every target that was found is counted, and so is whatever is called removed or uncertain. The totals
-  count each seen entry once, under its own fate.
-- If a folder is mounted twice, the last three rules have exceptions. What's in it may be called
-  uncertain, and then may not be counted, and a target whose path runs through it is left out.
+  count each seen entry once. This rule and the last have exceptions in a folder that's mounted twice.
+- Every regular file that could be examined, and that loses a name or may, is accounted for once. Given a
+  correct link count, its data is called lost exactly when all its names are removed. It's called safe
+  only if a name is predicted to stay, or if it has one that the survey didn't meet and the tool is
+  predicted to go nowhere unseen.
+- If the tool may enter a folder that the survey failed to list, it's predicted to go somewhere unseen. If
+  it may get to where the survey lost track of a path, there's no report or list.
+- Each `chmod` names one of your own folders, and gives that folder only permissions that you lack, or
+  have only by CAP_DAC_READ_SEARCH. Whatever would be called removed with all of your folders unlocked is
+  reached and permitted after just these changes.
+- As far as the survey can tell, a `chmod -R` meets nothing that you can't change. It changes a file's mode
+  only if all of that file's names are predicted to go, given a correct link count. It loses no change.
+- Given what's kept and where its links lead, each kept entry gets the first harm that applies by the
+  predicted fates. One with no warning is predicted to stay, and so is each step of its path if it's a link.
 
-Proved about data, and about what the survey can't see:
-- Every regular file that could be examined, and that loses a name or may, is accounted for once, with
-  all of its names that the survey met.
-- Given a correct link count, a file's data is called lost exactly when all its names are removed.
-- Its data is called safe only if one of its names is predicted to stay, which may be a kept one. A name
-  that the survey didn't meet counts too, but only if the tool is predicted to go nowhere unseen.
-- If the tool may enter a folder that the survey failed to list, it's predicted to go somewhere unseen.
-- There's no report or list if the survey lost track of a target's path, unless a folder on the way
-  there is known to be closed. No other target is judged to be one that can't be followed.
-- The last two rules hold for every order of targets. They leave out only a target that the tool is
-  predicted never to get to, since an earlier one removes a step of its path or stops the tool with an
-  error. That there is such an error is only tested.
+**The rest is only tested.** That includes:
+- reading the disk, resolving paths, finding each entry just once, and working out your rights from modes,
+  ACLs and capabilities
+- the tool's habits, what an earlier target does to a later one, and that a folder goes once it's emptied
+- that each mode change is needed, which folders the tool would try to empty, and the figures for after
+  the changes
+- finding what's kept and where its links lead, and noticing two mounts
+- the command line, the exit code and all that's printed, including the reasons, the warnings and the
+  `chmod` lines.
 
-Proved about the advice:
-- Each `chmod` names one of your own folders, and gives that folder only permissions that you lack,
-  or have only by CAP_DAC_READ_SEARCH. `chmod -R` does more: it adds `u+w` to all that's inside, needed
-  or not.
-- If `chmod -R` would add a file's `u+w` or clear its set-group-ID bit, all of that file's names are
-  predicted to go, given a correct link count.
-- The changes are enough, in this sense: whatever would be called removed with all of your folders
-  unlocked is allowed and reached after just these changes.
-- Given the folders that the tool would try to empty, `-R` goes to just the topmost ones that qualify,
-  as in "A read-only archive". No change is lost, and there's never more than a line for each.
-- As far as the survey can tell, `chmod -R` meets no obstacle. Each folder in it was listed in full.
-  Everything but links was examined, is on a writable disk, isn't immutable, and is yours unless you may
-  set anyone's modes.
-
-Proved about what you keep, given what's kept and the steps of each kept link's path:
-- A kept entry gets the first of the four harms that applies by the predicted fates, and no other entry
-  gets any.
-- One with no warning is predicted to stay, and if it's a link, so is each of its steps.
-- The entry that's blamed for a gone, broken or thinned one is predicted to go.
-- An entry that was met only in the search for what's kept is never taken to be removed. It's in doubt
-  if the tool may enter the unlisted folder that hid it from the survey.
-
-Only tested:
-- Which rights you have on a folder, and whether they come from one source, by its mode, its ACL and
-  your capabilities.
-- Reading the disk, finding each entry just once, telling disks apart and resolving paths, which
-  includes telling a path that fails from one that can't be followed.
-- Where the tool's habits take it for `link/`, `.`, `..` and `/`, and which of those it refuses.
-- The cases that are left out above, what an earlier target does to a later one's path, that a folder
-  goes once it's emptied, the reasons for refusals and the exit code.
-- That the warning about unseen data has a cause.
-- That each mode change is needed, that the changes open what couldn't be seen into, and that they
-  get a tool past its errors.
-- Which folders the tool would try to empty, which names are still sure to go if the changes take it to
-  a target that couldn't be followed, the order of the `chmod` lines, and that what else `chmod -R`
-  unlocks leaves the advice's figures true.
-- Finding what's kept and where its links lead, noticing that it meets a target through two mounts,
-  and which target makes the harm after the mode changes uncertain. That search works on a copy of the
-  finished survey, so it can't change what's seen or predicted.
-- The command line and all that's printed, including the warnings about data and the `chmod` lines.
-
-test/against_real.py surveys random trees, follows the advice, really removes the targets and
-compares. It uses GNU `rm`, and a small remover for the other habits. It checks the list, and the
-report's totals, tree and warnings about data. All that the tool meets has to be counted. An entry may
-be uncertain only if it depends on a folder that a target can't list, or on a tool that stops. Each
-suggested permission has to make a difference, unless it's for a target that the survey couldn't yet
-see all of, or is the `u+w` that `chmod -R` also gives to files and empty folders. Some of the trees are
-frozen, and where the advice is final and a folder that the tool is sure to empty meets the three
-conditions, it may lack `-R` only if the real `chmod -R` fails or a frozen file in it may stay. Each file
-that's left has to have the mode that it had. test/archive.sh has fixed cases.
-If the tests run as root, other trees have ACLs and a user with some capabilities, and test/shared.sh
-has fixed cases of those.
-test/paste.sh pastes the advice for odd names and very deep folders into real shells.
-test/lengths.sh compares the longest targets with `rm`, and test/dashes.py those with a dash.
-test/detours.py sends random targets and links
-through /proc, and asks the kernel whether the tool gets there. test/kept_against_real.py keeps parts of
-random trees, and compares the harm that's foretold, with and without the advice, with a real removal.
-test/spellings.sh and test/deep.py time names that differ only in case, and very deep trees.
-Mounts, disks that ignore case or fail, `--one-file-system` and `--no-preserve-root` are tested only on
-a simulated disk.
-
-A million entries take about 5 seconds and 750 MB, if they're in the disk cache. Keeping them
-adds about 200 MB. With a million kept links to them as well, it's about 9 seconds and 1.3 GB.
+`stet test --scripts` runs the tests. The scripts in test/ survey fixed and random trees, follow the advice,
+really remove the targets and compare the two. Some need root, and each begins by saying what it checks.
+Mounts, disks that ignore case or fail, `--one-file-system` and `--no-preserve-root` are tested only on a
+simulated disk. NOTES.md has the rules that must always hold, and the finer ones that aren't given here.
