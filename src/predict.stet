@@ -134,10 +134,6 @@ pub fn predict(survey: Survey) -> Prediction {
     }
 
     invariant every done, outcome in outcomes {
-      if may_enter_unlisted(survey, outcomes, done) { outcome.may_remove_unseen() }
-    }
-
-    invariant every done, outcome in outcomes {
       every id in 0..survey.tree.entries.size {
         if may_enter(survey, outcomes, done, id) { outcome.entered_unlisted.has(id) }
       }
